@@ -1,0 +1,15 @@
+# Notes
+
+## Open questions
+- **May a write overwrite a row?** The spec names only insertions, moves and deletions, and some devices show a half-written row while they overwrite it. So a plan only overwrites if the device says `can_replace`.
+- **Is a move one write or two?** Here it's two, a copy and then a deletion, and the table has to be safe between them.
+- **Is the capacity a count of rows or of slot numbers?** By default it's both. A service that allows 20 rows numbered up to 32766 gives its slot numbers separately.
+- **What does a rule match?** The spec doesn't say. Here an input is a whole number for each field, and a rule has a set of values for each field.
+
+## Rules that must always hold
+1. After every step, each input gets either its old outcome or its new one.
+2. The table never holds more rows than its capacity, and no write goes to a slot that doesn't exist.
+3. The table ends with exactly the wanted rules, in order.
+4. Undoing the steps in reverse, from any point, is just as safe, and gives back the table that I started with.
+5. If there's room for the old rules and the new ones together, I get a plan.
+6. If I don't get a plan, I'm told which rows blocked it, and I'm never told that it's impossible when it isn't.

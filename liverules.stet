@@ -2,3 +2,8 @@
 // that every input always gets its old or its new outcome.
 
 pub module
+
+import ./model/values
+
+pub type Span = values.Span
+pub type Values = values.Values

@@ -1,0 +1,115 @@
+// Sets of inputs. An input is a list with one number for each of the table's fields.
+import ./values { Values }
+
+// The inputs whose every field has one of that field's values. Copying a pattern is cheap.
+pub type Pattern { pub readonly fields: Frozen<List<Values>> }
+
+Pattern is Equal
+
+pub fn Pattern.of(take fields: List<Values>) -> Pattern { Pattern { fields: Frozen.of(fields) } }
+
+pub fn Pattern.matches(self, input: [Int]) -> Bool {
+  claim result == @holds(input)
+
+  if input.size != @fields.size { return false }
+  for at, values in @fields {
+    if not values.has(input[at]) { return false }
+  }
+
+  true
+}
+
+pub fn Pattern.overlaps(self, other: Pattern) -> Bool {
+  claim result or every input: List<Int> { not (@holds(input) and other.holds(input)) }
+
+  if other.fields.size != @fields.size { return false }
+  for at, values in @fields {
+    if not values.overlaps(other.fields[at]) { return false }
+  }
+
+  true
+}
+
+pub fn Pattern.covers(self, other: Pattern) -> Bool {
+  claim if result {
+    every input: List<Int> {
+      if other.holds(input) { @holds(input) }
+    }
+  }
+
+  if other.fields.size != @fields.size { return false }
+  for at, values in @fields {
+    if not values.covers(other.fields[at]) { return false }
+  }
+
+  true
+}
+
+pub fn Pattern.intersection(self, other: Pattern) -> Pattern {
+  require other.fields.size == @fields.size
+  claim every input: List<Int> {
+    result.holds(input) == (@holds(input) and other.holds(input))
+  }
+
+  Pattern.of(List.filled_by(@fields.size, at => @fields[at].intersection(other.fields[at])))
+}
+
+// The input that has the lowest value of each field, or none if nothing matches.
+pub fn Pattern.lowest(self) -> List<Int>? {
+  claim if result is some(input) {
+    @holds(input)
+  } else {
+    every input: List<Int> { not @holds(input) }
+  }
+
+  var input = List<Int>()
+  for values in @fields { input.push((try values.spans.first()).low) }
+  input
+}
+
+// Splits the inputs that `other` doesn't match into patterns that don't overlap.
+pub fn Pattern.without(self, other: Pattern) -> List<Pattern> {
+  require other.fields.size == @fields.size
+  claim every input: List<Int> {
+    any_holds(result, input) == (@holds(input) and not other.holds(input))
+  }
+
+  var pieces = List<Pattern>(), rest = self
+  for at, values in other.fields {
+    invariant rest.fields.size == @fields.size
+    invariant every input: List<Int> {
+      rest.holds(input)
+        == (@holds(input) and every done in 0..at { other.fields[done].holds(input[done]) })
+    }
+
+    invariant every input: List<Int> {
+      any_holds(pieces, input) == (@holds(input) and not rest.holds(input))
+    }
+
+    if values.covers(rest.fields[at]) { continue }
+    pieces.push(rest.narrowed(at, values.complement()))
+    rest = rest.narrowed(at, values)
+  }
+
+  pieces
+}
+
+fn Pattern.narrowed(self, at: Size, values: Values) -> Pattern {
+  require at < @fields.size
+  claim result.fields.size == @fields.size
+  claim every input: List<Int> {
+    result.holds(input) == (@holds(input) and values.holds(input[at]))
+  }
+
+  var fields = copy @fields.value
+  fields[at] = fields[at].intersection(values)
+  Pattern.of(fields)
+}
+
+pub spec fn Pattern.holds(self, input: [Int]) -> Bool {
+  input.size == @fields.size and every at, values in @fields { values.holds(input[at]) }
+}
+
+pub spec fn any_holds(patterns: [Pattern], input: [Int]) -> Bool {
+  any pattern in patterns { pattern.holds(input) }
+}

@@ -1,0 +1,313 @@
+// Decides whether a write gives any input an outcome that's neither its old one nor its new one.
+// Such an input is called a stray.
+import ./pattern { Pattern }
+import ./region { Region }
+import ./rules { Row, Rule, Step, Table, splits_at, written }
+
+// The two versions of a table. `inputs` is everything that can arrive, and `unmatched` is the
+// outcome of an input that no row matches.
+pub data Versions<Outcome: Owned> {
+  inputs: Pattern,
+  unmatched: Outcome,
+  current: Table<Outcome>,
+  wanted: Table<Outcome>,
+}
+
+// Returns an input that would be a stray after this step, or none if the step makes no new strays.
+pub fn Versions.stray_after<Outcome: Equal + Copy + Owned>(
+  self,
+  table: Table<Outcome>,
+  step: Step<Outcome>,
+) -> List<Int>? {
+  spec after = written(table.rows, step)
+
+  claim if result is some(input) {
+    not @allows(after, input)
+  } else {
+    every input: List<Int> {
+      if @allows(table.rows, input) { @allows(after, input) }
+    }
+  }
+
+  start = table.count_above(step.slot)
+  end = table.count_above(step.slot + 1)
+  above = table.rows[..start]
+  below = table.rows[end..]
+  removed = if start < end { some(table.rows[start].rule) } else { none }
+  proof splits_at(table.rows, step.slot, start, end)
+  prove every input: List<Int> {
+    outcome_of(after, @unmatched, input)
+      == outcome_around(above, step.after, below, @unmatched, input)
+  } by {
+    reads_in_parts(above, step.slot, step.after, below, @unmatched, input)
+  }
+
+  prove every input: List<Int> {
+    outcome_of(table.rows, @unmatched, input)
+      == outcome_around(above, removed, below, @unmatched, input)
+  } by {
+    reads_in_parts(above, step.slot, removed, below, @unmatched, input)
+  }
+
+  // Most steps of a long plan only shift a row past empty slots, so those get a short cut.
+  if is_idle(removed, above, below) and is_idle(step.after, above, below) { return none }
+
+  if step.after is some(rule) and @stray_among_gained(rule, above) is some(input) { return input }
+  @stray_among_lost(try removed, step.after, above, below)
+}
+
+// Whether a slot does nothing, because it's empty or its rule is the same as its neighbor's.
+fn is_idle<Outcome: Equal + Owned>(
+  rule: Rule<Outcome>?,
+  above: [Row<Outcome>],
+  below: [Row<Outcome>],
+) -> Bool {
+  some(own) = rule else return true
+  (above.last() is some(row) and row.rule == own)
+    or (below.first() is some(row) and row.rule == own)
+}
+
+// Looks among the inputs that a new rule takes.
+fn Versions.stray_among_gained<Outcome: Equal + Copy + Owned>(
+  self,
+  added: Rule<Outcome>,
+  above: [Row<Outcome>],
+) -> List<Int>? {
+  claim if result is some(input) {
+    reaches(added, above, input) and not @accepts(added.outcome, input)
+  } else {
+    every input: List<Int> {
+      if reaches(added, above, input) { @accepts(added.outcome, input) }
+    }
+  }
+
+  @stray_in(try @reaching(added, above), added.outcome)
+}
+
+// Looks among the inputs that a removed rule lets fall to the rows below it.
+fn Versions.stray_among_lost<Outcome: Equal + Copy + Owned>(
+  self,
+  removed: Rule<Outcome>,
+  added: Rule<Outcome>?,
+  above: [Row<Outcome>],
+  below: [Row<Outcome>],
+) -> List<Int>? {
+  claim if result is some(input) {
+    reaches(removed, above, input)
+      and not (added is some(rule) and rule.pattern.holds(input))
+      and not @allows(below, input)
+  } else {
+    every input: List<Int> {
+      if reaches(removed, above, input)
+          and not (added is some(rule) and rule.pattern.holds(input)) {
+        @allows(below, input) or outcome_of(below, @unmatched, input) == removed.outcome
+      }
+    }
+  }
+
+  var lost = try @reaching(removed, above)
+  if added is some(rule) { lost.exclude(rule.pattern) }
+  if lost.example() is none { return none }
+  for share in shares(lost, below, @unmatched, removed.outcome) {
+    if @stray_in(share.region, share.outcome) is some(input) { return input }
+  }
+
+  none
+}
+
+fn Versions.reaching(self, rule: Rule<Outcome>, above: [Row<Outcome>]) -> Region? {
+  claim every input: List<Int> {
+    (result is some(region) and region.holds(input))
+      == (@inputs.holds(input) and reaches(rule, above, input))
+  }
+
+  var region = try Region.of(@inputs).within(rule.pattern)
+  for row in above { region.exclude(row.rule.pattern) }
+  region
+}
+
+// Returns an input in the region for which this outcome is neither the old one nor the new one.
+fn Versions.stray_in<Outcome: Equal + Copy + Owned>(
+  self,
+  region: Region,
+  outcome: Outcome,
+) -> List<Int>? {
+  claim if result is some(input) {
+    region.holds(input) and not @is_old_or_new(outcome, input)
+  } else {
+    every input: List<Int> {
+      if region.holds(input) { @is_old_or_new(outcome, input) }
+    }
+  }
+
+  if region.example() is none { return none }
+  for not_old in shares(region, @current.rows, @unmatched, outcome) {
+    if example_without(not_old.region, @wanted.rows, @unmatched, outcome) is some(input) {
+      return input
+    }
+  }
+
+  none
+}
+
+// Returns an input in the region to which these rows don't give this outcome.
+fn example_without<Outcome: Equal + Copy + Owned>(
+  region: Region,
+  rows: [Row<Outcome>],
+  unmatched: Outcome,
+  outcome: Outcome,
+) -> List<Int>? {
+  claim if result is some(input) {
+    region.holds(input) and outcome_of(rows, unmatched, input) != outcome
+  } else {
+    every input: List<Int> {
+      if region.holds(input) { outcome_of(rows, unmatched, input) == outcome }
+    }
+  }
+
+  if region.example() is none { return none }
+  for share in shares(region, rows, unmatched, outcome) {
+    if share.region.example() is some(input) { return input }
+  }
+
+  none
+}
+
+data Share<Outcome: Owned> { region: Region, outcome: Outcome }
+
+// Divides a region among the rows that win its inputs, and leaves out those with one outcome.
+fn shares<Outcome: Equal + Copy + Owned>(
+  region: Region,
+  rows: [Row<Outcome>],
+  unmatched: Outcome,
+  left_out: Outcome,
+) -> List<Share<Outcome>> {
+  claim every share in result {
+    is_share(share, region, rows, unmatched) and share.outcome != left_out
+  }
+
+  claim every input: List<Int> {
+    if region.holds(input) and outcome_of(rows, unmatched, input) != left_out {
+      any share in result { share.region.holds(input) }
+    }
+  }
+
+  var found = List<Share<Outcome>>(), rest = copy region
+  for at, row in rows {
+    invariant rest.bounds == region.bounds
+    invariant every input: List<Int> {
+      rest.holds(input) == (region.holds(input) and misses(rows[..at], input))
+    }
+
+    invariant every share in found {
+      is_share(share, region, rows, unmatched) and share.outcome != left_out
+    }
+
+    invariant every input: List<Int> {
+      if region.holds(input)
+          and not rest.holds(input)
+          and outcome_of(rows, unmatched, input) != left_out {
+        any share in found { share.region.holds(input) }
+      }
+    }
+
+    rule = row.rule
+    if not rule.pattern.overlaps(region.bounds) { continue }
+    if rule.outcome != left_out and rest.within(rule.pattern) is some(part) {
+      found.push(Share { region: part, outcome: rule.outcome })
+    }
+
+    if rule.pattern.covers(region.bounds) { return found }
+    rest.exclude(rule.pattern)
+  }
+
+  if unmatched != left_out { found.push(Share { region: rest, outcome: unmatched }) }
+  found
+}
+
+// The claims are written in these terms.
+
+// What some rows do with an input: the first that matches decides.
+pub spec fn outcome_of<Outcome: Owned>(
+  rows: [Row<Outcome>],
+  unmatched: Outcome,
+  input: [Int],
+) -> Outcome {
+  if rows.find_where(row => row.rule.pattern.holds(input)) is some(at) {
+    rows[at].rule.outcome
+  } else {
+    unmatched
+  }
+}
+
+pub spec fn Versions.is_old_or_new<Outcome: Equal + Owned>(
+  self,
+  outcome: Outcome,
+  input: [Int],
+) -> Bool {
+  outcome == outcome_of(@current.rows, @unmatched, input)
+    or outcome == outcome_of(@wanted.rows, @unmatched, input)
+}
+
+// Any outcome will do for an input that can't arrive.
+pub spec fn Versions.accepts<Outcome: Equal + Owned>(self, outcome: Outcome, input: [Int]) -> Bool {
+  if @inputs.holds(input) { @is_old_or_new(outcome, input) }
+}
+
+pub spec fn Versions.allows<Outcome: Equal + Owned>(
+  self,
+  rows: [Row<Outcome>],
+  input: [Int],
+) -> Bool {
+  @accepts(outcome_of(rows, @unmatched, input), input)
+}
+
+spec fn misses<Outcome: Owned>(rows: [Row<Outcome>], input: [Int]) -> Bool {
+  every row in rows { not row.rule.pattern.holds(input) }
+}
+
+spec fn reaches<Outcome: Owned>(rule: Rule<Outcome>, above: [Row<Outcome>], input: [Int]) -> Bool {
+  rule.pattern.holds(input) and misses(above, input)
+}
+
+spec fn is_share<Outcome: Equal + Owned>(
+  share: Share<Outcome>,
+  region: Region,
+  rows: [Row<Outcome>],
+  unmatched: Outcome,
+) -> Bool {
+  every input: List<Int> {
+    if share.region.holds(input) {
+      region.holds(input) and outcome_of(rows, unmatched, input) == share.outcome
+    }
+  }
+}
+
+spec fn outcome_around<Outcome: Owned>(
+  above: [Row<Outcome>],
+  middle: Rule<Outcome>?,
+  below: [Row<Outcome>],
+  unmatched: Outcome,
+  input: [Int],
+) -> Outcome {
+  if not misses(above, input) { return outcome_of(above, unmatched, input) }
+  if middle is some(rule) and rule.pattern.holds(input) { return rule.outcome }
+  outcome_of(below, unmatched, input)
+}
+
+proof fn reads_in_parts<Outcome: Equal + Owned>(
+  above: [Row<Outcome>],
+  slot: Size,
+  middle: Rule<Outcome>?,
+  below: [Row<Outcome>],
+  unmatched: Outcome,
+  input: [Int],
+) {
+  spec rows = if middle is some(rule) {
+    above + [Row { slot, rule }] + below
+  } else {
+    above + below
+  }
+
+  claim outcome_of(rows, unmatched, input) == outcome_around(above, middle, below, unmatched, input)
+}

@@ -3,9 +3,11 @@
 
 pub module
 
+import ./model/device as devices
 import ./model/pattern
 import ./model/rules
 import ./model/values
+import ./replay
 
 pub type Span = values.Span
 pub type Values = values.Values
@@ -15,3 +17,18 @@ pub type Row<Outcome: Owned> = rules.Row<Outcome>
 pub type Step<Outcome: Owned> = rules.Step<Outcome>
 pub type Table<Outcome: Owned> = rules.Table<Outcome>
 pub type SlotUsedTwice = rules.SlotUsedTwice
+pub type Device<Outcome: Owned> = devices.Device<Outcome>
+pub type Invalid = devices.Invalid
+pub type Unsafe = replay.Unsafe
+
+// Checks steps that came from somewhere else, such as a plan that was saved or edited by hand.
+pub fn check<Outcome: Equal + Copy + Owned>(
+  current: Table<Outcome>,
+  wanted: [Rule<Outcome>],
+  device: Device<Outcome>,
+  steps: [Step<Outcome>],
+) fails Invalid | Unsafe {
+  claim if succeeds { replay.is_safe_plan(current.rows, wanted, device, steps) }
+
+  replay.check(current, wanted, device, steps)
+}

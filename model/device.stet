@@ -1,0 +1,67 @@
+// What a device or a service can hold, and whether a request makes sense for it.
+import ./rules { Rule, Table }
+import ./values { Values }
+
+pub data Device<Outcome: Owned> {
+  // The most rows that it can hold at once.
+  capacity: Size,
+
+  // The values that each field of an input can have.
+  fields: List<Values>,
+
+  // What happens to an input that no row matches.
+  unmatched: Outcome,
+
+  // The slot numbers. Without a last slot, there are as many as the capacity.
+  first_slot: Size = 0,
+  last_slot: Size? = none,
+
+  // Whether it can overwrite a row in one write, so that no input sees the slot empty or half done.
+  can_replace: Bool = false,
+}
+
+// A request that describes no possible table.
+pub type Invalid = no_such_slot(Size) | over_capacity(rows: Size) | wrong_field_count(rule: Text)
+
+pub Invalid is Shown {
+  fn text(self) -> Text {
+    match self {
+      :no_such_slot(slot) => "the table has a row in slot {slot}, which the device doesn't have"
+      :over_capacity(rows) => "the table has {rows} rows, which is more than its capacity"
+      :wrong_field_count(rule) =>
+        "the rule \"{rule}\" doesn't have the same number of fields as the device"
+    }
+  }
+}
+
+// The number after the last slot.
+pub fn Device.end_slot(self) -> Int {
+  if @last_slot is some(last) { max(last + 1, @first_slot) } else { @first_slot + @capacity }
+}
+
+pub fn Device.has_slot(self, slot: Int) -> Bool { @first_slot <= slot < @end_slot() }
+
+// The capacity, unless there are fewer slots than that.
+pub fn Device.max_rows(self) -> Int { min(@capacity, @end_slot() - @first_slot) }
+
+pub fn Device.validate(self, current: Table<Outcome>, wanted: [Rule<Outcome>]) fails Invalid {
+  claim succeeds
+    == (current.rows.size <= @capacity
+      and current.rows.all(
+        row => @has_slot(row.slot) and row.rule.pattern.fields.size == @fields.size
+      )
+      and wanted.all(rule => rule.pattern.fields.size == @fields.size))
+
+  if current.rows.size > @capacity { fail :over_capacity(current.rows.size) }
+  for row in current.rows {
+    if not @has_slot(row.slot) { fail :no_such_slot(row.slot) }
+    @validate_rule(row.rule)
+  }
+
+  for rule in wanted { @validate_rule(rule) }
+}
+
+// A rule with the wrong number of fields would silently match nothing.
+pub fn Device.validate_rule(self, rule: Rule<Outcome>) fails Invalid {
+  if rule.pattern.fields.size != @fields.size { fail :wrong_field_count(rule.name) }
+}

@@ -1,0 +1,160 @@
+// Replays a list of steps, and accepts it only if it keeps every promise that a plan makes.
+import ./model/device { Device, Invalid }
+import ./model/pattern { Pattern }
+import ./model/rules { Row, Rule, Step, Table, written }
+import ./model/versions { Versions, outcome_of }
+
+// What's wrong with a list of steps. `step` is a position in that list.
+pub type Unsafe =
+  | no_such_slot(step: Size)
+  | wrong_row(step: Size)
+  | cannot_replace(step: Size)
+  | over_capacity(step: Size)
+  | third_outcome(step: Size, input: List<Int>)
+  | unfinished
+
+pub Unsafe is Shown {
+  fn text(self) -> Text {
+    match self {
+      :no_such_slot(step) => "step {step} writes to a slot that the device doesn't have"
+      :wrong_row(step) => "step {step} is wrong about what its slot holds"
+      :cannot_replace(step) => "step {step} overwrites a row, which the device can't do"
+      :over_capacity(step) => "step {step} takes the table over its capacity"
+      :third_outcome(step, input) =>
+        "after step {step}, the input {input} gets neither its old outcome nor its new one"
+      :unfinished => "the steps don't end with the wanted rules in order"
+    }
+  }
+}
+
+pub fn versions_of<Outcome: Copy + Owned>(
+  current: Table<Outcome>,
+  wanted: [Rule<Outcome>],
+  device: Device<Outcome>,
+) -> Versions<Outcome> {
+  Versions {
+    inputs: Pattern.of(device.fields),
+    unmatched: device.unmatched,
+    current,
+    wanted: Table.packed(wanted),
+  }
+}
+
+pub fn check<Outcome: Equal + Copy + Owned>(
+  current: Table<Outcome>,
+  wanted: [Rule<Outcome>],
+  device: Device<Outcome>,
+  steps: [Step<Outcome>],
+) fails Invalid | Unsafe {
+  claim if succeeds { is_safe_plan(current.rows, wanted, device, steps) }
+
+  device.validate(current, wanted)
+  versions = versions_of(current, wanted, device)
+  prove every input: List<Int> {
+    outcome_of(versions.wanted.rows, device.unmatched, input)
+      == wanted_outcome(wanted, device.unmatched, input)
+  }
+
+  var table = copy current
+  for at, step in steps {
+    invariant identical(table.rows, rows_after(current.rows, steps[..at]))
+    invariant every input: List<Int> { versions.allows(table.rows, input) }
+    invariant every done in 0..=at {
+      is_safe_table(rows_after(current.rows, steps[..done]), current.rows, wanted, device)
+    }
+
+    invariant every done in 0..at {
+      can_take(rows_after(current.rows, steps[..done]), device, steps[done])
+    }
+
+    if step.after is some(rule) { device.validate_rule(rule) }
+    if not device.has_slot(step.slot) { fail Unsafe.no_such_slot(at) }
+    if table.get(step.slot) != step.before { fail Unsafe.wrong_row(at) }
+    if step.before is not none and step.after is not none and not device.can_replace {
+      fail Unsafe.cannot_replace(at)
+    }
+
+    if versions.stray_after(table, step) is some(input) { fail Unsafe.third_outcome(at, input) }
+    table.apply(step)
+    if table.rows.size > device.capacity { fail Unsafe.over_capacity(at) }
+  }
+
+  if table.rules() != wanted { fail Unsafe.unfinished }
+}
+
+// The promises, as the claims state them.
+
+pub spec fn is_safe_plan<Outcome: Equal + Owned>(
+  current: [Row<Outcome>],
+  wanted: [Rule<Outcome>],
+  device: Device<Outcome>,
+  steps: [Step<Outcome>],
+) -> Bool {
+  (every done in 0..=steps.size {
+    is_safe_table(rows_after(current, steps[..done]), current, wanted, device)
+  })
+    and (every done in 0..steps.size {
+      can_take(rows_after(current, steps[..done]), device, steps[done])
+    })
+    and rows_after(current, steps).map(row => row.rule) == wanted
+}
+
+// The rows fit in the device, in order of their slots, and give each input its old or its new
+// outcome.
+pub spec fn is_safe_table<Outcome: Equal + Owned>(
+  rows: [Row<Outcome>],
+  current: [Row<Outcome>],
+  wanted: [Rule<Outcome>],
+  device: Device<Outcome>,
+) -> Bool {
+  rows.size <= device.capacity
+    and (every row in rows { device.has_slot(row.slot) })
+    and (every i in 0..rows.size {
+      every j in 0..i { rows[j].slot < rows[i].slot }
+    })
+    and every input: List<Int> {
+      outcome = outcome_of(rows, device.unmatched, input)
+      not can_arrive(device, input)
+        or outcome == outcome_of(current, device.unmatched, input)
+        or outcome == wanted_outcome(wanted, device.unmatched, input)
+    }
+}
+
+// The step is right about what its slot holds, and is a write that the device can make.
+pub spec fn can_take<Outcome: Equal + Owned>(
+  rows: [Row<Outcome>],
+  device: Device<Outcome>,
+  step: Step<Outcome>,
+) -> Bool {
+  device.has_slot(step.slot)
+    and (device.can_replace or step.before is none or step.after is none)
+    and if step.before is some(rule) {
+      any row in rows { row.slot == step.slot and row.rule == rule }
+    } else {
+      every row in rows { row.slot != step.slot }
+    }
+}
+
+pub spec fn rows_after<Outcome: Owned>(
+  rows: [Row<Outcome>],
+  steps: [Step<Outcome>],
+) -> [Row<Outcome>] {
+  last = steps.last() else return rows
+  written(rows_after(rows, steps[..steps.size - 1]), last)
+}
+
+pub spec fn can_arrive<Outcome: Owned>(device: Device<Outcome>, input: [Int]) -> Bool {
+  input.size == device.fields.size and every at, values in device.fields { values.holds(input[at]) }
+}
+
+pub spec fn wanted_outcome<Outcome: Owned>(
+  wanted: [Rule<Outcome>],
+  unmatched: Outcome,
+  input: [Int],
+) -> Outcome {
+  if wanted.find_where(rule => rule.pattern.holds(input)) is some(at) {
+    wanted[at].outcome
+  } else {
+    unmatched
+  }
+}

@@ -8,6 +8,7 @@ import ./model/pattern
 import ./model/rules
 import ./model/values
 import ./replay
+import ./undoing
 
 pub type Span = values.Span
 pub type Values = values.Values
@@ -31,4 +32,11 @@ pub fn check<Outcome: Equal + Copy + Owned>(
   claim if succeeds { replay.is_safe_plan(current.rows, wanted, device, steps) }
 
   replay.check(current, wanted, device, steps)
+}
+
+// Returns the steps that take a table back to where it began, given those that have been made.
+pub fn undo<Outcome: Copy + Owned>(done: [Step<Outcome>]) -> List<Step<Outcome>> {
+  claim undoing.undoes(result, done)
+
+  undoing.undo(done)
 }

@@ -1,0 +1,94 @@
+// Takes a table back through the states that it came through.
+import ./model/device { Device }
+import ./model/rules { Row, Rule, Step, splits_at, written }
+import ./replay { can_take, is_safe_plan, is_safe_table, rows_after }
+
+pub fn undo<Outcome: Copy + Owned>(done: [Step<Outcome>]) -> List<Step<Outcome>> {
+  claim undoes(result, done)
+
+  done.reversed().map(step => step.inverse())
+}
+
+pub spec fn undoes<Outcome: Owned>(back: [Step<Outcome>], done: [Step<Outcome>]) -> Bool {
+  back.size == done.size
+    and every at, step in back { identical(step, inverse_of(done[done.size - 1 - at])) }
+}
+
+spec fn inverse_of<Outcome: Owned>(step: Step<Outcome>) -> Step<Outcome> {
+  Step { slot: step.slot, before: step.after, after: step.before }
+}
+
+// Wherever a safe plan is stopped, undoing it passes only through safe tables, and ends with the
+// rows that it began with.
+pub proof fn undoing_is_safe<Outcome: Equal + Copy + Owned>(
+  current: [Row<Outcome>],
+  wanted: [Rule<Outcome>],
+  device: Device<Outcome>,
+  steps: [Step<Outcome>],
+  done: Int,
+) {
+  require is_safe_plan(current, wanted, device, steps), 0 <= done <= steps.size
+
+  spec stopped = rows_after(current, steps[..done])
+  spec back = undo(steps[..done])
+
+  claim every undone in 0..=done {
+    is_safe_table(rows_after(stopped, back[..undone]), current, wanted, device)
+  }
+
+  claim rows_after(stopped, back) == current
+
+  prove every undone in 0..=done {
+    rows_after(stopped, back[..undone]) == rows_after(current, steps[..done - undone])
+  } by {
+    retraces(current, wanted, device, steps, back, undone)
+  }
+}
+
+proof fn retraces<Outcome: Equal + Copy + Owned>(
+  current: [Row<Outcome>],
+  wanted: [Rule<Outcome>],
+  device: Device<Outcome>,
+  steps: [Step<Outcome>],
+  back: [Step<Outcome>],
+  undone: Int,
+) {
+  require is_safe_plan(current, wanted, device, steps)
+  require 0 <= undone <= back.size <= steps.size, undoes(back, steps[..back.size])
+  claim rows_after(rows_after(current, steps[..back.size]), back[..undone])
+    == rows_after(current, steps[..back.size - undone])
+  decreases undone
+
+  if undone > 0 {
+    retraces(current, wanted, device, steps, back, undone - 1)
+    at = back.size - undone
+    rows = rows_after(current, steps[..at])
+    prove is_safe_table(rows, current, wanted, device) and can_take(rows, device, steps[at])
+    prove rows_after(current, steps[..at + 1]) == written(rows, steps[at])
+    prove back[undone - 1] == inverse_of(steps[at])
+    inverse_restores(rows, device, steps[at])
+  }
+}
+
+proof fn inverse_restores<Outcome: Equal + Copy + Owned>(
+  rows: [Row<Outcome>],
+  device: Device<Outcome>,
+  step: Step<Outcome>,
+) {
+  require every i in 0..rows.size {
+    every j in 0..i { rows[j].slot < rows[i].slot }
+  }
+
+  require can_take(rows, device, step)
+  claim written(written(rows, step), inverse_of(step)) == rows
+
+  start = rows.find_where(row => row.slot >= step.slot) else rows.size
+  end = if step.before is none { start } else { start + 1 }
+  splits_at(rows, step.slot, start, end)
+  splits_at(
+    written(rows, step),
+    step.slot,
+    start,
+    if step.after is none { start } else { start + 1 },
+  )
+}

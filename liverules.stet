@@ -7,6 +7,9 @@ import ./model/device as devices
 import ./model/pattern
 import ./model/rules
 import ./model/values
+import ./planner/blocked
+import ./planner/numbering { Numbering }
+import ./planner/planner
 import ./replay
 import ./undoing
 
@@ -21,6 +24,30 @@ pub type SlotUsedTwice = rules.SlotUsedTwice
 pub type Device<Outcome: Owned> = devices.Device<Outcome>
 pub type Invalid = devices.Invalid
 pub type Unsafe = replay.Unsafe
+pub type Blocked = blocked.Blocked
+pub type Reason = blocked.Reason
+pub type StuckRow = blocked.StuckRow
+pub type WaitingRule = blocked.WaitingRule
+
+// Returns the writes that turn `current` into the wanted rules, to be made one at a time and in
+// order.
+pub fn plan<Outcome: Key + Copy + Owned>(
+  current: Table<Outcome>,
+  wanted: [Rule<Outcome>],
+  device: Device<Outcome>,
+) -> List<Step<Outcome>> fails Invalid | Blocked {
+  claim if succeeds { replay.is_safe_plan(current.rows, wanted, device, result) }
+
+  device.validate(current, wanted)
+  var numbering = Numbering<Outcome>.new()
+  numbered = numbering.device(device)
+  versions =
+    replay.versions_of(numbering.table(current), wanted.map(rule => numbering.rule(rule)), numbered)
+  steps = planner.propose(versions, numbered).map(step => numbering.restore(step))
+
+  replay.check(current, wanted, device, steps) catch e { panic("the planner made a bad plan: {e}") }
+  steps
+}
 
 // Checks steps that came from somewhere else, such as a plan that was saved or edited by hand.
 pub fn check<Outcome: Equal + Copy + Owned>(

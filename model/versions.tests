@@ -1,4 +1,4 @@
-import ./small { Sketch }
+import ../tests/small { Sketch }
 
 type Slot = Int where 0 <= it < 6
 

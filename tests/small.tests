@@ -1,7 +1,7 @@
 // Small worlds for tests, and a plain model of a table that tries every input. The model is written
 // from the spec, and uses none of the package's logic.
-import ./rules { Rule }
-import ./values { Values }
+import ../model/rules { Rule }
+import ../model/values { Values }
 
 // There are two fields, which run from 0 to 2, so there are nine inputs.
 pub const input_count = 9

@@ -1,0 +1,45 @@
+// Why there's no plan.
+
+pub data Blocked {
+  reason: Reason,
+
+  // The rows that have to go and couldn't, at the point where planning stopped.
+  stuck: List<StuckRow>,
+
+  // The wanted rules that there was no room for.
+  waiting: List<WaitingRule>,
+
+  // With this capacity, and at least as many slots, there would be a plan.
+  enough_capacity: Int,
+}
+
+pub type Reason =
+  // The wanted rules don't fit, even on their own.
+  | too_many_rules
+  // No plan was found, but there may be one.
+  | not_found
+
+// `slot` is in the current table. Without this row, `input` would have had a third outcome.
+pub data StuckRow { slot: Int, name: Text, input: List<Int> }
+
+// `position` is in the list of wanted rules.
+pub data WaitingRule { position: Int, name: Text }
+
+pub Blocked is Shown {
+  fn text(self) -> Text {
+    var text: Text = match @reason {
+      :too_many_rules => "the wanted rules don't fit"
+      :not_found => "no safe plan was found"
+    }
+
+    for row in @stuck {
+      text.add("; {row.name} in slot {row.slot} is still needed for {row.input}")
+    }
+
+    if not @waiting.is_empty() {
+      text.add("; there's no room for {@waiting.map(rule => rule.name).join(", ")}")
+    }
+
+    "{text}; a capacity of {@enough_capacity} would do"
+  }
+}

@@ -1,0 +1,91 @@
+// Finds a safe order for the insertions and deletions, with no thought for slots.
+//
+// With enough room there's always one. Insert the wanted rules from the top down: when a new rule
+// wins an input, the wanted rules above it are all there, so that's the input's new outcome. Then
+// delete the others from the bottom up: an input that's let go falls only to wanted rules.
+import ../model/rules { Row, Step, Table }
+import ../model/versions { Versions }
+import ./alignment { Entry, align }
+import ./layout { Edit }
+
+// An order that's being worked out. The table is the one that the edits lead to, but a row's slot
+// in it is its position among the entries.
+pub type Draft {
+  capacity: Int,
+  entries: List<Entry>,
+  pub readonly table: Table<Int>,
+  pub readonly edits: List<Edit>,
+}
+
+// Goes as far as it can from `start` toward the wanted rules.
+pub fn order(versions: Versions<Int>, start: Table<Int>, capacity: Int) -> Draft {
+  var draft = Draft(align(start, versions.wanted), capacity)
+
+  // Even if there's room without them, these deletions open slots and so save moves.
+  for entry in reverse draft.leaving() { _ = draft.try_flip(versions, entry) }
+  if draft.has_room_for_the_rest() { draft.finish() }
+  draft
+}
+
+fn Draft.new(take entries: List<Entry>, capacity: Int) -> Draft {
+  var table = Table<Int>.packed([])
+  for at, entry in entries {
+    if entry.slot is not none {
+      table.apply(Step { slot: at, before: none, after: entry.rule })
+    }
+  }
+
+  Draft { capacity, entries, table, edits: [] }
+}
+
+pub fn Draft.is_finished(self) -> Bool { @leaving().is_empty() and @arriving().is_empty() }
+
+// The rows that couldn't be deleted, each with an input that would have strayed.
+pub fn Draft.stuck(self, versions: Versions<Int>) -> List<(Entry, List<Int>)> {
+  @leaving()
+    .filter_map(entry => (@entries[entry], try versions.stray_after(@table, @flip_step(entry))))
+}
+
+// The wanted rules that weren't in the table, and that there was no room for.
+pub fn Draft.waiting(self) -> List<Entry> { @arriving().map(entry => @entries[entry]) }
+
+fn Draft.is_present(self, entry: Int) -> Bool { @table.get(entry) is not none }
+
+fn Draft.is_wanted(self, entry: Int) -> Bool { @entries[entry].position is not none }
+
+fn Draft.leaving(self) -> List<Int> {
+  @table.rows.map(row => Int(row.slot)).filter(entry => not @is_wanted(entry))
+}
+
+fn Draft.arriving(self) -> List<Int> {
+  List
+    .filled_by(@entries.size, entry => entry)
+    .filter(entry => @is_wanted(entry) and not @is_present(entry))
+}
+
+fn Draft.has_room_for_the_rest(self) -> Bool { @table.rows.size + @arriving().size <= @capacity }
+
+fn Draft.finish(edit self) {
+  for entry in @arriving() { @flip(entry) }
+  for entry in reverse @leaving() { @flip(entry) }
+}
+
+// The step that inserts an entry if it's absent, and deletes it if it's present.
+fn Draft.flip_step(self, entry: Int) -> Step<Int> {
+  insert = Step { slot: entry, before: none, after: @entries[entry].rule }
+  if @is_present(entry) { insert.inverse() } else { insert }
+}
+
+fn Draft.flip(edit self, entry: Int) {
+  step = @flip_step(entry)
+  at = @table.count_above(entry)
+  @edits.push(if step.after is some(rule) { :insert(at, rule) } else { :delete(at) })
+  @table.apply(step)
+}
+
+// Flips an entry if that's safe, and otherwise returns an input that would stray.
+fn Draft.try_flip(edit self, versions: Versions<Int>, entry: Int) -> List<Int>? {
+  stray = versions.stray_after(@table, @flip_step(entry))
+  if stray is none { @flip(entry) }
+  stray
+}

@@ -1,0 +1,71 @@
+// Worked cases, which use the package as a caller would.
+import liverules { Blocked, Device, Invalid, Row, Rule, Table, Values, plan }
+
+type Action = drop | blue | green
+
+fn rule(name: Str, low: Int, high: Int, outcome: Action) -> Rule<Action> {
+  Rule(name, [Values.between(low, high)], outcome)
+}
+
+fn device_of(capacity: Size) -> Device<Action> {
+  Device { capacity, fields: [Values.between(0, 65_535)], unmatched: :drop }
+}
+
+fn web() -> Rule<Action> { rule("web", 80, 80, :blue) }
+fn new_web() -> Rule<Action> { rule("new web", 80, 80, :green) }
+fn mail() -> Rule<Action> { rule("mail", 25, 25, :blue) }
+
+test "a table that's already right needs no writes" {
+  expect plan(Table.packed([web(), mail()]), [web(), mail()], device_of(2)).is_empty()
+  expect plan(Table<Action>.packed([]), [], device_of(0)).is_empty()
+}
+
+test "a changed rule goes in before the old one goes out" {
+  expect "{plan(Table.packed([web()]), [new_web()], device_of(2))}"
+    == "[insert new web at 1, delete web at 0]"
+}
+
+test "a full table first drops a row that it can do without" {
+  expect "{plan(Table.packed([web()]), [mail()], device_of(1))}"
+    == "[delete web at 0, insert mail at 0]"
+}
+
+test "a full table names the rows that block a change" {
+  _ = plan(
+    Table.packed([mail(), web()]),
+    [mail(), new_web()],
+    device_of(2),
+  ) catch Blocked(blocked) {
+    expect "{blocked}"
+      == "no safe plan was found; web in slot 1 is still needed for [80]; there's no room for new web; a capacity of 3 would do"
+    expect blocked.waiting.map(rule => rule.position) == [1]
+    return
+  }
+
+  expect false
+}
+
+test "rules that don't fit are named" {
+  _ = plan(Table.packed([mail()]), [mail(), web()], device_of(1)) catch Blocked(blocked) {
+    expect "{blocked}"
+      == "the wanted rules don't fit; there's no room for web; a capacity of 2 would do"
+    return
+  }
+
+  expect false
+}
+
+test "a service's slot numbers can go far beyond its capacity" {
+  current = Table.of([Row { slot: 100, rule: web() }, Row { slot: 200, rule: mail() }])
+  device = Device { ..device_of(3), first_slot: 1, last_slot: 32_766 }
+  ssh = rule("ssh", 22, 22, :blue)
+  expect "{plan(current, [web(), ssh, mail()], device)}" == "[insert ssh at 150]"
+}
+
+test "a huge capacity costs nothing" {
+  expect plan(Table.packed([web()]), [web(), mail()], device_of(1 << 56)).size == 1
+}
+
+test "a table that the device couldn't hold is refused" {
+  expect plan(Table.packed([web(), mail()]), [web()], device_of(1)) fails Invalid.over_capacity(2)
+}

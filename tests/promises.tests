@@ -1,0 +1,112 @@
+// Plays plans on a plain array of slots, and tries every input after every step.
+import liverules { Blocked, Device, Row, Step, Table, plan, undo }
+import random
+import ./small { Sketch }
+
+// `slots` has the current rules. The capacity may be less than the number of slots.
+data World { slots: List<Sketch?>, wanted: List<Sketch>, capacity: Size }
+
+const first_slot = 3
+
+fn World.current(self) -> List<Sketch> { @slots.filter_map(sketch => sketch) }
+
+fn World.plan(self) -> List<Step<Int>> {
+  var rows = List<Row<Int>>()
+  for at, held in reverse @slots {
+    if held is some(sketch) {
+      rows.push(Row { slot: first_slot + at, rule: sketch.rule() })
+    }
+  }
+
+  device = Device {
+    capacity: @capacity,
+    fields: small.fields(),
+    unmatched: small.unmatched,
+    first_slot,
+    last_slot: first_slot + @slots.size - 1,
+  }
+
+  plan(Table.of(rows), @wanted.map(sketch => sketch.rule()), device)
+}
+
+fn World.play(self, edit slots: List<Sketch?>, steps: [Step<Int>]) {
+  for step in steps {
+    expect slots[step.slot - first_slot] == step.before.map(small.sketch_of)
+    expect (step.before is none) != (step.after is none)
+    slots[step.slot - first_slot] = step.after.map(small.sketch_of)
+    now = slots.filter_map(sketch => sketch)
+    expect now.size <= @capacity
+    expect small.strays(now, @current(), @wanted).is_empty()
+  }
+}
+
+fn World.expect_safe(self, steps: [Step<Int>]) {
+  for done in 0..=steps.size {
+    var slots = copy @slots
+    @play(edit slots, steps[..done])
+    if done == steps.size { expect slots.filter_map(sketch => sketch) == @wanted }
+    @play(edit slots, undo(steps[..done]))
+    expect slots == @slots
+  }
+}
+
+fn World.grown_to(self, capacity: Size) -> World {
+  var slots = copy @slots
+  slots.grow_to(max(capacity, slots.size), none)
+  World { ..self, slots, capacity }
+}
+
+// Returns why there was no plan, if there was none.
+fn World.expect_promises(self) -> Blocked? {
+  steps = @plan() catch Blocked(blocked) {
+    expect @capacity < blocked.enough_capacity <= @current().size + @wanted.size
+    expect not blocked.waiting.is_empty()
+    expect blocked.stuck.is_empty() == (@wanted.size > @capacity)
+    for rule in blocked.waiting { expect @wanted[rule.position].rule().name == rule.name }
+    for row in blocked.stuck {
+      sketch = @slots[row.slot - first_slot] else panic("an empty slot was blamed")
+      expect sketch.rule().name == row.name and sketch.rule().pattern.matches(row.input)
+    }
+
+    roomier = @grown_to(blocked.enough_capacity)
+    roomier.expect_safe(roomier.plan())
+    return blocked
+  }
+
+  @expect_safe(steps)
+  none
+}
+
+fn random_sketch(edit rng: random.Rng) -> Sketch {
+  Sketch { first: rng.between(1, 7), second: rng.between(1, 7), outcome: rng.below(4) }
+}
+
+// A table that's full or nearly so, and wanted rules that are a mix of its own and new ones.
+fn random_world(seed: Int, most_rows: Int) -> World {
+  var rng = random.new(seed)
+  current = List.filled_by(rng.between(1, most_rows), _ => random_sketch(edit rng))
+  var wanted = current.map(sketch => if rng.chance(0.4) { random_sketch(edit rng) } else { sketch })
+  if rng.chance(0.4) { rng.shuffle(edit wanted) }
+  if rng.chance(0.2) { _ = wanted.remove(rng.below(wanted.size)) }
+  if rng.chance(0.2) {
+    wanted.insert(rng.below(wanted.size + 1), random_sketch(edit rng))
+  }
+
+  capacity = current.size + rng.below(3)
+  var slots = current.map(sketch => some(sketch))
+  slot_count = capacity + if rng.chance(0.3) { 3 } else { 0 }
+  while slots.size < slot_count { slots.insert(rng.below(slots.size + 1), none) }
+  World { slots, wanted, capacity }
+}
+
+test "with room for both versions there's always a plan" (
+  slots: List<Sketch?>,
+  wanted: List<Sketch>,
+) {
+  world = World { slots: slots.first_items(10), wanted: wanted.first_items(8), capacity: 0 }
+  expect world.grown_to(world.current().size + world.wanted.size).expect_promises() is none
+}
+
+test "a crowded table gets a safe plan, or a true account of what blocked it" {
+  for seed in 0..1500 { _ = random_world(seed, 8).expect_promises() }
+}

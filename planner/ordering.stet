@@ -3,6 +3,8 @@
 // With enough room there's always one. Insert the wanted rules from the top down: when a new rule
 // wins an input, the wanted rules above it are all there, so that's the input's new outcome. Then
 // delete the others from the bottom up: an input that's let go falls only to wanted rules.
+part trades
+
 import ../model/rules { Row, Step, Table }
 import ../model/versions { Versions }
 import ./alignment { Entry, align }
@@ -15,6 +17,9 @@ pub type Draft {
   entries: List<Entry>,
   pub readonly table: Table<Int>,
   pub readonly edits: List<Edit>,
+
+  // The entry that each edit inserted or deleted.
+  history: List<Int>,
 }
 
 // Goes as far as it can from `start` toward the wanted rules.
@@ -23,6 +28,7 @@ pub fn order(versions: Versions<Int>, start: Table<Int>, capacity: Int) -> Draft
 
   // Even if there's room without them, these deletions open slots and so save moves.
   for entry in reverse draft.leaving() { _ = draft.try_flip(versions, entry) }
+  draft.trade_for_room(versions)
   if draft.has_room_for_the_rest() { draft.finish() }
   draft
 }
@@ -35,7 +41,7 @@ fn Draft.new(take entries: List<Entry>, capacity: Int) -> Draft {
     }
   }
 
-  Draft { capacity, entries, table, edits: [] }
+  Draft { capacity, entries, table, edits: [], history: [] }
 }
 
 pub fn Draft.is_finished(self) -> Bool { @leaving().is_empty() and @arriving().is_empty() }
@@ -63,7 +69,9 @@ fn Draft.arriving(self) -> List<Int> {
     .filter(entry => @is_wanted(entry) and not @is_present(entry))
 }
 
-fn Draft.has_room_for_the_rest(self) -> Bool { @table.rows.size + @arriving().size <= @capacity }
+fn Draft.has_room_for_the_rest(self) -> Bool {
+  @entries.count(entry => entry.position is not none) + @leaving().size <= @capacity
+}
 
 fn Draft.finish(edit self) {
   for entry in @arriving() { @flip(entry) }
@@ -80,6 +88,7 @@ fn Draft.flip(edit self, entry: Int) {
   step = @flip_step(entry)
   at = @table.count_above(entry)
   @edits.push(if step.after is some(rule) { :insert(at, rule) } else { :delete(at) })
+  @history.push(entry)
   @table.apply(step)
 }
 

@@ -1,0 +1,122 @@
+// Finds room when the new rules don't all fit beside the old ones, by making trades. A trade
+// inserts the few rules that one old row is waiting for, and then deletes the rows that this frees.
+part of ordering
+
+// What's known about trading a row away. It holds until an edit touches one of the inputs that got
+// in the way, so a row that's stuck isn't tried again and again.
+data Quote { price: Price = :at_least(0), obstacles: List<List<Int>> = [] }
+
+// A price is in spare rows. A losing trade frees fewer rows than it needs.
+type Price = at_least(Int) | losing(needs: Int, frees: Int)
+
+// Trades until the remaining rules fit, or until no trade does.
+fn Draft.trade_for_room(edit self, versions: Versions<Int>) {
+  var quotes = Map.of(@leaving(), entry => (entry, Quote {}))
+  while not @has_room_for_the_rest() {
+    entry = @best_offer(quotes) else return
+    price = quotes[entry].price
+    start = @history.size
+
+    // The allowance doubles, so that a dear trade is only worked out once the cheap ones are gone.
+    allowance = match price {
+      :at_least(least) => min(max(least, 2 * least - 2), @room())
+      :losing(_, _) => @room()
+    }
+
+    var obstacles = List<List<Int>>()
+    needs = @free_a_row(versions, entry, allowance, edit obstacles) else {
+      @take_back_to(start)
+      quotes[entry] = Quote { price: :at_least(allowance + 1), obstacles }
+      continue
+    }
+
+    for other, quote in quotes {
+      if @is_present(other) and @has_touched(quote, start) { _ = @try_flip(versions, other) }
+    }
+
+    // A loss may leave too little room for other trades, so it waits until they're done.
+    frees = @history.size - start - needs
+    if frees < needs and price is :at_least(_) and not @has_room_for_the_rest() {
+      @take_back_to(start)
+      quotes[entry] = Quote { price: :losing(needs, frees), obstacles }
+      continue
+    }
+
+    quotes[entry] = Quote {}
+    quotes.retain((other, _) => @is_present(other))
+    for _, edit quote in quotes {
+      if @has_touched(quote, start) { quote = Quote {} }
+    }
+  }
+}
+
+// The cheapest trade comes first, and the topmost of those, so that the empty slots travel down the
+// table once. Of the losing ones, the one that frees most leaves the most room for the rest.
+fn Draft.best_offer(self, quotes: Map<Int, Quote>) -> Int? {
+  var best: (Bool, Int, Int)? = none
+  for entry, quote in quotes {
+    (needs, rank) = match quote.price {
+      :at_least(least) => (least, (false, least, entry))
+      :losing(needs, frees) => (needs, (true, -frees, entry))
+    }
+
+    if needs <= @room() and (best is none or (best is some(lowest) and rank < lowest)) {
+      best = rank
+    }
+  }
+
+  best.map(rank => rank.2)
+}
+
+// Works toward deleting `entry`, and stops once that row, or one that's in its way, is deleted.
+// Returns how many insertions that took, or none if it would take more than the allowance.
+fn Draft.free_a_row(
+  edit self,
+  versions: Versions<Int>,
+  entry: Int,
+  allowance: Int,
+  edit obstacles: List<List<Int>>,
+) -> Int? {
+  var goals: List<Int> = [entry], insertions = 0
+  while goals.last() is some(goal) {
+    if @try_flip(versions, goal) is some(stray) {
+      blocker = @blocker(stray, goal)
+      obstacles.push(stray)
+      insertions += Int(@is_wanted(blocker))
+      if insertions > allowance { return none }
+      goals.push(blocker)
+    } else if @is_wanted(goal) {
+      _ = goals.pop()
+    } else {
+      break
+    }
+  }
+
+  insertions
+}
+
+// The first entry that keeps an input from its new outcome: a wanted rule that's still to come, or
+// an old row that's still to go.
+fn Draft.blocker(self, stray: [Int], goal: Int) -> Int {
+  for at, entry in @entries {
+    if at != goal and entry.rule.pattern.matches(stray) and @is_present(at) != @is_wanted(at) {
+      return at
+    }
+  }
+
+  panic("an input only strays while one of its rows is unfinished")
+}
+
+// Whether the edits from `start` on may have cleared one of the quote's obstacles.
+fn Draft.has_touched(self, quote: Quote, start: Int) -> Bool {
+  @history[start..].any(
+    entry => quote.obstacles.any(input => @entries[entry].rule.pattern.matches(input))
+  )
+}
+
+fn Draft.take_back_to(edit self, start: Int) {
+  for entry in reverse @history.split_off(start) { @table.apply(@flip_step(entry)) }
+  @edits.truncate(start)
+}
+
+fn Draft.room(self) -> Int { @capacity - @table.rows.size }

@@ -20,6 +20,9 @@ pub type Draft {
 
   // The entry that each edit inserted or deleted.
   history: List<Int>,
+
+  // Wanted rules that have been taken out for a while, to use their room.
+  borrowed: Set<Int> = Set(),
 }
 
 // Goes as far as it can from `start` toward the wanted rules.
@@ -28,9 +31,15 @@ pub fn order(versions: Versions<Int>, start: Table<Int>, capacity: Int) -> Draft
 
   // Even if there's room without them, these deletions open slots and so save moves.
   for entry in reverse draft.leaving() { _ = draft.try_flip(versions, entry) }
-  draft.trade_for_room(versions)
-  if draft.has_room_for_the_rest() { draft.finish() }
-  draft
+  loop {
+    draft.trade_for_room(versions)
+    if draft.has_room_for_the_rest() {
+      draft.finish()
+      return draft
+    }
+
+    if not draft.borrow_room(versions) { return draft }
+  }
 }
 
 fn Draft.new(take entries: List<Entry>, capacity: Int) -> Draft {
@@ -48,12 +57,22 @@ pub fn Draft.is_finished(self) -> Bool { @leaving().is_empty() and @arriving().i
 
 // The rows that couldn't be deleted, each with an input that would have strayed.
 pub fn Draft.stuck(self, versions: Versions<Int>) -> List<(Entry, List<Int>)> {
-  @leaving()
-    .filter_map(entry => (@entries[entry], try versions.stray_after(@table, @flip_step(entry))))
+  var stuck = List<(Entry, List<Int>)>()
+  for entry in @leaving() {
+    stray =
+      versions.stray_after(@table, @flip_step(entry)) else panic("a row that could go was left")
+    stuck.push((@entries[entry], stray))
+  }
+
+  stuck
 }
 
-// The wanted rules that weren't in the table, and that there was no room for.
-pub fn Draft.waiting(self) -> List<Entry> { @arriving().map(entry => @entries[entry]) }
+// The wanted rules that there was no room for. Borrowed ones only count if there are no others.
+pub fn Draft.waiting(self) -> List<Entry> {
+  absent = @arriving().map(entry => @entries[entry])
+  new = absent.filter(entry => entry.slot is none)
+  if new.is_empty() { absent } else { new }
+}
 
 fn Draft.is_present(self, entry: Int) -> Bool { @table.get(entry) is not none }
 
@@ -71,6 +90,19 @@ fn Draft.arriving(self) -> List<Int> {
 
 fn Draft.has_room_for_the_rest(self) -> Bool {
   @entries.count(entry => entry.position is not none) + @leaving().size <= @capacity
+}
+
+// Deletes wanted rules that the table can do without for now, and says whether there were any. Each
+// call takes as many as all the earlier ones, so there are few calls. No rule is borrowed twice.
+fn Draft.borrow_room(edit self, versions: Versions<Int>) -> Bool {
+  before = @borrowed.size
+  for entry in 0..@entries.size {
+    if @borrowed.size > 2 * before { break }
+    if not @is_wanted(entry) or not @is_present(entry) or @borrowed.has(entry) { continue }
+    if @try_flip(versions, entry) is none { @borrowed.add(entry) }
+  }
+
+  @borrowed.size > before
 }
 
 fn Draft.finish(edit self) {

@@ -55,3 +55,10 @@ test "a trade that loses room waits for one that needs that room" {
   wanted = [rule(0, 0, 2), rule(1, 1, 2)].list() + halves(2, false)
   expect can_order(current, wanted, 2)
 }
+
+test "a full table borrows the room of a rule that changes nothing" {
+  others = List.filled_by(40, n => rule(100 + n, 100 + n, 1))
+  (shadowed, needed) = (rule(100, 101, 3), rule(500, 501, 3))
+  expect can_order(others + [shadowed, rule(0, 0, 1)], others + [shadowed, rule(0, 0, 2)], 0)
+  expect not can_order(others + [needed, rule(0, 0, 1)], others + [needed, rule(0, 0, 2)], 0)
+}

@@ -31,10 +31,14 @@ pub type WaitingRule = blocked.WaitingRule
 
 // Returns the writes that turn `current` into the wanted rules, to be made one at a time and in
 // order.
+//
+// If the usual ways of finding room fail, it searches. Each write that the search tries uses up as
+// much of `search_effort` as the table's capacity.
 pub fn plan<Outcome: Key + Copy + Owned>(
   current: Table<Outcome>,
   wanted: [Rule<Outcome>],
   device: Device<Outcome>,
+  search_effort: Size = 2_000_000,
 ) -> List<Step<Outcome>> fails Invalid | Blocked {
   claim if succeeds { replay.is_safe_plan(current.rows, wanted, device, result) }
 
@@ -43,7 +47,7 @@ pub fn plan<Outcome: Key + Copy + Owned>(
   numbered = numbering.device(device)
   versions =
     replay.versions_of(numbering.table(current), wanted.map(rule => numbering.rule(rule)), numbered)
-  steps = planner.propose(versions, numbered).map(step => numbering.restore(step))
+  steps = planner.propose(versions, numbered, search_effort).map(step => numbering.restore(step))
 
   replay.check(current, wanted, device, steps) catch e { panic("the planner made a bad plan: {e}") }
   steps

@@ -16,8 +16,10 @@ pub data Blocked {
 pub type Reason =
   // The wanted rules don't fit, even on their own.
   | too_many_rules
-  // No plan was found, but there may be one.
-  | not_found
+  // No plan that's made of the current and the wanted rules is safe.
+  | impossible
+  // The search used up its effort, so there may be a plan that it didn't find.
+  | gave_up
 
 // `slot` is in the current table. Without this row, `input` would have had a third outcome.
 pub data StuckRow { slot: Int, name: Text, input: List<Int> }
@@ -29,7 +31,8 @@ pub Blocked is Shown {
   fn text(self) -> Text {
     var text: Text = match @reason {
       :too_many_rules => "the wanted rules don't fit"
-      :not_found => "no safe plan was found"
+      :impossible => "there's no safe plan"
+      :gave_up => "no safe plan was found within the search effort"
     }
 
     for row in @stuck {

@@ -5,16 +5,25 @@ import ../model/versions { Versions }
 import ./blocked { Blocked, Reason, StuckRow, WaitingRule }
 import ./layout { Journal }
 import ./ordering { Draft, order }
+import ./search { search }
 
-pub fn propose(versions: Versions<Int>, device: Device<Int>) -> List<Step<Int>> fails Blocked {
+pub fn propose(versions: Versions<Int>, device: Device<Int>, effort: Int) -> List<Step<Int>>
+    fails Blocked {
   capacity = device.max_rows()
   if versions.wanted.rows.size > capacity { fail overflow(versions, capacity) }
 
   draft = order(versions, versions.current, capacity)
-  if not draft.is_finished() { fail blockage(versions, draft, capacity, :not_found) }
+  var edits = copy draft.edits
+  if not draft.is_finished() {
+    match search(versions, draft.table, capacity, effort) {
+      :found(rest) => edits.extend(rest)
+      :impossible => fail blockage(versions, draft, capacity, :impossible)
+      :gave_up => fail blockage(versions, draft, capacity, :gave_up)
+    }
+  }
 
   var journal = Journal { table: versions.current }
-  journal.carry_out(draft.edits, device)
+  journal.carry_out(edits, device)
   journal.steps
 }
 

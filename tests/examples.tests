@@ -37,7 +37,7 @@ test "a full table names the rows that block a change" {
     device_of(2),
   ) catch Blocked(blocked) {
     expect "{blocked}"
-      == "no safe plan was found; web in slot 1 is still needed for [80]; there's no room for new web; a capacity of 3 would do"
+      == "there's no safe plan; web in slot 1 is still needed for [80]; there's no room for new web; a capacity of 3 would do"
     expect blocked.waiting.map(rule => rule.position) == [1]
     return
   }
@@ -68,4 +68,11 @@ test "a huge capacity costs nothing" {
 
 test "a table that the device couldn't hold is refused" {
   expect plan(Table.packed([web(), mail()]), [web()], device_of(1)) fails Invalid.over_capacity(2)
+}
+
+test "a search that was cut short doesn't say that there's no plan" {
+  expect plan(Table.packed([web()]), [new_web()], device_of(1), search_effort: 0) fails Blocked {
+    reason: :gave_up,
+    ..,
+  }
 }

@@ -10,7 +10,7 @@ const first_slot = 3
 
 fn World.current(self) -> List<Sketch> { @slots.filter_map(sketch => sketch) }
 
-fn World.plan(self) -> List<Step<Int>> {
+fn World.plan(self, effort: Size = 20_000) -> List<Step<Int>> {
   var rows = List<Row<Int>>()
   for at, held in reverse @slots {
     if held is some(sketch) {
@@ -26,7 +26,7 @@ fn World.plan(self) -> List<Step<Int>> {
     last_slot: first_slot + @slots.size - 1,
   }
 
-  plan(Table.of(rows), @wanted.map(sketch => sketch.rule()), device)
+  plan(Table.of(rows), @wanted.map(sketch => sketch.rule()), device, effort)
 }
 
 fn World.play(self, edit slots: List<Sketch?>, steps: [Step<Int>]) {
@@ -77,8 +77,10 @@ fn World.expect_promises(self) -> Blocked? {
   none
 }
 
+// Most rules are narrow, since a wide one hides those below it and so makes planning easy.
 fn random_sketch(edit rng: random.Rng) -> Sketch {
-  Sketch { first: rng.between(1, 7), second: rng.between(1, 7), outcome: rng.below(4) }
+  sets = [1, 2, 4, 1, 2, 4, 3, 5, 6, 7]
+  Sketch { first: sets[rng.below(10)], second: rng.between(1, 7), outcome: rng.below(4) }
 }
 
 // A table that's full or nearly so, and wanted rules that are a mix of its own and new ones.
@@ -109,4 +111,53 @@ test "with room for both versions there's always a plan" (
 
 test "a crowded table gets a safe plan, or a true account of what blocked it" {
   for seed in 0..1500 { _ = random_world(seed, 8).expect_promises() }
+}
+
+// Tries every write of a current or a wanted rule to every slot, from every table that's reached.
+fn World.has_a_plan(self) -> Bool {
+  current = @current()
+  choices = Set.of(current + @wanted).keys().map(sketch => some(sketch))
+  var seen = Set.of([@slots]), to_visit: List<List<Sketch?>> = [@slots]
+  while to_visit.pop() is some(slots) {
+    if slots.filter_map(sketch => sketch) == @wanted { return true }
+    for at, held in slots {
+      for choice in if held is none { choices } else { [none] } {
+        var next = copy slots
+        next[at] = choice
+        now = next.filter_map(sketch => sketch)
+        if now.size <= @capacity
+            and not seen.has(next)
+            and small.strays(now, current, @wanted).is_empty() {
+          seen.add(next)
+          to_visit.push(next)
+        }
+      }
+    }
+  }
+
+  false
+}
+
+test "a small table is only called impossible if trying every write finds no plan" {
+  var impossible = 0
+  for seed in 0..3000 {
+    world = random_world(seed, 4)
+    blocked = world.expect_promises() else continue
+    if blocked.reason is :too_many_rules { continue }
+    expect blocked.reason is :impossible and not world.has_a_plan()
+    impossible += 1
+  }
+
+  // The worlds have to include blocked ones, or this would show nothing.
+  expect impossible > 50
+}
+
+test "the search finds plans that trading misses" {
+  var rescued = 0
+  for seed in 0..3000 {
+    world = random_world(seed, 6)
+    _ = world.plan(effort: 0) catch Blocked(_) { rescued += Int(world.expect_promises() is none) }
+  }
+
+  expect rescued > 0
 }

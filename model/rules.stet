@@ -31,6 +31,12 @@ pub fn Step.inverse<Outcome: Copy + Owned>(self) -> Step<Outcome> {
   Step { slot: @slot, before: @after, after: @before }
 }
 
+// Whether the rule that goes or the one that comes matches this input.
+pub fn Step.touches(self, input: [Int]) -> Bool {
+  (@before is some(rule) and rule.pattern.matches(input))
+    or (@after is some(rule) and rule.pattern.matches(input))
+}
+
 // The rows are in order of their slots, and the first that matches an input gives its outcome.
 pub type Table<Outcome: Owned> { pub readonly rows: List<Row<Outcome>> }
   claim every i in 0..@rows.size {

@@ -26,10 +26,12 @@ pub fn Journal.move(edit self, from: Size, to: Size) {
   @write(from, none)
 }
 
-// The edits mustn't take the table over the device's `max_rows`.
-pub fn Journal.carry_out(edit self, edits: [Edit], device: Device<Int>) {
+// The edits mustn't take the table over the device's `max_rows`. This stops early if the journal
+// grows past `limit` steps, for a caller that already has a plan of that length.
+pub fn Journal.carry_out(edit self, edits: [Edit], device: Device<Int>, limit: Int? = none) {
   var reserved = Deque<Int>()
   for done, change in edits {
+    if limit is some(most) and @steps.size > most { return }
     match change {
       :insert(_, rule) => {
         if reserved.is_empty() { reserved = @make_room(edits[done..], device) }

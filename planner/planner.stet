@@ -3,6 +3,7 @@ import ../model/device { Device }
 import ../model/rules { Step }
 import ../model/versions { Versions }
 import ./blocked { Blocked, Reason, StuckRow, WaitingRule }
+import ./direct { write_directly }
 import ./layout { Journal }
 import ./ordering { Draft, order }
 import ./search { search }
@@ -12,9 +13,11 @@ pub fn propose(versions: Versions<Int>, device: Device<Int>, effort: Int) -> Lis
   capacity = device.max_rows()
   if versions.wanted.rows.size > capacity { fail overflow(versions, capacity) }
 
+  direct = direct_plan(versions, device)
   draft = order(versions, versions.current, capacity)
   var edits = copy draft.edits
   if not draft.is_finished() {
+    if direct is some(steps) { return steps }
     match search(versions, draft.table, capacity, effort) {
       :found(rest) => edits.extend(rest)
       :impossible => fail blockage(versions, draft, capacity, :impossible)
@@ -22,8 +25,17 @@ pub fn propose(versions: Versions<Int>, device: Device<Int>, effort: Int) -> Lis
     }
   }
 
-  var journal = Journal { table: versions.current }
-  journal.carry_out(edits, device)
+  var shifting = Journal { table: versions.current }
+  shifting.carry_out(edits, device, limit: direct?.size)
+  if direct is some(steps) and steps.size < shifting.steps.size { steps } else { shifting.steps }
+}
+
+// Writes what it can directly, and shifts rows for the rest.
+fn direct_plan(versions: Versions<Int>, device: Device<Int>) -> List<Step<Int>>? {
+  var journal = write_directly(versions, device)
+  rest = order(versions, journal.table, device.max_rows())
+  if not rest.is_finished() { return none }
+  journal.carry_out(rest.edits, device)
   journal.steps
 }
 

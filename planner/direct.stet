@@ -2,7 +2,7 @@
 // in a spare slot. That takes a few writes where shifting could take two for each row of the table.
 // It may get stuck, but it only makes safe writes, so an ordering can go on from where it stops.
 import ../model/device { Device }
-import ../model/rules { Row, Step, Table }
+import ../model/rules { Row, Rule, Step, Table }
 import ../model/versions { Versions }
 import ./alignment { align }
 import ./layout { Journal }
@@ -22,9 +22,9 @@ type Writer {
   // Slots that may differ from the goal, and are worth a try.
   due: Deque<Int> = Deque(),
 
-  // Slots whose next write has to wait, each with the input that it would make stray, or with none
-  // if it's waiting for the table to have fewer rows.
-  held_up: Map<Int, List<Int>?> = Map(),
+  // Slots whose next write has to wait, each with the inputs that would stray. There are none if
+  // it's only waiting for the table to have fewer rows.
+  held_up: Map<Int, List<List<Int>>> = Map(),
 
   // A slot is only cleared by force once, so that this ends.
   cleared: Set<Int> = Set(),
@@ -32,7 +32,7 @@ type Writer {
 
 pub fn write_directly(versions: Versions<Int>, device: Device<Int>) -> Journal {
   var writer = Writer {
-    journal: Journal { table: versions.current },
+    journal: Journal { table: versions.current, can_replace: device.can_replace },
     device,
     goal: goal_of(versions, device),
   }
@@ -73,24 +73,34 @@ fn goal_of(versions: Versions<Int>, device: Device<Int>) -> Table<Int> {
 // Makes the slot's next write toward the goal, if that's safe.
 fn Writer.advance(edit self, versions: Versions<Int>, slot: Int) {
   before = @journal.table.get(slot)
-  if before == @goal.get(slot) { return }
+  goal = @goal.get(slot)
+  if before == goal { return }
 
-  step = Step { slot, before, after: if before is none { @goal.get(slot) } else { none } }
-  if before is none and @is_full() {
-    @held_up[slot] = none
-  } else if versions.stray_after(@journal.table, step) is some(stray) {
-    @held_up[slot] = stray
-  } else {
-    @journal.write(slot, step.after)
-    @wake(step)
+  var choices = List<Step<Int>>()
+  can_fill = if before is none { not @is_full() } else { @device.can_replace }
+  if goal is not none and can_fill { choices.push(Step { slot, before, after: goal }) }
+  if before is not none { choices.push(Step { slot, before, after: none }) }
+
+  var obstacles = List<List<Int>>()
+  for step in choices {
+    stray = versions.stray_after(@journal.table, step) else return @write(step)
+    obstacles.push(stray)
   }
+
+  @held_up[slot] = obstacles
 }
 
-// Makes due whatever a step may have freed, starting with its own slot.
-fn Writer.wake(edit self, step: Step<Int>) {
+// Makes a write, and makes due whatever it may have freed, starting with its own slot.
+fn Writer.write(edit self, step: Step<Int>) {
+  @journal.write(step.slot, step.after)
   var woken = List<Int>()
-  for slot, obstacle in @held_up {
-    is_freed = if obstacle is some(input) { step.touches(input) } else { not @is_full() }
+  for slot, obstacles in @held_up {
+    is_freed = if obstacles.is_empty() {
+      not @is_full()
+    } else {
+      obstacles.any(input => step.touches(input))
+    }
+
     if is_freed or slot == step.slot { woken.push(slot) }
   }
 
@@ -122,9 +132,11 @@ fn Writer.clear(edit self, slot: Int) {
   chains = [1, -1].filter_map(direction => @chain_from(slot, direction))
   chain = copy (chains.min_by(chain => chain.size) else return)
 
-  start = @journal.steps.size
-  for link in reverse 1..chain.size { @journal.move(chain[link - 1], chain[link]) }
-  for step in copy @journal.steps[start..] { @wake(step) }
+  for link in reverse 1..chain.size {
+    rule = copy @rule_in(chain[link - 1])
+    @write(Step { slot: chain[link], before: none, after: rule })
+    @write(Step { slot: chain[link - 1], before: rule, after: none })
+  }
 }
 
 // Returns slots from this one to a spare one, where each row is to move into the next. A row can
@@ -133,7 +145,7 @@ fn Writer.chain_from(self, start: Int, direction: Int) -> List<Int>? {
   var chain: List<Int> = [start], slot = start + direction
   while @device.has_slot(slot) {
     if @journal.table.get(slot) is some(rule) {
-      moving = @journal.table.get(chain[chain.size - 1]) else panic("a chain is made of rows")
+      moving = @rule_in(chain[chain.size - 1])
       if rule.outcome != moving.outcome and rule.pattern.overlaps(moving.pattern) {
         chain.push(slot)
       }
@@ -145,4 +157,8 @@ fn Writer.chain_from(self, start: Int, direction: Int) -> List<Int>? {
   }
 
   none
+}
+
+fn Writer.rule_in(self, slot: Int) -> read Rule<Int> {
+  @journal.table.get(slot) else panic("only a slot with a row is in a chain")
 }

@@ -8,19 +8,29 @@ import ../model/rules { Rule, Step, Table }
 import ./placement
 
 // `at` counts the rows above, and isn't a slot.
-pub type Edit = insert(at: Size, rule: Rule<Int>) | delete(at: Size)
+pub type Edit =
+  | insert(at: Size, rule: Rule<Int>)
+  | delete(at: Size)
+  | replace(at: Size, rule: Rule<Int>)
 
 // A table, and the steps that have led to it.
-pub data Journal { table: Table<Int>, steps: List<Step<Int>> = [] }
+pub data Journal { table: Table<Int>, can_replace: Bool, steps: List<Step<Int>> = [] }
 
+// If the device can overwrite, two writes in a row to one slot become one. That only skips the
+// table that would have come between them, so it's always safe.
 pub fn Journal.write(edit self, slot: Size, rule: Rule<Int>?) {
-  step = Step { slot, before: @table.get(slot), after: rule }
+  var step = Step { slot, before: @table.get(slot), after: rule }
   @table.apply(step)
-  @steps.push(step)
+  if @can_replace and @steps.last() is some(last) and last.slot == slot {
+    step.before = last.before
+    _ = @steps.pop()
+  }
+
+  if step.before != step.after { @steps.push(step) }
 }
 
 // The copy comes first, so the rule is never missing.
-pub fn Journal.move(edit self, from: Size, to: Size) {
+fn Journal.move(edit self, from: Size, to: Size) {
   rule = @table.get(from) else panic("only a row that's there is moved")
   @write(to, rule)
   @write(from, none)
@@ -38,6 +48,7 @@ pub fn Journal.carry_out(edit self, edits: [Edit], device: Device<Int>, limit: I
         @write(reserved.pop_front() else panic("room was made for this row"), rule)
       }
       :delete(at) => @write(@table.rows[at].slot, none)
+      :replace(at, rule) => @write(@table.rows[at].slot, rule)
     }
   }
 }
@@ -87,6 +98,7 @@ fn tenants_during(table: Table<Int>, edits: [Edit], slot_count: Int) -> List<Ten
         positions.insert(at, position)
       }
       :delete(at) => _ = positions.remove(at)
+      :replace(_, _) => {}
     }
   }
 

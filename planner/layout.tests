@@ -25,7 +25,7 @@ test "the table passes through the edited lists, and no others" (
     lists.push(list)
   }
 
-  var journal = Journal { table: start }
+  var journal = Journal { table: start, can_replace: false }
   journal.carry_out(edits, device_of(8))
 
   var table = copy start, seen: List<List<Rule<Int>>> = [start.rules()]
@@ -43,16 +43,20 @@ test "the table passes through the edited lists, and no others" (
 }
 
 test "many insertions at the top shift each row only once" {
-  var journal = Journal { table: Table.packed(List.filled_by(50, named)) }
+  var journal = Journal { table: Table.packed(List.filled_by(50, named)), can_replace: false }
   journal.carry_out(List.filled_by(10, at => Edit.insert(at, named(100 + at))), device_of(60))
   expect journal.steps.size == 2 * 50 + 10
 }
 
-test "the shorter way to an empty slot is taken" {
-  var journal = Journal {
-    table: Table.of(List.filled_by(8, n => Row { slot: n + 1, rule: named(n) })),
-  }
-
+test "the shorter way to an empty slot is taken, and overwriting saves a write" {
+  can_replace = each(false, true)
+  table = Table.of(List.filled_by(8, n => Row { slot: n + 1, rule: named(n) }))
+  var journal = Journal { table, can_replace }
   journal.carry_out([Edit.insert(1, named(100))], device_of(10))
-  expect "{journal.steps}" == "[insert 0 at 0, delete 0 at 1, insert 100 at 1]"
+  expect "{journal.steps}"
+    == if can_replace {
+      "[insert 0 at 0, replace 0 with 100 at 1]"
+    } else {
+      "[insert 0 at 0, delete 0 at 1, insert 100 at 1]"
+    }
 }

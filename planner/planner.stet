@@ -18,14 +18,14 @@ pub fn propose(versions: Versions<Int>, device: Device<Int>, effort: Int) -> Lis
   var edits = copy draft.edits
   if not draft.is_finished() {
     if direct is some(steps) { return steps }
-    match search(versions, draft.table, capacity, effort) {
+    match search(versions, draft.table, device, effort) {
       :found(rest) => edits.extend(rest)
       :impossible => fail blockage(versions, draft, capacity, :impossible)
       :gave_up => fail blockage(versions, draft, capacity, :gave_up)
     }
   }
 
-  var shifting = Journal { table: versions.current }
+  var shifting = Journal { table: versions.current, can_replace: device.can_replace }
   shifting.carry_out(edits, device, limit: direct?.size)
   if direct is some(steps) and steps.size < shifting.steps.size { steps } else { shifting.steps }
 }

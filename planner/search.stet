@@ -2,6 +2,7 @@
 // reach. It can move a rule anywhere for a while, or bring an old one back. It finishes on small
 // tables, and so can tell that there's no plan at all.
 import diff
+import ../model/device { Device }
 import ../model/rules { Row, Rule, Step, Table }
 import ../model/versions { Versions }
 import ./layout { Edit }
@@ -25,7 +26,13 @@ type Search {
 
 // Every edit can be undone, so whatever the current table can reach, `start` can reach too. Trying
 // an edit uses up as much of the effort as the table has rows.
-pub fn search(versions: Versions<Int>, start: Table<Int>, capacity: Int, effort: Int) -> Verdict {
+pub fn search(
+  versions: Versions<Int>,
+  start: Table<Int>,
+  device: Device<Int>,
+  effort: Int,
+) -> Verdict {
+  capacity = device.max_rows()
   rules = Set.of(versions.wanted.rules() + versions.current.rules()).keys()
   numbers = Map.of_pairs(List.filled_by(rules.size, number => (rules[number], number)))
   var state = Search { rules, wanted: versions.wanted.rows.map(row => numbers[row.rule]) }
@@ -45,7 +52,15 @@ pub fn search(versions: Versions<Int>, start: Table<Int>, capacity: Int, effort:
       is_taken = table.get(slot) is not none
       if not is_taken and table.rows.size == capacity { continue }
 
-      for choice in if is_taken { choices[..1] } else { choices[1..] } {
+      allowed = if not is_taken {
+        choices[1..]
+      } else if device.can_replace {
+        choices[..]
+      } else {
+        choices[..1]
+      }
+
+      for choice in allowed {
         if tries_left == 0 { return :gave_up }
         tries_left -= 1
         state.try_write(versions, node, table, slot, choice)
@@ -73,7 +88,12 @@ fn Search.try_write(
   if choice is some(number) { list.insert(at, number) }
   if @seen.has(list) or versions.stray_after(table, step) is not none { return }
 
-  change: Edit = if step.after is some(rule) { :insert(at, rule) } else { :delete(at) }
+  change: Edit = match step.after {
+    none => :delete(at)
+    some(rule) if step.before is none => :insert(at, rule)
+    some(rule) => :replace(at, rule)
+  }
+
   @reach(Node { list, from: (node, change) })
 }
 

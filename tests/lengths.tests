@@ -12,8 +12,19 @@ fn ports() -> List<Rule<Int>> { List.filled_by(row_count, port => port_rule(port
 fn catch_all() -> Rule<Int> { Rule("the rest", [Values.between(0, 999)], 9) }
 
 // The table is packed, so its spare slots are all at the bottom.
-fn writes(current: [Rule<Int>], wanted: [Rule<Int>], spare: Size) -> Int {
-  device = Device { capacity: current.size + spare, fields: [Values.between(0, 999)], unmatched: 0 }
+fn writes(
+  current: [Rule<Int>],
+  wanted: [Rule<Int>],
+  spare: Size,
+  can_replace: Bool = false,
+) -> Int {
+  device = Device {
+    capacity: current.size + spare,
+    fields: [Values.between(0, 999)],
+    unmatched: 0,
+    can_replace,
+  }
+
   plan(Table.packed(current), wanted, device).size
 }
 
@@ -44,4 +55,12 @@ test "rules that all compete are shifted, and not pushed along for each change" 
   wanted =
     current.map(rule => if rule.outcome % 10 == 0 { Rule { ..rule, outcome: 2 } } else { rule })
   expect writes(current, wanted, row_count / 10) <= 2 * row_count + 2 * row_count / 10
+}
+
+test "overwriting changes a rule in one write, even in a full table" {
+  expect writes(ports(), with_change(ports(), 5), 0, can_replace: true) == 1
+}
+
+test "overwriting shifts each row in one write" {
+  expect writes(ports(), [port_rule(500)].list() + ports(), 1, can_replace: true) == row_count + 1
 }

@@ -4,7 +4,7 @@ import random
 import ./small { Sketch }
 
 // `slots` has the current rules. The capacity may be less than the number of slots.
-data World { slots: List<Sketch?>, wanted: List<Sketch>, capacity: Size }
+data World { slots: List<Sketch?>, wanted: List<Sketch>, capacity: Size, can_replace: Bool }
 
 const first_slot = 3
 
@@ -23,6 +23,7 @@ fn World.plan(self, effort: Size = 20_000) -> List<Step<Int>> {
     fields: small.fields(),
     unmatched: small.unmatched,
     first_slot,
+    can_replace: @can_replace,
     last_slot: first_slot + @slots.size - 1,
   }
 
@@ -32,7 +33,7 @@ fn World.plan(self, effort: Size = 20_000) -> List<Step<Int>> {
 fn World.play(self, edit slots: List<Sketch?>, steps: [Step<Int>]) {
   for step in steps {
     expect slots[step.slot - first_slot] == step.before.map(small.sketch_of)
-    expect (step.before is none) != (step.after is none)
+    expect step.before != step.after and (@can_replace or step.before is none or step.after is none)
     slots[step.slot - first_slot] = step.after.map(small.sketch_of)
     now = slots.filter_map(sketch => sketch)
     expect now.size <= @capacity
@@ -98,14 +99,21 @@ fn random_world(seed: Int, most_rows: Int) -> World {
   var slots = current.map(sketch => some(sketch))
   slot_count = capacity + if rng.chance(0.3) { 3 } else { 0 }
   while slots.size < slot_count { slots.insert(rng.below(slots.size + 1), none) }
-  World { slots, wanted, capacity }
+  World { slots, wanted, capacity, can_replace: rng.chance(0.3) }
 }
 
 test "with room for both versions there's always a plan" (
   slots: List<Sketch?>,
   wanted: List<Sketch>,
+  can_replace: Bool,
 ) {
-  world = World { slots: slots.first_items(10), wanted: wanted.first_items(8), capacity: 0 }
+  world = World {
+    slots: slots.first_items(10),
+    wanted: wanted.first_items(8),
+    capacity: 0,
+    can_replace,
+  }
+
   expect world.grown_to(world.current().size + world.wanted.size).expect_promises() is none
 }
 
@@ -116,12 +124,13 @@ test "a crowded table gets a safe plan, or a true account of what blocked it" {
 // Tries every write of a current or a wanted rule to every slot, from every table that's reached.
 fn World.has_a_plan(self) -> Bool {
   current = @current()
-  choices = Set.of(current + @wanted).keys().map(sketch => some(sketch))
+  choices = Set.of(current + @wanted).keys().map(sketch => some(sketch)) + [none]
   var seen = Set.of([@slots]), to_visit: List<List<Sketch?>> = [@slots]
   while to_visit.pop() is some(slots) {
     if slots.filter_map(sketch => sketch) == @wanted { return true }
     for at, held in slots {
-      for choice in if held is none { choices } else { [none] } {
+      for choice in choices {
+        if held is not none and choice is not none and not @can_replace { continue }
         var next = copy slots
         next[at] = choice
         now = next.filter_map(sketch => sketch)

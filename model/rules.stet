@@ -85,6 +85,13 @@ pub fn Table.winner(self, input: [Int]) -> read Row<Outcome>? {
   @rows.first_where(row => row.rule.pattern.matches(input))
 }
 
+// Just the rows that may match one of the pattern's inputs.
+pub fn Table.near<Outcome: Copy + Owned>(self, pattern: Pattern) -> Table<Outcome> {
+  claim identical(result.rows, @rows.filter(row => row.rule.pattern.overlaps(pattern)))
+
+  Table { rows: @rows.filter(row => row.rule.pattern.overlaps(pattern)) }
+}
+
 // The number of rows that come before this slot.
 pub fn Table.count_above(self, slot: Int) -> Int {
   claim 0 <= result <= @rows.size

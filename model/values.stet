@@ -74,6 +74,9 @@ pub fn Values.has(self, value: Int) -> Bool {
 pub fn Values.overlaps(self, other: Values) -> Bool {
   claim result or every value: Int { not (@holds(value) and other.holds(value)) }
 
+  // Most sets are one span, and planning spends most of its time here.
+  if @spans is [a] and other.spans is [b] { return (a.low <= b.high) & (b.low <= a.high) }
+
   @spans.any(
     span => other.spans.get(other.first_reaching(span.low)) is some(near) and near.low <= span.high
   )

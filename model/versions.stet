@@ -81,7 +81,9 @@ fn Versions.stray_among_gained<Outcome: Equal + Copy + Owned>(
     }
   }
 
-  @stray_in(try @reaching(added, above), added.outcome)
+  gained = try @reaching(added, above)
+  if gained.example() is none { return none }
+  @near(gained.bounds).stray_in(gained, added.outcome)
 }
 
 // Looks among the inputs that a removed rule lets fall to the rows below it.
@@ -108,11 +110,32 @@ fn Versions.stray_among_lost<Outcome: Equal + Copy + Owned>(
   var lost = try @reaching(removed, above)
   if added is some(rule) { lost.exclude(rule.pattern) }
   if lost.example() is none { return none }
+  near = @near(lost.bounds)
   for share in shares(lost, below, @unmatched, removed.outcome) {
-    if @stray_in(share.region, share.outcome) is some(input) { return input }
+    if near.stray_in(share.region, share.outcome) is some(input) { return input }
   }
 
   none
+}
+
+// Leaves out the rows that play no part for these inputs, so that they're only passed over once.
+fn Versions.near<Outcome: Equal + Copy + Owned>(self, bounds: Pattern) -> Versions<Outcome> {
+  claim result.unmatched == @unmatched
+  claim every input: List<Int> {
+    if bounds.holds(input) {
+      outcome_of(result.current.rows, @unmatched, input)
+          == outcome_of(@current.rows, @unmatched, input)
+        and outcome_of(result.wanted.rows, @unmatched, input)
+          == outcome_of(@wanted.rows, @unmatched, input)
+    }
+  }
+
+  Versions {
+    inputs: @inputs,
+    unmatched: @unmatched,
+    current: @current.near(bounds),
+    wanted: @wanted.near(bounds),
+  }
 }
 
 fn Versions.reaching(self, rule: Rule<Outcome>, above: [Row<Outcome>]) -> Region? {

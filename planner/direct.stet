@@ -8,9 +8,9 @@ import ./alignment { align }
 import ./layout { Journal }
 import ./placement
 
-// Parking takes several writes for each row that's pushed along. Past this many for each row of the
-// two versions, shifting is likely to be the shorter way.
-const writes_per_row = 8
+// Where many rules compete, parking pushes long chains along and most writes are refused. Past this
+// many tries for each row of the two versions, shifting is the better way to finish.
+const tries_per_row = 8
 
 type Writer {
   journal: Journal,
@@ -28,6 +28,7 @@ type Writer {
 
   // A slot is only cleared by force once, so that this ends.
   cleared: Set<Int> = Set(),
+  refusals: Int = 0,
 }
 
 pub fn write_directly(versions: Versions<Int>, device: Device<Int>) -> Journal {
@@ -41,8 +42,7 @@ pub fn write_directly(versions: Versions<Int>, device: Device<Int>) -> Journal {
     (versions.current.rows.map(row => row.slot) + writer.goal.rows.map(row => row.slot)).sorted()
   for slot in slots { writer.due.push_back(slot) }
 
-  limit = writes_per_row * slots.size
-  while writer.journal.steps.size < limit {
+  while writer.journal.steps.size + writer.refusals < tries_per_row * slots.size {
     if writer.due.pop_front() is some(slot) {
       writer.advance(versions, slot)
     } else {
@@ -85,6 +85,7 @@ fn Writer.advance(edit self, versions: Versions<Int>, slot: Int) {
   for step in choices {
     stray = versions.stray_after(@journal.table, step) else return @write(step)
     obstacles.push(stray)
+    @refusals += 1
   }
 
   @held_up[slot] = obstacles

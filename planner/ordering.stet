@@ -31,15 +31,18 @@ pub fn order(versions: Versions<Int>, start: Table<Int>, capacity: Int) -> Draft
 
   // Even if there's room without them, these deletions open slots and so save moves.
   for entry in reverse draft.leaving() { _ = draft.try_flip(versions, entry) }
-  loop {
-    draft.trade_for_room(versions)
-    if draft.has_room_for_the_rest() {
-      draft.finish()
-      return draft
-    }
+  untraded = draft.history.size
+  draft.trade_for_room(versions, :hasty)
+  if not draft.has_room_for_the_rest() { draft.take_back_to(untraded) }
 
+  loop {
+    draft.trade_for_room(versions, :careful)
+    if draft.has_room_for_the_rest() { break }
     if not draft.borrow_room(versions) { return draft }
   }
+
+  draft.finish()
+  draft
 }
 
 fn Draft.new(take entries: List<Entry>, capacity: Int) -> Draft {

@@ -9,8 +9,12 @@ data Quote { price: Price = :at_least(0), obstacles: List<List<Int>> = [] }
 // A price is in spare rows. A losing trade frees fewer rows than it needs.
 type Price = at_least(Int) | losing(needs: Int, frees: Int)
 
+// A hasty trader takes any trade that fits, and a careful one shops for the cheapest, which takes
+// many times longer but can get by with less room.
+type Manner = hasty | careful
+
 // Trades until the remaining rules fit, or until no trade does.
-fn Draft.trade_for_room(edit self, versions: Versions<Int>) {
+fn Draft.trade_for_room(edit self, versions: Versions<Int>, manner: Manner) {
   var quotes = Map.of(@leaving(), entry => (entry, Quote {}))
   while not @has_room_for_the_rest() {
     entry = @best_offer(quotes) else return
@@ -19,8 +23,9 @@ fn Draft.trade_for_room(edit self, versions: Versions<Int>) {
 
     // The allowance doubles, so that a dear trade is only worked out once the cheap ones are gone.
     allowance = match price {
-      :at_least(least) => min(max(least, 2 * least - 2), @room())
-      :losing(_, _) => @room()
+      :at_least(0) => 0
+      :at_least(least) if manner is :careful => min(max(least, 2 * least - 2), @room())
+      else => @room()
     }
 
     var obstacles = List<List<Int>>()
@@ -36,7 +41,10 @@ fn Draft.trade_for_room(edit self, versions: Versions<Int>) {
 
     // A loss may leave too little room for other trades, so it waits until they're done.
     frees = @history.size - start - needs
-    if frees < needs and price is :at_least(_) and not @has_room_for_the_rest() {
+    if manner is :careful
+        and frees < needs
+        and price is :at_least(_)
+        and not @has_room_for_the_rest() {
       @take_back_to(start)
       quotes[entry] = Quote { price: :losing(needs, frees), obstacles }
       continue

@@ -1,0 +1,138 @@
+// Plans changes to a large firewall, and prints how many writes and how long each took. It follows
+// a sample of packets through every step. An argument sets the number of rows.
+import liverules { Blocked, Device, Rule, Step, Table, Values, plan }
+import random
+
+type Action = deny | allow | forward(Int)
+
+data Surprise { what: Text }
+
+// Source, destination, protocol and port.
+fn fields() -> List<Values> {
+  [
+    Values.prefix(0, 0, 32),
+    Values.prefix(0, 0, 32),
+    Values.between(0, 255),
+    Values.between(0, 65_535),
+  ]
+}
+
+// Networks come from one /16, so that many rules overlap.
+fn random_network(edit rng: random.Rng, lengths: [Int]) -> Values {
+  Values.prefix(0x0a00_0000 + rng.below(1 << 16), lengths[rng.below(lengths.size)], 32)
+}
+
+fn random_rule(edit rng: random.Rng, name: Str) -> Rule<Action> {
+  source = random_network(edit rng, [0, 18, 20, 24, 24, 32])
+  destination = random_network(edit rng, [20, 24, 24, 28, 32, 32])
+  protocol = if rng.chance(0.2) {
+    Values.between(0, 255)
+  } else {
+    Values.exactly([6, 17][rng.below(2)])
+  }
+
+  port = match rng.below(4) {
+    0 => Values.between(0, 65_535)
+    1 => Values.one_of([80, 443, 8000 + rng.below(10)])
+    else => Values.exactly(rng.below(100))
+  }
+
+  outcome: Action = match rng.below(3) {
+    0 => :deny
+    1 => :allow
+    else => :forward(rng.below(8))
+  }
+
+  Rule(name, [source, destination, protocol, port], outcome)
+}
+
+fn firewall(edit rng: random.Rng, size: Int, label: Str) -> List<Rule<Action>> {
+  List.filled_by(size - 1, n => random_rule(edit rng, "{label} {n}"))
+    + [Rule("the rest", fields(), :forward(99))]
+}
+
+// Changes, drops and adds rules, above the catch-all.
+fn edited(edit rng: random.Rng, take rules: List<Rule<Action>>, count: Int) -> List<Rule<Action>> {
+  for n in 0..count {
+    rules[rng.below(rules.size - 1)].outcome = :forward(50)
+    _ = rules.remove(rng.below(rules.size - 1))
+    rules.insert(rng.below(rules.size - 1), random_rule(edit rng, "added {n}"))
+  }
+
+  rules
+}
+
+fn outcome(table: Table<Action>, packet: [Int]) -> Action {
+  table.winner(packet)?.rule.outcome else :deny
+}
+
+fn follow_packets(current: Table<Action>, wanted: [Rule<Action>], steps: [Step<Action>]) {
+  final = Table.packed(wanted)
+  var table = copy current
+  for at, step in steps {
+    table.apply(step)
+    if at % (1 + steps.size / 2000) != 0 { continue }
+
+    packet = (step.before else step.after)?.pattern.lowest() else continue
+    if not [outcome(current, packet), outcome(final, packet)].has(outcome(table, packet)) {
+      fail Surprise { what: "{packet} strayed at step {at}" }
+    }
+  }
+
+  if table.rules() != wanted { fail Surprise { what: "the table ended wrong" } }
+}
+
+fn run(title: Str, current: [Rule<Action>], wanted: [Rule<Action>], spare: Size) {
+  table = Table.packed(current)
+  start = Clock.monotonic()
+  device = Device<Action> { capacity: current.size + spare, fields: fields(), unmatched: :deny }
+  steps = plan(table, wanted, device)
+  Console.print("{title}, {spare} spare: {steps.size} writes in {Clock.monotonic() - start}")
+  follow_packets(table, wanted, steps)
+}
+
+fn port_rule(low: Int, high: Int, outcome: Action) -> Rule<Action> {
+  Rule("ports {low}-{high}", fields()[..3] + [Values.between(low, high)], outcome)
+}
+
+// Every row is needed, and two spare rows aren't enough for the one that splits in three.
+fn run_blocked(size: Int) {
+  others = List.filled_by(size, n => port_rule(10 + n, 10 + n, :allow))
+  current = Table.packed(others + [port_rule(0, 2, :allow)])
+  wanted = others + List.filled_by(3, n => port_rule(n, n, :forward(n)))
+  device = Device<Action> { capacity: size + 3, fields: fields(), unmatched: :deny }
+
+  start = Clock.monotonic()
+  _ = plan(current, wanted, device) catch Blocked(blocked) {
+    Console.print("blocked in {Clock.monotonic() - start}: {blocked}")
+    if blocked.stuck.map(row => row.slot) == [size] and blocked.enough_capacity == size + 4 {
+      return
+    }
+
+    fail Surprise { what: "the wrong rows were blamed" }
+  }
+
+  fail Surprise { what: "a plan was found where there's none" }
+}
+
+fn main() {
+  size = if Env.args().first() is some(arg) {
+    arg.to_int() else fail Surprise { what: "not a number" }
+  } else {
+    1000
+  }
+
+  var rng = random.new(1)
+  current = firewall(edit rng, size, "old")
+  var shuffled = copy current
+  rng.shuffle(edit shuffled[..size - 1])
+
+  for spare in [size / 10, 1, 0] {
+    run("3 edits", current, edited(edit rng, current, 1), spare)
+    run("15% edited", current, edited(edit rng, current, size / 20), spare)
+    run("shuffled", current, shuffled, spare)
+    run("all new", current, firewall(edit rng, size, "new"), spare)
+  }
+
+  run_blocked(size)
+}

@@ -32,13 +32,13 @@ pub type WaitingRule = blocked.WaitingRule
 // Returns the writes that turn `current` into the wanted rules, to be made one at a time and in
 // order.
 //
-// If the usual ways of finding room fail, it searches. Each write that the search tries uses up as
-// much of `search_effort` as the table's capacity.
+// If the usual ways of finding room fail, it searches. `search_effort` limits that search, and its
+// default is about a second's work.
 pub fn plan<Outcome: Key + Copy + Owned>(
   current: Table<Outcome>,
   wanted: [Rule<Outcome>],
   device: Device<Outcome>,
-  search_effort: Size = 2_000_000,
+  search_effort: Size = 10_000_000,
 ) -> List<Step<Outcome>> fails Invalid | Blocked {
   claim if succeeds { replay.is_safe_plan(current.rows, wanted, device, result) }
 

@@ -45,6 +45,19 @@ pub fn Pattern.covers(self, other: Pattern) -> Bool {
   true
 }
 
+// Whether there's just one field in which this pattern has values that `other` lacks.
+pub fn Pattern.exceeds_in_one_field(self, other: Pattern) -> Bool {
+  require other.fields.size == @fields.size
+
+  var count = 0
+  for at, values in @fields {
+    count += Int(not other.fields[at].covers(values))
+    if count > 1 { return false }
+  }
+
+  count == 1
+}
+
 pub fn Pattern.intersection(self, other: Pattern) -> Pattern {
   require other.fields.size == @fields.size
   claim every input: List<Int> {
@@ -87,8 +100,9 @@ pub fn Pattern.without(self, other: Pattern) -> List<Pattern> {
     }
 
     if values.covers(rest.fields[at]) { continue }
-    pieces.push(rest.narrowed(at, values.complement()))
-    rest = rest.narrowed(at, values)
+    inside = rest.narrowed(at, values)
+    pieces.push(rest.narrowed(at, inside.fields[at].complement()))
+    rest = inside
   }
 
   pieces

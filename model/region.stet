@@ -1,7 +1,7 @@
 // The inputs that reach one row of a table: those that match it, and no row above it.
 import ./pattern { Pattern, any_holds }
 
-// The inputs that match `bounds` and none of the holes. The holes are only cut out when an example
+// The inputs that match `bounds` and none of the holes. Most holes are only cut out when an example
 // is asked for, since the pieces can be very many and an example is usually in the first few.
 pub type Region { pub readonly bounds: Pattern, holes: List<Pattern> }
 
@@ -16,7 +16,14 @@ pub fn Region.exclude(edit self, pattern: Pattern) {
     @holds(input) == ((old self).holds(input) and not pattern.holds(input))
   }
 
-  if pattern.overlaps(@bounds) { @holes.push(pattern) }
+  if not pattern.overlaps(@bounds) { return }
+
+  // A hole that leaves one piece is cut out at once, so a table with one field never has holes.
+  if @bounds.exceeds_in_one_field(pattern) and @bounds.without(pattern) is [piece] {
+    @bounds = piece
+  } else {
+    @holes.push(pattern)
+  }
 }
 
 // The part of this region that the pattern matches, or none if there's plainly no such part.
@@ -26,15 +33,18 @@ pub fn Region.within(self, pattern: Pattern) -> Region? {
   }
 
   if not pattern.overlaps(@bounds) { return none }
-  bounds = @bounds.intersection(pattern)
-  var holes = List<Pattern>()
-  for hole in @holes {
-    if not hole.overlaps(bounds) { continue }
-    if hole.covers(bounds) { return none }
-    holes.push(hole)
+  var part = Region.of(@bounds.intersection(pattern))
+  for at, hole in @holes {
+    invariant every input: List<Int> {
+      part.holds(input)
+        == (@bounds.holds(input) and pattern.holds(input) and not any_holds(@holes[..at], input))
+    }
+
+    if hole.covers(part.bounds) { return none }
+    part.exclude(hole)
   }
 
-  Region { bounds, holes }
+  part
 }
 
 // Returns one of the region's inputs, or none if it's empty.
@@ -45,20 +55,22 @@ pub fn Region.example(self) -> List<Int>? {
     every input: List<Int> { not @holds(input) }
   }
 
-  var pieces: List<Pattern> = [@bounds]
-  while pieces.pop() is some(piece) {
-    invariant every input: List<Int> {
-      if any_holds(pieces, input) { @bounds.holds(input) }
-    }
+  var parts: List<Region> = [self]
+  while parts.pop() is some(part) {
+    invariant every input: List<Int> { @holds(input) == parts.any(each => each.holds(input)) }
 
-    invariant every input: List<Int> {
-      if @holds(input) { any_holds(pieces, input) }
-    }
+    corner = part.bounds.lowest() else continue
+    hole = part.holes.first_where(hole => hole.matches(corner)) else return corner
+    pieces = part.bounds.without(hole)
+    spec waiting = parts
+    for at, piece in pieces {
+      invariant every input: List<Int> {
+        parts.any(each => each.holds(input))
+          == (waiting.any(each => each.holds(input))
+            or (part.holds(input) and any_holds(pieces[..at], input)))
+      }
 
-    corner = piece.lowest() else continue
-    first = @holes.find_where(hole => hole.matches(corner)) else return corner
-    if not @holes[first..].any(hole => hole.covers(piece)) {
-      pieces.append(piece.without(@holes[first]))
+      if part.within(piece) is some(smaller) { parts.push(smaller) }
     }
   }
 

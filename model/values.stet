@@ -119,7 +119,7 @@ pub fn Values.intersection(self, other: Values) -> Values {
     (a, b) = (@spans[i], other.spans[j])
     (low, high) = (max(a.low, b.low), min(a.high, b.high))
     if low <= high { spans.push(Span { low, high }) }
-    if a.high < b.high { i += 1 } else { j += 1 }
+    if a.high < b.high { i = @next_reaching(i, b.low) } else { j = other.next_reaching(j, a.low) }
   }
 
   Values { spans }
@@ -146,6 +146,19 @@ fn Values.first_reaching(self, value: Int) -> Int {
   claim every at, span in @spans { (at < result) == (span.high < value) }
 
   @spans.partition_point(span => span.high < value)
+}
+
+// The same, for the spans after `at`. A long list is searched, and not walked, to meet a short one.
+fn Values.next_reaching(self, at: Size, value: Int) -> Int {
+  require at < @spans.size
+  claim at < result <= @spans.size
+  claim every skipped in at + 1..result { @spans[skipped].high < value }
+
+  if @spans.get(at + 4) is some(span) and span.high < value {
+    @first_reaching(value)
+  } else {
+    at + 1
+  }
 }
 
 pub spec fn Values.holds(self, value: Int) -> Bool { spans_hold(@spans, value) }

@@ -36,3 +36,11 @@ test "a prefix ignores the bits after it" {
   expect Values.prefix(5, 0, 62) == Values.between(0, (1 << 62) - 1)
   expect Values.prefix(5, 3, 3) == Values.exactly(5)
 }
+
+test "a long list meets a short one" (picks: List<u8>) {
+  evens = Values.one_of(List.filled_by(100, n => 2 * n))
+  few = Values.one_of(picks.map(pick => Int(pick)))
+  expected =
+    Values.one_of(picks.map(pick => Int(pick)).filter(pick => pick % 2 == 0 and pick < 200))
+  expect evens.intersection(few) == expected and few.intersection(evens) == expected
+}

@@ -217,7 +217,6 @@ fn shares<Outcome: Equal + Copy + Owned>(
 
   var found = List<Share<Outcome>>(), rest = copy region
   for at, row in rows {
-    invariant rest.bounds == region.bounds
     invariant every input: List<Int> {
       rest.holds(input) == (region.holds(input) and misses(rows[..at], input))
     }
@@ -235,12 +234,12 @@ fn shares<Outcome: Equal + Copy + Owned>(
     }
 
     rule = row.rule
-    if not rule.pattern.overlaps(region.bounds) { continue }
+    if not rule.pattern.overlaps(rest.bounds) { continue }
     if rule.outcome != left_out and rest.within(rule.pattern) is some(part) {
       found.push(Share { region: part, outcome: rule.outcome })
     }
 
-    if rule.pattern.covers(region.bounds) { return found }
+    if rule.pattern.covers(rest.bounds) { return found }
     rest.exclude(rule.pattern)
   }
 

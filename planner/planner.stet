@@ -66,16 +66,13 @@ fn blockage(versions: Versions<Int>, draft: Draft, capacity: Int, reason: Reason
   Blocked { reason, stuck, waiting, enough_capacity: enough_capacity(versions, capacity) }
 }
 
-// Bisects for a capacity that works. Room for both versions at once always does.
+// Room for both versions at once always works, but a row or two more is usually enough. So this
+// goes up in doubling strides, and bisects once it has found a capacity that works.
 fn enough_capacity(versions: Versions<Int>, too_small: Int) -> Int {
   var low = too_small, high = versions.current.rows.size + versions.wanted.rows.size
   while high - low > 1 {
-    middle = low + (high - low) / 2
-    if order(versions, versions.current, middle).is_finished() {
-      high = middle
-    } else {
-      low = middle
-    }
+    trial = low + min(1 + low - too_small, (high - low) / 2)
+    if order(versions, versions.current, trial).is_finished() { high = trial } else { low = trial }
   }
 
   high

@@ -25,7 +25,7 @@ type Search {
 }
 
 // Every edit can be undone, so whatever the current table can reach, `start` can reach too. Trying
-// an edit uses up as much of the effort as the table has rows.
+// an edit uses up as much of the effort as there are rules and spans of values to look through.
 pub fn search(
   versions: Versions<Int>,
   start: Table<Int>,
@@ -40,7 +40,11 @@ pub fn search(
 
   // What a write can put in a slot: nothing, or one of the rules.
   choices = List.filled_by(rules.size + 1, n => if n == 0 { none } else { some(n - 1) })
-  var tries_left = effort / max(capacity, 1)
+
+  // Deleting each row is always tried, since that settles a full table in which every row is
+  // needed.
+  span_count = rules.sum(rule => rule.pattern.fields.sum(values => values.spans.size))
+  var tries_left = start.rows.size + effort / (rules.size + span_count)
   while state.frontier.pop((a, b) => a < b) is some((to_delete, _, node)) {
     table = state.table_of(node)
     if state.wanted.size + to_delete <= capacity {

@@ -71,8 +71,20 @@ test "a table that the device couldn't hold is refused" {
 }
 
 test "a search that was cut short doesn't say that there's no plan" {
-  expect plan(Table.packed([web()]), [new_web()], device_of(1), search_effort: 0) fails Blocked {
+  current = Table.packed([rule("both", 1, 2, :blue)])
+  wanted = [rule("one", 1, 1, :green), rule("two", 2, 2, :green)]
+  expect plan(current, wanted, device_of(2), search_effort: 0) fails Blocked {
     reason: :gave_up,
+    ..,
+  }
+
+  expect plan(current, wanted, device_of(2)) fails Blocked { reason: :impossible, .. }
+}
+
+test "it takes no effort to see that a full table needs every row" {
+  current = Table.packed([mail(), web()])
+  expect plan(current, [mail(), new_web()], device_of(2), search_effort: 0) fails Blocked {
+    reason: :impossible,
     ..,
   }
 }

@@ -10,7 +10,7 @@ const first_slot = 3
 
 fn World.current(self) -> List<Sketch> { @slots.filter_map(sketch => sketch) }
 
-fn World.plan(self, effort: Size = 20_000) -> List<Step<Int>> {
+fn World.plan(self, effort: Size = 200_000) -> List<Step<Int>> {
   var rows = List<Row<Int>>()
   for at, held in reverse @slots {
     if held is some(sketch) {

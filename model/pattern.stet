@@ -46,7 +46,7 @@ pub fn Pattern.covers(self, other: Pattern) -> Bool {
 }
 
 // Whether there's just one field in which this pattern has values that `other` lacks.
-pub fn Pattern.exceeds_in_one_field(self, other: Pattern) -> Bool {
+internal fn Pattern.exceeds_in_one_field(self, other: Pattern) -> Bool {
   require other.fields.size == @fields.size
 
   var count = 0
@@ -81,7 +81,7 @@ pub fn Pattern.lowest(self) -> List<Int>? {
 }
 
 // Splits the inputs that `other` doesn't match into patterns that don't overlap.
-pub fn Pattern.without(self, other: Pattern) -> List<Pattern> {
+internal fn Pattern.without(self, other: Pattern) -> List<Pattern> {
   require other.fields.size == @fields.size
   claim every input: List<Int> {
     any_holds(result, input) == (@holds(input) and not other.holds(input))

@@ -86,7 +86,7 @@ pub fn Table.winner(self, input: [Int]) -> read Row<Outcome>? {
 }
 
 // Just the rows that may match one of the pattern's inputs.
-pub fn Table.near<Outcome: Copy + Owned>(self, pattern: Pattern) -> Table<Outcome> {
+internal fn Table.near<Outcome: Copy + Owned>(self, pattern: Pattern) -> Table<Outcome> {
   claim identical(result.rows, @rows.filter(row => row.rule.pattern.overlaps(pattern)))
 
   Table { rows: @rows.filter(row => row.rule.pattern.overlaps(pattern)) }

@@ -170,3 +170,7 @@ test "the search finds plans that trading misses" {
 
   expect rescued > 0
 }
+
+test "longer tables keep the promises too" (seed: Int) {
+  _ = random_world(seed, 24).expect_promises()
+}

@@ -34,9 +34,15 @@ pub Invalid is Shown {
   }
 }
 
+const largest_slot = 1 << 56  // This is the most that a Size holds.
+
 // The number after the last slot.
 pub fn Device.end_slot(self) -> Int {
-  if @last_slot is some(last) { max(last + 1, @first_slot) } else { @first_slot + @capacity }
+  if @last_slot is some(last) {
+    max(last + 1, @first_slot)
+  } else {
+    min(@first_slot + @capacity, largest_slot + 1)
+  }
 }
 
 pub fn Device.has_slot(self, slot: Int) -> Bool { @first_slot <= slot < @end_slot() }

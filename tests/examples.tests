@@ -88,3 +88,9 @@ test "it takes no effort to see that a full table needs every row" {
     ..,
   }
 }
+
+test "the slots end at the largest number that a slot can have" {
+  device = Device { ..device_of(1 << 56), first_slot: (1 << 56) - 1 }
+  expect plan(Table<Action>.packed([]), [web(), mail()], device).map(step => Int(step.slot))
+    == [(1 << 56) - 1, 1 << 56]
+}

@@ -45,7 +45,13 @@ pub fn Device.end_slot(self) -> Int {
   }
 }
 
-pub fn Device.has_slot(self, slot: Int) -> Bool { @first_slot <= slot < @end_slot() }
+pub fn Device.has_slot(self, slot: Int) -> Bool {
+  claim result
+    == (@first_slot <= slot <= largest_slot
+      and slot <= (@last_slot else (@first_slot + @capacity - 1)))
+
+  @first_slot <= slot < @end_slot()
+}
 
 // The capacity, unless there are fewer slots than that.
 pub fn Device.max_rows(self) -> Int { min(@capacity, @end_slot() - @first_slot) }

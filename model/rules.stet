@@ -82,6 +82,11 @@ pub fn Table.get(self, slot: Int) -> read Rule<Outcome>? {
 
 // The row that decides this input, which is the one in the lowest slot that matches it.
 pub fn Table.winner(self, input: [Int]) -> read Row<Outcome>? {
+  claim if result is some(found) { found.rule.pattern.holds(input) }
+  claim every row in @rows {
+    if row.rule.pattern.holds(input) { result is some(found) and found.slot <= row.slot }
+  }
+
   @rows.first_where(row => row.rule.pattern.matches(input))
 }
 

@@ -53,6 +53,8 @@ pub fn Values.between(low: Int, high: Int) -> Values {
 }
 
 pub fn Values.one_of(values: [Int]) -> Values {
+  claim every value: Int { result.holds(value) == values.has(value) }
+
   Values.of_spans(values.map(value => Span { low: value, high: value }))
 }
 
@@ -95,7 +97,11 @@ pub fn Values.covers(self, other: Values) -> Bool {
   )
 }
 
-pub fn Values.union(self, other: Values) -> Values { Values.of_spans(@spans + other.spans) }
+pub fn Values.union(self, other: Values) -> Values {
+  claim every value: Int { result.holds(value) == (@holds(value) or other.holds(value)) }
+
+  Values.of_spans(@spans + other.spans)
+}
 
 pub fn Values.intersection(self, other: Values) -> Values {
   claim every value: Int {

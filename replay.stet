@@ -77,6 +77,12 @@ pub fn check<Outcome: Equal + Copy + Owned>(
     if versions.stray_after(table, step) is some(input) { fail Unsafe.third_outcome(at, input) }
     table.apply(step)
     if table.rows.size > device.capacity { fail Unsafe.over_capacity(at) }
+
+    // The table is now the one after this step, and it keeps the promises.
+    prove identical(table.rows, rows_after(current.rows, steps[..at + 1]))
+    prove every row in table.rows { device.has_slot(row.slot) }
+    prove every input: List<Int> { versions.allows(table.rows, input) }
+    prove is_safe_table(table.rows, current.rows, wanted, device)
   }
 
   if table.rules() != wanted { fail Unsafe.unfinished }

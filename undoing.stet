@@ -63,9 +63,6 @@ proof fn retraces<Outcome: Equal + Copy + Owned>(
     retraces(current, wanted, device, steps, back, undone - 1)
     at = back.size - undone
     rows = rows_after(current, steps[..at])
-    prove is_safe_table(rows, current, wanted, device) and can_take(rows, device, steps[at])
-    prove rows_after(current, steps[..at + 1]) == written(rows, steps[at])
-    prove back[undone - 1] == inverse_of(steps[at])
     inverse_restores(rows, device, steps[at])
   }
 }

@@ -89,7 +89,6 @@ internal fn Pattern.without(self, other: Pattern) -> List<Pattern> {
 
   var pieces = List<Pattern>(), rest = self
   for at, values in other.fields {
-    invariant rest.fields.size == @fields.size
     invariant every input: List<Int> {
       rest.holds(input)
         == (@holds(input) and every done in 0..at { other.fields[done].holds(input[done]) })

@@ -143,10 +143,8 @@ pub proof fn splits_at<Outcome: Owned>(rows: [Row<Outcome>], slot: Int, start: I
   claim identical(rows.filter(row => row.slot < slot), rows[..start])
   claim identical(rows.filter(row => row.slot > slot), rows[end..])
 
-  filter_join(rows[..start], rows[start..], row => row.slot < slot)
   filter_all(rows[..start], row => row.slot < slot)
   filter_none(rows[start..], row => row.slot < slot)
   filter_join(rows[..end], rows[end..], row => row.slot > slot)
-  filter_none(rows[..end], row => row.slot > slot)
   filter_all(rows[end..], row => row.slot > slot)
 }

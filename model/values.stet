@@ -25,7 +25,6 @@ pub fn Values.of_spans(spans: [Span]) -> Values {
   var merged = List<Span>()
   sorted = spans.sorted_by(span => span.low)
   for at, span in sorted {
-    invariant are_apart(merged)
     invariant every done in merged {
       every later in sorted[at..] { done.low <= later.low }
     }
@@ -111,7 +110,6 @@ pub fn Values.intersection(self, other: Values) -> Values {
   var spans = List<Span>(), i = 0, j = 0
   while i < @spans.size and j < other.spans.size {
     decreases @spans.size + other.spans.size - i - j
-    invariant are_apart(spans)
     invariant i == @spans.size
       or j == other.spans.size
       or every span in spans { span.high + 1 < max(@spans[i].low, other.spans[j].low) }

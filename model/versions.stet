@@ -225,6 +225,7 @@ fn shares<Outcome: Equal + Copy + Owned>(
       is_share(share, region, rows, unmatched) and share.outcome != left_out
     }
 
+    // Each input that a row so far has won is in a share, unless its outcome is left out.
     invariant every input: List<Int> {
       if region.holds(input)
           and not rest.holds(input)

@@ -13,3 +13,12 @@
 4. Undoing the steps in reverse, from any point, is just as safe, and gives back the table that I started with.
 5. If there's room for the old rules and the new ones together, I get a plan.
 6. If I don't get a plan, I'm told which rows blocked it, and I'm never told that it's impossible when it isn't.
+
+## Other rules
+- Two rules are the same only if their names, values and outcomes all are. So a renamed rule is written again.
+- An input may go back and forth between its two outcomes while a plan runs.
+- The final slot numbers are the planner's choice. It keeps rows where they are if it can, and spreads new ones over their gap.
+- A plan may take out a wanted rule for a while, if no input gets a third outcome without it.
+- A plan only writes rules from the two versions. It never makes up a narrower or a wider one.
+- Rules that are repeated, hidden by others or match nothing are kept as they're given.
+- Slot numbers run from 0 to 2^56. If a device has fewer slots than its capacity, the slots are the limit.

@@ -33,7 +33,7 @@ pub type WaitingRule = blocked.WaitingRule
 // order.
 //
 // If the usual ways of finding room fail, it searches. `search_effort` limits that search, and its
-// default is about a second's work.
+// default is about a second's work on most tables.
 pub fn plan<Outcome: Key + Copy + Owned>(
   current: Table<Outcome>,
   wanted: [Rule<Outcome>],

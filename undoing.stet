@@ -18,8 +18,8 @@ spec fn inverse_of<Outcome: Owned>(step: Step<Outcome>) -> Step<Outcome> {
   Step { slot: step.slot, before: step.after, after: step.before }
 }
 
-// Wherever a safe plan is stopped, undoing it passes only through safe tables, and ends with the
-// rows that it began with.
+// Wherever a safe plan is stopped, undoing it makes only writes that the device can take, passes
+// only through safe tables, and ends with the rows that it began with.
 pub proof fn undoing_is_safe<Outcome: Equal + Copy + Owned>(
   current: [Row<Outcome>],
   wanted: [Rule<Outcome>],
@@ -36,12 +36,24 @@ pub proof fn undoing_is_safe<Outcome: Equal + Copy + Owned>(
     is_safe_table(rows_after(stopped, back[..undone]), current, wanted, device)
   }
 
+  claim every undone in 0..done {
+    can_take(rows_after(stopped, back[..undone]), device, back[undone])
+  }
+
   claim rows_after(stopped, back) == current
 
   prove every undone in 0..=done {
     rows_after(stopped, back[..undone]) == rows_after(current, steps[..done - undone])
   } by {
     retraces(current, wanted, device, steps, back, undone)
+  }
+
+  prove every undone in 0..done {
+    can_take(rows_after(stopped, back[..undone]), device, back[undone])
+  } by {
+    at = done - 1 - undone
+    retraces(current, wanted, device, steps, back, undone)
+    inverse_restores(rows_after(current, steps[..at]), device, steps[at])
   }
 }
 
@@ -78,6 +90,7 @@ proof fn inverse_restores<Outcome: Equal + Copy + Owned>(
 
   require can_take(rows, device, step)
   claim written(written(rows, step), inverse_of(step)) == rows
+  claim can_take(written(rows, step), device, inverse_of(step))
 
   start = rows.find_where(row => row.slot >= step.slot) else rows.size
   end = if step.before is none { start } else { start + 1 }

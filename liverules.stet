@@ -60,7 +60,7 @@ pub fn check<Outcome: Equal + Copy + Owned>(
   device: Device<Outcome>,
   steps: [Step<Outcome>],
 ) fails Invalid | Unsafe {
-  claim if succeeds { replay.is_safe_plan(current.rows, wanted, device, steps) }
+  claim succeeds == replay.is_safe_plan(current.rows, wanted, device, steps)
 
   replay.check(current, wanted, device, steps)
 }

@@ -46,7 +46,7 @@ pub fn check<Outcome: Equal + Copy + Owned>(
   device: Device<Outcome>,
   steps: [Step<Outcome>],
 ) fails Invalid | Unsafe {
-  claim if succeeds { is_safe_plan(current.rows, wanted, device, steps) }
+  claim succeeds == is_safe_plan(current.rows, wanted, device, steps)
 
   device.validate(current, wanted)
   versions = versions_of(current, wanted, device)
@@ -67,6 +67,13 @@ pub fn check<Outcome: Equal + Copy + Owned>(
       can_take(rows_after(current.rows, steps[..done]), device, steps[done])
     }
 
+    // A safe plan says this much of the step, so it's never refused below.
+    spec next = written(table.rows, step)
+    prove identical(next, rows_after(current.rows, steps[..at + 1]))
+    prove if is_safe_plan(current.rows, wanted, device, steps) {
+      can_take(table.rows, device, step) and is_safe_table(next, current.rows, wanted, device)
+    }
+
     if step.after is some(rule) { device.validate_rule(rule) }
     if not device.has_slot(step.slot) { fail Unsafe.no_such_slot(at) }
     if table.get(step.slot) != step.before { fail Unsafe.wrong_row(at) }
@@ -80,7 +87,7 @@ pub fn check<Outcome: Equal + Copy + Owned>(
 
     // The table is now the one after this step, and it keeps the promises.
     prove identical(table.rows, rows_after(current.rows, steps[..at + 1]))
-    prove every row in table.rows { device.has_slot(row.slot) }
+    prove every row in table.rows { device.has_slot(row.slot) and device.can_hold(row.rule) }
     prove every input: List<Int> { versions.allows(table.rows, input) }
     prove is_safe_table(table.rows, current.rows, wanted, device)
   }
@@ -114,7 +121,7 @@ pub spec fn is_safe_table<Outcome: Equal + Owned>(
   device: Device<Outcome>,
 ) -> Bool {
   rows.size <= device.capacity
-    and (every row in rows { device.has_slot(row.slot) })
+    and (every row in rows { device.has_slot(row.slot) and device.can_hold(row.rule) })
     and (every i in 0..rows.size {
       every j in 0..i { rows[j].slot < rows[i].slot }
     })
@@ -133,6 +140,7 @@ pub spec fn can_take<Outcome: Equal + Owned>(
   step: Step<Outcome>,
 ) -> Bool {
   device.has_slot(step.slot)
+    and (if step.after is some(rule) { device.can_hold(rule) })
     and (device.can_replace or step.before is none or step.after is none)
     and if step.before is some(rule) {
       any row in rows { row.slot == step.slot and row.rule == rule }

@@ -63,3 +63,10 @@ test "a request that describes no possible table is refused" {
     "80 blue"
   )
 }
+
+test "a step can't write a rule with the wrong number of fields, even for a while" {
+  fields = List.filled(each(0, 2), Values.exactly(80))
+  odd = Step { slot: 1, before: none, after: Rule<Action>("odd", fields, :blue) }
+  steps = [odd, odd.inverse(), insert(1, :green), delete(0, :blue)]
+  expect check_switch(device_of(2), steps) fails Invalid.wrong_field_count("odd")
+}

@@ -88,7 +88,7 @@ proof fn inverse_restores<Outcome: Equal + Copy + Owned>(
     every j in 0..i { rows[j].slot < rows[i].slot }
   }
 
-  require can_take(rows, device, step)
+  require can_take(rows, device, step), every row in rows { device.can_hold(row.rule) }
   claim written(written(rows, step), inverse_of(step)) == rows
   claim can_take(written(rows, step), device, inverse_of(step))
 

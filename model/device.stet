@@ -1,5 +1,5 @@
 // What a device or a service can hold, and whether a request makes sense for it.
-import ./rules { Rule, Table }
+import ./rules { Row, Rule, Table }
 import ./values { Values }
 
 pub data Device<Outcome: Owned> {
@@ -57,12 +57,7 @@ pub fn Device.has_slot(self, slot: Int) -> Bool {
 pub fn Device.max_rows(self) -> Int { min(@capacity, @end_slot() - @first_slot) }
 
 pub fn Device.validate(self, current: Table<Outcome>, wanted: [Rule<Outcome>]) fails Invalid {
-  claim succeeds
-    == (current.rows.size <= @capacity
-      and current.rows.all(
-        row => @has_slot(row.slot) and row.rule.pattern.fields.size == @fields.size
-      )
-      and wanted.all(rule => rule.pattern.fields.size == @fields.size))
+  claim succeeds == @is_valid_request(current.rows, wanted)
 
   if current.rows.size > @capacity { fail :over_capacity(current.rows.size) }
   for row in current.rows {
@@ -76,4 +71,20 @@ pub fn Device.validate(self, current: Table<Outcome>, wanted: [Rule<Outcome>]) f
 // A rule with the wrong number of fields would silently match nothing.
 pub fn Device.validate_rule(self, rule: Rule<Outcome>) fails Invalid {
   if rule.pattern.fields.size != @fields.size { fail :wrong_field_count(rule.name) }
+}
+
+// The claims are written in these terms.
+
+pub spec fn Device.can_hold(self, rule: Rule<Outcome>) -> Bool {
+  rule.pattern.fields.size == @fields.size
+}
+
+pub spec fn Device.is_valid_request(
+  self,
+  current: [Row<Outcome>],
+  wanted: [Rule<Outcome>],
+) -> Bool {
+  current.size <= @capacity
+    and (every row in current { @has_slot(row.slot) and @can_hold(row.rule) })
+    and every rule in wanted { @can_hold(rule) }
 }

@@ -6,7 +6,11 @@ pub type Pattern { pub readonly fields: Frozen<List<Values>> }
 
 Pattern is Equal
 
-pub fn Pattern.of(take fields: List<Values>) -> Pattern { Pattern { fields: Frozen.of(fields) } }
+pub fn Pattern.of(take fields: List<Values>) -> Pattern {
+  claim identical(result.fields.value, old fields)
+
+  Pattern { fields: Frozen.of(fields) }
+}
 
 pub fn Pattern.matches(self, input: [Int]) -> Bool {
   claim result == @holds(input)

@@ -8,6 +8,15 @@ pub data Rule<Outcome: Owned> { name: Text, pattern: Pattern, outcome: Outcome }
 
 // `fields` has the values that the rule accepts in each of the table's fields.
 pub fn Rule.new(name: Str, take fields: List<Values>, take outcome: Outcome) -> Rule<Outcome> {
+  spec asked = old fields
+
+  claim result.name == name and identical(result.outcome, old outcome)
+  claim identical(result.pattern.fields.value, asked)
+  claim every input: List<Int> {
+    result.pattern.matches(input)
+      == (input.size == asked.size and every at, values in asked { values.holds(input[at]) })
+  }
+
   Rule { name, pattern: Pattern.of(fields), outcome }
 }
 
@@ -53,6 +62,7 @@ pub SlotUsedTwice is Shown {
 
 // The rows may come in any order.
 pub fn Table.of<Outcome: Copy + Owned>(rows: [Row<Outcome>]) -> Table<Outcome> fails SlotUsedTwice {
+  claim succeeds == rows.all_distinct(row => row.slot)
   claim if succeeds { is_permutation(result.rows, rows) }
 
   sorted = rows.sorted_by(row => row.slot)
@@ -82,7 +92,10 @@ pub fn Table.get(self, slot: Int) -> read Rule<Outcome>? {
 
 // The row that decides this input, which is the one in the lowest slot that matches it.
 pub fn Table.winner(self, input: [Int]) -> read Row<Outcome>? {
-  claim if result is some(found) { found.rule.pattern.holds(input) }
+  claim if result is some(found) {
+    found.rule.pattern.holds(input) and any row in @rows { identical(row, found) }
+  }
+
   claim every row in @rows {
     if row.rule.pattern.holds(input) { result is some(found) and found.slot <= row.slot }
   }

@@ -12,6 +12,13 @@ test "the lowest slot that matches wins, whatever order the rows came in" {
   expect table.winner([10]) is none
 }
 
+test "a rule matches its fields in the order that they were given" {
+  rule = Rule("web", [Values.exactly(6), Values.one_of([80, 443])], 1)
+  expect rule.pattern.matches([6, 443])
+  expect not rule.pattern.matches([443, 6]) and not rule.pattern.matches([6, 81])
+  expect not rule.pattern.matches([6]) and not rule.pattern.matches([6, 443, 0])
+}
+
 test "two rows can't share a slot" {
   rows = [7, 3, 7].map(slot => Row { slot, rule: rule_for(0, 9, 1) })
   expect Table.of(rows) fails SlotUsedTwice { slot: 7 }

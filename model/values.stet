@@ -41,7 +41,11 @@ pub fn Values.of_spans(spans: [Span]) -> Values {
   Values { spans: merged }
 }
 
-pub fn Values.exactly(value: Int) -> Values { Values.between(value, value) }
+pub fn Values.exactly(value: Int) -> Values {
+  claim every other: Int { result.holds(other) == (other == value) }
+
+  Values.between(value, value)
+}
 
 // Both ends are included.
 pub fn Values.between(low: Int, high: Int) -> Values {
@@ -60,6 +64,10 @@ pub fn Values.one_of(values: [Int]) -> Values {
 // The numbers of `width` bits whose first `length` bits are the same as those of `value`.
 pub fn Values.prefix(value: Int, length: Int, width: Int) -> Values {
   require 0 <= length <= width <= 62, 0 <= value < 1 << width
+  claim every other: Int {
+    result.holds(other)
+      == (0 <= other < 1 << width and other >> (width - length) == value >> (width - length))
+  }
 
   count = 1 << (width - length)
   low = value - value % count

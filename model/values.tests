@@ -37,6 +37,16 @@ test "a prefix ignores the bits after it" {
   expect Values.prefix(5, 3, 3) == Values.exactly(5)
 }
 
+test "a prefix has just the numbers that start with its bits" {
+  for value in 0..16 {
+    for length in 0..=4 {
+      start = value.to_radix(2, 4)[..length]
+      expected = range_of(0, 16).filter(other => other.to_radix(2, 4).starts_with(start))
+      expect Values.prefix(value, length, 4) == Values.one_of(expected)
+    }
+  }
+}
+
 test "a long list meets a short one" (picks: List<u8>) {
   evens = Values.one_of(List.filled_by(100, n => 2 * n))
   few = Values.one_of(picks.map(pick => Int(pick)))

@@ -1,5 +1,5 @@
 // Worked cases, which use the package as a caller would.
-import liverules { Blocked, Device, Invalid, Row, Rule, Table, Values, plan }
+import liverules { Blocked, Device, Invalid, Row, Rule, Step, Table, Values, plan }
 
 type Action = drop | blue | green
 
@@ -23,6 +23,24 @@ test "a table that's already right needs no writes" {
 test "a changed rule goes in before the old one goes out" {
   expect "{plan(Table.packed([web()]), [new_web()], device_of(2))}"
     == "[insert new web at 1, delete web at 0]"
+}
+
+test "a rule that's only renamed is written again" {
+  expect "{plan(Table.packed([web()]), [Rule { ..web(), name: "www" }], device_of(2))}"
+    == "[insert www at 1, delete web at 0]"
+}
+
+test "two rules that share a name aren't taken for each other" {
+  (http, https) = (web(), rule("web", 443, 443, :blue))
+  steps = plan(Table.packed([http, https]), [https], device_of(2))
+  expect steps == [Step { slot: 0, before: http, after: none }]
+}
+
+test "values that the device never sees don't hold a change up" {
+  (low, high) = (rule("low", 0, 99, :blue), rule("high", 50, 199, :green))
+  device = Device { ..device_of(1), fields: [Values.one_of([0, 199])] }
+  expect "{plan(Table.packed([low]), [high], device)}" == "[delete low at 0, insert high at 0]"
+  expect plan(Table.packed([low]), [high], device_of(1)) fails Blocked { reason: :impossible, .. }
 }
 
 test "a full table first drops a row that it can do without" {

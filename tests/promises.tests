@@ -34,7 +34,9 @@ fn World.play(self, edit slots: List<Sketch?>, steps: [Step<Int>]) {
   for step in steps {
     expect slots[step.slot - first_slot] == step.before.map(small.sketch_of)
     expect step.before != step.after and (@can_replace or step.before is none or step.after is none)
-    slots[step.slot - first_slot] = step.after.map(small.sketch_of)
+    after = step.after.map(small.sketch_of)
+    if after is some(sketch) { expect @current().has(sketch) or @wanted.has(sketch) }
+    slots[step.slot - first_slot] = after
     now = slots.filter_map(sketch => sketch)
     expect now.size <= @capacity
     expect small.strays(now, @current(), @wanted).is_empty()
@@ -81,14 +83,46 @@ fn World.expect_promises(self) -> Blocked? {
 // Most rules are narrow, since a wide one hides those below it and so makes planning easy.
 fn random_sketch(edit rng: random.Rng) -> Sketch {
   sets = [1, 2, 4, 1, 2, 4, 3, 5, 6, 7]
-  Sketch { first: sets[rng.below(10)], second: rng.between(1, 7), outcome: rng.below(4) }
+  Sketch {
+    first: random_reach(edit rng, sets[rng.below(10)]),
+    second: random_reach(edit rng, rng.between(1, 7)),
+    outcome: rng.below(4),
+    label: rng.below(100),
+  }
+}
+
+// Some rules also match inputs that can't arrive, and a few match only those, or nothing.
+fn random_reach(edit rng: random.Rng, bits: Int) -> Int {
+  (if rng.chance(0.02) { 0 } else { bits }) + if rng.chance(0.3) { small.outside } else { 0 }
+}
+
+// A rule's next version.
+fn random_change(edit rng: random.Rng, sketch: Sketch) -> Sketch {
+  other = random_sketch(edit rng)
+  match rng.below(20) {
+    0..=4 => other
+    5 | 6 => Sketch { ..other, label: sketch.label }
+    7 => Sketch { ..sketch, outcome: other.outcome }
+    8 => Sketch { ..sketch, first: sketch.first ^ small.outside }
+    9 | 10 => Sketch { ..sketch, label: other.label }
+    else => sketch
+  }
+}
+
+// Now and then, gives a rule the name of another, or makes it the same altogether.
+fn add_twins(edit rng: random.Rng, edit sketches: List<Sketch>) {
+  (at, other) = (rng.below(sketches.size), sketches[rng.below(sketches.size)])
+  if rng.chance(0.2) { sketches[at].label = other.label }
+  if rng.chance(0.1) { sketches[at] = other }
 }
 
 // A table that's full or nearly so, and wanted rules that are a mix of its own and new ones.
 fn random_world(seed: Int, most_rows: Int) -> World {
   var rng = random.new(seed)
-  current = List.filled_by(rng.between(1, most_rows), _ => random_sketch(edit rng))
-  var wanted = current.map(sketch => if rng.chance(0.4) { random_sketch(edit rng) } else { sketch })
+  var current = List.filled_by(rng.between(1, most_rows), _ => random_sketch(edit rng))
+  add_twins(edit rng, edit current)
+  var wanted = current.map(sketch => random_change(edit rng, sketch))
+  add_twins(edit rng, edit wanted)
   if rng.chance(0.4) { rng.shuffle(edit wanted) }
   if rng.chance(0.2) { _ = wanted.remove(rng.below(wanted.size)) }
   if rng.chance(0.2) {

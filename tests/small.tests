@@ -6,28 +6,47 @@ import ../model/values { Values }
 // There are two fields, which run from 0 to 2, so there are nine inputs.
 pub const input_count = 9
 
-pub type Bits = Int where 0 <= it < 8
-pub type Outcome = Int where 0 <= it < 4
+// There's a bit for each of a field's three values, and then `outside`, which is for the values on
+// both sides of those. They can't arrive.
+pub type Bits = Int where 0 <= it < 16
+pub const outside = 8
 
-// A rule, with a bit for each value that it accepts in each field.
-pub data Sketch { first: Bits, second: Bits, outcome: Outcome }
+pub type Outcome = Int where 0 <= it < 4
+pub type Label = Int where 0 <= it < 100
+
+// A rule, with the values that it accepts in each field. Its name comes from the label alone.
+pub data Sketch { first: Bits, second: Bits, outcome: Outcome, label: Label = 0 }
 
 pub const unmatched = 0
 
 pub fn fields() -> List<Values> { [Values.between(0, 2), Values.between(0, 2)] }
 
-pub fn Sketch.rule(self) -> Rule<Int> {
-  Rule<Int>.new("{@first}{@second}{@outcome}", [values_of(@first), values_of(@second)], @outcome)
-}
+pub fn Sketch.name(self) -> Text { "rule {@label}" }
 
-// Reads the sketch back from the rule's name.
-pub fn sketch_of(rule: Rule<Int>) -> Sketch {
-  digits = rule.name.bytes.map(digit => Int(digit) - Int('0'))
-  Sketch { first: digits[0], second: digits[1], outcome: digits[2] }
+pub fn Sketch.rule(self) -> Rule<Int> {
+  Rule<Int>.new(@name(), [values_of(@first), values_of(@second)], @outcome)
 }
 
 fn values_of(bits: Int) -> Values {
-  Values.one_of([0, 1, 2].filter(value => has_bit(bits, value)))
+  inside = [0, 1, 2].filter(value => has_bit(bits, value))
+  Values.one_of(if has_bit(bits, 3) { inside + [-1, 3] } else { inside })
+}
+
+// Reads the sketch back from the rule's name, values and outcome. It has to be all that's there.
+pub fn sketch_of(rule: Rule<Int>) -> Sketch {
+  sketch = Sketch {
+    first: bits_of(rule.pattern.fields[0]),
+    second: bits_of(rule.pattern.fields[1]),
+    outcome: rule.outcome,
+    label: rule.name.trim_prefix("rule ").to_int() else panic("no sketch is called {rule.name}"),
+  }
+
+  expect sketch.rule() == rule
+  sketch
+}
+
+fn bits_of(values: Values) -> Int {
+  [0, 1, 2, 3].sum(value => Int(values.spans.any(span => span.low <= value <= span.high)) << value)
 }
 
 fn has_bit(bits: Int, value: Int) -> Bool { ((bits >> value) & 1) == 1 }

@@ -46,15 +46,17 @@ pub fn Device.end_slot(self) -> Int {
 }
 
 pub fn Device.has_slot(self, slot: Int) -> Bool {
-  claim result
-    == (@first_slot <= slot <= largest_slot
-      and slot <= (@last_slot else (@first_slot + @capacity - 1)))
+  claim result == has_slot_number(self, slot)
 
   @first_slot <= slot < @end_slot()
 }
 
 // The capacity, unless there are fewer slots than that.
-pub fn Device.max_rows(self) -> Int { min(@capacity, @end_slot() - @first_slot) }
+pub fn Device.max_rows(self) -> Int {
+  claim every count: Size { (count <= result) == @has_room_for(count) }
+
+  min(@capacity, @end_slot() - @first_slot)
+}
 
 pub fn Device.validate(self, current: Table<Outcome>, wanted: [Rule<Outcome>]) fails Invalid {
   claim succeeds == @is_valid_request(current.rows, wanted)
@@ -77,6 +79,16 @@ pub fn Device.validate_rule(self, rule: Rule<Outcome>) fails Invalid {
 
 pub spec fn Device.can_hold(self, rule: Rule<Outcome>) -> Bool {
   rule.pattern.fields.size == @fields.size
+}
+
+// So many rows are within the capacity, and there's a slot for each.
+pub spec fn Device.has_room_for(self, count: Int) -> Bool {
+  count <= @capacity and (count == 0 or has_slot_number(self, @first_slot + count - 1))
+}
+
+spec fn has_slot_number<Outcome: Owned>(device: Device<Outcome>, slot: Int) -> Bool {
+  device.first_slot <= slot <= largest_slot
+    and slot <= (device.last_slot else (device.first_slot + device.capacity - 1))
 }
 
 pub spec fn Device.is_valid_request(

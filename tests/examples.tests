@@ -80,6 +80,32 @@ test "a service's slot numbers can go far beyond its capacity" {
   expect "{plan(current, [web(), ssh, mail()], device)}" == "[insert ssh at 150]"
 }
 
+test "a device with fewer slots than its capacity is limited by its slots" {
+  device = Device { ..device_of(10), first_slot: 5, last_slot: 6 }
+  current = Table.of([Row { slot: 5, rule: web() }])
+  expect "{plan(current, [new_web()], device)}" == "[insert new web at 6, delete web at 5]"
+  expect plan(current, [new_web(), mail(), web()], device) fails Blocked {
+    reason: :too_many_rules,
+    enough_capacity: 3,
+    ..,
+  }
+
+  expect plan(current, [new_web()], Device { ..device, last_slot: 5 }) fails Blocked {
+    reason: :impossible,
+    enough_capacity: 2,
+    ..,
+  }
+}
+
+test "a device whose last slot is before its first holds nothing" {
+  device = Device { ..device_of(10), first_slot: 5, last_slot: each(0, 4) }
+  expect plan(Table<Action>.packed([]), [], device).is_empty()
+  expect plan(Table<Action>.packed([]), [web()], device) fails Blocked {
+    reason: :too_many_rules,
+    ..,
+  }
+}
+
 test "a huge capacity costs nothing" {
   expect plan(Table.packed([web()]), [web(), mail()], device_of(1 << 56)).size == 1
 }

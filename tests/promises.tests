@@ -3,14 +3,16 @@ import liverules { Blocked, Device, Row, Step, Table, plan, undo }
 import random
 import ./small { Sketch }
 
-// `slots` has the current rules. The capacity may be less than the number of slots.
+// `slots` has the current rules. The capacity may be less than the number of slots, or more.
 data World { slots: List<Sketch?>, wanted: List<Sketch>, capacity: Size, can_replace: Bool }
 
 const first_slot = 3
 
 fn World.current(self) -> List<Sketch> { @slots.filter_map(sketch => sketch) }
 
-fn World.plan(self, effort: Size = 200_000) -> List<Step<Int>> {
+fn World.room(self) -> Int { min(@capacity, @slots.size) }
+
+fn World.table(self) -> Table<Int> {
   var rows = List<Row<Int>>()
   for at, held in reverse @slots {
     if held is some(sketch) {
@@ -18,16 +20,23 @@ fn World.plan(self, effort: Size = 200_000) -> List<Step<Int>> {
     }
   }
 
-  device = Device {
+  Table.of(rows)
+}
+
+// The last slot is left unsaid where the capacity implies it.
+fn World.device(self) -> Device<Int> {
+  Device {
     capacity: @capacity,
     fields: small.fields(),
     unmatched: small.unmatched,
     first_slot,
     can_replace: @can_replace,
-    last_slot: first_slot + @slots.size - 1,
+    last_slot: if @slots.size == @capacity { none } else { first_slot + @slots.size - 1 },
   }
+}
 
-  plan(Table.of(rows), @wanted.map(sketch => sketch.rule()), device, effort)
+fn World.plan(self, effort: Size = 200_000) -> List<Step<Int>> {
+  plan(@table(), @wanted.map(sketch => sketch.rule()), @device(), effort)
 }
 
 fn World.play(self, edit slots: List<Sketch?>, steps: [Step<Int>]) {
@@ -62,9 +71,9 @@ fn World.grown_to(self, capacity: Size) -> World {
 // Returns why there was no plan, if there was none.
 fn World.expect_promises(self) -> Blocked? {
   steps = @plan() catch Blocked(blocked) {
-    expect @capacity < blocked.enough_capacity <= @current().size + @wanted.size
+    expect @room() < blocked.enough_capacity <= @current().size + @wanted.size
     expect not blocked.waiting.is_empty()
-    expect blocked.stuck.is_empty() == (@wanted.size > @capacity)
+    expect blocked.stuck.is_empty() == (@wanted.size > @room())
     for rule in blocked.waiting { expect @wanted[rule.position].rule().name == rule.name }
     for row in blocked.stuck {
       sketch = @slots[row.slot - first_slot] else panic("an empty slot was blamed")
@@ -129,9 +138,15 @@ fn random_world(seed: Int, most_rows: Int) -> World {
     wanted.insert(rng.below(wanted.size + 1), random_sketch(edit rng))
   }
 
-  capacity = current.size + rng.below(3)
+  // Either the capacity or the slots may be the limit.
+  room = current.size + rng.below(3)
+  (capacity, slot_count) = match rng.below(10) {
+    0..=2 => (room, room + 3)
+    3..=5 => (room + rng.between(1, 9), room)
+    else => (room, room)
+  }
+
   var slots = current.map(sketch => some(sketch))
-  slot_count = capacity + if rng.chance(0.3) { 3 } else { 0 }
   while slots.size < slot_count { slots.insert(rng.below(slots.size + 1), none) }
   World { slots, wanted, capacity, can_replace: rng.chance(0.3) }
 }
@@ -140,6 +155,7 @@ test "with room for both versions there's always a plan" (
   slots: List<Sketch?>,
   wanted: List<Sketch>,
   can_replace: Bool,
+  spare_capacity: Bool,
 ) {
   world = World {
     slots: slots.first_items(10),
@@ -148,7 +164,9 @@ test "with room for both versions there's always a plan" (
     can_replace,
   }
 
-  expect world.grown_to(world.current().size + world.wanted.size).expect_promises() is none
+  var roomy = world.grown_to(world.current().size + world.wanted.size)
+  if spare_capacity { roomy.capacity = roomy.slots.size + 5 }
+  expect roomy.expect_promises() is none
 }
 
 test "a crowded table gets a safe plan, or a true account of what blocked it" {

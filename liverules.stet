@@ -41,6 +41,9 @@ pub fn plan<Outcome: Key + Copy + Owned>(
   search_effort: Size = 10_000_000,
 ) -> List<Step<Outcome>> fails Invalid | Blocked {
   claim if succeeds { replay.is_safe_plan(current.rows, wanted, device, result) }
+  claim if fails Blocked(why) {
+    every row in why.stuck { replay.can_arrive(device, row.input) }
+  }
 
   device.validate(current, wanted)
   var numbering = Numbering<Outcome>.new()

@@ -5,7 +5,7 @@
 // delete the others from the bottom up: an input that's let go falls only to wanted rules.
 part trades
 
-import ../model/rules { Row, Step, Table }
+import ../model/rules { Row, Step, Table, written }
 import ../model/versions { Versions }
 import ./alignment { Entry, align }
 import ./layout { Edit }
@@ -24,6 +24,9 @@ pub type Draft {
   // Wanted rules that have been taken out for a while, to use their room.
   borrowed: Set<Int> = Set(),
 }
+  claim every row in @table.rows {
+    row.slot < @entries.size and row.rule == @entries[row.slot].rule
+  }
 
 // Goes as far as it can from `start` toward the wanted rules.
 pub fn order(versions: Versions<Int>, start: Table<Int>, capacity: Int) -> Draft {
@@ -60,6 +63,9 @@ pub fn Draft.is_finished(self) -> Bool { @leaving().is_empty() and @arriving().i
 
 // The rows that couldn't be deleted, each with an input that would have strayed.
 pub fn Draft.stuck(self, versions: Versions<Int>) -> List<(Entry, List<Int>)> {
+  claim result.size == @leaving().size
+  claim every (entry, input) in result { @is_stuck(versions, entry.slot, entry.rule.name, input) }
+
   var stuck = List<(Entry, List<Int>)>()
   for entry in @leaving() {
     stray =
@@ -132,4 +138,26 @@ fn Draft.try_flip(edit self, versions: Versions<Int>, entry: Int) -> List<Int>? 
   stray = versions.stray_after(@table, @flip_step(entry))
   if stray is none { @flip(entry) }
   stray
+}
+
+// The claims are written in these terms.
+
+// A row that has to go came from this slot, and deleting it now would make this input a stray.
+pub spec fn Draft.is_stuck(
+  self,
+  versions: Versions<Int>,
+  slot: Int?,
+  name: Str,
+  input: [Int],
+) -> Bool {
+  any row in @table.rows {
+    entry = @entries[row.slot]
+    entry.slot == slot
+      and entry.position is none
+      and row.rule.name == name
+      and not versions.allows(
+        written(@table.rows, Step { slot: row.slot, before: row.rule, after: none }),
+        input,
+      )
+  }
 }

@@ -10,6 +10,10 @@ import ./search { search }
 
 pub fn propose(versions: Versions<Int>, device: Device<Int>, effort: Int) -> List<Step<Int>>
     fails Blocked {
+  claim if fails Blocked(blocked) {
+    every row in blocked.stuck { versions.inputs.holds(row.input) }
+  }
+
   capacity = device.max_rows()
   if versions.wanted.rows.size > capacity { fail overflow(versions, capacity) }
 
@@ -52,6 +56,8 @@ fn overflow(versions: Versions<Int>, capacity: Int) -> Blocked {
 }
 
 fn blockage(versions: Versions<Int>, draft: Draft, capacity: Int, reason: Reason) -> Blocked {
+  claim every row in result.stuck { draft.is_stuck(versions, row.slot, row.name, row.input) }
+
   stuck = draft.stuck(versions).map(((entry, input)) => StuckRow {
     slot: entry.slot else panic("a row that's leaving came from the table"),
     name: entry.rule.name,

@@ -1,5 +1,5 @@
 // Worked cases, which use the package as a caller would.
-import liverules { Blocked, Device, Invalid, Row, Rule, Step, Table, Values, plan }
+import liverules { Blocked, Device, Invalid, Row, Rule, Step, StuckRow, Table, Values, plan }
 
 type Action = drop | blue | green
 
@@ -57,6 +57,18 @@ test "a full table names the rows that block a change" {
     expect "{blocked}"
       == "there's no safe plan; web in slot 1 is still needed for [80]; there's no room for new web; a capacity of 3 would do"
     expect blocked.waiting.map(rule => rule.position) == [1]
+    return
+  }
+
+  expect false
+}
+
+test "a stuck row comes with an input that can arrive, and that needs the row" {
+  // Of the row's ports, 0 to 9 never arrive, 10 to 79 are to be dropped, and 80 is to change.
+  device = Device { ..device_of(1), fields: [Values.between(10, 65_535)] }
+  current = Table.packed([rule("low", 0, 80, :blue)])
+  _ = plan(current, [new_web()], device) catch Blocked(blocked) {
+    expect blocked.stuck == [StuckRow { slot: 0, name: "low", input: [80] }]
     return
   }
 

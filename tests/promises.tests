@@ -1,5 +1,5 @@
 // Plays plans on a plain array of slots, and tries every input after every step.
-import liverules { Blocked, Device, Row, Step, Table, plan, undo }
+import liverules { Blocked, Device, Row, Step, StuckRow, Table, plan, undo }
 import random
 import ./small { Sketch }
 
@@ -68,18 +68,56 @@ fn World.grown_to(self, capacity: Size) -> World {
   World { ..self, slots, capacity }
 }
 
+fn World.blamed(self, row: StuckRow) -> Sketch {
+  @slots[row.slot - first_slot] else panic("an empty slot was blamed")
+}
+
+fn World.expect_true_account(self, blocked: Blocked) {
+  expect @room() < blocked.enough_capacity <= @current().size + @wanted.size
+  expect (blocked.reason is :too_many_rules) == (@wanted.size > @room())
+  expect blocked.stuck.is_empty() == (@wanted.size > @room())
+  expect not blocked.waiting.is_empty()
+  for rule in blocked.waiting { expect @wanted[rule.position].name() == rule.name }
+
+  // No row is named twice, and with the stuck rows there really is no room for the wanted ones.
+  expect Set.of(blocked.stuck.map(row => row.slot)).size == blocked.stuck.size
+  expect Set.of(blocked.waiting.map(rule => rule.position)).size == blocked.waiting.size
+  expect blocked.stuck.size + @wanted.size > @room()
+  if blocked.reason is :too_many_rules {
+    expect blocked.waiting.map(rule => rule.position)
+      == List.filled_by(@wanted.size - @room(), n => @room() + n)
+  }
+
+  for row in blocked.stuck { @expect_stuck(row, blocked) }
+}
+
+// Where planning stopped, the table had the stuck rows and some wanted rules that aren't waiting.
+// The row has to win its input there, and something that's left has to give it a third outcome.
+fn World.expect_stuck(self, row: StuckRow, blocked: Blocked) {
+  sketch = @blamed(row)
+  expect sketch.name() == row.name
+  expect small.can_arrive(row.input) and sketch.matches(row.input)
+  expect not @is_stray([sketch], row.input)
+  expect not blocked.stuck.any(other => other.slot < row.slot and @blamed(other).matches(row.input))
+
+  below = blocked.stuck.filter(other => other.slot > row.slot).map(other => @blamed(other))
+  var could_stray = @is_stray(below, row.input)
+  for position, rule in @wanted {
+    if blocked.waiting.any(waiting => waiting.position == position) { continue }
+    if @is_stray([rule] + below, row.input) { could_stray = true }
+  }
+
+  expect could_stray
+}
+
+fn World.is_stray(self, now: [Sketch], input: [Int]) -> Bool {
+  small.strays(now, @current(), @wanted).any(stray => stray == input)
+}
+
 // Returns why there was no plan, if there was none.
 fn World.expect_promises(self) -> Blocked? {
   steps = @plan() catch Blocked(blocked) {
-    expect @room() < blocked.enough_capacity <= @current().size + @wanted.size
-    expect not blocked.waiting.is_empty()
-    expect blocked.stuck.is_empty() == (@wanted.size > @room())
-    for rule in blocked.waiting { expect @wanted[rule.position].rule().name == rule.name }
-    for row in blocked.stuck {
-      sketch = @slots[row.slot - first_slot] else panic("an empty slot was blamed")
-      expect sketch.rule().name == row.name and sketch.rule().pattern.matches(row.input)
-    }
-
+    @expect_true_account(blocked)
     roomier = @grown_to(blocked.enough_capacity)
     roomier.expect_safe(roomier.plan())
     return blocked

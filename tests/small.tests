@@ -51,13 +51,17 @@ fn bits_of(values: Values) -> Int {
 
 fn has_bit(bits: Int, value: Int) -> Bool { ((bits >> value) & 1) == 1 }
 
+pub fn Sketch.matches(self, input: [Int]) -> Bool {
+  has_bit(@first, input[0]) and has_bit(@second, input[1])
+}
+
+pub fn can_arrive(input: [Int]) -> Bool { input.size == 2 and input.all(value => 0 <= value <= 2) }
+
 // The outcome of each input, where input n has n / 3 and n % 3 in its fields.
 pub fn outcomes(sketches: [Sketch]) -> List<Int> {
   List.filled_by(input_count, n => {
     for sketch in sketches {
-      if has_bit(sketch.first, n / 3) and has_bit(sketch.second, n % 3) {
-        return Int(sketch.outcome)
-      }
+      if sketch.matches([n / 3, n % 3]) { return Int(sketch.outcome) }
     }
 
     unmatched

@@ -41,6 +41,8 @@ pub fn plan<Outcome: Key + Copy + Owned>(
   search_effort: Size = 10_000_000,
 ) -> List<Step<Outcome>> fails Invalid | Blocked {
   claim if succeeds { replay.is_safe_plan(current.rows, wanted, device, result) }
+  claim (fails Invalid) == not device.is_valid_request(current.rows, wanted)
+  claim if device.has_room_for(current.rows.size + wanted.size) { never fails Blocked }
   claim if fails Blocked(why) {
     every row in why.stuck { replay.can_arrive(device, row.input) }
   }

@@ -1,6 +1,6 @@
 // Lines a table up with the wanted rules.
 import diff
-import ../model/rules { Rule, Table }
+import ../model/rules { Row, Rule, Table }
 
 // A row of the table, one of the wanted rules, or both. `slot` is where it is now, and `position`
 // is where it is among the wanted rules.
@@ -9,27 +9,43 @@ pub data Entry { rule: Rule<Int>, slot: Int?, position: Int? }
 // Merges the two lists, keeping the order of each and sharing as many rules as it can. Between
 // shared rules, the old and the new take turns, since a changed rule usually keeps its place.
 pub fn align(table: Table<Int>, wanted: Table<Int>) -> List<Entry> {
-  var entries = List<Entry>(), leaving = List<Entry>(), arriving = List<Entry>()
+  claim wanted_count(result) == wanted.rows.size
+  claim result.size <= table.rows.size + wanted.rows.size
+
+  // Only the shared rules are taken from the diff, so the claims don't depend on what it finds.
+  var entries = List<Entry>(), next_row = 0, next_wanted = 0
   for change in diff.items(table.rules(), wanted.rules()) {
-    match change {
-      :removed(at) =>
-        leaving.push(Entry { rule: table.rows[at].rule, slot: table.rows[at].slot, position: none })
-      :added(position) =>
-        arriving.push(Entry { rule: wanted.rows[position].rule, slot: none, position })
-      :same(at, position) => {
-        take_turns(edit entries, replace(edit leaving, []), replace(edit arriving, []))
-        entries.push(Entry { rule: table.rows[at].rule, slot: table.rows[at].slot, position })
-      }
-    }
+    invariant wanted_count(entries) == next_wanted and entries.size <= next_row + next_wanted
+
+    :same(at, position) = change else continue
+    take_turns(edit entries, table.rows[next_row..at], wanted.rows[next_wanted..position])
+    entries.push(Entry { rule: wanted.rows[position].rule, slot: table.rows[at].slot, position })
+    (next_row, next_wanted) = (at + 1, position + 1)
   }
 
-  take_turns(edit entries, leaving, arriving)
+  take_turns(edit entries, table.rows[next_row..], wanted.rows[next_wanted..])
   entries
 }
 
-fn take_turns(edit entries: List<Entry>, leaving: [Entry], arriving: [Entry]) {
+// The wanted rules are packed, so the slot of one that's arriving is its position.
+fn take_turns(edit entries: List<Entry>, leaving: [Row<Int>], arriving: [Row<Int>]) {
+  claim wanted_count(entries) == wanted_count(old entries) + arriving.size
+  claim entries.size == (old entries).size + leaving.size + arriving.size
+
   for at in 0..max(leaving.size, arriving.size) {
-    if at < leaving.size { entries.push(leaving[at]) }
-    if at < arriving.size { entries.push(arriving[at]) }
+    invariant wanted_count(entries) == wanted_count(old entries) + min(at, arriving.size)
+    invariant entries.size == (old entries).size + min(at, leaving.size) + min(at, arriving.size)
+
+    if leaving.get(at) is some(row) {
+      entries.push(Entry { rule: row.rule, slot: row.slot, position: none })
+    }
+
+    if arriving.get(at) is some(row) {
+      entries.push(Entry { rule: row.rule, slot: none, position: row.slot })
+    }
   }
+}
+
+pub spec fn wanted_count(entries: [Entry]) -> Int {
+  entries.count(entry => entry.position is not none)
 }

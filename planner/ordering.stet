@@ -3,11 +3,11 @@
 // With enough room there's always one. Insert the wanted rules from the top down: when a new rule
 // wins an input, the wanted rules above it are all there, so that's the input's new outcome. Then
 // delete the others from the bottom up: an input that's let go falls only to wanted rules.
-part trades
+part room, trades
 
 import ../model/rules { Row, Step, Table, written }
 import ../model/versions { Versions }
-import ./alignment { Entry, align }
+import ./alignment { Entry, align, wanted_count }
 import ./layout { Edit }
 
 // An order that's being worked out. The table is the one that the edits lead to, but a row's slot
@@ -30,6 +30,8 @@ pub type Draft {
 
 // Goes as far as it can from `start` toward the wanted rules.
 pub fn order(versions: Versions<Int>, start: Table<Int>, capacity: Int) -> Draft {
+  claim if start.rows.size + versions.wanted.rows.size <= capacity { result.is_finished() }
+
   var draft = Draft(align(start, versions.wanted), capacity)
 
   // Even if there's room without them, these deletions open slots and so save moves.
@@ -83,22 +85,46 @@ pub fn Draft.waiting(self) -> List<Entry> {
   if new.is_empty() { absent } else { new }
 }
 
-fn Draft.is_present(self, entry: Int) -> Bool { @table.get(entry) is not none }
+fn Draft.is_present(self, entry: Int) -> Bool {
+  claim result == has_row(@table.rows, entry)
+
+  @table.get(entry) is not none
+}
 
 fn Draft.is_wanted(self, entry: Int) -> Bool { @entries[entry].position is not none }
 
 fn Draft.leaving(self) -> List<Int> {
+  claim is_rising(result)
+  claim every entry in result {
+    0 <= entry < @entries.size and not @is_wanted(entry) and has_row(@table.rows, entry)
+  }
+
+  claim every row in @table.rows { @is_wanted(row.slot) or result.has(row.slot) }
+
   @table.rows.map(row => Int(row.slot)).filter(entry => not @is_wanted(entry))
 }
 
 fn Draft.arriving(self) -> List<Int> {
+  claim is_rising(result)
+  claim every entry in result {
+    0 <= entry < @entries.size and @is_wanted(entry) and not has_row(@table.rows, entry)
+  }
+
+  claim every entry in 0..@entries.size {
+    not @is_wanted(entry) or has_row(@table.rows, entry) or result.has(entry)
+  }
+
   List
     .filled_by(@entries.size, entry => entry)
     .filter(entry => @is_wanted(entry) and not @is_present(entry))
 }
 
 fn Draft.has_room_for_the_rest(self) -> Bool {
-  @entries.count(entry => entry.position is not none) + @leaving().size <= @capacity
+  claim if @entries.size <= @capacity { result }
+
+  leaving = @leaving()
+  proof room_for_both(@entries, leaving)
+  @entries.count(entry => entry.position is not none) + leaving.size <= @capacity
 }
 
 // Deletes wanted rules that the table can do without for now, and says whether there were any. Each
@@ -115,8 +141,27 @@ fn Draft.borrow_room(edit self, versions: Versions<Int>) -> Bool {
 }
 
 fn Draft.finish(edit self) {
-  for entry in @arriving() { @flip(entry) }
-  for entry in reverse @leaving() { @flip(entry) }
+  claim @is_finished()
+
+  arriving = @arriving()
+  for done, entry in arriving {
+    invariant every other in 0..@entries.size {
+      if @is_wanted(other) {
+        has_row(@table.rows, other) == not arriving[done..].has(other)
+      }
+    }
+
+    @flip(entry)
+  }
+
+  leaving = @leaving()
+  for left, entry in reverse leaving {
+    invariant every other in 0..@entries.size {
+      has_row(@table.rows, other) == (@is_wanted(other) or leaving[..left].has(other))
+    }
+
+    @flip(entry)
+  }
 }
 
 // The step that inserts an entry if it's absent, and deletes it if it's present.
@@ -126,6 +171,10 @@ fn Draft.flip_step(self, entry: Int) -> Step<Int> {
 }
 
 fn Draft.flip(edit self, entry: Int) {
+  claim every other: Int {
+    has_row(@table.rows, other) == (has_row(old @table.rows, other) != (other == entry))
+  }
+
   step = @flip_step(entry)
   at = @table.count_above(entry)
   @edits.push(if step.after is some(rule) { :insert(at, rule) } else { :delete(at) })

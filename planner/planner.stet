@@ -10,6 +10,7 @@ import ./search { search }
 
 pub fn propose(versions: Versions<Int>, device: Device<Int>, effort: Int) -> List<Step<Int>>
     fails Blocked {
+  claim if device.has_room_for(versions.current.rows.size + versions.wanted.rows.size) { succeeds }
   claim if fails Blocked(blocked) {
     every row in blocked.stuck { versions.inputs.holds(row.input) }
   }

@@ -135,6 +135,10 @@ pub fn Table.apply<Outcome: Copy + Owned>(edit self, step: Step<Outcome>) {
 
 // The claims are written in these terms.
 
+pub spec fn rules_in<Outcome: Owned>(rows: [Row<Outcome>]) -> [Rule<Outcome>] {
+  rows.map(row => row.rule)
+}
+
 // The rows that a table has after a step.
 pub spec fn written<Outcome: Owned>(rows: [Row<Outcome>], step: Step<Outcome>) -> [Row<Outcome>] {
   above = rows.filter(row => row.slot < step.slot)

@@ -1,6 +1,6 @@
 // Lines a table up with the wanted rules.
 import diff
-import ../model/rules { Row, Rule, Table }
+import ../model/rules { Row, Rule, Table, rules_in }
 
 // A row of the table, one of the wanted rules, or both. `slot` is where it is now, and `position`
 // is where it is among the wanted rules.
@@ -9,15 +9,19 @@ pub data Entry { rule: Rule<Int>, slot: Int?, position: Int? }
 // Merges the two lists, keeping the order of each and sharing as many rules as it can. Between
 // shared rules, the old and the new take turns, since a changed rule usually keeps its place.
 pub fn align(table: Table<Int>, wanted: Table<Int>) -> List<Entry> {
-  claim wanted_count(result) == wanted.rows.size
+  claim rules_now(result) == rules_in(table.rows) and rules_wanted(result) == rules_in(wanted.rows)
   claim result.size <= table.rows.size + wanted.rows.size
 
   // Only the shared rules are taken from the diff, so the claims don't depend on what it finds.
   var entries = List<Entry>(), next_row = 0, next_wanted = 0
   for change in diff.items(table.rules(), wanted.rules()) {
-    invariant wanted_count(entries) == next_wanted and entries.size <= next_row + next_wanted
+    invariant 0 <= next_row <= table.rows.size and 0 <= next_wanted <= wanted.rows.size
+    invariant rules_now(entries) == rules_in(table.rows[..next_row])
+    invariant rules_wanted(entries) == rules_in(wanted.rows[..next_wanted])
+    invariant entries.size <= next_row + next_wanted
 
     :same(at, position) = change else continue
+    if table.rows[at].rule != wanted.rows[position].rule { panic("a diff only pairs equal rules") }
     take_turns(edit entries, table.rows[next_row..at], wanted.rows[next_wanted..position])
     entries.push(Entry { rule: wanted.rows[position].rule, slot: table.rows[at].slot, position })
     (next_row, next_wanted) = (at + 1, position + 1)
@@ -29,11 +33,15 @@ pub fn align(table: Table<Int>, wanted: Table<Int>) -> List<Entry> {
 
 // The wanted rules are packed, so the slot of one that's arriving is its position.
 fn take_turns(edit entries: List<Entry>, leaving: [Row<Int>], arriving: [Row<Int>]) {
-  claim wanted_count(entries) == wanted_count(old entries) + arriving.size
+  claim rules_now(entries) == rules_now(old entries) + rules_in(leaving)
+  claim rules_wanted(entries) == rules_wanted(old entries) + rules_in(arriving)
   claim entries.size == (old entries).size + leaving.size + arriving.size
 
   for at in 0..max(leaving.size, arriving.size) {
-    invariant wanted_count(entries) == wanted_count(old entries) + min(at, arriving.size)
+    invariant rules_now(entries)
+      == rules_now(old entries) + rules_in(leaving[..min(at, leaving.size)])
+    invariant rules_wanted(entries)
+      == rules_wanted(old entries) + rules_in(arriving[..min(at, arriving.size)])
     invariant entries.size == (old entries).size + min(at, leaving.size) + min(at, arriving.size)
 
     if leaving.get(at) is some(row) {
@@ -48,4 +56,12 @@ fn take_turns(edit entries: List<Entry>, leaving: [Row<Int>], arriving: [Row<Int
 
 pub spec fn wanted_count(entries: [Entry]) -> Int {
   entries.count(entry => entry.position is not none)
+}
+
+pub spec fn rules_now(entries: [Entry]) -> [Rule<Int>] {
+  entries.filter(entry => entry.slot is not none).map(entry => entry.rule)
+}
+
+pub spec fn rules_wanted(entries: [Entry]) -> [Rule<Int>] {
+  entries.filter(entry => entry.position is not none).map(entry => entry.rule)
 }

@@ -104,3 +104,18 @@ fn tenants_during(table: Table<Int>, edits: [Edit], slot_count: Int) -> List<Ten
 
   tenants
 }
+
+// The list of rules that some edits lead to. An edit that's out of range does nothing.
+pub spec fn rules_after(rules: [Rule<Int>], edits: [Edit]) -> [Rule<Int>] {
+  last = edits.last() else return rules
+  edited(rules_after(rules, edits[..edits.size - 1]), last)
+}
+
+pub spec fn edited(rules: [Rule<Int>], change: Edit) -> [Rule<Int>] {
+  match change {
+    :insert(at, rule) if at <= rules.size => rules[..at] + [rule] + rules[at..]
+    :delete(at) if at < rules.size => rules[..at] + rules[at + 1..]
+    :replace(at, rule) if at < rules.size => rules[..at] + [rule] + rules[at + 1..]
+    else => rules
+  }
+}

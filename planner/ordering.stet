@@ -5,10 +5,11 @@
 // delete the others from the bottom up: an input that's let go falls only to wanted rules.
 part room, trades
 
-import ../model/rules { Row, Step, Table, written }
-import ../model/versions { Versions }
-import ./alignment { Entry, align, wanted_count }
-import ./layout { Edit }
+import ../model/rules { Row, Rule, Step, Table, rules_in, splits_at, written }
+import ../model/versions { Versions, outcome_of }
+import ../replay { wanted_outcome }
+import ./alignment { Entry, align, rules_now, rules_wanted, wanted_count }
+import ./layout { Edit, edited, rules_after }
 
 // An order that's being worked out. The table is the one that the edits lead to, but a row's slot
 // in it is its position among the entries.
@@ -30,29 +31,57 @@ pub type Draft {
 
 // Goes as far as it can from `start` toward the wanted rules.
 pub fn order(versions: Versions<Int>, start: Table<Int>, capacity: Int) -> Draft {
-  claim if start.rows.size + versions.wanted.rows.size <= capacity { result.is_finished() }
+  spec rules = rules_in(start.rows)
+  spec has_room = start.rows.size + versions.wanted.rows.size <= capacity
+  spec is_easy = has_room and every input: List<Int> { versions.allows(start.rows, input) }
+
+  // With room for both, it gets there. If `start` is safe, as the current table is, so is each
+  // edit.
+  claim if has_room { result.is_finished() }
+  claim if is_easy {
+    is_safe_order(versions, rules, result.edits, capacity)
+      and rules_after(rules, result.edits) == rules_in(versions.wanted.rows)
+  }
 
   var draft = Draft(align(start, versions.wanted), capacity)
+  prove if is_easy { is_safe_list(versions, rules, capacity) } by {
+    slots_play_no_part(versions, start.rows)
+  }
+
+  prove if is_easy { draft.is_sound(versions) }
 
   // Even if there's room without them, these deletions open slots and so save moves.
-  for entry in reverse draft.leaving() { _ = draft.try_flip(versions, entry) }
+  for entry in reverse draft.leaving() {
+    invariant if is_easy { draft.is_sound(versions) }
+
+    _ = draft.try_flip(versions, entry)
+  }
+
   untraded = draft.history.size
   draft.trade_for_room(versions, :hasty)
   if not draft.has_room_for_the_rest() { draft.take_back_to(untraded) }
 
   loop {
+    invariant if is_easy { draft.is_sound(versions) }
+
     draft.trade_for_room(versions, :careful)
     if draft.has_room_for_the_rest() { break }
     if not draft.borrow_room(versions) { return draft }
   }
 
   draft.finish()
+  proof holds_just_the_wanted(draft.entries, draft.table.rows)
   draft
 }
 
 fn Draft.new(take entries: List<Entry>, capacity: Int) -> Draft {
+  claim rules_in(result.table.rows) == rules_now(old entries)
+
   var table = Table<Int>.packed([])
   for at, entry in entries {
+    invariant rules_in(table.rows) == rules_now(entries[..at])
+    invariant every row in table.rows { row.slot < at and row.rule == entries[row.slot].rule }
+
     if entry.slot is not none {
       table.apply(Step { slot: at, before: none, after: entry.rule })
     }
@@ -142,6 +171,10 @@ fn Draft.borrow_room(edit self, versions: Versions<Int>) -> Bool {
 
 fn Draft.finish(edit self) {
   claim @is_finished()
+  claim every entry in 0..@entries.size { has_row(@table.rows, entry) == @is_wanted(entry) }
+  claim every versions: Versions<Int> {
+    if (old self).is_sound(versions) { @is_sound(versions) }
+  }
 
   arriving = @arriving()
   for done, entry in arriving {
@@ -151,6 +184,16 @@ fn Draft.finish(edit self) {
       }
     }
 
+    invariant every versions: Versions<Int> {
+      if (old self).is_sound(versions) { @is_sound(versions) }
+    }
+
+    prove every versions: Versions<Int> {
+      if @is_sound(versions) { @can_flip(versions, entry) }
+    } by {
+      flips_safely(self, versions, entry)
+    }
+
     @flip(entry)
   }
 
@@ -158,6 +201,16 @@ fn Draft.finish(edit self) {
   for left, entry in reverse leaving {
     invariant every other in 0..@entries.size {
       has_row(@table.rows, other) == (@is_wanted(other) or leaving[..left].has(other))
+    }
+
+    invariant every versions: Versions<Int> {
+      if (old self).is_sound(versions) { @is_sound(versions) }
+    }
+
+    prove every versions: Versions<Int> {
+      if @is_sound(versions) { @can_flip(versions, entry) }
+    } by {
+      flips_safely(self, versions, entry)
     }
 
     @flip(entry)
@@ -171,19 +224,42 @@ fn Draft.flip_step(self, entry: Int) -> Step<Int> {
 }
 
 fn Draft.flip(edit self, entry: Int) {
+  claim every versions: Versions<Int> {
+    if (old self).is_sound(versions) and (old self).can_flip(versions, entry) {
+      @is_sound(versions)
+    }
+  }
+
   claim every other: Int {
     has_row(@table.rows, other) == (has_row(old @table.rows, other) != (other == entry))
   }
 
   step = @flip_step(entry)
   at = @table.count_above(entry)
-  @edits.push(if step.after is some(rule) { :insert(at, rule) } else { :delete(at) })
+  change: Edit = if step.after is some(rule) { :insert(at, rule) } else { :delete(at) }
+  proof splits_at(@table.rows, entry, at, at + Int(step.after is none))
+  prove rules_in(written(@table.rows, step)) == edited(rules_in(@table.rows), change)
+  @edits.push(change)
   @history.push(entry)
   @table.apply(step)
+  proof pigeonhole_in_range(@table.rows, row => row.slot, 0, @entries.size)
+  prove every versions: Versions<Int> {
+    if (old self).is_sound(versions) and (old self).can_flip(versions, entry) {
+      @is_sound(versions)
+    }
+  } by {
+    slots_play_no_part(versions, old @table.rows)
+    slots_play_no_part(versions, @table.rows)
+    prove is_safe_list(versions, rules_in(old @table.rows), @capacity)
+    prove is_safe_list(versions, rules_in(@table.rows), @capacity)
+    one_more_edit(versions, rules_now(@entries), old @edits, @edits[@edits.size - 1], @capacity)
+  }
 }
 
 // Flips an entry if that's safe, and otherwise returns an input that would stray.
 fn Draft.try_flip(edit self, versions: Versions<Int>, entry: Int) -> List<Int>? {
+  claim if (old self).is_sound(versions) { @is_sound(versions) }
+
   stray = versions.stray_after(@table, @flip_step(entry))
   if stray is none { @flip(entry) }
   stray
@@ -208,5 +284,26 @@ pub spec fn Draft.is_stuck(
         written(@table.rows, Step { slot: row.slot, before: row.rule, after: none }),
         input,
       )
+  }
+}
+
+// Each list that the edits pass through is safe.
+pub spec fn is_safe_order(
+  versions: Versions<Int>,
+  rules: [Rule<Int>],
+  edits: [Edit],
+  capacity: Int,
+) -> Bool {
+  every done in 0..=edits.size {
+    is_safe_list(versions, rules_after(rules, edits[..done]), capacity)
+  }
+}
+
+// The rules are within the capacity, and give each input its old or its new outcome.
+pub spec fn is_safe_list(versions: Versions<Int>, rules: [Rule<Int>], capacity: Int) -> Bool {
+  opaque
+
+  rules.size <= capacity and every input: List<Int> {
+    versions.accepts(wanted_outcome(rules, versions.unmatched, input), input)
   }
 }

@@ -15,6 +15,8 @@ type Manner = hasty | careful
 
 // Trades until the remaining rules fit, or until no trade does.
 fn Draft.trade_for_room(edit self, versions: Versions<Int>, manner: Manner) {
+  claim if @entries.size <= @capacity { identical(self, old self) }
+
   var quotes = Map.of(@leaving(), entry => (entry, Quote {}))
   while not @has_room_for_the_rest() {
     entry = @best_offer(quotes) else return

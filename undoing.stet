@@ -48,6 +48,7 @@ pub proof fn undoing_is_safe<Outcome: Equal + Copy + Owned>(
     retraces(current, wanted, device, steps, back, undone)
   }
 
+  // Each step back is the inverse of one that the device took, and starts where that one ended.
   prove every undone in 0..done {
     can_take(rows_after(stopped, back[..undone]), device, back[undone])
   } by {

@@ -161,7 +161,6 @@ pub proof fn splits_at<Outcome: Owned>(rows: [Row<Outcome>], slot: Int, start: I
   claim identical(rows.filter(row => row.slot > slot), rows[end..])
 
   filter_all(rows[..start], row => row.slot < slot)
-  filter_none(rows[start..], row => row.slot < slot)
   filter_join(rows[..end], rows[end..], row => row.slot > slot)
   filter_all(rows[end..], row => row.slot > slot)
 }

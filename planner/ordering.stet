@@ -35,8 +35,7 @@ pub fn order(versions: Versions<Int>, start: Table<Int>, capacity: Int) -> Draft
   spec has_room = start.rows.size + versions.wanted.rows.size <= capacity
   spec is_easy = has_room and every input: List<Int> { versions.allows(start.rows, input) }
 
-  // With room for both, it gets there. If `start` is safe, as the current table is, so is each
-  // edit.
+  // With room for both it gets there, and if `start` is safe, then so is each edit on the way.
   claim if has_room { result.is_finished() }
   claim if is_easy {
     is_safe_order(versions, rules, result.edits, capacity)
@@ -44,11 +43,11 @@ pub fn order(versions: Versions<Int>, start: Table<Int>, capacity: Int) -> Draft
   }
 
   var draft = Draft(align(start, versions.wanted), capacity)
-  prove if is_easy { is_safe_list(versions, rules, capacity) } by {
+  prove if is_easy { draft.is_sound(versions) } by {
     slots_play_no_part(versions, start.rows)
+    prove is_safe_list(versions, rules, capacity)
+    starts_sound(draft, versions)
   }
-
-  prove if is_easy { draft.is_sound(versions) }
 
   // Even if there's room without them, these deletions open slots and so save moves.
   for entry in reverse draft.leaving() {
@@ -75,7 +74,7 @@ pub fn order(versions: Versions<Int>, start: Table<Int>, capacity: Int) -> Draft
 }
 
 fn Draft.new(take entries: List<Entry>, capacity: Int) -> Draft {
-  claim rules_in(result.table.rows) == rules_now(old entries)
+  claim rules_in(result.table.rows) == rules_now(old entries) and result.edits.is_empty()
 
   var table = Table<Int>.packed([])
   for at, entry in entries {
@@ -188,12 +187,7 @@ fn Draft.finish(edit self) {
       if (old self).is_sound(versions) { @is_sound(versions) }
     }
 
-    prove every versions: Versions<Int> {
-      if @is_sound(versions) { @can_flip(versions, entry) }
-    } by {
-      flips_safely(self, versions, entry)
-    }
-
+    proof next_can_flip(self, entry)
     @flip(entry)
   }
 
@@ -207,12 +201,7 @@ fn Draft.finish(edit self) {
       if (old self).is_sound(versions) { @is_sound(versions) }
     }
 
-    prove every versions: Versions<Int> {
-      if @is_sound(versions) { @can_flip(versions, entry) }
-    } by {
-      flips_safely(self, versions, entry)
-    }
-
+    proof next_can_flip(self, entry)
     @flip(entry)
   }
 }

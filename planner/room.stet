@@ -122,12 +122,8 @@ proof fn first_wanted_wins(entries: [Entry], first: Int, unmatched: Int, input: 
   claim wanted_outcome(rules_wanted(entries), unmatched, input)
     == (entries.get(first)?.rule.outcome else unmatched)
 
-  filter_join(entries[..first], entries[first..], entry => entry.position is not none)
   prove every rule in rules_wanted(entries[..first]) { not rule.pattern.holds(input) }
   prove rules_wanted(entries) == rules_wanted(entries[..first]) + rules_wanted(entries[first..])
-  prove if first < entries.size {
-    rules_wanted(entries[first..]) == [entries[first].rule] + rules_wanted(entries[first + 1..])
-  }
 }
 
 proof fn lowest_slot_wins(rows: [Row<Int>], winner: Row<Int>, unmatched: Int, input: [Int]) {
@@ -141,18 +137,31 @@ proof fn lowest_slot_wins(rows: [Row<Int>], winner: Row<Int>, unmatched: Int, in
   claim outcome_of(rows, unmatched, input) == winner.rule.outcome
 }
 
-proof fn flips_safely(draft: Draft, versions: Versions<Int>, entry: Int) {
+proof fn next_can_flip(draft: Draft, entry: Int) {
   require draft.is_next(entry)
-  claim if draft.is_sound(versions) { draft.can_flip(versions, entry) }
-
-  slots_play_no_part(versions, versions.wanted.rows)
-  prove every input: List<Int> {
-    if draft.is_sound(versions) and versions.allows(draft.table.rows, input) {
-      versions.allows(written(draft.table.rows, draft.flip_step(entry)), input)
-    }
-  } by {
-    next_is_safe(draft, entry, versions.unmatched, input)
+  claim every versions: Versions<Int> {
+    if draft.is_sound(versions) { draft.can_flip(versions, entry) }
   }
+
+  prove every versions: Versions<Int> {
+    if draft.is_sound(versions) { draft.can_flip(versions, entry) }
+  } by {
+    prove every input: List<Int> {
+      if versions.allows(draft.table.rows, input) {
+        versions.allows(written(draft.table.rows, draft.flip_step(entry)), input)
+      }
+    } by {
+      next_is_safe(draft, entry, versions.unmatched, input)
+    }
+  }
+}
+
+proof fn starts_sound(draft: Draft, versions: Versions<Int>) {
+  require draft.edits.is_empty(), draft.entries.size <= draft.capacity
+  require rules_now(draft.entries) == rules_in(draft.table.rows)
+  require rules_wanted(draft.entries) == rules_in(versions.wanted.rows)
+  require is_safe_list(versions, rules_now(draft.entries), draft.capacity)
+  claim draft.is_sound(versions)
 }
 
 proof fn slots_play_no_part(versions: Versions<Int>, rows: [Row<Int>]) {

@@ -43,6 +43,13 @@ pub fn plan<Outcome: Key + Copy + Owned>(
   claim if succeeds { replay.is_safe_plan(current.rows, wanted, device, result) }
   claim (fails Invalid) == not device.is_valid_request(current.rows, wanted)
   claim if device.has_room_for(current.rows.size + wanted.size) { never fails Blocked }
+
+  // A refusal names some row or rule, and only says that the rules don't fit if they don't.
+  claim if fails Blocked(why) { not why.stuck.is_empty() or not why.waiting.is_empty() }
+  claim if fails Blocked(why) {
+    (why.reason is :too_many_rules) == not device.has_room_for(wanted.size)
+  }
+
   claim if fails Blocked(why) {
     every row in why.stuck { replay.can_arrive(device, row.input) }
   }

@@ -95,6 +95,23 @@ pub fn check<Outcome: Equal + Copy + Owned>(
   if table.rules() != wanted { fail Unsafe.unfinished }
 }
 
+// No steps are safe if the device has no room for the wanted rules, so it's right to refuse those.
+pub proof fn too_many_rules_have_no_plan<Outcome: Equal + Copy + Owned>(
+  current: [Row<Outcome>],
+  wanted: [Rule<Outcome>],
+  device: Device<Outcome>,
+  steps: [Step<Outcome>],
+) {
+  require not device.has_room_for(wanted.size)
+  claim not is_safe_plan(current, wanted, device, steps)
+
+  if is_safe_plan(current, wanted, device, steps) {
+    rows = rows_after(current, steps)
+    prove is_safe_table(rows, current, wanted, device)
+    pigeonhole_in_range(rows, row => row.slot, device.first_slot, device.end_slot())
+  }
+}
+
 // The promises, as the claims state them.
 
 pub spec fn is_safe_plan<Outcome: Equal + Owned>(

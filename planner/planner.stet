@@ -12,6 +12,14 @@ pub fn propose(versions: Versions<Int>, device: Device<Int>, effort: Int) -> Lis
     fails Blocked {
   claim if device.has_room_for(versions.current.rows.size + versions.wanted.rows.size) { succeeds }
   claim if fails Blocked(blocked) {
+    not blocked.stuck.is_empty() or not blocked.waiting.is_empty()
+  }
+
+  claim if fails Blocked(blocked) {
+    (blocked.reason is :too_many_rules) == not device.has_room_for(versions.wanted.rows.size)
+  }
+
+  claim if fails Blocked(blocked) {
     every row in blocked.stuck { versions.inputs.holds(row.input) }
   }
 
@@ -57,6 +65,8 @@ fn overflow(versions: Versions<Int>, capacity: Int) -> Blocked {
 }
 
 fn blockage(versions: Versions<Int>, draft: Draft, capacity: Int, reason: Reason) -> Blocked {
+  claim result.reason == reason
+  claim draft.is_finished() or not result.stuck.is_empty() or not result.waiting.is_empty()
   claim every row in result.stuck { draft.is_stuck(versions, row.slot, row.name, row.input) }
 
   stuck = draft.stuck(versions).map(((entry, input)) => StuckRow {

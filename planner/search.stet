@@ -32,24 +32,33 @@ pub fn search(
   device: Device<Int>,
   effort: Int,
 ) -> Verdict {
-  capacity = device.max_rows()
+  var state = Search(versions, start)
+  state.run(versions, device, effort)
+}
+
+fn Search.new(versions: Versions<Int>, start: Table<Int>) -> Search {
   rules = Set.of(versions.wanted.rules() + versions.current.rules()).keys()
   numbers = Map.of_pairs(List.filled_by(rules.size, number => (rules[number], number)))
   var state = Search { rules, wanted: versions.wanted.rows.map(row => numbers[row.rule]) }
   state.reach(Node { list: start.rows.map(row => numbers[row.rule]), from: none })
+  state
+}
+
+fn Search.run(edit self, versions: Versions<Int>, device: Device<Int>, effort: Int) -> Verdict {
+  capacity = device.max_rows()
 
   // What a write can put in a slot: nothing, or one of the rules.
-  choices = List.filled_by(rules.size + 1, n => if n == 0 { none } else { some(n - 1) })
+  choices = List.filled_by(@rules.size + 1, n => if n == 0 { none } else { some(n - 1) })
 
   // Deleting each row is always tried, since that settles a full table in which every row is
   // needed.
-  span_count = rules.sum(rule => rule.pattern.fields.sum(values => values.spans.size))
-  var tries_left = start.rows.size + effort / (rules.size + span_count)
-  while state.frontier.pop((a, b) => a < b) is some((to_delete, _, node)) {
-    table = state.table_of(node)
-    if state.wanted.size + to_delete <= capacity {
+  span_count = @rules.sum(rule => rule.pattern.fields.sum(values => values.spans.size))
+  var tries_left = @nodes[0].list.size + effort / (@rules.size + span_count)
+  while @frontier.pop((a, b) => a < b) is some((to_delete, _, node)) {
+    table = @table_of(node)
+    if @wanted.size + to_delete <= capacity {
       rest = order(versions, table, capacity)
-      if rest.is_finished() { return :found(state.path_to(node) + rest.edits) }
+      if rest.is_finished() { return :found(@path_to(node) + rest.edits) }
     }
 
     for slot in 0..=2 * table.rows.size {
@@ -67,7 +76,7 @@ pub fn search(
       for choice in allowed {
         if tries_left == 0 { return :gave_up }
         tries_left -= 1
-        state.try_write(versions, node, table, slot, choice)
+        @try_write(versions, node, table, slot, choice)
       }
     }
   }

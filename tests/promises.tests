@@ -1,42 +1,10 @@
 // Plays plans on a plain array of slots, and tries every input after every step.
-import liverules { Blocked, Device, Row, Step, StuckRow, Table, plan, undo }
-import random
+import liverules { Blocked, Step, StuckRow, plan, undo }
 import ./small { Sketch }
-
-// `slots` has the current rules. The capacity may be less than the number of slots, or more.
-data World { slots: List<Sketch?>, wanted: List<Sketch>, capacity: Size, can_replace: Bool }
-
-const first_slot = 3
-
-fn World.current(self) -> List<Sketch> { @slots.filter_map(sketch => sketch) }
-
-fn World.room(self) -> Int { min(@capacity, @slots.size) }
-
-fn World.table(self) -> Table<Int> {
-  var rows = List<Row<Int>>()
-  for at, held in reverse @slots {
-    if held is some(sketch) {
-      rows.push(Row { slot: first_slot + at, rule: sketch.rule() })
-    }
-  }
-
-  Table.of(rows)
-}
-
-// The last slot is left unsaid where the capacity implies it.
-fn World.device(self) -> Device<Int> {
-  Device {
-    capacity: @capacity,
-    fields: small.fields(),
-    unmatched: small.unmatched,
-    first_slot,
-    can_replace: @can_replace,
-    last_slot: if @slots.size == @capacity { none } else { first_slot + @slots.size - 1 },
-  }
-}
+import ./worlds { World, first_slot, random_world }
 
 fn World.plan(self, effort: Size = 200_000) -> List<Step<Int>> {
-  plan(@table(), @wanted.map(sketch => sketch.rule()), @device(), effort)
+  plan(@table(), @wanted_rules(), @device(), effort)
 }
 
 fn World.play(self, edit slots: List<Sketch?>, steps: [Step<Int>]) {
@@ -60,12 +28,6 @@ fn World.expect_safe(self, steps: [Step<Int>]) {
     @play(edit slots, undo(steps[..done]))
     expect slots == @slots
   }
-}
-
-fn World.grown_to(self, capacity: Size) -> World {
-  var slots = copy @slots
-  slots.grow_to(max(capacity, slots.size), none)
-  World { ..self, slots, capacity }
 }
 
 fn World.blamed(self, row: StuckRow) -> Sketch {
@@ -127,68 +89,6 @@ fn World.expect_promises(self) -> Blocked? {
   none
 }
 
-// Most rules are narrow, since a wide one hides those below it and so makes planning easy.
-fn random_sketch(edit rng: random.Rng) -> Sketch {
-  sets = [1, 2, 4, 1, 2, 4, 3, 5, 6, 7]
-  Sketch {
-    first: random_reach(edit rng, sets[rng.below(10)]),
-    second: random_reach(edit rng, rng.between(1, 7)),
-    outcome: rng.below(4),
-    label: rng.below(100),
-  }
-}
-
-// Some rules also match inputs that can't arrive, and a few match only those, or nothing.
-fn random_reach(edit rng: random.Rng, bits: Int) -> Int {
-  (if rng.chance(0.02) { 0 } else { bits }) + if rng.chance(0.3) { small.outside } else { 0 }
-}
-
-// A rule's next version.
-fn random_change(edit rng: random.Rng, sketch: Sketch) -> Sketch {
-  other = random_sketch(edit rng)
-  match rng.below(20) {
-    0..=4 => other
-    5 | 6 => Sketch { ..other, label: sketch.label }
-    7 => Sketch { ..sketch, outcome: other.outcome }
-    8 => Sketch { ..sketch, first: sketch.first ^ small.outside }
-    9 | 10 => Sketch { ..sketch, label: other.label }
-    else => sketch
-  }
-}
-
-// Now and then, gives a rule the name of another, or makes it the same altogether.
-fn add_twins(edit rng: random.Rng, edit sketches: List<Sketch>) {
-  (at, other) = (rng.below(sketches.size), sketches[rng.below(sketches.size)])
-  if rng.chance(0.2) { sketches[at].label = other.label }
-  if rng.chance(0.1) { sketches[at] = other }
-}
-
-// A table that's full or nearly so, and wanted rules that are a mix of its own and new ones.
-fn random_world(seed: Int, most_rows: Int) -> World {
-  var rng = random.new(seed)
-  var current = List.filled_by(rng.between(1, most_rows), _ => random_sketch(edit rng))
-  add_twins(edit rng, edit current)
-  var wanted = current.map(sketch => random_change(edit rng, sketch))
-  add_twins(edit rng, edit wanted)
-  if rng.chance(0.4) { rng.shuffle(edit wanted) }
-  if rng.chance(0.2) { _ = wanted.remove(rng.below(wanted.size)) }
-  if rng.chance(0.2) {
-    wanted.insert(rng.below(wanted.size + 1), random_sketch(edit rng))
-  }
-
-  // Either the capacity or the slots may be the limit.
-  room = current.size + rng.below(3)
-  (capacity, slot_count) = match rng.below(10) {
-    0..=2 => (room, room + 3)
-    3..=5 => (room + rng.between(1, 9), room)
-    else => (room, room)
-  }
-
-  var slots = current.map(sketch => some(sketch))
-  while slots.size < slot_count { slots.insert(rng.below(slots.size + 1), none) }
-  World { slots, wanted, capacity, can_replace: rng.chance(0.3) }
-}
-
 test "with room for both versions there's always a plan" (
   slots: List<Sketch?>,
   wanted: List<Sketch>,
@@ -211,39 +111,13 @@ test "a crowded table gets a safe plan, or a true account of what blocked it" {
   for seed in 0..1500 { _ = random_world(seed, 8).expect_promises() }
 }
 
-// Tries every write of a current or a wanted rule to every slot, from every table that's reached.
-fn World.has_a_plan(self) -> Bool {
-  current = @current()
-  choices = Set.of(current + @wanted).keys().map(sketch => some(sketch)) + [none]
-  var seen = Set.of([@slots]), to_visit: List<List<Sketch?>> = [@slots]
-  while to_visit.pop() is some(slots) {
-    if slots.filter_map(sketch => sketch) == @wanted { return true }
-    for at, held in slots {
-      for choice in choices {
-        if held is not none and choice is not none and not @can_replace { continue }
-        var next = copy slots
-        next[at] = choice
-        now = next.filter_map(sketch => sketch)
-        if now.size <= @capacity
-            and not seen.has(next)
-            and small.strays(now, current, @wanted).is_empty() {
-          seen.add(next)
-          to_visit.push(next)
-        }
-      }
-    }
-  }
-
-  false
-}
-
 test "a small table is only called impossible if trying every write finds no plan" {
   var impossible = 0
   for seed in 0..3000 {
     world = random_world(seed, 4)
     blocked = world.expect_promises() else continue
     if blocked.reason is :too_many_rules { continue }
-    expect blocked.reason is :impossible and not world.has_a_plan()
+    expect blocked.reason is :impossible and not world.reachable().has(world.wanted)
     impossible += 1
   }
 

@@ -1,0 +1,133 @@
+// Small requests for tests: a device, the rows that it holds and the rules that are wanted.
+import random
+import ../model/device { Device }
+import ../model/rules { Row, Rule, Table }
+import ./small { Sketch }
+
+// `slots` has the current rules. The capacity may be less than the number of slots, or more.
+pub data World { slots: List<Sketch?>, wanted: List<Sketch>, capacity: Size, can_replace: Bool }
+
+pub const first_slot = 3
+
+pub fn World.current(self) -> List<Sketch> { @slots.filter_map(sketch => sketch) }
+
+pub fn World.room(self) -> Int { min(@capacity, @slots.size) }
+
+pub fn World.table(self) -> Table<Int> {
+  var rows = List<Row<Int>>()
+  for at, held in reverse @slots {
+    if held is some(sketch) {
+      rows.push(Row { slot: first_slot + at, rule: sketch.rule() })
+    }
+  }
+
+  Table.of(rows)
+}
+
+// The last slot is left unsaid where the capacity implies it.
+pub fn World.device(self) -> Device<Int> {
+  Device {
+    capacity: @capacity,
+    fields: small.fields(),
+    unmatched: small.unmatched,
+    first_slot,
+    can_replace: @can_replace,
+    last_slot: if @slots.size == @capacity { none } else { first_slot + @slots.size - 1 },
+  }
+}
+
+pub fn World.wanted_rules(self) -> List<Rule<Int>> { @wanted.map(sketch => sketch.rule()) }
+
+pub fn World.grown_to(self, capacity: Size) -> World {
+  var slots = copy @slots
+  slots.grow_to(max(capacity, slots.size), none)
+  World { ..self, slots, capacity }
+}
+
+// Tries every write of a current or a wanted rule to every slot, from every table that's reached,
+// and returns each list of rules that safe writes lead to.
+pub fn World.reachable(self) -> Set<List<Sketch>> {
+  current = @current()
+  choices = Set.of(current + @wanted).keys().map(sketch => some(sketch)) + [none]
+  var seen = Set.of([@slots]), to_visit: List<List<Sketch?>> = [@slots]
+  while to_visit.pop() is some(slots) {
+    for at, held in slots {
+      for choice in choices {
+        if held is not none and choice is not none and not @can_replace { continue }
+        var next = copy slots
+        next[at] = choice
+        now = next.filter_map(sketch => sketch)
+        if now.size <= @capacity
+            and not seen.has(next)
+            and small.strays(now, current, @wanted).is_empty() {
+          seen.add(next)
+          to_visit.push(next)
+        }
+      }
+    }
+  }
+
+  Set.of(seen.map(slots => slots.filter_map(sketch => sketch)))
+}
+
+// Most rules are narrow, since a wide one hides those below it and so makes planning easy.
+pub fn random_sketch(edit rng: random.Rng) -> Sketch {
+  sets = [1, 2, 4, 1, 2, 4, 3, 5, 6, 7]
+  Sketch {
+    first: random_reach(edit rng, sets[rng.below(10)]),
+    second: random_reach(edit rng, rng.between(1, 7)),
+    outcome: rng.below(4),
+    label: rng.below(100),
+  }
+}
+
+// Some rules also match inputs that can't arrive, and a few match only those, or nothing.
+fn random_reach(edit rng: random.Rng, bits: Int) -> Int {
+  (if rng.chance(0.02) { 0 } else { bits }) + if rng.chance(0.3) { small.outside } else { 0 }
+}
+
+// A rule's next version.
+fn random_change(edit rng: random.Rng, sketch: Sketch) -> Sketch {
+  other = random_sketch(edit rng)
+  match rng.below(20) {
+    0..=4 => other
+    5 | 6 => Sketch { ..other, label: sketch.label }
+    7 => Sketch { ..sketch, outcome: other.outcome }
+    8 => Sketch { ..sketch, first: sketch.first ^ small.outside }
+    9 | 10 => Sketch { ..sketch, label: other.label }
+    else => sketch
+  }
+}
+
+// Now and then, gives a rule the name of another, or makes it the same altogether.
+fn add_twins(edit rng: random.Rng, edit sketches: List<Sketch>) {
+  (at, other) = (rng.below(sketches.size), sketches[rng.below(sketches.size)])
+  if rng.chance(0.2) { sketches[at].label = other.label }
+  if rng.chance(0.1) { sketches[at] = other }
+}
+
+// A table that's full or nearly so, and wanted rules that are a mix of its own and new ones.
+pub fn random_world(seed: Int, most_rows: Int) -> World {
+  var rng = random.new(seed)
+  var current = List.filled_by(rng.between(1, most_rows), _ => random_sketch(edit rng))
+  add_twins(edit rng, edit current)
+  var wanted = current.map(sketch => random_change(edit rng, sketch))
+  add_twins(edit rng, edit wanted)
+  if rng.chance(0.4) { rng.shuffle(edit wanted) }
+  if rng.chance(0.2) { _ = wanted.remove(rng.below(wanted.size)) }
+  if rng.chance(0.2) {
+    wanted.insert(rng.below(wanted.size + 1), random_sketch(edit rng))
+  }
+
+  // Either the capacity or the slots may be the limit.
+  room = current.size + rng.below(3)
+  (capacity, slot_count) = match rng.below(10) {
+    0..=2 => (room, room + 3)
+    3..=5 => (room + rng.between(1, 9), room)
+    else => (room, room)
+  }
+
+  var slots = current.map(sketch => some(sketch))
+  while slots.size < slot_count { slots.insert(rng.below(slots.size + 1), none) }
+  World { slots, wanted, capacity, can_replace: rng.chance(0.3) }
+}

@@ -75,6 +75,30 @@ test "a stuck row comes with an input that can arrive, and that needs the row" {
   expect false
 }
 
+fn waiting_for(current: [Rule<Action>], wanted: [Rule<Action>]) -> List<Text> {
+  _ = plan(Table.packed(current), wanted, device_of(current.size)) catch Blocked(blocked) {
+    return blocked.waiting.map(rule => rule.name)
+  }
+
+  []
+}
+
+test "every new rule that there's no room for is named, and not one that only lent its room" {
+  expect waiting_for([web(), mail()], [new_web(), rule("new mail", 25, 25, :green)])
+    == ["new web", "new mail"]
+
+  hidden = rule("hidden", 0, 0, :green)
+  expect waiting_for([rule("low", 0, 1, :blue), hidden], [hidden, rule("one", 1, 1, :green)])
+    == ["one"]
+}
+
+test "rules that lent their room are named if they're all that's missing" {
+  hidden = [rule("zero", 0, 0, :green), rule("one", 1, 1, :green)].list()
+  current = [rule("low", 0, 2, :blue), rule("high", 3, 4, :blue)].list() + hidden
+  wanted = hidden + [rule("middle", 2, 3, :green), rule("four", 4, 4, :green)]
+  expect waiting_for(current, wanted) == ["zero", "one"]
+}
+
 test "rules that don't fit are named" {
   _ = plan(Table.packed([mail()]), [mail(), web()], device_of(1)) catch Blocked(blocked) {
     expect "{blocked}"

@@ -50,6 +50,11 @@ fn World.expect_true_account(self, blocked: Blocked) {
       == List.filled_by(@wanted.size - @room(), n => @room() + n)
   }
 
+  // A new rule that isn't waiting was in the table with the stuck rows.
+  is_new = @wanted.map(sketch => not @current().has(sketch))
+  arrived = is_new.count(new => new) - blocked.waiting.count(rule => is_new[rule.position])
+  expect blocked.stuck.size + arrived <= @room()
+
   for row in blocked.stuck { @expect_stuck(row, blocked) }
 }
 
@@ -82,6 +87,7 @@ fn World.expect_promises(self) -> Blocked? {
     @expect_true_account(blocked)
     roomier = @grown_to(blocked.enough_capacity)
     roomier.expect_safe(roomier.plan())
+    roomier.expect_safe(roomier.plan(effort: 0))
     return blocked
   }
 

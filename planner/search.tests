@@ -5,6 +5,7 @@ import ../tests/worlds { random_world }
 // Few requests need any one kind of write, so a search that left one out would still give the right
 // verdict on nearly all of them. This compares everything that it reached.
 test "before it says that there's no plan, the search has reached every safe table" {
+  is_from_current = each(false, true)
   var exhausted = 0, most_reached = 0
   for seed in 0..6000 {
     world = random_world(seed, 4)
@@ -13,7 +14,7 @@ test "before it says that there's no plan, the search has reached every safe tab
     draft = order(versions, versions.current, world.room())
     if draft.is_finished() { continue }
 
-    var state = Search(versions, draft.table)
+    var state = Search(versions, if is_from_current { versions.current } else { draft.table })
     if state.run(versions, world.device(), 10_000_000) is not :impossible { continue }
     reached = state.nodes.map(node => node.list.map(number => small.sketch_of(state.rules[number])))
     expect Set.of(reached) == world.reachable()

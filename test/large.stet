@@ -127,7 +127,8 @@ fn main() {
   var shuffled = copy current
   rng.shuffle(edit shuffled[..size - 1])
 
-  for spare in [size / 10, 1, 0] {
+  // The last has room for both versions, so there has to be a plan.
+  for spare in [size / 10, 1, 0, size] {
     run("3 edits", current, edited(edit rng, current, 1), spare)
     run("15% edited", current, edited(edit rng, current, size / 20), spare)
     run("shuffled", current, shuffled, spare)

@@ -22,3 +22,4 @@
 - A plan only writes rules from the two versions. It never makes up a narrower or a wider one.
 - Rules that are repeated, hidden by others or match nothing are kept as they're given.
 - Slot numbers run from 0 to 2^56. If a device has fewer slots than its capacity, the slots are the limit.
+- `enough_capacity` counts slots too. So on a device that's short of slots, it can be less than the capacity that the device already has.

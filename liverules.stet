@@ -42,6 +42,8 @@ pub fn plan<Outcome: Key + Copy + Owned>(
 ) -> List<Step<Outcome>> fails Invalid | Blocked {
   claim if succeeds { replay.is_safe_plan(current.rows, wanted, device, result) }
   claim (fails Invalid) == not device.is_valid_request(current.rows, wanted)
+
+  // With room for both versions, it never refuses. That it doesn't panic is only tested.
   claim if device.has_room_for(current.rows.size + wanted.size) { never fails Blocked }
 
   // A refusal names some row or rule, and only says that the rules don't fit if they don't.

@@ -107,7 +107,6 @@ pub proof fn too_many_rules_have_no_plan<Outcome: Equal + Copy + Owned>(
 
   if is_safe_plan(current, wanted, device, steps) {
     rows = rows_after(current, steps)
-    prove is_safe_table(rows, current, wanted, device)
     pigeonhole_in_range(rows, row => row.slot, device.first_slot, device.end_slot())
   }
 }

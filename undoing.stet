@@ -48,13 +48,18 @@ pub proof fn undoing_is_safe<Outcome: Equal + Copy + Owned>(
     retraces(current, wanted, device, steps, back, undone)
   }
 
-  // Each step back is the inverse of one that the device took, and starts where that one ended.
   prove every undone in 0..done {
     can_take(rows_after(stopped, back[..undone]), device, back[undone])
   } by {
-    at = done - 1 - undone
+    // Each step back starts where the step that it undoes ended.
     retraces(current, wanted, device, steps, back, undone)
-    inverse_restores(rows_after(current, steps[..at]), device, steps[at])
+
+    // The device took that step, so it can take its inverse.
+    inverse_restores(
+      rows_after(current, steps[..done - 1 - undone]),
+      device,
+      steps[done - 1 - undone],
+    )
   }
 }
 

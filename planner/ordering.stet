@@ -43,6 +43,9 @@ pub fn order(versions: Versions<Int>, start: Table<Int>, capacity: Int) -> Draft
   }
 
   var draft = Draft(align(start, versions.wanted), capacity)
+
+  // Each entry is a row or a wanted rule, so they all fit at once, and no trade is ever made.
+  prove if has_room { draft.entries.size <= draft.capacity }
   prove if is_easy { draft.is_sound(versions) } by {
     slots_play_no_part(versions, start.rows)
     prove is_safe_list(versions, rules, capacity)
@@ -74,6 +77,7 @@ pub fn order(versions: Versions<Int>, start: Table<Int>, capacity: Int) -> Draft
 }
 
 fn Draft.new(take entries: List<Entry>, capacity: Int) -> Draft {
+  claim identical(result.entries, old entries) and result.capacity == capacity
   claim rules_in(result.table.rows) == rules_now(old entries) and result.edits.is_empty()
 
   var table = Table<Int>.packed([])

@@ -122,7 +122,6 @@ proof fn first_wanted_wins(entries: [Entry], first: Int, unmatched: Int, input: 
   claim wanted_outcome(rules_wanted(entries), unmatched, input)
     == (entries.get(first)?.rule.outcome else unmatched)
 
-  prove every rule in rules_wanted(entries[..first]) { not rule.pattern.holds(input) }
   prove rules_wanted(entries) == rules_wanted(entries[..first]) + rules_wanted(entries[first..])
 }
 

@@ -133,6 +133,16 @@ test "a device with fewer slots than its capacity is limited by its slots" {
   }
 }
 
+test "a device that's short of slots is told how many it needs" {
+  device = Device { ..device_of(10), last_slot: 0 }
+  _ = plan(Table.packed([web()]), [new_web()], device) catch Blocked(blocked) {
+    expect "{blocked}".ends_with("; 2 slots and a capacity of 2 would do")
+    return
+  }
+
+  expect false
+}
+
 test "a device whose last slot is before its first holds nothing" {
   device = Device { ..device_of(10), first_slot: 5, last_slot: each(0, 4) }
   expect plan(Table<Action>.packed([]), [], device).is_empty()

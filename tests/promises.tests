@@ -81,6 +81,25 @@ fn World.is_stray(self, now: [Sketch], input: [Int]) -> Bool {
   small.strays(now, @current(), @wanted).any(stray => stray == input)
 }
 
+// Makes the changes that a refusal's last words ask for, and no others.
+fn World.as_advised(self, message: Str) -> World {
+  advice = message.cut_last(';').1 else panic("no advice was given")
+  words = advice.words().list()
+  var world = copy self
+  for at, word in words {
+    number = word.to_int() else continue
+    if words[at + 1].starts_with("slot") {
+      world.slots.grow_to(number, none)
+    } else {
+      // A device that doesn't give its last slot has as many as its capacity.
+      if @device().last_slot is none { world.slots.grow_to(number, none) }
+      world.capacity = number
+    }
+  }
+
+  world
+}
+
 // Returns why there was no plan, if there was none.
 fn World.expect_promises(self) -> Blocked? {
   steps = @plan() catch Blocked(blocked) {
@@ -115,6 +134,20 @@ test "with room for both versions there's always a plan" (
 
 test "a crowded table gets a safe plan, or a true account of what blocked it" {
   for seed in 0..1500 { _ = random_world(seed, 8).expect_promises() }
+}
+
+test "doing just what a refusal's message says gets a plan" {
+  var short_of_slots = 0
+  for seed in 0..1500 {
+    world = random_world(seed, 6)
+    _ = world.plan(effort: 0) catch Blocked(blocked) {
+      advised = world.as_advised("{blocked}")
+      advised.expect_safe(advised.plan(effort: 0))
+      short_of_slots += Int(world.slots.size < world.capacity)
+    }
+  }
+
+  expect short_of_slots > 20
 }
 
 test "a small table is only called impossible if trying every write finds no plan" {

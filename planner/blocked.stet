@@ -43,6 +43,7 @@ pub Blocked is Shown {
       text.add("; there's no room for {@waiting.map(rule => rule.name).join(", ")}")
     }
 
-    "{text}; a capacity of {@enough_capacity} would do"
+    slots = @enough_capacity.with_noun("slot", "slots")
+    "{text}; {slots} and a capacity of {@enough_capacity} would do"
   }
 }

@@ -55,7 +55,7 @@ test "a full table names the rows that block a change" {
     device_of(2),
   ) catch Blocked(blocked) {
     expect "{blocked}"
-      == "there's no safe plan; web in slot 1 is still needed for [80]; there's no room for new web; a capacity of 3 would do"
+      == "there's no safe plan; web in slot 1 is still needed for [80]; there's no room for new web; 3 slots and a capacity of 3 would do"
     expect blocked.waiting.map(rule => rule.position) == [1]
     return
   }
@@ -102,7 +102,7 @@ test "rules that lent their room are named if they're all that's missing" {
 test "rules that don't fit are named" {
   _ = plan(Table.packed([mail()]), [mail(), web()], device_of(1)) catch Blocked(blocked) {
     expect "{blocked}"
-      == "the wanted rules don't fit; there's no room for web; a capacity of 2 would do"
+      == "the wanted rules don't fit; there's no room for web; 2 slots and a capacity of 2 would do"
     return
   }
 

@@ -1,5 +1,5 @@
 // Worked cases, which use the package as a caller would.
-import liverules { Blocked, Device, Invalid, Row, Rule, Step, StuckRow, Table, Values, plan }
+import liverules { Blocked, Device, Invalid, Row, Rule, Step, StuckRow, Table, Values, check, plan }
 
 type Action = drop | blue | green
 
@@ -169,6 +169,29 @@ test "a search that was cut short doesn't say that there's no plan" {
   }
 
   expect plan(current, wanted, device_of(2)) fails Blocked { reason: :impossible, .. }
+}
+
+test "a refusal doesn't deny the plans that write a rule from neither version" {
+  (low, high) = (rule("low", 1, 2, :blue), rule("high", 3, 4, :blue))
+  odd = Rule<Action>("odd", [Values.one_of([1, 3])], :green)
+  even = Rule<Action>("even", [Values.one_of([2, 4])], :green)
+  stand_in = rule("stand-in", 1, 4, :green)
+  current = Table.packed([low, high])
+  check(current, [odd, even], device_of(3), [
+    Step { slot: 2, before: none, after: stand_in },
+    Step { slot: 0, before: low, after: none },
+    Step { slot: 1, before: high, after: none },
+    Step { slot: 0, before: none, after: odd },
+    Step { slot: 1, before: none, after: even },
+    Step { slot: 2, before: stand_in, after: none },
+  ])
+
+  _ = plan(current, [odd, even], device_of(3)) catch Blocked(blocked) {
+    expect "{blocked}".starts_with("there's no safe plan with just the current and wanted rules;")
+    return
+  }
+
+  expect false
 }
 
 test "it takes no effort to see that a full table needs every row" {

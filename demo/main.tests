@@ -5,6 +5,8 @@ test "the demo is blocked once, and then ends with the wanted rules" {
   code = with Console = edit stdout, Log = FakeLog.new() { main() }
   printed = stdout.out.utf8_lossy()
   expect code == 0
-  expect printed.starts_with("With 3 slots, there's no safe plan; office in slot 1 is still needed")
+  expect printed.starts_with(
+    "With 3 slots, there's no safe plan with just the current and wanted rules; office in slot 1 is still needed"
+  )
   expect printed.ends_with("The table is now guests, inspected office, web.\n")
 }

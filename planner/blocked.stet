@@ -31,7 +31,7 @@ pub Blocked is Shown {
   fn text(self) -> Text {
     var text: Text = match @reason {
       :too_many_rules => "the wanted rules don't fit"
-      :impossible => "there's no safe plan"
+      :impossible => "there's no safe plan with just the current and wanted rules"
       :gave_up => "no safe plan was found within the search effort"
     }
 

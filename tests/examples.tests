@@ -55,7 +55,7 @@ test "a full table names the rows that block a change" {
     device_of(2),
   ) catch Blocked(blocked) {
     expect "{blocked}"
-      == "there's no safe plan; web in slot 1 is still needed for [80]; there's no room for new web; 3 slots and a capacity of 3 would do"
+      == "there's no safe plan with just the current and wanted rules; web in slot 1 is still needed for [80]; there's no room for new web; 3 slots and a capacity of 3 would do"
     expect blocked.waiting.map(rule => rule.position) == [1]
     return
   }

@@ -46,6 +46,11 @@ test "reversing a table with one spare slot takes a few writes for each row" {
   expect writes(ports(), ports().reversed(), 1) <= 3 * row_count
 }
 
+test "moving half of a table above a catch-all takes a few writes for each row" {
+  moved = ports()[row_count / 2..] + ports()[..row_count / 2]
+  expect writes(ports() + [catch_all()], moved + [catch_all()], 1) <= 3 * row_count + 4
+}
+
 test "a rule that's added at the top moves each row once" {
   expect writes(ports(), [port_rule(500)].list() + ports(), 1) == 2 * row_count + 1
 }

@@ -1,5 +1,6 @@
 // Each write takes a device some time, so common changes shouldn't need many.
-import liverules { Device, Rule, Table, Values, plan }
+import liverules { Device, Row, Rule, Table, Values, plan }
+import random
 
 const row_count = 200
 
@@ -68,4 +69,70 @@ test "overwriting changes a rule in one write, even in a full table" {
 
 test "overwriting shifts each row in one write" {
   expect writes(ports(), [port_rule(500)].list() + ports(), 1, can_replace: true) == row_count + 1
+}
+
+// Rules that trade places are the hardest to reorder, since each pair needs the spare slot afresh.
+fn reorder(edit rng: random.Rng, edit rules: List<Rule<Int>>) {
+  half = rules.size / 2
+  match rng.below(4) {
+    0 => rules.reverse()
+    1 => rules = rules[half..] + rules[..half]
+    2 => rng.shuffle(edit rules)
+    else => {
+      var places = List.filled_by(rules.size, at => at)
+      rng.shuffle(edit places)
+      for pair in 0..half { rules.swap(places[pair], places[half + pair]) }
+    }
+  }
+}
+
+// Each overlaps the ports below `end` and the rules before it, and has an outcome of its own.
+fn wide_rules(count: Int, end: Int) -> List<Rule<Int>> {
+  List.filled_by(count, n => Rule("up to {end + n}", [Values.between(0, end + n)], end + n))
+}
+
+// The spare slots are together, at the top, at the bottom or somewhere between.
+fn with_gap(edit rng: random.Rng, rules: [Rule<Int>], spare: Int) -> Table<Int> {
+  gap = [0, rules.size, rng.below(rules.size)][rng.below(3)]
+  Table.of(List.filled_by(rules.size, at => Row {
+    slot: at + spare * Int(at >= gap),
+    rule: rules[at],
+  }))
+}
+
+test "separate rules take a few writes each to reorder, whatever wide rules are around them" {
+  set_time_limit(120s)
+  for seed in 0..400 {
+    var rng = random.new(seed)
+    (above, below) = (wide_rules(rng.below(3), 20), wide_rules(rng.below(12), 900))
+    narrow = List.filled_by(60, port => port_rule(port, rng.between(1, 2)))
+
+    var new_narrow = copy narrow, new_below = copy below
+    reorder(edit rng, edit new_narrow)
+    share_changed = [0.0, 0.1, 1.0][rng.below(3)]
+    for edit rule in new_narrow {
+      if rng.chance(share_changed) { rule.outcome = 3 }
+    }
+
+    if rng.chance(0.3) { _ = new_narrow.remove(rng.below(new_narrow.size)) }
+
+    // README.md says why a rule isn't added while a wide one changes.
+    if rng.chance(0.3) {
+      new_narrow.insert(rng.below(new_narrow.size), port_rule(500))
+    } else if not below.is_empty() and rng.chance(0.5) {
+      new_below[rng.below(below.size)].outcome = 4
+    }
+
+    (current, wanted) = (above + narrow + below, above + new_narrow + new_below)
+    device = Device {
+      capacity: max(current.size, wanted.size) + rng.between(1, 2),
+      fields: [Values.between(0, 999)],
+      unmatched: 0,
+      can_replace: rng.chance(0.3),
+    }
+
+    // To park a row and put it back takes four writes, and a shift of the whole table two more.
+    table = with_gap(edit rng, current, device.capacity - current.size)
+    expect plan(table, wanted, device).size <= 6 * current.size
+  }
 }

@@ -29,6 +29,10 @@ type Writer {
   // A slot is only cleared by force once, so that this ends.
   cleared: Set<Int> = Set(),
   refusals: Int = 0,
+
+  // Slots whose rows were already right, and were pushed aside to park another. They serve as spare
+  // slots until nothing else can be done, or a catch-all would go out and back for each parked row.
+  lent: Set<Int> = Set(),
 }
 
 pub fn write_directly(versions: Versions<Int>, device: Device<Int>) -> Journal {
@@ -45,8 +49,12 @@ pub fn write_directly(versions: Versions<Int>, device: Device<Int>) -> Journal {
   while writer.journal.steps.size + writer.refusals < tries_per_row * slots.size {
     if writer.due.pop_front() is some(slot) {
       writer.advance(versions, slot)
+    } else if writer.next_to_clear() is some(slot) {
+      writer.clear(slot)
+    } else if not writer.lent.is_empty() {
+      for slot in replace(edit writer.lent, Set()) { writer.due.push_back(slot) }
     } else {
-      writer.clear(writer.next_to_clear() else break)
+      break
     }
   }
 
@@ -73,7 +81,7 @@ fn goal_of(versions: Versions<Int>, device: Device<Int>) -> Table<Int> {
 // Makes the slot's next write toward the goal, if that's safe.
 fn Writer.advance(edit self, versions: Versions<Int>, slot: Int) {
   before = @journal.table.get(slot)
-  goal = @goal.get(slot)
+  goal = @goal_for(slot)
   if before == goal { return }
 
   var choices = List<Step<Int>>()
@@ -105,12 +113,19 @@ fn Writer.write(edit self, step: Step<Int>) {
     if is_freed or slot == step.slot { woken.push(slot) }
   }
 
+  // A neighbor goes first, so that a run of wide rules moves in one go. Each of its writes wakes
+  // every slot, and trying those in between would use up the tries.
   for slot in woken {
     _ = @held_up.swap_remove(slot)
-    @due.push_back(slot)
+    if (slot - step.slot).abs() == 1 { @due.push_front(slot) } else { @due.push_back(slot) }
   }
 
   @due.push_front(step.slot)
+}
+
+// What a slot is to hold for now.
+fn Writer.goal_for(self, slot: Int) -> read Rule<Int>? {
+  if @lent.has(slot) { none } else { @goal.get(slot) }
 }
 
 fn Writer.is_full(self) -> Bool { @journal.table.rows.size == @device.max_rows() }
@@ -122,16 +137,20 @@ fn Writer.next_to_clear(self) -> Int? {
     .filter(
       slot => not @cleared.has(slot)
         and @journal.table.get(slot) is not none
-        and @goal.get(slot) is not none
+        and @goal_for(slot) is not none
     )
     .min()
 }
 
-// Empties a slot without changing any outcome, if there's a spare slot above it or below it.
+// Empties a slot without changing any outcome, if there's an empty slot above it or below it.
 fn Writer.clear(edit self, slot: Int) {
   @cleared.add(slot)
   chains = [1, -1].filter_map(direction => @chain_from(slot, direction))
   chain = copy (chains.min_by(chain => chain.size) else return)
+
+  for pushed in chain[1..chain.size - 1] {
+    if @journal.table.get(pushed) == @goal.get(pushed) { @lent.add(pushed) }
+  }
 
   for link in reverse 1..chain.size {
     rule = copy @rule_in(chain[link - 1])
@@ -140,8 +159,9 @@ fn Writer.clear(edit self, slot: Int) {
   }
 }
 
-// Returns slots from this one to a spare one, where each row is to move into the next. A row can
+// Returns slots from this one to an empty one, where each row is to move into the next. A row can
 // pass any that it doesn't compete with for an input, and pushes along the first that it does.
+// Nothing is due by now, so an empty slot is either spare or waiting for a rule that can't go in.
 fn Writer.chain_from(self, start: Int, direction: Int) -> List<Int>? {
   var chain: List<Int> = [start], slot = start + direction
   while @device.has_slot(slot) {
@@ -150,7 +170,7 @@ fn Writer.chain_from(self, start: Int, direction: Int) -> List<Int>? {
       if rule.outcome != moving.outcome and rule.pattern.overlaps(moving.pattern) {
         chain.push(slot)
       }
-    } else if @goal.get(slot) is none {
+    } else {
       return chain + [slot]
     }
 

@@ -43,7 +43,7 @@ pub Blocked is Shown {
       text.add("; there's no room for {@waiting.map(rule => rule.name).join(", ")}")
     }
 
-    slots = @enough_capacity.with_noun("slot", "slots")
-    "{text}; {slots} and a capacity of {@enough_capacity} would do"
+    slots = if @enough_capacity == 1 { "slot" } else { "slots" }
+    "{text}; {@enough_capacity} {slots} and a capacity of {@enough_capacity} would do"
   }
 }

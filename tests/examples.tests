@@ -109,6 +109,12 @@ test "rules that don't fit are named" {
   expect false
 }
 
+test "the slots and the capacity that would do are written alike" {
+  (count, slots) = each((1, "1 slot"), (1004, "1004 slots"))
+  blocked = Blocked { reason: :too_many_rules, stuck: [], waiting: [], enough_capacity: count }
+  expect "{blocked}".ends_with("; {slots} and a capacity of {count} would do")
+}
+
 test "a service's slot numbers can go far beyond its capacity" {
   current = Table.of([Row { slot: 100, rule: web() }, Row { slot: 200, rule: mail() }])
   device = Device { ..device_of(3), first_slot: 1, last_slot: 32_766 }

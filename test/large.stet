@@ -115,6 +115,33 @@ fn run_blocked(size: Int) {
   fail Surprise { what: "a plan was found where there's none" }
 }
 
+// Rules by source become rules by destination, so no row can go until every new rule is in.
+fn run_crossed(size: Int) {
+  (hosts, rest) = (Values.between(0, size - 1), fields()[2..].list())
+  current =
+    List.filled_by(size, n => Rule<Action>("from {n}", [Values.exactly(n), hosts] + rest, :allow))
+  wanted = List.filled_by(
+    size,
+    n => Rule<Action>("to {n}", [hosts, Values.exactly(n)] + rest, :forward(1)),
+  )
+  device = Device<Action> { capacity: size + 1, fields: fields(), unmatched: :deny }
+
+  start = Clock.monotonic()
+  _ = plan(Table.packed(current), wanted, device) catch Blocked(blocked) {
+    took = Clock.monotonic() - start
+    Console.print("crossed, and blocked in {took}")
+    if blocked.enough_capacity != 2 * size {
+      fail Surprise { what: "the wrong capacity was given" }
+    }
+
+    // It takes about a second, so this leaves room for a slow machine.
+    if took > 30s { fail Surprise { what: "the refusal took {took}" } }
+    return
+  }
+
+  fail Surprise { what: "a plan was found where there's none" }
+}
+
 fn main() {
   size = if Env.args().first() is some(arg) {
     arg.to_int() else fail Surprise { what: "not a number" }
@@ -136,4 +163,5 @@ fn main() {
   }
 
   run_blocked(size)
+  run_crossed(size / 5)
 }

@@ -11,6 +11,11 @@ import ./search { search }
 pub fn propose(versions: Versions<Int>, device: Device<Int>, effort: Int) -> List<Step<Int>>
     fails Blocked {
   claim if device.has_room_for(versions.current.rows.size + versions.wanted.rows.size) { succeeds }
+
+  // Together these say that a device with the room that a refusal asks for isn't refused.
+  claim if is_enough(versions, device.max_rows()) { succeeds }
+  claim if fails Blocked(blocked) { is_enough(versions, blocked.enough_capacity) }
+
   claim if fails Blocked(blocked) {
     not blocked.stuck.is_empty() or not blocked.waiting.is_empty()
   }
@@ -53,6 +58,8 @@ fn direct_plan(versions: Versions<Int>, device: Device<Int>) -> List<Step<Int>>?
 }
 
 fn overflow(versions: Versions<Int>, capacity: Int) -> Blocked {
+  claim is_enough(versions, result.enough_capacity)
+
   Blocked {
     reason: :too_many_rules,
     stuck: [],
@@ -65,7 +72,8 @@ fn overflow(versions: Versions<Int>, capacity: Int) -> Blocked {
 }
 
 fn blockage(versions: Versions<Int>, draft: Draft, capacity: Int, reason: Reason) -> Blocked {
-  claim result.reason == reason
+  require versions.wanted.rows.size <= capacity
+  claim result.reason == reason and is_enough(versions, result.enough_capacity)
   claim draft.is_finished() or not result.stuck.is_empty() or not result.waiting.is_empty()
   claim every row in result.stuck { draft.is_stuck(versions, row.slot, row.name, row.input) }
 
@@ -86,11 +94,22 @@ fn blockage(versions: Versions<Int>, draft: Draft, capacity: Int, reason: Reason
 // Room for both versions at once always works, but a row or two more is usually enough. So this
 // goes up in doubling strides, and bisects once it has found a capacity that works.
 fn enough_capacity(versions: Versions<Int>, too_small: Int) -> Int {
+  require too_small >= versions.wanted.rows.size - 1
+  claim is_enough(versions, result)
+
   var low = too_small, high = versions.current.rows.size + versions.wanted.rows.size
   while high - low > 1 {
+    invariant low >= too_small and is_enough(versions, high)
+
     trial = low + min(1 + low - too_small, (high - low) / 2)
     if order(versions, versions.current, trial).is_finished() { high = trial } else { low = trial }
   }
 
   high
+}
+
+spec fn is_enough(versions: Versions<Int>, capacity: Int) -> Bool {
+  versions.current.rows.size + versions.wanted.rows.size <= capacity
+    or (versions.wanted.rows.size <= capacity
+      and order(versions, versions.current, capacity).is_finished())
 }

@@ -33,7 +33,8 @@ pub type WaitingRule = blocked.WaitingRule
 // order.
 //
 // If the usual ways of finding room fail, it searches. `search_effort` limits that search, and its
-// default is about a second's work on most tables.
+// default is about a second's work on most tables. It also limits the work that goes into making a
+// refusal's `enough_capacity` small.
 pub fn plan<Outcome: Key + Copy + Owned>(
   current: Table<Outcome>,
   wanted: [Rule<Outcome>],

@@ -24,6 +24,9 @@ pub type Draft {
 
   // Wanted rules that have been taken out for a while, to use their room.
   borrowed: Set<Int> = Set(),
+
+  // How many edits have been checked for strays, which is nearly all of the work.
+  pub readonly tries: Int = 0,
 }
   claim every row in @table.rows {
     row.slot < @entries.size and row.rule == @entries[row.slot].rule
@@ -253,6 +256,7 @@ fn Draft.flip(edit self, entry: Int) {
 fn Draft.try_flip(edit self, versions: Versions<Int>, entry: Int) -> List<Int>? {
   claim if (old self).is_sound(versions) { @is_sound(versions) }
 
+  @tries += 1
   stray = versions.stray_after(@table, @flip_step(entry))
   if stray is none { @flip(entry) }
   stray

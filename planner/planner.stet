@@ -8,6 +8,10 @@ import ./layout { Journal }
 import ./ordering { Draft, order }
 import ./search { search }
 
+// With only a few stuck rows, a capacity fails in a try or two for each row of the table. So this
+// lets `enough_capacity` finish for such a table, however large it is and whatever the effort.
+const failed_tries_per_row = 16
+
 pub fn propose(versions: Versions<Int>, device: Device<Int>, effort: Int) -> List<Step<Int>>
     fails Blocked {
   claim if device.has_room_for(versions.current.rows.size + versions.wanted.rows.size) { succeeds }
@@ -29,7 +33,7 @@ pub fn propose(versions: Versions<Int>, device: Device<Int>, effort: Int) -> Lis
   }
 
   capacity = device.max_rows()
-  if versions.wanted.rows.size > capacity { fail overflow(versions, capacity) }
+  if versions.wanted.rows.size > capacity { fail overflow(versions, capacity, effort) }
 
   direct = direct_plan(versions, device)
   draft = order(versions, versions.current, capacity)
@@ -38,8 +42,8 @@ pub fn propose(versions: Versions<Int>, device: Device<Int>, effort: Int) -> Lis
     if direct is some(steps) { return steps }
     match search(versions, draft.table, device, effort) {
       :found(rest) => edits.extend(rest)
-      :impossible => fail blockage(versions, draft, capacity, :impossible)
-      :gave_up => fail blockage(versions, draft, capacity, :gave_up)
+      :impossible => fail blockage(versions, draft, capacity, effort, :impossible)
+      :gave_up => fail blockage(versions, draft, capacity, effort, :gave_up)
     }
   }
 
@@ -57,7 +61,7 @@ fn direct_plan(versions: Versions<Int>, device: Device<Int>) -> List<Step<Int>>?
   journal.steps
 }
 
-fn overflow(versions: Versions<Int>, capacity: Int) -> Blocked {
+fn overflow(versions: Versions<Int>, capacity: Int, effort: Int) -> Blocked {
   claim is_enough(versions, result.enough_capacity)
 
   Blocked {
@@ -67,11 +71,17 @@ fn overflow(versions: Versions<Int>, capacity: Int) -> Blocked {
       position: row.slot,
       name: row.rule.name,
     }),
-    enough_capacity: enough_capacity(versions, versions.wanted.rows.size - 1),
+    enough_capacity: enough_capacity(versions, versions.wanted.rows.size - 1, effort),
   }
 }
 
-fn blockage(versions: Versions<Int>, draft: Draft, capacity: Int, reason: Reason) -> Blocked {
+fn blockage(
+  versions: Versions<Int>,
+  draft: Draft,
+  capacity: Int,
+  effort: Int,
+  reason: Reason,
+) -> Blocked {
   require versions.wanted.rows.size <= capacity
   claim result.reason == reason and is_enough(versions, result.enough_capacity)
   claim draft.is_finished() or not result.stuck.is_empty() or not result.waiting.is_empty()
@@ -88,21 +98,30 @@ fn blockage(versions: Versions<Int>, draft: Draft, capacity: Int, reason: Reason
     name: entry.rule.name,
   })
 
-  Blocked { reason, stuck, waiting, enough_capacity: enough_capacity(versions, capacity) }
+  Blocked { reason, stuck, waiting, enough_capacity: enough_capacity(versions, capacity, effort) }
 }
 
 // Room for both versions at once always works, but a row or two more is usually enough. So this
-// goes up in doubling strides, and bisects once it has found a capacity that works.
-fn enough_capacity(versions: Versions<Int>, too_small: Int) -> Int {
+// goes up in doubling strides, and bisects once it has found a capacity that works. A capacity that
+// fails can cost a try for each pair of a stuck row and a spare one, so once failures have used up
+// the tries, it settles for the least that's known to work.
+fn enough_capacity(versions: Versions<Int>, too_small: Int, effort: Int) -> Int {
   require too_small >= versions.wanted.rows.size - 1
   claim is_enough(versions, result)
 
-  var low = too_small, high = versions.current.rows.size + versions.wanted.rows.size
-  while high - low > 1 {
+  both = versions.current.rows.size + versions.wanted.rows.size
+  var low = too_small, high = both, tries_left = failed_tries_per_row * both + effort / both
+  while high - low > 1 and tries_left > 0 {
     invariant low >= too_small and is_enough(versions, high)
 
     trial = low + min(1 + low - too_small, (high - low) / 2)
-    if order(versions, versions.current, trial).is_finished() { high = trial } else { low = trial }
+    draft = order(versions, versions.current, trial)
+    if draft.is_finished() {
+      high = trial
+    } else {
+      low = trial
+      tries_left -= draft.tries
+    }
   }
 
   high

@@ -134,7 +134,7 @@ fn run_crossed(size: Int) {
       fail Surprise { what: "the wrong capacity was given" }
     }
 
-    // It takes about a second, so this leaves room for a slow machine.
+    // It takes a few seconds, so this leaves room for a slow machine.
     if took > 30s { fail Surprise { what: "the refusal took {took}" } }
     return
   }

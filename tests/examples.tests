@@ -200,6 +200,29 @@ test "a refusal doesn't deny the plans that write a rule from neither version" {
   expect false
 }
 
+test "with little effort, the capacity that would do is generous but still true" {
+  // No old rule can go until all 30 new ones are in, and the 10 others stay.
+  (effort, expected) = each((0, 80), (10_000_000, 70))
+  others = List.filled_by(10, n => rule("other {n}", 1000 + n, 1000 + n, :blue))
+  current =
+    Table.packed(others + List.filled_by(30, n => rule("row {n}", 30 * n, 30 * n + 29, :blue)))
+  wanted = others + List.filled_by(
+    30,
+    n => Rule<Action>(
+      "column {n}",
+      [Values.one_of(List.filled_by(30, row => 30 * row + n))],
+      :green,
+    ),
+  )
+  _ = plan(current, wanted, device_of(40), effort) catch Blocked(blocked) {
+    expect blocked.enough_capacity == expected
+    expect not plan(current, wanted, device_of(expected), 0).is_empty()
+    return
+  }
+
+  expect false
+}
+
 test "it takes no effort to see that a full table needs every row" {
   current = Table.packed([mail(), web()])
   expect plan(current, [mail(), new_web()], device_of(2), search_effort: 0) fails Blocked {

@@ -81,7 +81,16 @@ pub fn Values.has(self, value: Int) -> Bool {
 }
 
 pub fn Values.overlaps(self, other: Values) -> Bool {
-  claim result or every value: Int { not (@holds(value) and other.holds(value)) }
+  claim result == any value: Int { @holds(value) and other.holds(value) }
+
+  // Spans that meet both hold the higher of their low ends.
+  prove every a in @spans {
+    every b in other.spans {
+      if a.low <= b.high and b.low <= a.high {
+        @holds(max(a.low, b.low)) and other.holds(max(a.low, b.low))
+      }
+    }
+  }
 
   // Most sets are one span, and planning spends most of its time here.
   if @spans is [a] and other.spans is [b] { return (a.low <= b.high) & (b.low <= a.high) }
@@ -93,9 +102,16 @@ pub fn Values.overlaps(self, other: Values) -> Bool {
 
 // Whether every value of `other` is in this set too.
 pub fn Values.covers(self, other: Values) -> Bool {
-  claim if result {
-    every value: Int {
-      if other.holds(value) { @holds(value) }
+  claim result == every value: Int {
+    if other.holds(value) { @holds(value) }
+  }
+
+  // A span that's not inside one of these has a value that's missing: its last, or the one just
+  // before the span that holds its last.
+  prove every near in @spans { near.low == Int.min_value() or not @holds(near.low - 1) }
+  prove every span in other.spans {
+    other.holds(span.high) and every near in @spans {
+      if span.low < near.low <= span.high { other.holds(near.low - 1) }
     }
   }
 

@@ -11,6 +11,7 @@ pub data Entry { rule: Rule<Int>, slot: Int?, position: Int? }
 pub fn align(table: Table<Int>, wanted: Table<Int>) -> List<Entry> {
   claim rules_now(result) == rules_in(table.rows) and rules_wanted(result) == rules_in(wanted.rows)
   claim result.size <= table.rows.size + wanted.rows.size
+  claim every entry in result { entry.is_from(table.rows) }
 
   // Only the shared rules are taken from the diff, so the claims don't depend on what it finds.
   var entries = List<Entry>(), next_row = 0, next_wanted = 0
@@ -19,6 +20,7 @@ pub fn align(table: Table<Int>, wanted: Table<Int>) -> List<Entry> {
     invariant rules_now(entries) == rules_in(table.rows[..next_row])
     invariant rules_wanted(entries) == rules_in(wanted.rows[..next_wanted])
     invariant entries.size <= next_row + next_wanted
+    invariant every entry in entries { entry.is_from(table.rows) }
 
     :same(at, position) = change else continue
     if table.rows[at].rule != wanted.rows[position].rule { panic("a diff only pairs equal rules") }
@@ -36,6 +38,7 @@ fn take_turns(edit entries: List<Entry>, leaving: [Row<Int>], arriving: [Row<Int
   claim rules_now(entries) == rules_now(old entries) + rules_in(leaving)
   claim rules_wanted(entries) == rules_wanted(old entries) + rules_in(arriving)
   claim entries.size == (old entries).size + leaving.size + arriving.size
+  claim every entry in entries { (old entries).has(entry) or entry.is_from(leaving) }
 
   for at in 0..max(leaving.size, arriving.size) {
     invariant rules_now(entries)
@@ -52,6 +55,11 @@ fn take_turns(edit entries: List<Entry>, leaving: [Row<Int>], arriving: [Row<Int
       entries.push(Entry { rule: row.rule, slot: none, position: row.slot })
     }
   }
+}
+
+// If the entry has a slot, one of these rows holds its rule there.
+pub spec fn Entry.is_from(self, rows: [Row<Int>]) -> Bool {
+  @slot is none or any row in rows { row.slot == @slot and row.rule == @rule }
 }
 
 pub spec fn wanted_count(entries: [Entry]) -> Int {

@@ -38,6 +38,8 @@ pub fn order(versions: Versions<Int>, start: Table<Int>, capacity: Int) -> Draft
   spec has_room = start.rows.size + versions.wanted.rows.size <= capacity
   spec is_easy = has_room and every input: List<Int> { versions.allows(start.rows, input) }
 
+  claim result.is_from(start)
+
   // With room for both it gets there, and if `start` is safe, then so is each edit on the way.
   claim if has_room { result.is_finished() }
   claim if is_easy {
@@ -263,6 +265,10 @@ fn Draft.try_flip(edit self, versions: Versions<Int>, entry: Int) -> List<Int>? 
 }
 
 // The claims are written in these terms.
+
+pub spec fn Draft.is_from(self, start: Table<Int>) -> Bool {
+  every entry in @entries { entry.is_from(start.rows) }
+}
 
 // A row that has to go came from this slot, and deleting it now would make this input a stray.
 pub spec fn Draft.is_stuck(

@@ -32,6 +32,13 @@ pub fn propose(versions: Versions<Int>, device: Device<Int>, effort: Int) -> Lis
     every row in blocked.stuck { versions.inputs.holds(row.input) }
   }
 
+  // A stuck row is one that the current table has, in that slot and by that name.
+  claim if fails Blocked(blocked) {
+    every row in blocked.stuck {
+      any held in versions.current.rows { held.slot == row.slot and held.rule.name == row.name }
+    }
+  }
+
   capacity = device.max_rows()
   if versions.wanted.rows.size > capacity { fail overflow(versions, capacity, effort) }
 

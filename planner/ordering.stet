@@ -51,6 +51,8 @@ pub fn order(versions: Versions<Int>, start: Table<Int>, capacity: Int) -> Draft
 
   // Each entry is a row or a wanted rule, so they all fit at once, and no trade is ever made.
   prove if has_room { draft.entries.size <= draft.capacity }
+
+  // The draft starts out sound, since it has no edits and its table is as safe as `start`.
   prove if is_easy { draft.is_sound(versions) } by {
     slots_play_no_part(versions, start.rows)
     prove is_safe_list(versions, rules, capacity)
@@ -59,6 +61,7 @@ pub fn order(versions: Versions<Int>, start: Table<Int>, capacity: Int) -> Draft
 
   // Even if there's room without them, these deletions open slots and so save moves.
   for entry in reverse draft.leaving() {
+    // Only safe deletions are made, so it stays sound.
     invariant if is_easy { draft.is_sound(versions) }
 
     _ = draft.try_flip(versions, entry)
@@ -87,6 +90,7 @@ fn Draft.new(take entries: List<Entry>, capacity: Int) -> Draft {
 
   var table = Table<Int>.packed([])
   for at, entry in entries {
+    // The table has the rows among the entries so far.
     invariant rules_in(table.rows) == rules_now(entries[..at])
     invariant every row in table.rows { row.slot < at and row.rule == entries[row.slot].rule }
 

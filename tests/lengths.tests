@@ -71,6 +71,12 @@ test "overwriting shifts each row in one write" {
   expect writes(ports(), [port_rule(500)].list() + ports(), 1, can_replace: true) == row_count + 1
 }
 
+test "a long run of wide rules makes way for a new rule, and a reordering stays short" {
+  (wide, added) = (wide_rules(20, 900), [port_rule(500)].list())
+  expect writes(ports() + wide, ports().reversed() + added + wide, 2, can_replace: true)
+    <= 3 * row_count
+}
+
 // Rules that trade places are the hardest to reorder, since each pair needs the spare slot afresh.
 fn reorder(edit rng: random.Rng, edit rules: List<Rule<Int>>) {
   half = rules.size / 2

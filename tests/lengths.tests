@@ -142,3 +142,25 @@ test "separate rules take a few writes each to reorder, whatever wide rules are 
     expect plan(table, wanted, device).size <= 6 * current.size
   }
 }
+
+// The table is packed and needs every row, so the wide rules have to move and the room is scarce.
+test "a rule can be added during a reordering in a few writes for each row" {
+  set_time_limit(120s)
+  for seed in 0..300 {
+    var rng = random.new(seed)
+    wide = wide_rules([1, 2, 8, 30][rng.below(4)], 900)
+    narrow = List.filled_by(60, port => port_rule(port, rng.between(1, 2)))
+
+    var wanted = copy narrow
+    reorder(edit rng, edit wanted)
+    added = rng.between(1, 3)
+    for n in 0..added {
+      wanted.insert(rng.below(wanted.size + 1), port_rule(500 + n))
+    }
+
+    wanted += wide
+
+    spare = added + rng.between(1, 2)
+    expect writes(narrow + wide, wanted, spare, can_replace: rng.chance(0.5)) <= 6 * wanted.size
+  }
+}

@@ -113,14 +113,16 @@ fn Writer.write(edit self, step: Step<Int>) {
     if is_freed or slot == step.slot { woken.push(slot) }
   }
 
-  // A neighbor goes first, so that a run of wide rules moves in one go. Each of its writes wakes
-  // every slot, and trying those in between would use up the tries.
   for slot in woken {
     _ = @held_up.swap_remove(slot)
-    if (slot - step.slot).abs() == 1 { @due.push_front(slot) } else { @due.push_back(slot) }
+    @due.push_back(slot)
   }
 
-  @due.push_front(step.slot)
+  // Its neighbors come next, even if they were due already, so that a run of wide rules moves in
+  // one go. Each such write wakes every slot, and trying those in between would use up the tries.
+  for slot in [step.slot - 1, step.slot + 1, step.slot] {
+    if not @held_up.has(slot) { @due.push_front(slot) }
+  }
 }
 
 // What a slot is to hold for now.

@@ -77,6 +77,12 @@ test "a long run of wide rules makes way for a new rule, and a reordering stays 
     <= 3 * row_count
 }
 
+test "a reordering stays short if a rule is added while the catch-all changes" {
+  var rng = random.new(0), mixed = ports() + [port_rule(500)]
+  rng.shuffle(edit mixed)
+  expect writes(ports() + [catch_all()], mixed + with_change([catch_all()], 0), 2) <= 4 * row_count
+}
+
 // Rules that trade places are the hardest to reorder, since each pair needs the spare slot afresh.
 fn reorder(edit rng: random.Rng, edit rules: List<Rule<Int>>) {
   half = rules.size / 2

@@ -128,7 +128,7 @@ test "separate rules take a few writes each to reorder, whatever wide rules are 
 
     if rng.chance(0.3) { _ = new_narrow.remove(rng.below(new_narrow.size)) }
 
-    // README.md says why a rule isn't added while a wide one changes.
+    // To drop a rule, add one and change a wide one all at once can need two spare slots.
     if rng.chance(0.3) {
       new_narrow.insert(rng.below(new_narrow.size), port_rule(500))
     } else if not below.is_empty() and rng.chance(0.5) {
@@ -164,7 +164,7 @@ test "a rule can be added during a reordering in a few writes for each row" {
       wanted.insert(rng.below(wanted.size + 1), port_rule(500 + n))
     }
 
-    wanted += wide
+    wanted += if rng.chance(0.5) { with_change(wide, 0) } else { wide }
 
     spare = added + rng.between(1, 2)
     expect writes(narrow + wide, wanted, spare, can_replace: rng.chance(0.5)) <= 6 * wanted.size

@@ -30,9 +30,12 @@ type Writer {
   cleared: Set<Int> = Set(),
   refusals: Int = 0,
 
-  // Slots whose rows were already right, and were pushed aside to park another. They serve as spare
-  // slots until nothing else can be done, or a catch-all would go out and back for each parked row.
+  // Slots whose rows were already right, but made way to park another. They serve as spare slots
+  // until nothing else can be done, or a catch-all would go out and back for each parked row.
   lent: Set<Int> = Set(),
+
+  // Slots in the order that they were given a rule, so those that took the spare room come first.
+  filled: Deque<Int> = Deque(),
 }
 
 pub fn write_directly(versions: Versions<Int>, device: Device<Int>) -> Journal {
@@ -49,7 +52,7 @@ pub fn write_directly(versions: Versions<Int>, device: Device<Int>) -> Journal {
   while writer.journal.steps.size + writer.refusals < tries_per_row * slots.size {
     if writer.due.pop_front() is some(slot) {
       writer.advance(versions, slot)
-    } else if writer.next_to_clear() is some(slot) {
+    } else if writer.next_to_clear() is some(slot) and writer.find_room(versions) {
       writer.clear(slot)
     } else if not writer.lent.is_empty() {
       for slot in replace(edit writer.lent, Set()) { writer.due.push_back(slot) }
@@ -93,15 +96,16 @@ fn Writer.advance(edit self, versions: Versions<Int>, slot: Int) {
   for step in choices {
     stray = versions.stray_after(@journal.table, step) else return @write(step)
     obstacles.push(stray)
-    @refusals += 1
   }
 
+  @refusals += 1
   @held_up[slot] = obstacles
 }
 
 // Makes a write, and makes due whatever it may have freed, starting with its own slot.
 fn Writer.write(edit self, step: Step<Int>) {
   @journal.write(step.slot, step.after)
+  if step.after is not none { @filled.push_back(step.slot) }
   var woken = List<Int>()
   for slot, obstacles in @held_up {
     is_freed = if obstacles.is_empty() {
@@ -134,7 +138,6 @@ fn Writer.is_full(self) -> Bool { @journal.table.rows.size == @device.max_rows()
 
 // The topmost slot whose row is in the way of a wanted rule, since rules go in best from the top.
 fn Writer.next_to_clear(self) -> Int? {
-  if @is_full() { return none }
   @held_up.keys()
     .filter(
       slot => not @cleared.has(slot)
@@ -142,6 +145,22 @@ fn Writer.next_to_clear(self) -> Int? {
         and @goal_for(slot) is not none
     )
     .min()
+}
+
+// Says whether there's room to park a row. If wanted rules have filled the spare slots before they
+// were needed, this takes one of them out again, and lends its slot.
+fn Writer.find_room(edit self, versions: Versions<Int>) -> Bool {
+  while @is_full() {
+    slot = @filled.pop_front() else return false
+    rule = @journal.table.get(slot) else continue
+    step = Step { slot, before: rule, after: none }
+    if versions.stray_after(@journal.table, step) is none {
+      @lent.add(slot)
+      @write(step)
+    }
+  }
+
+  true
 }
 
 // Empties a slot without changing any outcome, if there's an empty slot above it or below it.
@@ -163,7 +182,7 @@ fn Writer.clear(edit self, slot: Int) {
 
 // Returns slots from this one to an empty one, where each row is to move into the next. A row can
 // pass any that it doesn't compete with for an input, and pushes along the first that it does.
-// Nothing is due by now, so an empty slot is either spare or waiting for a rule that can't go in.
+// By now an empty slot is spare, lent, or waiting for a rule that can't go in, so any will do.
 fn Writer.chain_from(self, start: Int, direction: Int) -> List<Int>? {
   var chain: List<Int> = [start], slot = start + direction
   while @device.has_slot(slot) {

@@ -165,8 +165,9 @@ test "a small table is only called impossible if trying every write finds no pla
 }
 
 test "the search finds plans that trading misses" {
+  set_time_limit(120s)
   var rescued = 0
-  for seed in 0..3000 {
+  for seed in 0..15_000 {
     world = random_world(seed, 6)
     _ = world.plan(effort: 0) catch Blocked(_) { rescued += Int(world.expect_promises() is none) }
   }

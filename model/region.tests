@@ -54,3 +54,7 @@ test "one input is found among billions that holes only cover together" {
   region.exclude(Pattern.of([Values.between(0, 200_000_000), Values.exactly(987_654_321)]))
   expect region.example() is none
 }
+
+test "a pattern covers one that matches nothing, whatever its other fields have" {
+  expect pattern_of((1, 1, 1)).covers(pattern_of((0, 2, 1)))
+}

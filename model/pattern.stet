@@ -34,11 +34,10 @@ pub fn Pattern.overlaps(self, other: Pattern) -> Bool {
   true
 }
 
+// Whether every input that `other` matches is matched by this pattern too.
 pub fn Pattern.covers(self, other: Pattern) -> Bool {
-  claim if result {
-    every input: List<Int> {
-      if other.holds(input) { @holds(input) }
-    }
+  claim result == every input: List<Int> {
+    if other.holds(input) { @holds(input) }
   }
 
   if other.fields.size != @fields.size { return false }

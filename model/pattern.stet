@@ -40,12 +40,25 @@ pub fn Pattern.covers(self, other: Pattern) -> Bool {
     if other.holds(input) { @holds(input) }
   }
 
+  if other.is_empty() { return true }
   if other.fields.size != @fields.size { return false }
   for at, values in @fields {
-    if not values.covers(other.fields[at]) { return false }
+    if not values.covers(other.fields[at]) {
+      proof each_value_has_an_input(other, at)
+      return false
+    }
   }
 
   true
+}
+
+fn Pattern.is_empty(self) -> Bool {
+  claim result == every input: List<Int> { not @holds(input) }
+
+  // If each field has a value, the lowest ones make an input.
+  prove @fields.any(values => values.spans.is_empty()) or @holds(corner_of(self))
+
+  @fields.any(values => values.spans.is_empty())
 }
 
 // Whether there's just one field in which this pattern has values that `other` lacks.
@@ -128,4 +141,23 @@ pub spec fn Pattern.holds(self, input: [Int]) -> Bool {
 
 pub spec fn any_holds(patterns: [Pattern], input: [Int]) -> Bool {
   any pattern in patterns { pattern.holds(input) }
+}
+
+spec fn corner_of(pattern: Pattern) -> [Int] {
+  pattern.fields.map(values => values.spans.first()?.low else 0)
+}
+
+// If a pattern matches anything, then each of a field's values is in some input that it matches.
+proof fn each_value_has_an_input(pattern: Pattern, at: Size) {
+  require at < pattern.fields.size, not pattern.is_empty()
+  claim every value: Int {
+    if pattern.fields[at].holds(value) {
+      any input: List<Int> { pattern.holds(input) and input[at] == value }
+    }
+  } by {
+    spec corner = corner_of(pattern)
+    prove pattern.holds(corner)
+    spec changed = corner[..at] + [value] + corner[at + 1..]
+    prove pattern.holds(changed) and changed[at] == value
+  }
 }

@@ -24,13 +24,16 @@ pub fn Pattern.matches(self, input: [Int]) -> Bool {
 }
 
 pub fn Pattern.overlaps(self, other: Pattern) -> Bool {
-  claim result or every input: List<Int> { not (@holds(input) and other.holds(input)) }
+  claim result == any input: List<Int> { @holds(input) and other.holds(input) }
 
   if other.fields.size != @fields.size { return false }
   for at, values in @fields {
     if not values.overlaps(other.fields[at]) { return false }
   }
 
+  // Each field has a value that both accept, and those make an input.
+  spec common = range_list(0, @fields.size).map(at => common_value(@fields[at], other.fields[at]))
+  prove @holds(common) and other.holds(common)
   true
 }
 
@@ -145,6 +148,12 @@ pub spec fn any_holds(patterns: [Pattern], input: [Int]) -> Bool {
 
 spec fn corner_of(pattern: Pattern) -> [Int] {
   pattern.fields.map(values => values.spans.first()?.low else 0)
+}
+
+spec fn common_value(a: Values, b: Values) -> Int {
+  claim if a.overlaps(b) { a.holds(result) and b.holds(result) }
+
+  (a.spans + b.spans).first_where(span => a.holds(span.low) and b.holds(span.low))?.low else 0
 }
 
 // If a pattern matches anything, then each of a field's values is in some input that it matches.

@@ -6,6 +6,8 @@
 - **Is the capacity a count of rows or of slot numbers?** By default it's both. A service that allows 20 rows numbered up to 32766 gives its slot numbers separately.
 - **What does a rule match?** The spec doesn't say. Here an input is a whole number for each field, and a rule has a set of values for each field.
 - **May a plan write a rule that's in neither version?** The spec speaks only of temporary copies, so `plan` never does. A wider rule that stands in for a while can get through a table that's otherwise blocked, and `check` accepts such steps if you write them yourself.
+- **How hard should it try when there's little room?** It searches for about a second, and then says `:gave_up`, though a plan may exist. On a large table with one spare slot, that can happen to a change that works if it's planned in two stages. A complete search could take exponential time.
+- **Should planning have a time limit?** The spec gives no sizes, so there's none, and `search_effort` only limits the search and `enough_capacity`. A limit on all of it would refuse some requests that have room for both versions, and so break rule 5.
 
 ## Rules that must always hold
 1. After every step, each input gets either its old outcome or its new one.

@@ -165,7 +165,6 @@ proof fn each_value_has_an_input(pattern: Pattern, at: Size) {
     }
   } by {
     spec corner = corner_of(pattern)
-    prove pattern.holds(corner)
     spec changed = corner[..at] + [value] + corner[at + 1..]
     prove pattern.holds(changed) and changed[at] == value
   }

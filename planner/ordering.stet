@@ -53,11 +53,7 @@ pub fn order(versions: Versions<Int>, start: Table<Int>, capacity: Int) -> Draft
   prove if has_room { draft.entries.size <= draft.capacity }
 
   // The draft starts out sound, since it has no edits and its table is as safe as `start`.
-  prove if is_easy { draft.is_sound(versions) } by {
-    slots_play_no_part(versions, start.rows)
-    prove is_safe_list(versions, rules, capacity)
-    starts_sound(draft, versions)
-  }
+  prove if is_easy { draft.is_sound(versions) } by { slots_play_no_part(versions, start.rows) }
 
   // Even if there's room without them, these deletions open slots and so save moves.
   for entry in reverse draft.leaving() {

@@ -155,14 +155,6 @@ proof fn next_can_flip(draft: Draft, entry: Int) {
   }
 }
 
-proof fn starts_sound(draft: Draft, versions: Versions<Int>) {
-  require draft.edits.is_empty(), draft.entries.size <= draft.capacity
-  require rules_now(draft.entries) == rules_in(draft.table.rows)
-  require rules_wanted(draft.entries) == rules_in(versions.wanted.rows)
-  require is_safe_list(versions, rules_now(draft.entries), draft.capacity)
-  claim draft.is_sound(versions)
-}
-
 proof fn slots_play_no_part(versions: Versions<Int>, rows: [Row<Int>]) {
   claim every input: List<Int> {
     outcome_of(rows, versions.unmatched, input)

@@ -1,27 +1,36 @@
 # Notes
 
 ## Open questions
-- **May a write overwrite a row?** The spec names only insertions, moves and deletions, and some devices show a half-written row while they overwrite it. So a plan only overwrites if the device says `can_replace`.
-- **Is a move one write or two?** Here it's two, a copy and then a deletion, and the table has to be safe between them.
-- **Is the capacity a count of rows or of slot numbers?** By default it's both. A service that allows 20 rows numbered up to 32766 gives its slot numbers separately.
-- **What does a rule match?** The spec doesn't say. Here an input is a whole number for each field, and a rule has a set of values for each field.
-- **May a plan write a rule that's in neither version?** The spec speaks only of temporary copies, so `plan` never does. A wider rule that stands in for a while can get through a table that's otherwise blocked, and `check` accepts such steps if you write them yourself.
-- **How hard should it try when there's little room?** It searches for about a second, and then says `:gave_up`, though a plan may exist. On a large table with one spare slot, that can happen to a change that works if it's planned in two stages. A complete search could take exponential time.
-- **Should planning have a time limit?** The spec gives no sizes, so there's none, and `search_effort` only limits the search and `enough_capacity`. A limit on all of it would refuse some requests that have room for both versions, and so break rule 5.
+- **Which further slots does a refusal's offer allow for?** The ticket says "any further slots added after its last". Here those are the ones that it takes to reach the number offered, and the offer is tried with just that many. More slots never rule a plan out, but with given or locked slots they can leave the planner to search for it.
 
 ## Rules that must always hold
 1. After every step, each input gets either its old outcome or its new one.
 2. The table never holds more rows than its capacity, and no write goes to a slot that doesn't exist.
 3. The table ends with exactly the wanted rules, in order.
 4. Undoing the steps in reverse, from any point, is just as safe, and gives back the table that I started with.
-5. If there's room for the old rules and the new ones together, I get a plan.
-6. If I don't get a plan, I'm told which rows blocked it, and I'm never told that it's impossible with the current and wanted rules when it isn't.
+5. I get a plan if the wanted rules fit, the capacity holds the old and the wanted rules together (a locked row counts once), and each stretch between locked rows has unlocked slots for its own old and wanted rules together.
+6. If I don't get a plan, I'm told which rows blocked it. I'm never told that it's impossible when a safe plan of the current and wanted rules respects the locks and the given slots.
+7. No step of a plan, or of its undo, writes to a locked slot.
+8. Every rule that's given a slot ends in it.
 
 ## Other rules
+- A plan only overwrites a row if the device says `can_replace`.
+- A move is two writes, a copy and then a deletion, and the table has to be safe between them.
+- The capacity counts both rows and slot numbers, unless the device gives its slot numbers separately.
+- An input is a whole number for each field, and a rule has a set of values for each field.
+- `plan` never writes a rule that's in neither version. `check` accepts steps that do.
+- With little room, `plan` searches for about a second and then says `:gave_up`, though a plan may exist.
+- Planning has no time limit. `search_effort` only limits the search and the work on a refusal's offer.
+- Plans are kept short only as far as planning stays quick, so they aren't always the shortest.
 - Two rules are the same only if their names, values and outcomes all are. So a renamed rule is written again.
 - An input may go back and forth between its two outcomes while a plan runs.
-- The final slot numbers are the planner's choice. It keeps rows where they are if it can, and spreads new ones over their gap.
+- The planner picks the final slot of a rule that isn't given one. It keeps rows where they are if it can, and spreads new ones over the unlocked slots of their gap.
 - A plan may take out a wanted rule for a while, if no input gets a third outcome without it.
 - Rules that are repeated, hidden by others or match nothing are kept as they're given.
+- A locked row has to be given its slot, even if it would end there anyway.
+- If a locked row's rule is repeated, the copy that's given the locked slot is that row. Making another copy the locked one is a reordering, and not just a change of numbers.
 - Slot numbers run from 0 to 2^56. If a device has fewer slots than its capacity, the slots are the limit.
-- `enough_capacity` counts slots too. So on a device that's short of slots, it can be less than the capacity that the device already has.
+- When rules don't fit, those left over are the last ones in each gap that's too short, and then the last unlocked ones beyond the capacity.
+- With no given or locked slots, a refusal offers as many slots as capacity, and either can be less than the device already has. Otherwise it never offers less, and asks for more slots only if it finds no capacity that would do alone.
+- A locked number past the last slot is still locked if an offer adds that slot.
+- A run that's too short leaves out the given or locked rows at its ends, unless there's no slot between them.

@@ -41,8 +41,11 @@ pub fn plan<Outcome: Key + Copy + Owned>(
   device: Device<Outcome>,
   search_effort: Size = 10_000_000,
 ) -> List<Step<Outcome>> fails Invalid | Blocked {
-  claim if succeeds { replay.is_safe_plan(current.rows, wanted, device, result) }
-  claim (fails Invalid) == not device.is_valid_request(current.rows, wanted)
+  claim if succeeds {
+    replay.is_safe_plan(current.rows, wanted, device, result, [])
+  }
+
+  claim (fails Invalid) == not device.is_valid_request(current.rows, wanted, [])
 
   // With room for both versions, it never refuses. That it doesn't panic is only tested.
   claim if device.has_room_for(current.rows.size + wanted.size) { never fails Blocked }
@@ -74,10 +77,11 @@ pub fn check<Outcome: Equal + Copy + Owned>(
   wanted: [Rule<Outcome>],
   device: Device<Outcome>,
   steps: [Step<Outcome>],
+  given_slots: [Size?] = [],
 ) fails Invalid | Unsafe {
-  claim succeeds == replay.is_safe_plan(current.rows, wanted, device, steps)
+  claim succeeds == replay.is_safe_plan(current.rows, wanted, device, steps, given_slots)
 
-  replay.check(current, wanted, device, steps)
+  replay.check(current, wanted, device, steps, given_slots)
 }
 
 // Returns the steps that take a table back to where it began, given those that have been made.

@@ -12,6 +12,7 @@ pub type Unsafe =
   | over_capacity(step: Size)
   | third_outcome(step: Size, input: List<Int>)
   | unfinished
+  | missed_slot(given: Size)
 
 pub Unsafe is Shown {
   fn text(self) -> Text {
@@ -23,6 +24,7 @@ pub Unsafe is Shown {
       :third_outcome(step, input) =>
         "after step {step}, the input {input} gets neither its old outcome nor its new one"
       :unfinished => "the steps don't end with the wanted rules in order"
+      :missed_slot(given) => "the rule that's given slot {given} ends in another"
     }
   }
 }
@@ -45,10 +47,11 @@ pub fn check<Outcome: Equal + Copy + Owned>(
   wanted: [Rule<Outcome>],
   device: Device<Outcome>,
   steps: [Step<Outcome>],
+  given: [Size?] = [],
 ) fails Invalid | Unsafe {
-  claim succeeds == is_safe_plan(current.rows, wanted, device, steps)
+  claim succeeds == is_safe_plan(current.rows, wanted, device, steps, given)
 
-  device.validate(current, wanted)
+  device.validate(current, wanted, given)
   versions = versions_of(current, wanted, device)
   prove every input: List<Int> {
     outcome_of(versions.wanted.rows, device.unmatched, input)
@@ -70,7 +73,7 @@ pub fn check<Outcome: Equal + Copy + Owned>(
     // A safe plan says this much of the step, so it's never refused below.
     spec next = written(table.rows, step)
     prove identical(next, rows_after(current.rows, steps[..at + 1]))
-    prove if is_safe_plan(current.rows, wanted, device, steps) {
+    prove if is_safe_plan(current.rows, wanted, device, steps, given) {
       can_take(table.rows, device, step) and is_safe_table(next, current.rows, wanted, device)
     }
 
@@ -93,6 +96,9 @@ pub fn check<Outcome: Equal + Copy + Owned>(
   }
 
   if table.rules() != wanted { fail Unsafe.unfinished }
+  for at, choice in given {
+    if choice is some(slot) and table.rows[at].slot != slot { fail Unsafe.missed_slot(slot) }
+  }
 }
 
 // No steps are safe if the device has no room for the wanted rules, so it's right to refuse those.
@@ -101,11 +107,12 @@ pub proof fn too_many_rules_have_no_plan<Outcome: Equal + Copy + Owned>(
   wanted: [Rule<Outcome>],
   device: Device<Outcome>,
   steps: [Step<Outcome>],
+  given: [Size?],
 ) {
   require not device.has_room_for(wanted.size)
-  claim not is_safe_plan(current, wanted, device, steps)
+  claim not is_safe_plan(current, wanted, device, steps, given)
 
-  if is_safe_plan(current, wanted, device, steps) {
+  if is_safe_plan(current, wanted, device, steps, given) {
     rows = rows_after(current, steps)
     pigeonhole_in_range(rows, row => row.slot, device.first_slot, device.end_slot())
   }
@@ -118,6 +125,7 @@ pub spec fn is_safe_plan<Outcome: Equal + Owned>(
   wanted: [Rule<Outcome>],
   device: Device<Outcome>,
   steps: [Step<Outcome>],
+  given: [Size?],
 ) -> Bool {
   (every done in 0..=steps.size {
     is_safe_table(rows_after(current, steps[..done]), current, wanted, device)
@@ -126,6 +134,14 @@ pub spec fn is_safe_plan<Outcome: Equal + Owned>(
       can_take(rows_after(current, steps[..done]), device, steps[done])
     })
     and rows_after(current, steps).map(row => row.rule) == wanted
+    and are_in_given_slots(rows_after(current, steps), given)
+}
+
+pub spec fn are_in_given_slots<Outcome: Owned>(rows: [Row<Outcome>], given: [Size?]) -> Bool {
+  given.is_empty()
+    or (given.size == rows.size and every at, choice in given {
+      if choice is some(slot) { rows[at].slot == slot }
+    })
 }
 
 // The rows fit in the device, in order of their slots, and give each input its old or its new

@@ -70,3 +70,30 @@ test "a step can't write a rule with the wrong number of fields, even for a whil
   steps = [odd, odd.inverse(), insert(1, :green), delete(0, :blue)]
   expect check_switch(device_of(2), steps) fails Invalid.wrong_field_count("odd")
 }
+
+fn check_two_insertions(given: [Size?]) {
+  wanted = [rule(80, :blue), rule(80, :green)]
+  check(
+    Table<Action>.packed([]),
+    wanted,
+    device_of(9),
+    [insert(2, :blue), insert(5, :green)],
+    given,
+  )
+}
+
+test "a plan has to end with each rule in the slot that it's given, if any" {
+  check_two_insertions([2, 5])
+  check_two_insertions([none, 5])
+  check_two_insertions([none, none])
+  expect check_two_insertions([2, 6]) fails Unsafe.missed_slot(6)
+  expect check_two_insertions([5, none]) fails Unsafe.missed_slot(5)
+}
+
+test "given slots have to be the device's, rise, and be listed for every rule" {
+  expect check_two_insertions([2, 9]) fails Invalid.no_such_given_slot(9)
+  expect check_two_insertions([5, 2]) fails Invalid.slot_out_of_order(2)
+  expect check_two_insertions([2, 2]) fails Invalid.slot_out_of_order(2)
+  expect check_two_insertions([2]) fails Invalid.wrong_slot_count(1)
+  expect check_two_insertions([2, 5, none]) fails Invalid.wrong_slot_count(3)
+}

@@ -25,9 +25,10 @@ pub proof fn undoing_is_safe<Outcome: Equal + Copy + Owned>(
   wanted: [Rule<Outcome>],
   device: Device<Outcome>,
   steps: [Step<Outcome>],
+  given: [Size?],
   done: Int,
 ) {
-  require is_safe_plan(current, wanted, device, steps), 0 <= done <= steps.size
+  require is_safe_plan(current, wanted, device, steps, given), 0 <= done <= steps.size
 
   spec stopped = rows_after(current, steps[..done])
   spec back = undo(steps[..done])
@@ -45,14 +46,14 @@ pub proof fn undoing_is_safe<Outcome: Equal + Copy + Owned>(
   prove every undone in 0..=done {
     rows_after(stopped, back[..undone]) == rows_after(current, steps[..done - undone])
   } by {
-    retraces(current, wanted, device, steps, back, undone)
+    retraces(current, wanted, device, steps, given, back, undone)
   }
 
   prove every undone in 0..done {
     can_take(rows_after(stopped, back[..undone]), device, back[undone])
   } by {
     // Each step back starts where the step that it undoes ended.
-    retraces(current, wanted, device, steps, back, undone)
+    retraces(current, wanted, device, steps, given, back, undone)
 
     // The device took that step, so it can take its inverse.
     inverse_restores(
@@ -68,17 +69,18 @@ proof fn retraces<Outcome: Equal + Copy + Owned>(
   wanted: [Rule<Outcome>],
   device: Device<Outcome>,
   steps: [Step<Outcome>],
+  given: [Size?],
   back: [Step<Outcome>],
   undone: Int,
 ) {
-  require is_safe_plan(current, wanted, device, steps)
+  require is_safe_plan(current, wanted, device, steps, given)
   require 0 <= undone <= back.size <= steps.size, undoes(back, steps[..back.size])
   claim rows_after(rows_after(current, steps[..back.size]), back[..undone])
     == rows_after(current, steps[..back.size - undone])
   decreases undone
 
   if undone > 0 {
-    retraces(current, wanted, device, steps, back, undone - 1)
+    retraces(current, wanted, device, steps, given, back, undone - 1)
     at = back.size - undone
     rows = rows_after(current, steps[..at])
     inverse_restores(rows, device, steps[at])

@@ -21,7 +21,13 @@ pub data Device<Outcome: Owned> {
 }
 
 // A request that describes no possible table.
-pub type Invalid = no_such_slot(Size) | over_capacity(rows: Size) | wrong_field_count(rule: Text)
+pub type Invalid =
+  | no_such_slot(Size)
+  | over_capacity(rows: Size)
+  | wrong_field_count(rule: Text)
+  | wrong_slot_count(given: Size)
+  | no_such_given_slot(Size)
+  | slot_out_of_order(Size)
 
 pub Invalid is Shown {
   fn text(self) -> Text {
@@ -30,6 +36,10 @@ pub Invalid is Shown {
       :over_capacity(rows) => "the table has {rows} rows, which is more than its capacity"
       :wrong_field_count(rule) =>
         "the rule \"{rule}\" doesn't have the same number of fields as the device"
+      :wrong_slot_count(given) =>
+        "the list of given slots has a length of {given}, and the wanted rules have another"
+      :no_such_given_slot(slot) => "a rule is given slot {slot}, which the device doesn't have"
+      :slot_out_of_order(slot) => "slot {slot} isn't greater than every slot that's given before it"
     }
   }
 }
@@ -58,8 +68,9 @@ pub fn Device.max_rows(self) -> Int {
   min(@capacity, @end_slot() - @first_slot)
 }
 
-pub fn Device.validate(self, current: Table<Outcome>, wanted: [Rule<Outcome>]) fails Invalid {
-  claim succeeds == @is_valid_request(current.rows, wanted)
+pub fn Device.validate(self, current: Table<Outcome>, wanted: [Rule<Outcome>], given: [Size?] = [])
+    fails Invalid {
+  claim succeeds == @is_valid_request(current.rows, wanted, given)
 
   if current.rows.size > @capacity { fail :over_capacity(current.rows.size) }
   for row in current.rows {
@@ -68,6 +79,20 @@ pub fn Device.validate(self, current: Table<Outcome>, wanted: [Rule<Outcome>]) f
   }
 
   for rule in wanted { @validate_rule(rule) }
+  @validate_given(wanted.size, given)
+}
+
+fn Device.validate_given(self, wanted_count: Int, given: [Size?]) fails Invalid {
+  claim succeeds == @are_valid_slots(wanted_count, given)
+
+  if not given.is_empty() and given.size != wanted_count { fail :wrong_slot_count(given.size) }
+  var previous = -1
+  for choice in given {
+    slot = choice else continue
+    if not @has_slot(slot) { fail :no_such_given_slot(slot) }
+    if slot <= previous { fail :slot_out_of_order(slot) }
+    previous = slot
+  }
 }
 
 // A rule with the wrong number of fields would silently match nothing.
@@ -95,8 +120,21 @@ pub spec fn Device.is_valid_request(
   self,
   current: [Row<Outcome>],
   wanted: [Rule<Outcome>],
+  given: [Size?],
 ) -> Bool {
   current.size <= @capacity
     and (every row in current { @has_slot(row.slot) and @can_hold(row.rule) })
-    and every rule in wanted { @can_hold(rule) }
+    and (every rule in wanted { @can_hold(rule) })
+    and @are_valid_slots(wanted.size, given)
+}
+
+// The given slots are the device's, and rise.
+pub spec fn Device.are_valid_slots(self, wanted_count: Int, given: [Size?]) -> Bool {
+  (given.is_empty() or given.size == wanted_count) and every at, choice in given {
+    if choice is some(slot) {
+      @has_slot(slot) and every before in 0..at {
+        if given[before] is some(other) { other < slot }
+      }
+    }
+  }
 }

@@ -1,4 +1,5 @@
 // Chooses slots for a list of rows, so that as few as possible have to move.
+import ../model/values { Span }
 
 // Returns a rising slot for each row, from `first` up to but not including `end`. As many rows as
 // possible get the slot that they prefer. The others are spread evenly between those, which leaves
@@ -13,6 +14,30 @@ pub fn place(preferred: [Int?], first: Int, end: Int) -> List<Int> {
   }
 
   spread(edit slots, preferred.size - slots.size, first, end)
+  slots
+}
+
+// The same, but without using the locked slots, which are in order and between `first` and `end`.
+// It places the rows as if the locks had been cut out and the later slots renumbered.
+pub fn place_around(locks: [Span], preferred: [Int?], first: Int, end: Int) -> List<Int> {
+  if locks.is_empty() { return place(preferred, first, end) }
+
+  // `skipped[n]` is the number of slots in the first n locks.
+  var skipped: List<Int> = [0]
+  for n, lock in locks { skipped.push(skipped[n] + lock.high - lock.low + 1) }
+
+  renumbered = preferred.map(choice => {
+    slot = try choice
+    n = locks.partition_point(lock => lock.high < slot)
+    if n < locks.size and locks[n].low <= slot { none } else { some(slot - skipped[n]) }
+  })
+
+  var slots = place(renumbered, first, end - skipped[locks.size]), passed = 0
+  for edit slot in slots {
+    while passed < locks.size and locks[passed].low <= slot + skipped[passed] { passed += 1 }
+    slot += skipped[passed]
+  }
+
   slots
 }
 

@@ -1,0 +1,94 @@
+// Where rows can go: the device's slots, those that are locked, and those that rules are given.
+import ../model/device { Device }
+import ../model/values { Span, Values }
+import ./placement
+
+// The slots run from `first` up to but not including `end`. `given` has an item for each wanted
+// rule, and comes from a valid request, so its locked slots are just those of the locked rows.
+pub data Site {
+  capacity: Int,
+  can_replace: Bool,
+  first: Int,
+  end: Int,
+  locked: Values,
+  given: List<Size?>,
+}
+
+// The rows from position `from` up to `to` in a list, which share the slots from `first` up to
+// `end`.
+pub data Run { from: Int, to: Int, first: Int, end: Int }
+
+pub fn Site.of<Outcome: Owned>(
+  device: Device<Outcome>,
+  wanted_count: Size,
+  given: [Size?],
+) -> Site {
+  Site {
+    capacity: device.capacity,
+    can_replace: device.can_replace,
+    first: device.first_slot,
+    end: device.end_slot(),
+    locked: Values.one_of([]),
+    given: if given.is_empty() { List<Size?>.filled(wanted_count, none) } else { copy given },
+  }
+}
+
+// Divides a list of rows at each one that's pinned to a slot. The runs leave those rows out.
+pub fn Site.runs(self, pinned: [Size?]) -> List<Run> {
+  var runs = List<Run>(), from = 0, first = @first
+  for at, choice in pinned {
+    slot = choice else continue
+    runs.push(Run { from, to: at, first, end: slot })
+    (from, first) = (at + 1, slot + 1)
+  }
+
+  runs.push(Run { from, to: pinned.size, first, end: @end })
+  runs
+}
+
+// The wanted rules that have no slots, between their neighbors that have.
+pub fn Site.gaps(self) -> List<Run> { @runs(@given) }
+
+// The wanted rules between one locked row and the next.
+pub fn Site.stretches(self) -> List<Run> { @runs(@given.map(slot => @if_locked(slot))) }
+
+pub fn Site.if_locked(self, slot: Size?) -> Size? {
+  if @locked.has(try slot) { slot } else { none }
+}
+
+pub fn Site.unlocked_count(self, first: Int, end: Int) -> Int {
+  end - first - @locks_in(first, end).sum(span => span.high - span.low + 1)
+}
+
+// How many more rules a run has than unlocked slots.
+pub fn Site.excess(self, run: Run) -> Int {
+  run.to - run.from - @unlocked_count(run.first, run.end)
+}
+
+pub fn Site.fits(self) -> Bool {
+  @given.size <= @capacity and @gaps().all(gap => @excess(gap) <= 0)
+}
+
+// Returns a rising slot for each row. A pinned row gets the slot that it's pinned to, and the
+// others get unlocked ones, which are those that they prefer wherever possible.
+pub fn Site.place(self, pinned: [Size?], preferred: [Int?]) -> List<Int> {
+  var slots = List<Int>()
+  for run in @runs(pinned) {
+    locks = @locks_in(run.first, run.end)
+    slots.append(placement.place_around(locks, preferred[run.from..run.to], run.first, run.end))
+    if run.to < pinned.size { slots.push(run.end) }
+  }
+
+  slots
+}
+
+// The locked slots from `first` up to `end`.
+fn Site.locks_in(self, first: Int, end: Int) -> List<Span> {
+  if end <= first { return [] }
+  start = @locked.spans.partition_point(span => span.high < first)
+  stop = @locked.spans.partition_point(span => span.low < end)
+  @locked.spans[start..stop].map(span => Span {
+    low: max(span.low, first),
+    high: min(span.high, end - 1),
+  })
+}

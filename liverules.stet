@@ -10,6 +10,7 @@ import ./model/values
 import ./planner/blocked
 import ./planner/numbering { Numbering }
 import ./planner/planner
+import ./planner/site { Site }
 import ./replay
 import ./undoing
 
@@ -65,7 +66,8 @@ pub fn plan<Outcome: Key + Copy + Owned>(
   numbered = numbering.device(device)
   versions =
     replay.versions_of(numbering.table(current), wanted.map(rule => numbering.rule(rule)), numbered)
-  steps = planner.propose(versions, numbered, search_effort).map(step => numbering.restore(step))
+  site = Site.of(device, wanted.size, [])
+  steps = planner.propose(versions, site, search_effort).map(step => numbering.restore(step))
 
   replay.check(current, wanted, device, steps) catch e { panic("the planner made a bad plan: {e}") }
   steps

@@ -1,12 +1,11 @@
 // Writes each rule straight to the slot that it will end up in, and parks a row that's in the way
 // in a spare slot. That takes a few writes where shifting could take two for each row of the table.
 // It may get stuck, but it only makes safe writes, so an ordering can go on from where it stops.
-import ../model/device { Device }
 import ../model/rules { Row, Rule, Step, Table }
 import ../model/versions { Versions }
 import ./alignment { align }
 import ./layout { Journal }
-import ./placement
+import ./site { Site }
 
 // Where many rules compete, parking pushes long chains along and most writes are refused. Past this
 // many tries for each row of the two versions, shifting is the better way to finish.
@@ -14,7 +13,8 @@ const tries_per_row = 8
 
 type Writer {
   journal: Journal,
-  device: Device<Int>,
+  site: Site,
+  max_rows: Int,
 
   // The table as it's to end up.
   goal: Table<Int>,
@@ -38,11 +38,12 @@ type Writer {
   filled: Deque<Int> = Deque(),
 }
 
-pub fn write_directly(versions: Versions<Int>, device: Device<Int>) -> Journal {
+pub fn write_directly(versions: Versions<Int>, site: Site) -> Journal {
   var writer = Writer {
-    journal: Journal { table: versions.current, can_replace: device.can_replace },
-    device,
-    goal: goal_of(versions, device),
+    journal: Journal { table: versions.current, can_replace: site.can_replace },
+    site,
+    max_rows: site.max_rows(),
+    goal: goal_of(versions, site),
   }
 
   slots =
@@ -65,7 +66,7 @@ pub fn write_directly(versions: Versions<Int>, device: Device<Int>) -> Journal {
 }
 
 // A rule prefers the slot that it has, or else the slot of the row that it takes over from.
-fn goal_of(versions: Versions<Int>, device: Device<Int>) -> Table<Int> {
+fn goal_of(versions: Versions<Int>, site: Site) -> Table<Int> {
   var preferred = List<Int?>(), vacated: Int? = none
   for entry in align(versions.current, versions.wanted) {
     if entry.position is none {
@@ -76,7 +77,7 @@ fn goal_of(versions: Versions<Int>, device: Device<Int>) -> Table<Int> {
     }
   }
 
-  slots = placement.place(preferred, device.first_slot, device.end_slot())
+  slots = site.place(site.given, preferred)
   rows = versions.wanted.rows.map(row => Row { slot: slots[row.slot], rule: row.rule })
   Table.of(rows) catch _ { panic("a placement's slots rise") }
 }
@@ -88,7 +89,7 @@ fn Writer.advance(edit self, versions: Versions<Int>, slot: Int) {
   if before == goal { return }
 
   var choices = List<Step<Int>>()
-  can_fill = if before is none { not @is_full() } else { @device.can_replace }
+  can_fill = if before is none { not @is_full() } else { @site.can_replace }
   if goal is not none and can_fill { choices.push(Step { slot, before, after: goal }) }
   if before is not none { choices.push(Step { slot, before, after: none }) }
 
@@ -134,7 +135,7 @@ fn Writer.goal_for(self, slot: Int) -> read Rule<Int>? {
   if @lent.has(slot) { none } else { @goal.get(slot) }
 }
 
-fn Writer.is_full(self) -> Bool { @journal.table.rows.size == @device.max_rows() }
+fn Writer.is_full(self) -> Bool { @journal.table.rows.size == @max_rows }
 
 // The topmost slot whose row is in the way of a wanted rule, since rules go in best from the top.
 fn Writer.next_to_clear(self) -> Int? {
@@ -185,7 +186,7 @@ fn Writer.clear(edit self, slot: Int) {
 // By now an empty slot is spare, lent, or waiting for a rule that can't go in, so any will do.
 fn Writer.chain_from(self, start: Int, direction: Int) -> List<Int>? {
   var chain: List<Int> = [start], slot = start + direction
-  while @device.has_slot(slot) {
+  while @site.first <= slot < @site.end {
     if @journal.table.get(slot) is some(rule) {
       moving = @rule_in(chain[chain.size - 1])
       if rule.outcome != moving.outcome and rule.pattern.overlaps(moving.pattern) {

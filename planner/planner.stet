@@ -1,5 +1,4 @@
 // Proposes a plan. Nothing here is trusted, since every plan is replayed before it's returned.
-import ../model/device { Device }
 import ../model/rules { Step }
 import ../model/versions { Versions }
 import ./blocked { Blocked, Reason, StuckRow, WaitingRule }
@@ -7,26 +6,24 @@ import ./direct { write_directly }
 import ./layout { Journal }
 import ./ordering { Draft, order }
 import ./search { search }
+import ./site { Site }
 
 // With only a few stuck rows, a capacity fails in a try or two for each row of the table. So this
 // lets `enough_capacity` finish for such a table, however large it is and whatever the effort.
 const failed_tries_per_row = 16
 
-pub fn propose(versions: Versions<Int>, device: Device<Int>, effort: Int) -> List<Step<Int>>
-    fails Blocked {
-  claim if device.has_room_for(versions.current.rows.size + versions.wanted.rows.size) { succeeds }
+pub fn propose(versions: Versions<Int>, site: Site, effort: Int) -> List<Step<Int>> fails Blocked {
+  claim if versions.current.rows.size + versions.wanted.rows.size <= site.max_rows() { succeeds }
 
   // Together these say that a device with the room that a refusal asks for isn't refused.
-  claim if is_enough(versions, device.max_rows()) { succeeds }
+  claim if is_enough(versions, site.max_rows()) { succeeds }
   claim if fails Blocked(blocked) { is_enough(versions, blocked.enough_capacity) }
 
   claim if fails Blocked(blocked) {
     not blocked.stuck.is_empty() or not blocked.waiting.is_empty()
   }
 
-  claim if fails Blocked(blocked) {
-    (blocked.reason is :too_many_rules) == not device.has_room_for(versions.wanted.rows.size)
-  }
+  claim if fails Blocked(blocked) { (blocked.reason is :too_many_rules) == not site.fits() }
 
   claim if fails Blocked(blocked) {
     every row in blocked.stuck { versions.inputs.holds(row.input) }
@@ -39,32 +36,32 @@ pub fn propose(versions: Versions<Int>, device: Device<Int>, effort: Int) -> Lis
     }
   }
 
-  capacity = device.max_rows()
+  capacity = site.max_rows()
   if versions.wanted.rows.size > capacity { fail overflow(versions, capacity, effort) }
 
-  direct = direct_plan(versions, device)
+  direct = direct_plan(versions, site)
   draft = order(versions, versions.current, capacity)
   var edits = copy draft.edits
   if not draft.is_finished() {
     if direct is some(steps) { return steps }
-    match search(versions, draft.table, device, effort) {
+    match search(versions, draft.table, site, effort) {
       :found(rest) => edits.extend(rest)
       :impossible => fail blockage(versions, draft, capacity, effort, :impossible)
       :gave_up => fail blockage(versions, draft, capacity, effort, :gave_up)
     }
   }
 
-  var shifting = Journal { table: versions.current, can_replace: device.can_replace }
-  shifting.carry_out(edits, device, limit: direct?.size)
+  var shifting = Journal { table: versions.current, can_replace: site.can_replace }
+  shifting.finish(edits, site, limit: direct?.size)
   if direct is some(steps) and steps.size < shifting.steps.size { steps } else { shifting.steps }
 }
 
 // Writes what it can directly, and shifts rows for the rest.
-fn direct_plan(versions: Versions<Int>, device: Device<Int>) -> List<Step<Int>>? {
-  var journal = write_directly(versions, device)
-  rest = order(versions, journal.table, device.max_rows())
+fn direct_plan(versions: Versions<Int>, site: Site) -> List<Step<Int>>? {
+  var journal = write_directly(versions, site)
+  rest = order(versions, journal.table, site.max_rows())
   if not rest.is_finished() { return none }
-  journal.carry_out(rest.edits, device)
+  journal.finish(rest.edits, site)
   journal.steps
 }
 

@@ -2,11 +2,11 @@
 // reach. It can move a rule anywhere for a while, or bring an old one back. It finishes on small
 // tables, and so can tell that there's no plan at all.
 import diff
-import ../model/device { Device }
 import ../model/rules { Row, Rule, Step, Table }
 import ../model/versions { Versions }
 import ./layout { Edit }
 import ./ordering { order }
+import ./site { Site }
 
 pub type Verdict = found(List<Edit>) | impossible | gave_up
 
@@ -26,14 +26,9 @@ type Search {
 
 // Every edit can be undone, so whatever the current table can reach, `start` can reach too. Trying
 // an edit uses up as much of the effort as there are rules and spans of values to look through.
-pub fn search(
-  versions: Versions<Int>,
-  start: Table<Int>,
-  device: Device<Int>,
-  effort: Int,
-) -> Verdict {
+pub fn search(versions: Versions<Int>, start: Table<Int>, site: Site, effort: Int) -> Verdict {
   var state = Search(versions, start)
-  state.run(versions, device, effort)
+  state.run(versions, site, effort)
 }
 
 fn Search.new(versions: Versions<Int>, start: Table<Int>) -> Search {
@@ -44,8 +39,8 @@ fn Search.new(versions: Versions<Int>, start: Table<Int>) -> Search {
   state
 }
 
-fn Search.run(edit self, versions: Versions<Int>, device: Device<Int>, effort: Int) -> Verdict {
-  capacity = device.max_rows()
+fn Search.run(edit self, versions: Versions<Int>, site: Site, effort: Int) -> Verdict {
+  capacity = site.max_rows()
 
   // What a write can put in a slot: nothing, or one of the rules.
   choices = List.filled_by(@rules.size + 1, n => if n == 0 { none } else { some(n - 1) })
@@ -67,7 +62,7 @@ fn Search.run(edit self, versions: Versions<Int>, device: Device<Int>, effort: I
 
       allowed = if not is_taken {
         choices[1..]
-      } else if device.can_replace {
+      } else if site.can_replace {
         choices[..]
       } else {
         choices[..1]

@@ -3,13 +3,9 @@ import ../tests/small { Sketch }
 import ../tests/worlds { random_world }
 
 // The lists that a search reached, if it ended by saying that there's no plan.
-fn reached_in_vain(
-  versions: Versions<Int>,
-  start: Table<Int>,
-  device: Device<Int>,
-) -> Set<List<Sketch>>? {
+fn reached_in_vain(versions: Versions<Int>, start: Table<Int>, site: Site) -> Set<List<Sketch>>? {
   var state = Search(versions, start)
-  if state.run(versions, device, 10_000_000) is not :impossible { return none }
+  if state.run(versions, site, 10_000_000) is not :impossible { return none }
   sketches = state.rules.map(small.sketch_of)
   Set.of(state.nodes.map(node => node.list.map(number => sketches[number])))
 }
@@ -23,12 +19,13 @@ test "before it says that there's no plan, the search has reached every safe tab
   for seed in 0..6000 {
     world = random_world(seed, 4)
     versions = versions_of(world.table(), world.wanted_rules(), world.device())
+    site = Site.of(world.device(), world.wanted.size, [])
     draft = order(versions, versions.current, world.room())
     if draft.is_finished() { continue }
 
-    reached = reached_in_vain(versions, draft.table, world.device()) else continue
+    reached = reached_in_vain(versions, draft.table, site) else continue
     expect reached == world.reachable()
-    expect reached == reached_in_vain(versions, versions.current, world.device())
+    expect reached == reached_in_vain(versions, versions.current, site)
     exhausted += 1
     most_reached = max(most_reached, reached.size)
   }

@@ -50,11 +50,18 @@ pub fn Site.runs(self, pinned: [Size?]) -> List<Run> {
 pub fn Site.gaps(self) -> List<Run> { @runs(@given) }
 
 // The wanted rules between one locked row and the next.
-pub fn Site.stretches(self) -> List<Run> { @runs(@given.map(slot => @if_locked(slot))) }
+pub fn Site.stretches(self) -> List<Run> { @runs(@given.map(slot => @if_locked(try slot))) }
 
-pub fn Site.if_locked(self, slot: Size?) -> Size? {
-  if @locked.has(try slot) { slot } else { none }
+pub fn Site.if_locked(self, slot: Size) -> Size? {
+  if @locked.has(slot) { slot } else { none }
 }
+
+// The capacity, unless fewer slots than that are unlocked or hold a locked row.
+pub fn Site.max_rows(self) -> Int {
+  min(@capacity, @unlocked_count(@first, @end) + @stretches().size - 1)
+}
+
+pub fn Site.has_given_slots(self) -> Bool { @given.any(slot => slot is not none) }
 
 pub fn Site.unlocked_count(self, first: Int, end: Int) -> Int {
   end - first - @locks_in(first, end).sum(span => span.high - span.low + 1)

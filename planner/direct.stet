@@ -5,6 +5,7 @@ import ../model/rules { Row, Rule, Step, Table }
 import ../model/versions { Versions }
 import ./alignment { align }
 import ./layout { Journal }
+import ./limits { Limits }
 import ./site { Site }
 
 // Where many rules compete, parking pushes long chains along and most writes are refused. Past this
@@ -68,7 +69,11 @@ pub fn write_directly(versions: Versions<Int>, site: Site) -> Journal {
 // A rule prefers the slot that it has, or else the slot of the row that it takes over from.
 fn goal_of(versions: Versions<Int>, site: Site) -> Table<Int> {
   var preferred = List<Int?>(), vacated: Int? = none
-  for entry in align(versions.current, versions.wanted) {
+  for entry in align(
+    versions.current,
+    versions.wanted,
+    Limits.of(site, versions.current).stretches,
+  ) {
     if entry.position is none {
       vacated = entry.slot
     } else {

@@ -3,19 +3,26 @@
 // With enough room there's always one. Insert the wanted rules from the top down: when a new rule
 // wins an input, the wanted rules above it are all there, so that's the input's new outcome. Then
 // delete the others from the bottom up: an input that's let go falls only to wanted rules.
-part room, trades
+part room, stretches, trades
 
 import ../model/rules { Row, Rule, Step, Table, rules_in, splits_at, written }
 import ../model/versions { Versions, outcome_of }
 import ../replay { wanted_outcome }
 import ./alignment { Entry, align, rules_now, rules_wanted, wanted_count }
 import ./layout { Edit, edited, rules_after }
+import ./limits { Limits }
 
 // An order that's being worked out. The table is the one that the edits lead to, but a row's slot
 // in it is its position among the entries.
 pub type Draft {
   capacity: Int,
   entries: List<Entry>,
+
+  // The stretches that could run out of slots, from the top down.
+  tight: List<TightStretch> = [],
+
+  // Rows that aren't in their given slots, if the table starts out too full to shift them.
+  unmoved: List<Entry> = [],
   pub readonly table: Table<Int>,
   pub readonly edits: List<Edit>,
 
@@ -33,9 +40,10 @@ pub type Draft {
   }
 
 // Goes as far as it can from `start` toward the wanted rules.
-pub fn order(versions: Versions<Int>, start: Table<Int>, capacity: Int) -> Draft {
+pub fn order(versions: Versions<Int>, start: Table<Int>, limits: Limits) -> Draft {
+  spec capacity = limits.capacity
   spec rules = rules_in(start.rows)
-  spec has_room = start.rows.size + versions.wanted.rows.size <= capacity
+  spec has_room = limits.have_room_for_both(start.rows.size, versions.wanted.rows.size)
   spec is_easy = has_room and every input: List<Int> { versions.allows(start.rows, input) }
 
   claim result.is_from(start)
@@ -47,7 +55,13 @@ pub fn order(versions: Versions<Int>, start: Table<Int>, capacity: Int) -> Draft
       and rules_after(rules, result.edits) == rules_in(versions.wanted.rows)
   }
 
-  var draft = Draft(align(start, versions.wanted), capacity)
+  var draft = Draft(align(start, versions.wanted, limits.stretches), limits.capacity)
+  if not limits.have_room_for_both(start.rows.size, versions.wanted.rows.size) {
+    draft.tight = tight_stretches(draft.entries, limits)
+    if start.rows.size == limits.capacity {
+      draft.unmoved = draft.entries.filter(entry => entry.is_off_its_slot(limits.given))
+    }
+  }
 
   // Each entry is a row or a wanted rule, so they all fit at once, and no trade is ever made.
   prove if has_room { draft.entries.size <= draft.capacity }
@@ -71,7 +85,7 @@ pub fn order(versions: Versions<Int>, start: Table<Int>, capacity: Int) -> Draft
     invariant if is_easy { draft.is_sound(versions) }
 
     draft.trade_for_room(versions, :careful)
-    if draft.has_room_for_the_rest() { break }
+    if draft.has_room_for_the_rest() and not draft.is_frozen() { break }
     if not draft.borrow_room(versions) { return draft }
   }
 
@@ -98,7 +112,13 @@ fn Draft.new(take entries: List<Entry>, capacity: Int) -> Draft {
   Draft { capacity, entries, table, edits: [], history: [] }
 }
 
-pub fn Draft.is_finished(self) -> Bool { @leaving().is_empty() and @arriving().is_empty() }
+pub fn Draft.is_finished(self) -> Bool {
+  @leaving().is_empty() and @arriving().is_empty() and not @is_frozen()
+}
+
+// Rows have to change slots, and the table has been full all along. Any edit would end that, since
+// rows can be shifted while there's a row of the capacity to spare.
+pub fn Draft.is_frozen(self) -> Bool { not @unmoved.is_empty() and @history.is_empty() }
 
 // The rows that couldn't be deleted, each with an input that would have strayed.
 pub fn Draft.stuck(self, versions: Versions<Int>) -> List<(Entry, List<Int>)> {
@@ -117,7 +137,9 @@ pub fn Draft.stuck(self, versions: Versions<Int>) -> List<(Entry, List<Int>)> {
 
 // The wanted rules that there was no room for. Borrowed ones only count if there are no others.
 pub fn Draft.waiting(self) -> List<Entry> {
-  absent = @arriving().map(entry => @entries[entry])
+  arriving = @arriving()
+  unplaced = if @has_capacity_for(@leaving()) { @in_crowded_stretches(arriving) } else { [] }
+  absent = (if unplaced.is_empty() { arriving } else { unplaced }).map(entry => @entries[entry])
   new = absent.filter(entry => entry.slot is none)
   if new.is_empty() { absent } else { new }
 }
@@ -157,10 +179,15 @@ fn Draft.arriving(self) -> List<Int> {
 }
 
 fn Draft.has_room_for_the_rest(self) -> Bool {
-  claim if @entries.size <= @capacity { result }
+  claim if @entries.size <= @capacity and @tight.is_empty() { result }
 
   leaving = @leaving()
   proof room_for_both(@entries, leaving)
+  @has_capacity_for(leaving) and not @tight.any(stretch => stretch.is_crowded(leaving))
+}
+
+// Whether the capacity holds these rows and all the wanted rules.
+fn Draft.has_capacity_for(self, leaving: [Int]) -> Bool {
   @entries.count(entry => entry.position is not none) + leaving.size <= @capacity
 }
 
@@ -168,8 +195,11 @@ fn Draft.has_room_for_the_rest(self) -> Bool {
 // call takes as many as all the earlier ones, so there are few calls. No rule is borrowed twice.
 fn Draft.borrow_room(edit self, versions: Versions<Int>) -> Bool {
   before = @borrowed.size
-  for entry in 0..@entries.size {
+  var lenders = List.filled_by(@entries.size, entry => entry)
+  if @has_capacity_for(@leaving()) and not @is_frozen() { lenders = @in_crowded_stretches(lenders) }
+  for entry in lenders {
     if @borrowed.size > 2 * before { break }
+    if @entries[entry].is_locked { continue }
     if not @is_wanted(entry) or not @is_present(entry) or @borrowed.has(entry) { continue }
     if @try_flip(versions, entry) is none { @borrowed.add(entry) }
   }
@@ -178,7 +208,7 @@ fn Draft.borrow_room(edit self, versions: Versions<Int>) -> Bool {
 }
 
 fn Draft.finish(edit self) {
-  claim @is_finished()
+  claim if not (old self).is_frozen() { @is_finished() }
   claim every entry in 0..@entries.size { has_row(@table.rows, entry) == @is_wanted(entry) }
   claim every versions: Versions<Int> {
     if (old self).is_sound(versions) { @is_sound(versions) }

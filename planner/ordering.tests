@@ -1,13 +1,21 @@
 import ../model/pattern { Pattern }
 import ../model/rules { Rule }
 import ../model/values { Values }
+import ./limits { Stretch }
 
 fn rule(low: Int, high: Int, outcome: Int) -> Rule<Int> {
   Rule("{low}-{high}", [Values.between(low, high)], outcome)
 }
 
-// Whether there's an order with so many spare rows. It checks each edit, as `plan` would.
+// Whether there's an order with so many spare rows.
 fn can_order(current: [Rule<Int>], wanted: [Rule<Int>], spare: Int) -> Bool {
+  capacity = current.size + spare
+  stretch = Stretch { slots: capacity, rows: current.size, wanted: wanted.size }
+  checked_order(current, wanted, Limits { capacity, stretches: [stretch] }).is_finished()
+}
+
+// It checks each edit, as `plan` would.
+fn checked_order(current: [Rule<Int>], wanted: [Rule<Int>], limits: Limits) -> Draft {
   versions = Versions {
     inputs: Pattern.of([Values.between(0, 999)]),
     unmatched: 0,
@@ -15,13 +23,17 @@ fn can_order(current: [Rule<Int>], wanted: [Rule<Int>], spare: Int) -> Bool {
     wanted: Table.packed(wanted),
   }
 
-  draft = order(versions, versions.current, current.size + spare)
+  draft = order(versions, versions.current, limits)
   var again = Draft(draft.entries, draft.capacity)
   for entry in draft.history {
     expect again.try_flip(versions, entry) is none and again.room() >= 0
+    expect not draft.entries[entry].is_locked
+    for n, rows in again.table.rows.split_where(row => draft.entries[row.slot].is_locked) {
+      expect rows.size <= limits.stretches[n].slots
+    }
   }
 
-  draft.is_finished()
+  draft
 }
 
 test "one spare row is enough to change every outcome" {
@@ -61,4 +73,45 @@ test "a full table borrows the room of a rule that changes nothing" {
   (shadowed, needed) = (rule(100, 101, 3), rule(500, 501, 3))
   expect can_order(others + [shadowed, rule(0, 0, 1)], others + [shadowed, rule(0, 0, 2)], 0)
   expect not can_order(others + [needed, rule(0, 0, 1)], others + [needed, rule(0, 0, 2)], 0)
+}
+
+// Changes the outcomes of ten rules on each side of a locked row that does nothing.
+fn order_around_a_lock(slots_above: Int, slots_below: Int) -> Draft {
+  [current, wanted] = [1, 2].map(
+    outcome => List.filled_by(21, n => rule(n, n, if n == 10 { 0 } else { outcome }))
+  ) else panic("there are two versions")
+  stretches = [slots_above, slots_below].map(slots => Stretch { slots, rows: 10, wanted: 10 })
+  checked_order(current, wanted, Limits { capacity: 99, stretches })
+}
+
+test "each stretch trades within its own slots" {
+  expect order_around_a_lock(11, each(11, 20)).is_finished()
+
+  blocked = order_around_a_lock(20, 10)
+  expect blocked.waiting().map(entry => entry.position) == List.filled_by(10, n => some(11 + n))
+}
+
+test "a trade that takes another stretch's last slot waits for one that needs it" {
+  // The top row's inputs go to a rule below the lock, where another trade needs the same slot.
+  lock = rule(900, 900, 1)
+  current = [rule(0, 0, 1), lock, rule(1, 1, 1), rule(2, 2, 1), rule(3, 3, 1)]
+  wanted = [rule(9, 9, 2), lock, rule(0, 0, 2), rule(5, 5, 2), rule(1, 3, 2)]
+  stretches: List<Stretch> = [
+    Stretch { slots: 1, rows: 1, wanted: 1 },
+    Stretch { slots: 4, rows: 3, wanted: 3 },
+  ]
+  expect checked_order(current, wanted, Limits { capacity: 99, stretches }).is_finished()
+}
+
+test "a full table that only has to change slots lends a row that it can do without" {
+  (outcome, edit_count) = each((0, 2), (1, 0))
+  rules = [rule(0, 0, 1), rule(1, 1, outcome)]
+  limits = Limits {
+    capacity: 2,
+    stretches: [Stretch { slots: 2, rows: 2, wanted: 2 }],
+    given: [5, 6],
+  }
+
+  draft = checked_order(rules, rules, limits)
+  expect draft.edits.size == edit_count and draft.is_finished() == (edit_count > 0)
 }

@@ -4,6 +4,7 @@ import ../model/versions { Versions }
 import ./blocked { Blocked, Reason, StuckRow, WaitingRule }
 import ./direct { write_directly }
 import ./layout { Journal }
+import ./limits { Limits, Stretch }
 import ./ordering { Draft, order }
 import ./search { search }
 import ./site { Site }
@@ -40,7 +41,7 @@ pub fn propose(versions: Versions<Int>, site: Site, effort: Int) -> List<Step<In
   if versions.wanted.rows.size > capacity { fail overflow(versions, capacity, effort) }
 
   direct = direct_plan(versions, site)
-  draft = order(versions, versions.current, capacity)
+  draft = order(versions, versions.current, Limits.of(site, versions.current))
   var edits = copy draft.edits
   if not draft.is_finished() {
     if direct is some(steps) { return steps }
@@ -59,7 +60,7 @@ pub fn propose(versions: Versions<Int>, site: Site, effort: Int) -> List<Step<In
 // Writes what it can directly, and shifts rows for the rest.
 fn direct_plan(versions: Versions<Int>, site: Site) -> List<Step<Int>>? {
   var journal = write_directly(versions, site)
-  rest = order(versions, journal.table, site.max_rows())
+  rest = order(versions, journal.table, Limits.of(site, journal.table))
   if not rest.is_finished() { return none }
   journal.finish(rest.edits, site)
   journal.steps
@@ -119,7 +120,7 @@ fn enough_capacity(versions: Versions<Int>, too_small: Int, effort: Int) -> Int 
     invariant low >= too_small and is_enough(versions, high)
 
     trial = low + min(1 + low - too_small, (high - low) / 2)
-    draft = order(versions, versions.current, trial)
+    draft = order(versions, versions.current, limits_at(versions, trial))
     if draft.is_finished() {
       high = trial
     } else {
@@ -131,8 +132,13 @@ fn enough_capacity(versions: Versions<Int>, too_small: Int, effort: Int) -> Int 
   high
 }
 
+fn limits_at(versions: Versions<Int>, capacity: Int) -> Limits {
+  (rows, wanted) = (versions.current.rows.size, versions.wanted.rows.size)
+  Limits { capacity, stretches: [Stretch { slots: capacity, rows, wanted }] }
+}
+
 spec fn is_enough(versions: Versions<Int>, capacity: Int) -> Bool {
   versions.current.rows.size + versions.wanted.rows.size <= capacity
     or (versions.wanted.rows.size <= capacity
-      and order(versions, versions.current, capacity).is_finished())
+      and order(versions, versions.current, limits_at(versions, capacity)).is_finished())
 }

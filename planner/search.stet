@@ -5,6 +5,7 @@ import diff
 import ../model/rules { Row, Rule, Step, Table }
 import ../model/versions { Versions }
 import ./layout { Edit }
+import ./limits { Limits }
 import ./ordering { order }
 import ./site { Site }
 
@@ -52,7 +53,7 @@ fn Search.run(edit self, versions: Versions<Int>, site: Site, effort: Int) -> Ve
   while @frontier.pop((a, b) => a < b) is some((to_delete, _, node)) {
     table = @table_of(node)
     if @wanted.size + to_delete <= capacity {
-      rest = order(versions, table, capacity)
+      rest = order(versions, table, Limits.of(site, versions.current).holding([table.rows.size]))
       if rest.is_finished() { return :found(@path_to(node) + rest.edits) }
     }
 

@@ -20,7 +20,7 @@ test "before it says that there's no plan, the search has reached every safe tab
     world = random_world(seed, 4)
     versions = versions_of(world.table(), world.wanted_rules(), world.device())
     site = Site.of(world.device(), world.wanted.size, [])
-    draft = order(versions, versions.current, world.room())
+    draft = order(versions, versions.current, Limits.of(site, versions.current))
     if draft.is_finished() { continue }
 
     reached = reached_in_vain(versions, draft.table, site) else continue

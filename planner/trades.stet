@@ -6,8 +6,15 @@ part of ordering
 // in the way, so a row that's stuck isn't tried again and again.
 data Quote { price: Price = :at_least(0), obstacles: List<List<Int>> = [] }
 
-// A price is in spare rows. A losing trade frees fewer rows than it needs.
-type Price = at_least(Int) | losing(needs: Int, frees: Int)
+// A price is in spare rows. A losing trade frees fewer rows than it needs, in the table or in one
+// stretch. One that ran out of a stretch's slots waits until that has more empty ones than it had.
+type Price =
+  | at_least(Int)
+  | losing(needs: Int, frees: Int)
+  | no_slot(stretch: TightStretch, empty: Int)
+
+// How an attempt at a trade ended.
+type Attempt = freed(insertions: Int) | too_dear | no_slot(TightStretch)
 
 // A hasty trader takes any trade that fits, and a careful one shops for the cheapest, which takes
 // many times longer but can get by with less room.
@@ -15,7 +22,7 @@ type Manner = hasty | careful
 
 // Trades until the remaining rules fit, or until no trade does.
 fn Draft.trade_for_room(edit self, versions: Versions<Int>, manner: Manner) {
-  claim if @entries.size <= @capacity { identical(self, old self) }
+  claim if @entries.size <= @capacity and @tight.is_empty() { identical(self, old self) }
 
   var quotes = Map.of(@leaving(), entry => (entry, Quote {}))
   while not @has_room_for_the_rest() {
@@ -31,9 +38,16 @@ fn Draft.trade_for_room(edit self, versions: Versions<Int>, manner: Manner) {
     }
 
     var obstacles = List<List<Int>>()
-    needs = @free_a_row(versions, entry, allowance, edit obstacles) else {
+    attempt = @free_a_row(versions, entry, allowance, edit obstacles)
+    :freed(needs) = attempt else {
       @take_back_to(start)
-      quotes[entry] = Quote { price: :at_least(allowance + 1), obstacles }
+      next_price: Price = if attempt is :no_slot(stretch) {
+        :no_slot(stretch, @empty_slots(stretch))
+      } else {
+        :at_least(allowance + 1)
+      }
+
+      quotes[entry] = Quote { price: next_price, obstacles }
       continue
     }
 
@@ -44,7 +58,7 @@ fn Draft.trade_for_room(edit self, versions: Versions<Int>, manner: Manner) {
     // A loss may leave too little room for other trades, so it waits until they're done.
     frees = @history.size - start - needs
     if manner is :careful
-        and frees < needs
+        and (frees < needs or @has_lost_slots(start))
         and price is :at_least(_)
         and not @has_room_for_the_rest() {
       @take_back_to(start)
@@ -55,7 +69,8 @@ fn Draft.trade_for_room(edit self, versions: Versions<Int>, manner: Manner) {
     quotes[entry] = Quote {}
     quotes.retain((other, _) => @is_present(other))
     for _, edit quote in quotes {
-      if @has_touched(quote, start) { quote = Quote {} }
+      has_gained_slots = quote.price is :no_slot(stretch, empty) and @empty_slots(stretch) > empty
+      if has_gained_slots or @has_touched(quote, start) { quote = Quote {} }
     }
   }
 }
@@ -68,6 +83,7 @@ fn Draft.best_offer(self, quotes: Map<Int, Quote>) -> Int? {
     (needs, rank) = match quote.price {
       :at_least(least) => (least, (false, least, entry))
       :losing(needs, frees) => (needs, (true, -frees, entry))
+      :no_slot(_, _) => continue
     }
 
     if needs <= @room() and (best is none or (best is some(lowest) and rank < lowest)) {
@@ -79,21 +95,27 @@ fn Draft.best_offer(self, quotes: Map<Int, Quote>) -> Int? {
 }
 
 // Works toward deleting `entry`, and stops once that row, or one that's in its way, is deleted.
-// Returns how many insertions that took, or none if it would take more than the allowance.
+// It gives up if that would take more insertions than the allowance, or one into a full stretch.
 fn Draft.free_a_row(
   edit self,
   versions: Versions<Int>,
   entry: Int,
   allowance: Int,
   edit obstacles: List<List<Int>>,
-) -> Int? {
+) -> Attempt {
   var goals: List<Int> = [entry], insertions = 0
   while goals.last() is some(goal) {
+    if @is_wanted(goal)
+        and @tight_stretch_of(goal) is some(stretch)
+        and @empty_slots(stretch) == 0 {
+      return :no_slot(stretch)
+    }
+
     if @try_flip(versions, goal) is some(stray) {
       blocker = @blocker(stray, goal)
       obstacles.push(stray)
       insertions += Int(@is_wanted(blocker))
-      if insertions > allowance { return none }
+      if insertions > allowance { return :too_dear }
       goals.push(blocker)
     } else if @is_wanted(goal) {
       _ = goals.pop()
@@ -102,7 +124,7 @@ fn Draft.free_a_row(
     }
   }
 
-  insertions
+  :freed(insertions)
 }
 
 // The first entry that keeps an input from its new outcome: a wanted rule that's still to come, or

@@ -45,7 +45,7 @@ pub fn propose(versions: Versions<Int>, site: Site, effort: Int) -> List<Step<In
   var edits = copy draft.edits
   if not draft.is_finished() {
     if direct is some(steps) { return steps }
-    match search(versions, draft.table, site, effort) {
+    match search(versions, site, draft, effort) {
       :found(rest) => edits.extend(rest)
       :impossible => fail blockage(versions, draft, capacity, effort, :impossible)
       :gave_up => fail blockage(versions, draft, capacity, effort, :gave_up)

@@ -6,7 +6,7 @@ import ../model/rules { Row, Rule, Step, Table }
 import ../model/versions { Versions }
 import ./layout { Edit }
 import ./limits { Limits }
-import ./ordering { order }
+import ./ordering { Draft, order }
 import ./site { Site }
 
 pub type Verdict = found(List<Edit>) | impossible | gave_up
@@ -15,9 +15,16 @@ pub type Verdict = found(List<Edit>) | impossible | gave_up
 data Node { list: List<Int>, from: (Int, Edit)? }
 
 type Search {
-  // Each rule of the two versions, once.
+  limits: Limits,
+
+  // Each rule of the two versions, once, and then from `first_locked` on, each locked row. So a
+  // list says which stretch each row is in.
   rules: List<Rule<Int>>,
+  first_locked: Int,
   wanted: List<Int>,
+
+  // Whether the rows have to change slots, and so far the table has always been too full for that.
+  is_frozen: Bool,
   nodes: List<Node> = [],
   seen: Set<List<Int>> = Set(),
 
@@ -25,26 +32,46 @@ type Search {
   frontier: Heap<(Int, Int, Int)> = Heap(),
 }
 
-// Every edit can be undone, so whatever the current table can reach, `start` can reach too. Trying
+// Every edit can be undone, so the draft's table can reach all that the current one can. Trying
 // an edit uses up as much of the effort as there are rules and spans of values to look through.
-pub fn search(versions: Versions<Int>, start: Table<Int>, site: Site, effort: Int) -> Verdict {
-  var state = Search(versions, start)
-  state.run(versions, site, effort)
+pub fn search(versions: Versions<Int>, site: Site, draft: Draft, effort: Int) -> Verdict {
+  var state = Search.after(versions, site, draft)
+  state.run(versions, site.can_replace, effort)
 }
 
-fn Search.new(versions: Versions<Int>, start: Table<Int>) -> Search {
-  rules = Set.of(versions.wanted.rules() + versions.current.rules()).keys()
+fn Search.after(versions: Versions<Int>, site: Site, draft: Draft) -> Search {
+  limits = Limits.of(site, versions.current).holding(draft.rows_by_stretch())
+  Search(versions, draft.table, limits, draft.edits.is_empty() and site.is_frozen(versions.current))
+}
+
+fn Search.new(
+  versions: Versions<Int>,
+  start: Table<Int>,
+  limits: Limits,
+  is_frozen: Bool,
+) -> Search {
+  var rules = Set.of(versions.wanted.rules() + versions.current.rules()).keys()
+  first_locked = rules.size
   numbers = Map.of_pairs(List.filled_by(rules.size, number => (rules[number], number)))
-  var state = Search { rules, wanted: versions.wanted.rows.map(row => numbers[row.rule]) }
-  state.reach(Node { list: start.rows.map(row => numbers[row.rule]), from: none })
+  var list = start.rows.map(row => numbers[row.rule])
+  var wanted = versions.wanted.rows.map(row => numbers[row.rule])
+  var at = -1, position = -1
+  for stretch in limits.stretches[..limits.locked_count()] {
+    (at, position) = (at + stretch.rows + 1, position + stretch.wanted + 1)
+    (list[at], wanted[position]) = (rules.size, rules.size)
+    rules.push(start.rows[at].rule)
+  }
+
+  var state = Search { limits, rules, first_locked, wanted, is_frozen }
+  state.reach(Node { list, from: none })
   state
 }
 
-fn Search.run(edit self, versions: Versions<Int>, site: Site, effort: Int) -> Verdict {
-  capacity = site.max_rows()
+fn Search.run(edit self, versions: Versions<Int>, can_replace: Bool, effort: Int) -> Verdict {
+  capacity = @limits.capacity
 
   // What a write can put in a slot: nothing, or one of the rules.
-  choices = List.filled_by(@rules.size + 1, n => if n == 0 { none } else { some(n - 1) })
+  choices = List.filled_by(@first_locked + 1, n => if n == 0 { none } else { some(n - 1) })
 
   // Deleting each row is always tried, since that settles a full table in which every row is
   // needed.
@@ -52,25 +79,42 @@ fn Search.run(edit self, versions: Versions<Int>, site: Site, effort: Int) -> Ve
   var tries_left = @nodes[0].list.size + effort / (@rules.size + span_count)
   while @frontier.pop((a, b) => a < b) is some((to_delete, _, node)) {
     table = @table_of(node)
+    if @is_frozen and table.rows.size < capacity { @thaw(node) }
+
+    counts = @nodes[node].list.split_where(number => number >= @first_locked).map(own => own.size)
     if @wanted.size + to_delete <= capacity {
-      rest = order(versions, table, Limits.of(site, versions.current).holding([table.rows.size]))
-      if rest.is_finished() { return :found(@path_to(node) + rest.edits) }
+      rest = order(versions, table, @limits.holding(counts))
+      if rest.is_finished() and not (@is_frozen and rest.edits.is_empty()) {
+        return :found(@path_to(node) + rest.edits)
+      }
+
+      // With a short stretch, this can be tried in vain at every node.
+      if node > 0 { tries_left -= rest.tries }
     }
 
+    var stretch = 0
     for slot in 0..=2 * table.rows.size {
       is_taken = table.get(slot) is not none
-      if not is_taken and table.rows.size == capacity { continue }
+      if is_taken and @nodes[node].list[slot / 2] >= @first_locked {
+        stretch += 1
+        continue
+      }
+
+      if not is_taken
+          and (table.rows.size == capacity or counts[stretch] >= @most_rows_in(stretch)) {
+        continue
+      }
 
       allowed = if not is_taken {
         choices[1..]
-      } else if site.can_replace {
+      } else if can_replace {
         choices[..]
       } else {
         choices[..1]
       }
 
       for choice in allowed {
-        if tries_left == 0 { return :gave_up }
+        if tries_left <= 0 { return :gave_up }
         tries_left -= 1
         @try_write(versions, node, table, slot, choice)
       }
@@ -78,6 +122,22 @@ fn Search.run(edit self, versions: Versions<Int>, site: Site, effort: Int) -> Ve
   }
 
   :impossible
+}
+
+// Starts again from a node that has a row to spare, so that every later path passes through it.
+fn Search.thaw(edit self, node: Int) {
+  @is_frozen = false
+  @frontier = Heap()
+  @seen = Set.of([@nodes[node].list])
+}
+
+// A repeated rule does nothing, so no plan needs more than one at a time in a stretch, beyond those
+// that it starts or ends with. Without this limit, a roomy stretch beside a short one would have
+// too many lists to ever finish. A lone stretch is only searched if it's short itself.
+fn Search.most_rows_in(self, at: Int) -> Int {
+  stretch = @limits.stretches[at]
+  if @limits.locked_count() == 0 { return stretch.slots }
+  min(stretch.slots, max(@first_locked + 1, max(stretch.rows, stretch.wanted)))
 }
 
 // Puts a rule in a slot of the node's table, or empties the slot, and keeps the result if it's new

@@ -1,11 +1,11 @@
+import ../model/values { Values }
 import ../replay { versions_of }
 import ../tests/small { Sketch }
-import ../tests/worlds { random_world }
+import ../tests/worlds { World, random_pinned_world, random_world }
 
 // The lists that a search reached, if it ended by saying that there's no plan.
-fn reached_in_vain(versions: Versions<Int>, start: Table<Int>, site: Site) -> Set<List<Sketch>>? {
-  var state = Search(versions, start)
-  if state.run(versions, site, 10_000_000) is not :impossible { return none }
+fn reached_in_vain(versions: Versions<Int>, take state: Search, site: Site) -> Set<List<Sketch>>? {
+  if state.run(versions, site.can_replace, 10_000_000) is not :impossible { return none }
   sketches = state.rules.map(small.sketch_of)
   Set.of(state.nodes.map(node => node.list.map(number => sketches[number])))
 }
@@ -23,9 +23,53 @@ test "before it says that there's no plan, the search has reached every safe tab
     draft = order(versions, versions.current, Limits.of(site, versions.current))
     if draft.is_finished() { continue }
 
-    reached = reached_in_vain(versions, draft.table, site) else continue
+    reached = reached_in_vain(versions, Search.after(versions, site, draft), site) else continue
     expect reached == world.reachable()
-    expect reached == reached_in_vain(versions, versions.current, site)
+    afresh = Search(versions, versions.current, Limits.of(site, versions.current), false)
+    expect reached == reached_in_vain(versions, afresh, site)
+    exhausted += 1
+    most_reached = max(most_reached, reached.size)
+  }
+
+  expect exhausted > 100 and most_reached > 20
+}
+
+// The rules of each stretch, leaving out repeats, since the search doesn't try all of those.
+fn World.by_stretch(self, slots: [Sketch?]) -> List<List<Sketch>> {
+  List
+    .filled_by(slots.size, at => at)
+    .split_where(at => @is_locked(at) and slots[at] is not none)
+    .map(own => Set.of(own.filter_map(at => slots[at])).keys())
+}
+
+test "with locked rows, the search reaches every safe way to share the rules among the stretches" {
+  set_time_limit(120s)
+  var exhausted = 0, most_reached = 0
+  for seed in 0..6000 {
+    world = random_pinned_world(seed, 3)
+    versions = versions_of(world.table(), world.wanted_rules(), world.device())
+    site = Site {
+      ..Site.of(world.device(), world.wanted.size, world.given),
+      locked: Values.one_of(world.locked),
+    }
+
+    draft = order(versions, versions.current, Limits.of(site, versions.current))
+    if draft.is_finished() or not site.fits() { continue }
+
+    var state = Search.after(versions, site, draft)
+    if state.run(versions, site.can_replace, 10_000_000) is not :impossible { continue }
+    sketches = state.rules.map(small.sketch_of)
+    reached = Set.of(
+      state.nodes.map(
+        node => node.list
+          .split_where(number => number >= state.first_locked)
+          .map(own => Set.of(own.map(number => sketches[number])).keys())
+      )
+    )
+
+    tables = world.reachable_slots()
+    expect reached == Set.of(tables.map(slots => world.by_stretch(slots)))
+    expect not tables.any(slots => world.is_done(slots))
     exhausted += 1
     most_reached = max(most_reached, reached.size)
   }

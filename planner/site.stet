@@ -1,5 +1,6 @@
 // Where rows can go: the device's slots, those that are locked, and those that rules are given.
 import ../model/device { Device }
+import ../model/rules { Table }
 import ../model/values { Span, Values }
 import ./placement
 
@@ -74,6 +75,17 @@ pub fn Site.excess(self, run: Run) -> Int {
 
 pub fn Site.fits(self) -> Bool {
   @given.size <= @capacity and @gaps().all(gap => @excess(gap) <= 0)
+}
+
+// Whether a table is too full to shift its rows, and overwriting them where they are wouldn't leave
+// the wanted rules in their given slots.
+pub fn Site.is_frozen(self, table: Table<Int>) -> Bool {
+  if table.rows.size < @capacity { return false }
+  for at, choice in @given {
+    if choice is not none and table.rows.get(at)?.slot != choice { return true }
+  }
+
+  false
 }
 
 // Returns a rising slot for each row. A pinned row gets the slot that it's pinned to, and the

@@ -56,3 +56,7 @@ fn Draft.has_lost_slots(self, start: Int) -> Bool {
 
   added.any((_, count) => count > 0)
 }
+
+pub fn Draft.rows_by_stretch(self) -> List<Int> {
+  @table.rows.split_where(row => @entries[row.slot].is_locked).map(own => own.size)
+}

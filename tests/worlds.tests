@@ -5,7 +5,15 @@ import ../model/rules { Row, Rule, Table }
 import ./small { Sketch }
 
 // `slots` has the current rules. The capacity may be less than the number of slots, or more.
-pub data World { slots: List<Sketch?>, wanted: List<Sketch>, capacity: Size, can_replace: Bool }
+// `given` and `locked` have slot numbers, and not positions in `slots`.
+pub data World {
+  slots: List<Sketch?>,
+  wanted: List<Sketch>,
+  capacity: Size,
+  can_replace: Bool,
+  given: List<Size?> = [],
+  locked: List<Int> = [],
+}
 
 pub const first_slot = 3
 
@@ -44,14 +52,33 @@ pub fn World.grown_to(self, capacity: Size) -> World {
   World { ..self, slots, capacity }
 }
 
-// Tries every write of a current or a wanted rule to every slot, from every table that's reached,
-// and returns each list of rules that safe writes lead to.
+pub fn World.is_locked(self, at: Int) -> Bool { @locked.has(first_slot + at) }
+
+// Whether these slots have the wanted rules, each in any slot that it's given.
+pub fn World.is_done(self, slots: [Sketch?]) -> Bool {
+  taken = List.filled_by(slots.size, at => at).filter(at => slots[at] is not none)
+  if slots.filter_map(sketch => sketch) != @wanted { return false }
+  for position, given in @given {
+    if given is not none and given != first_slot + taken[position] { return false }
+  }
+
+  true
+}
+
+// Each list of rules that safe writes lead to.
 pub fn World.reachable(self) -> Set<List<Sketch>> {
+  Set.of(@reachable_slots().map(slots => slots.filter_map(sketch => sketch)))
+}
+
+// Tries every write of a current or a wanted rule to every unlocked slot, from every table that's
+// reached, and returns those that are safe.
+pub fn World.reachable_slots(self) -> Set<List<Sketch?>> {
   current = @current()
   choices = Set.of(current + @wanted).keys().map(sketch => some(sketch)) + [none]
   var seen = Set.of([@slots]), to_visit: List<List<Sketch?>> = [@slots]
   while to_visit.pop() is some(slots) {
     for at, held in slots {
+      if @is_locked(at) { continue }
       for choice in choices {
         if held is not none and choice is not none and not @can_replace { continue }
         var next = copy slots
@@ -67,7 +94,7 @@ pub fn World.reachable(self) -> Set<List<Sketch>> {
     }
   }
 
-  Set.of(seen.map(slots => slots.filter_map(sketch => sketch)))
+  seen
 }
 
 // Most rules are narrow, since a wide one hides those below it and so makes planning easy.
@@ -130,4 +157,48 @@ pub fn random_world(seed: Int, most_rows: Int) -> World {
   var slots = current.map(sketch => some(sketch))
   while slots.size < slot_count { slots.insert(rng.below(slots.size + 1), none) }
   World { slots, wanted, capacity, can_replace: rng.chance(0.3) }
+}
+
+// A world with some slots locked or given. The request is valid, but its rules may not fit.
+pub fn random_pinned_world(seed: Int, most_rows: Int) -> World {
+  var world = random_world(seed, most_rows), rng = random.new(seed ^ 0x5107)
+  if rng.chance(0.2) { world.wanted = world.current() }
+
+  // A locked row takes a slot and a row of its own, and often matches little.
+  for _ in 0..rng.below(3) {
+    at = rng.below(world.slots.size + 1)
+    var held = if rng.chance(0.7) { some(random_sketch(edit rng)) } else { none }
+    if rng.chance(0.1) { held = world.wanted.first() }
+    world.slots.insert(at, held)
+    world.capacity += Int(held is not none)
+    world.locked = world.locked.map(slot => slot + Int(slot >= first_slot + at)) + [first_slot + at]
+  }
+
+  if rng.chance(0.2) {
+    world.locked += [first_slot - 1, first_slot + world.slots.size + rng.below(2)]
+  }
+
+  // Deal the wanted rules out to the slots, skipping a few. Some may be left over at the end.
+  var rest = world.wanted.reversed(), wanted = List<Sketch>()
+  share_given = [0.0, 0.4, 1.0][rng.below(3)]
+  for at, held in world.slots {
+    if world.is_locked(at) {
+      if rng.chance(0.05) and rest.pop() is some(extra) {
+        wanted.push(extra)
+        world.given.push(none)
+      }
+
+      wanted.push(held else continue)
+      world.given.push(first_slot + at)
+    } else if rng.below(
+      List.filled_by(world.slots.size - at, n => at + n).count(later => not world.is_locked(later))
+    ) < rest.size {
+      wanted.push(rest.pop() else panic("a rule is left"))
+      world.given.push(if rng.chance(share_given) { first_slot + at } else { none })
+    }
+  }
+
+  world.wanted = wanted + rest.reversed()
+  world.given.grow_to(world.wanted.size, none)
+  world
 }

@@ -29,6 +29,7 @@ pub type Blocked = blocked.Blocked
 pub type Reason = blocked.Reason
 pub type StuckRow = blocked.StuckRow
 pub type WaitingRule = blocked.WaitingRule
+pub type MisplacedRow = blocked.MisplacedRow
 
 // Returns the writes that turn `current` into the wanted rules, to be made one at a time and in
 // order.
@@ -36,23 +37,30 @@ pub type WaitingRule = blocked.WaitingRule
 // If the usual ways of finding room fail, it searches. `search_effort` limits that search, and its
 // default is about a second's work on most tables. It also limits the work that goes into making a
 // refusal's `enough_capacity` small.
+//
+// `given_slots` is empty, or has an item for each wanted rule: the slot that it has to end in, or
+// none if the planner may pick.
 pub fn plan<Outcome: Key + Copy + Owned>(
   current: Table<Outcome>,
   wanted: [Rule<Outcome>],
   device: Device<Outcome>,
   search_effort: Size = 10_000_000,
+  given_slots: [Size?] = [],
 ) -> List<Step<Outcome>> fails Invalid | Blocked {
   claim if succeeds {
-    replay.is_safe_plan(current.rows, wanted, device, result, [])
+    replay.is_safe_plan(current.rows, wanted, device, result, given_slots)
   }
 
-  claim (fails Invalid) == not device.is_valid_request(current.rows, wanted, [])
+  claim (fails Invalid) == not device.is_valid_request(current.rows, wanted, given_slots)
 
   // With room for both versions, it never refuses. That it doesn't panic is only tested.
   claim if device.has_room_for(current.rows.size + wanted.size) { never fails Blocked }
 
   // A refusal names some row or rule, and only says that the rules don't fit if they don't.
-  claim if fails Blocked(why) { not why.stuck.is_empty() or not why.waiting.is_empty() }
+  claim if fails Blocked(why) {
+    not why.stuck.is_empty() or not why.waiting.is_empty() or not why.misplaced.is_empty()
+  }
+
   claim if fails Blocked(why) {
     (why.reason is :too_many_rules) == not device.has_room_for(wanted.size)
   }
@@ -61,15 +69,18 @@ pub fn plan<Outcome: Key + Copy + Owned>(
     every row in why.stuck { replay.can_arrive(device, row.input) }
   }
 
-  device.validate(current, wanted)
+  device.validate(current, wanted, given_slots)
   var numbering = Numbering<Outcome>.new()
   numbered = numbering.device(device)
   versions =
     replay.versions_of(numbering.table(current), wanted.map(rule => numbering.rule(rule)), numbered)
-  site = Site.of(device, wanted.size, [])
+  site = Site.of(device, wanted.size, given_slots)
   steps = planner.propose(versions, site, search_effort).map(step => numbering.restore(step))
 
-  replay.check(current, wanted, device, steps) catch e { panic("the planner made a bad plan: {e}") }
+  replay.check(current, wanted, device, steps, given_slots) catch e {
+    panic("the planner made a bad plan: {e}")
+  }
+
   steps
 }
 

@@ -44,7 +44,7 @@ pub Invalid is Shown {
   }
 }
 
-const largest_slot = 1 << 56  // This is the most that a Size holds.
+pub const largest_slot = 1 << 56  // This is the most that a Size holds.
 
 // The number after the last slot.
 pub fn Device.end_slot(self) -> Int {

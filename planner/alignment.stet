@@ -89,12 +89,11 @@ fn take_turns(edit entries: List<Entry>, leaving: [Row<Int>], arriving: [Row<Int
   }
 }
 
+pub fn Entry.given_slot(self, given: [Size?]) -> Size? { try given.get(try @position) }
+
 // Whether it's a row that stays in the list, and is given another slot than the one that it has.
 pub fn Entry.is_off_its_slot(self, given: [Size?]) -> Bool {
-  @slot is some(slot)
-    and @position is some(at)
-    and given.get(at) is some(some(goal))
-    and goal != slot
+  @slot is some(slot) and @given_slot(given) is some(goal) and goal != slot
 }
 
 // If the entry has a slot, one of these rows holds its rule there.

@@ -1,4 +1,5 @@
 // Why there's no plan.
+import ../model/values { Span }
 
 pub data Blocked {
   reason: Reason,
@@ -9,14 +10,23 @@ pub data Blocked {
   // The wanted rules that there was no room for.
   waiting: List<WaitingRule>,
 
-  // With this capacity, and at least as many slots, there would be a plan.
-  enough_capacity: Int,
+  // The rows that are wanted where they are in the list, but couldn't reach their given slots.
+  misplaced: List<MisplacedRow> = [],
+
+  // With this capacity, and any slots that it takes to have so many added after the last, there
+  // would be a plan. They're none if slots are short elsewhere and no capacity is known to help.
+  enough_capacity: Int? = none,
+  enough_slots: Int? = none,
+
+  // In that case, the first and last slot of a run that's too short.
+  short_run: Span? = none,
 }
 
 pub type Reason =
   // The wanted rules don't fit, even on their own.
   | too_many_rules
-  // No plan that's made of the current and the wanted rules is safe.
+  // No plan that's made of the current and the wanted rules is safe, and respects the locks and
+  // the given slots.
   | impossible
   // The search used up its effort, so there may be a plan that it didn't find.
   | gave_up
@@ -26,6 +36,9 @@ pub data StuckRow { slot: Int, name: Text, input: List<Int> }
 
 // `position` is in the list of wanted rules.
 pub data WaitingRule { position: Int, name: Text }
+
+// `slot` is in the current table, and `given` is where the row is wanted.
+pub data MisplacedRow { slot: Int, name: Text, given: Int }
 
 pub Blocked is Shown {
   fn text(self) -> Text {
@@ -43,7 +56,16 @@ pub Blocked is Shown {
       text.add("; there's no room for {@waiting.map(rule => rule.name).join(", ")}")
     }
 
-    slots = if @enough_capacity == 1 { "slot" } else { "slots" }
-    "{text}; {@enough_capacity} {slots} and a capacity of {@enough_capacity} would do"
+    for row in @misplaced {
+      text.add("; {row.name} in slot {row.slot} can't reach slot {row.given}")
+    }
+
+    if @short_run is some(run) { text.add("; slots {run.low} to {run.high} are too few") }
+    if @enough_capacity is some(capacity) and @enough_slots is some(count) {
+      slots = if count == 1 { "slot" } else { "slots" }
+      text.add("; {count} {slots} and a capacity of {capacity} would do")
+    }
+
+    text
   }
 }

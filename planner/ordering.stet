@@ -11,6 +11,7 @@ import ../replay { wanted_outcome }
 import ./alignment { Entry, align, rules_now, rules_wanted, wanted_count }
 import ./layout { Edit, edited, rules_after }
 import ./limits { Limits }
+import ./site { Site }
 
 // An order that's being worked out. The table is the one that the edits lead to, but a row's slot
 // in it is its position among the entries.

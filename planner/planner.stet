@@ -1,27 +1,29 @@
 // Proposes a plan. Nothing here is trusted, since every plan is replayed before it's returned.
+part offers
+
+import ../model/device { largest_slot }
 import ../model/rules { Step }
+import ../model/values { Span, Values }
 import ../model/versions { Versions }
-import ./blocked { Blocked, Reason, StuckRow, WaitingRule }
+import ./blocked { Blocked, MisplacedRow, Reason, StuckRow, WaitingRule }
 import ./direct { write_directly }
 import ./layout { Journal }
-import ./limits { Limits, Stretch }
+import ./limits { Limits }
 import ./ordering { Draft, order }
 import ./search { search }
 import ./site { Site }
 
-// With only a few stuck rows, a capacity fails in a try or two for each row of the table. So this
-// lets `enough_capacity` finish for such a table, however large it is and whatever the effort.
-const failed_tries_per_row = 16
-
 pub fn propose(versions: Versions<Int>, site: Site, effort: Int) -> List<Step<Int>> fails Blocked {
-  claim if versions.current.rows.size + versions.wanted.rows.size <= site.max_rows() { succeeds }
+  claim if has_room_for_both(versions, site) { succeeds }
 
   // Together these say that a device with the room that a refusal asks for isn't refused.
-  claim if is_enough(versions, site.max_rows()) { succeeds }
-  claim if fails Blocked(blocked) { is_enough(versions, blocked.enough_capacity) }
+  claim if is_enough(versions, site) { succeeds }
+  claim if fails Blocked(blocked) { has_true_advice(versions, site, blocked) }
 
   claim if fails Blocked(blocked) {
-    not blocked.stuck.is_empty() or not blocked.waiting.is_empty()
+    not blocked.stuck.is_empty()
+      or not blocked.waiting.is_empty()
+      or not blocked.misplaced.is_empty()
   }
 
   claim if fails Blocked(blocked) { (blocked.reason is :too_many_rules) == not site.fits() }
@@ -37,8 +39,7 @@ pub fn propose(versions: Versions<Int>, site: Site, effort: Int) -> List<Step<In
     }
   }
 
-  capacity = site.max_rows()
-  if versions.wanted.rows.size > capacity { fail overflow(versions, capacity, effort) }
+  if not site.fits() { fail overflow(versions, site, effort) }
 
   direct = direct_plan(versions, site)
   draft = order(versions, versions.current, Limits.of(site, versions.current))
@@ -47,8 +48,8 @@ pub fn propose(versions: Versions<Int>, site: Site, effort: Int) -> List<Step<In
     if direct is some(steps) { return steps }
     match search(versions, site, draft, effort) {
       :found(rest) => edits.extend(rest)
-      :impossible => fail blockage(versions, draft, capacity, effort, :impossible)
-      :gave_up => fail blockage(versions, draft, capacity, effort, :gave_up)
+      :impossible => fail blockage(versions, site, draft, effort, :impossible)
+      :gave_up => fail blockage(versions, site, draft, effort, :gave_up)
     }
   }
 
@@ -66,30 +67,40 @@ fn direct_plan(versions: Versions<Int>, site: Site) -> List<Step<Int>>? {
   journal.steps
 }
 
-fn overflow(versions: Versions<Int>, capacity: Int, effort: Int) -> Blocked {
-  claim is_enough(versions, result.enough_capacity)
+// The rules left over are the last of each gap that's too short, and the last beyond the capacity.
+// A locked row is already there, so it's never one of them.
+fn overflow(versions: Versions<Int>, site: Site, effort: Int) -> Blocked {
+  claim has_true_advice(versions, site, result)
 
-  Blocked {
-    reason: :too_many_rules,
-    stuck: [],
-    waiting: versions.wanted.rows[capacity..].map(row => WaitingRule {
-      position: row.slot,
-      name: row.rule.name,
-    }),
-    enough_capacity: enough_capacity(versions, versions.wanted.rows.size - 1, effort),
+  var left_over = List<Int>(), locked = List<Int>(), others = List<Int>()
+  for gap in site.gaps() {
+    fitting = gap.to - max(site.excess(gap), 0)
+    for position in gap.from..fitting { others.push(position) }
+    for position in fitting..gap.to { left_over.push(position) }
+    if gap.to == site.given.size { break }
+    if site.locked.has(gap.end) { locked.push(gap.to) } else { others.push(gap.to) }
   }
+
+  kept = locked + others
+  if kept.size > site.capacity { left_over.extend(kept[site.capacity..]) }
+  waiting = left_over.sorted()
+    .map(position => WaitingRule { position, name: versions.wanted.rows[position].rule.name })
+
+  with_advice(versions, site, effort, Blocked { reason: :too_many_rules, stuck: [], waiting })
 }
 
 fn blockage(
   versions: Versions<Int>,
+  site: Site,
   draft: Draft,
-  capacity: Int,
   effort: Int,
   reason: Reason,
 ) -> Blocked {
-  require versions.wanted.rows.size <= capacity
-  claim result.reason == reason and is_enough(versions, result.enough_capacity)
-  claim draft.is_finished() or not result.stuck.is_empty() or not result.waiting.is_empty()
+  claim result.reason == reason and has_true_advice(versions, site, result)
+  claim draft.is_finished()
+    or not result.stuck.is_empty()
+    or not result.waiting.is_empty()
+    or not result.misplaced.is_empty()
   claim every row in result.stuck { draft.is_stuck(versions, row.slot, row.name, row.input) }
 
   stuck = draft.stuck(versions).map(((entry, input)) => StuckRow {
@@ -103,42 +114,11 @@ fn blockage(
     name: entry.rule.name,
   })
 
-  Blocked { reason, stuck, waiting, enough_capacity: enough_capacity(versions, capacity, effort) }
-}
+  misplaced = draft.misplaced(site).map(entry => MisplacedRow {
+    slot: entry.slot else panic("a row that's misplaced came from the table"),
+    name: entry.rule.name,
+    given: entry.given_slot(site.given) else panic("a row that's misplaced is given a slot"),
+  })
 
-// Room for both versions at once always works, but a row or two more is usually enough. So this
-// goes up in doubling strides, and bisects once it has found a capacity that works. A capacity that
-// fails can cost a try for each pair of a stuck row and a spare one, so once failures have used up
-// the tries, it settles for the least that's known to work.
-fn enough_capacity(versions: Versions<Int>, too_small: Int, effort: Int) -> Int {
-  require too_small >= versions.wanted.rows.size - 1
-  claim is_enough(versions, result)
-
-  both = versions.current.rows.size + versions.wanted.rows.size
-  var low = too_small, high = both, tries_left = failed_tries_per_row * both + effort / both
-  while high - low > 1 and tries_left > 0 {
-    invariant low >= too_small and is_enough(versions, high)
-
-    trial = low + min(1 + low - too_small, (high - low) / 2)
-    draft = order(versions, versions.current, limits_at(versions, trial))
-    if draft.is_finished() {
-      high = trial
-    } else {
-      low = trial
-      tries_left -= draft.tries
-    }
-  }
-
-  high
-}
-
-fn limits_at(versions: Versions<Int>, capacity: Int) -> Limits {
-  (rows, wanted) = (versions.current.rows.size, versions.wanted.rows.size)
-  Limits { capacity, stretches: [Stretch { slots: capacity, rows, wanted }] }
-}
-
-spec fn is_enough(versions: Versions<Int>, capacity: Int) -> Bool {
-  versions.current.rows.size + versions.wanted.rows.size <= capacity
-    or (versions.wanted.rows.size <= capacity
-      and order(versions, versions.current, limits_at(versions, capacity)).is_finished())
+  with_advice(versions, site, effort, Blocked { reason, stuck, waiting, misplaced })
 }

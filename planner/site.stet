@@ -62,6 +62,13 @@ pub fn Site.max_rows(self) -> Int {
   min(@capacity, @unlocked_count(@first, @end) + @stretches().size - 1)
 }
 
+pub fn Site.slot_count(self) -> Int { @end - @first }
+
+// The same device with another capacity, and any slots that it lacks added after its last.
+pub fn Site.resized(self, capacity: Int, slot_count: Int) -> Site {
+  Site { ..self, capacity, end: max(@end, @first + slot_count) }
+}
+
 pub fn Site.has_given_slots(self) -> Bool { @given.any(slot => slot is not none) }
 
 pub fn Site.unlocked_count(self, first: Int, end: Int) -> Int {

@@ -60,3 +60,31 @@ fn Draft.has_lost_slots(self, start: Int) -> Bool {
 pub fn Draft.rows_by_stretch(self) -> List<Int> {
   @table.rows.split_where(row => @entries[row.slot].is_locked).map(own => own.size)
 }
+
+// The number of the topmost stretch that has no room for the rest of its rules.
+pub fn Draft.crowded_stretch(self) -> Int? {
+  leaving = @leaving()
+  crowded = try @tight.first_where(stretch => stretch.is_crowded(leaving))
+  @entries[..crowded.from].count(entry => entry.is_locked)
+}
+
+// The rows that can't be shifted to their given slots, because the table has never had a row to
+// spare, or because the rows on one side of them would have too few slots.
+pub fn Draft.misplaced(self, site: Site) -> List<Entry> {
+  claim if @is_frozen() { not result.is_empty() }
+
+  if @is_frozen() { return @unmoved }
+  runs = site.stretches()
+  var misplaced = List<Entry>()
+  for n, rows in @table.rows.split_where(row => @entries[row.slot].is_locked) {
+    for above, row in rows {
+      entry = @entries[row.slot]
+      goal = entry.given_slot(site.given) else continue
+      is_squeezed = above > site.unlocked_count(runs[n].first, goal)
+        or rows.size - above - 1 > site.unlocked_count(goal + 1, runs[n].end)
+      if is_squeezed and entry.is_off_its_slot(site.given) { misplaced.push(entry) }
+    }
+  }
+
+  misplaced
+}

@@ -111,7 +111,14 @@ test "rules that don't fit are named" {
 
 test "the slots and the capacity that would do are written alike" {
   (count, slots) = each((1, "1 slot"), (1004, "1004 slots"))
-  blocked = Blocked { reason: :too_many_rules, stuck: [], waiting: [], enough_capacity: count }
+  blocked = Blocked {
+    reason: :too_many_rules,
+    stuck: [],
+    waiting: [],
+    enough_capacity: count,
+    enough_slots: count,
+  }
+
   expect "{blocked}".ends_with("; {slots} and a capacity of {count} would do")
 }
 

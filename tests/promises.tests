@@ -34,8 +34,14 @@ fn World.blamed(self, row: StuckRow) -> Sketch {
   @slots[row.slot - first_slot] else panic("an empty slot was blamed")
 }
 
+fn offered_capacity(blocked: Blocked) -> Int {
+  blocked.enough_capacity else panic("with no given or locked slots, a capacity is always offered")
+}
+
 fn World.expect_true_account(self, blocked: Blocked) {
-  expect @room() < blocked.enough_capacity <= @current().size + @wanted.size
+  expect @room() < offered_capacity(blocked) <= @current().size + @wanted.size
+  expect blocked.enough_slots == blocked.enough_capacity
+  expect blocked.misplaced.is_empty() and blocked.short_run is none
   expect (blocked.reason is :too_many_rules) == (@wanted.size > @room())
   expect blocked.stuck.is_empty() == (@wanted.size > @room())
   expect not blocked.waiting.is_empty()
@@ -104,7 +110,7 @@ fn World.as_advised(self, message: Str) -> World {
 fn World.expect_promises(self) -> Blocked? {
   steps = @plan() catch Blocked(blocked) {
     @expect_true_account(blocked)
-    roomier = @grown_to(blocked.enough_capacity)
+    roomier = @grown_to(offered_capacity(blocked))
     roomier.expect_safe(roomier.plan())
     roomier.expect_safe(roomier.plan(effort: 0))
     return blocked

@@ -1,0 +1,170 @@
+// Works out what room a refusal can offer, by planning for larger devices.
+part of planner
+
+// With only a few stuck rows, a capacity fails in a try or two for each row of the table. So this
+// lets `enough_rows` finish for such a table, however large it is and whatever the effort.
+const failed_tries_per_row = 16
+
+// What a larger device has more of. If no slots are given or locked, only their number matters, so
+// the capacity and the slots are offered as one.
+type Growth = as_one | capacity | capacity_and_slots
+
+// Adds the room that would do to a refusal, or else the run that's too short.
+fn with_advice(versions: Versions<Int>, site: Site, effort: Int, take refusal: Blocked) -> Blocked {
+  claim has_true_advice(versions, site, result)
+
+  (current, wanted) = (versions.current.rows.size, versions.wanted.rows.size)
+  if is_plain(site, current + wanted) {
+    rows = enough_rows(versions, site, :as_one, max(site.max_rows(), wanted - 1), effort)
+    return Blocked { ..refusal, enough_capacity: rows, enough_slots: rows, short_run: none }
+  }
+
+  for growth in [Growth.capacity, Growth.capacity_and_slots] {
+    if growth is :capacity and site.capacity >= site.slot_count() { continue }
+    if failed_tries(versions, grown(site, growth, current, current + wanted)) is not none {
+      continue
+    }
+
+    larger = grown(site, growth, current, enough_rows(versions, site, growth, current, effort))
+    return Blocked {
+      ..refusal,
+      enough_capacity: larger.capacity,
+      enough_slots: larger.slot_count(),
+      short_run: none,
+    }
+  }
+
+  Blocked {
+    ..refusal,
+    enough_capacity: none,
+    enough_slots: none,
+    short_run: short_run(versions, site),
+  }
+}
+
+// No slots are given, and none are locked, even if the device grows to hold so many rows.
+fn is_plain(site: Site, rows: Int) -> Bool {
+  end = max(site.end, site.first + rows)
+  not site.has_given_slots() and site.unlocked_count(site.first, end) == end - site.first
+}
+
+// A device that's meant to hold so many rows, where the table has `current` of them now.
+fn grown(site: Site, growth: Growth, current: Int, rows: Int) -> Site {
+  match growth {
+    :as_one => site.resized(rows, rows)
+    :capacity => site.resized(max(site.capacity, rows), site.slot_count())
+    :capacity_and_slots => {
+      slots = end_after(site, rows - current) - site.first
+
+      // The device may have as many slots as its capacity says, so those stay in step.
+      capacity = if site.capacity >= site.slot_count() { slots } else { rows }
+      site.resized(max(site.capacity, capacity), slots)
+    }
+  }
+}
+
+// Where the slots end once so many unlocked ones have been added, or as many as there can be.
+fn end_after(site: Site, added: Int) -> Int {
+  var end = site.end, left = added
+  if end >= largest_slot { return end }
+  for span in site.locked.complement().intersection(Values.between(end, largest_slot - 1)).spans {
+    if left == 0 { break }
+    taken = min(left, span.high - span.low + 1)
+    (end, left) = (span.low + taken, left - taken)
+  }
+
+  end
+}
+
+// Room for both versions at once has to be enough, but a row or two more usually is. So this goes
+// up in doubling strides, and bisects once it has found a size that works. A size that fails can
+// cost a try for each pair of a stuck row and a spare one, so once failures have used up the tries,
+// it settles for the least that's known to work.
+fn enough_rows(
+  versions: Versions<Int>,
+  site: Site,
+  growth: Growth,
+  too_few: Int,
+  effort: Int,
+) -> Int {
+  spec count = versions.current.rows.size
+
+  claim if is_enough(versions, grown(site, growth, count, count + versions.wanted.rows.size)) {
+    is_enough(versions, grown(site, growth, count, result))
+  }
+
+  current = versions.current.rows.size
+  both = current + versions.wanted.rows.size
+  var low = too_few, high = both, tries_left = failed_tries_per_row * both + effort / both
+  while high - low > 1 and tries_left > 0 {
+    invariant high == both or is_enough(versions, grown(site, growth, current, high))
+
+    trial = low + min(1 + low - too_few, (high - low) / 2)
+    if failed_tries(versions, grown(site, growth, current, trial)) is some(tries) {
+      low = trial
+      tries_left -= tries
+    } else {
+      high = trial
+    }
+  }
+
+  high
+}
+
+// Returns none if there's a plan without a search, and otherwise about how many edits it tried. An
+// ordering keeps each row in its own stretch, so with locked rows, direct writes can do more.
+fn failed_tries(versions: Versions<Int>, site: Site) -> Int? {
+  claim if result is none { is_enough(versions, site) }
+
+  if not site.fits() { return 0 }
+  limits = Limits.of(site, versions.current)
+  draft = order(versions, versions.current, limits)
+  if draft.is_finished() { return none }
+  if limits.locked_count() > 0 and direct_plan(versions, site) is not none { return none }
+  draft.tries
+}
+
+// A gap or a stretch that's too short even on the largest device that was tried.
+fn short_run(versions: Versions<Int>, site: Site) -> Span {
+  current = versions.current.rows.size
+  largest = grown(site, :capacity_and_slots, current, current + versions.wanted.rows.size)
+  run = if largest.gaps().find_where(gap => largest.excess(gap) > 0) is some(at) {
+    site.gaps()[at]
+  } else {
+    // The ordering takes a lone stretch's slots as the capacity, so it doesn't call that crowded.
+    draft = order(versions, versions.current, Limits.of(largest, versions.current))
+    site.stretches()[draft.crowded_stretch() else 0]
+  }
+
+  if run.first < run.end { return Span { low: run.first, high: run.end - 1 } }
+
+  // With no slot between its neighbors, the run is theirs.
+  low = max(run.first - 1, site.first)
+  Span { low, high: max(low, min(run.end, site.end - 1)) }
+}
+
+// The claims are written in these terms.
+
+pub spec fn has_room_for_both(versions: Versions<Int>, site: Site) -> Bool {
+  site.fits()
+    and Limits.of(site, versions.current)
+      .have_room_for_both(versions.current.rows.size, versions.wanted.rows.size)
+}
+
+spec fn is_enough(versions: Versions<Int>, site: Site) -> Bool {
+  has_room_for_both(versions, site)
+    or (site.fits()
+      and (order(versions, versions.current, Limits.of(site, versions.current)).is_finished()
+        or direct_plan(versions, site) is not none))
+}
+
+// It offers room that's enough, or else gives a run, and not both.
+spec fn has_true_advice(versions: Versions<Int>, site: Site, blocked: Blocked) -> Bool {
+  if blocked.enough_capacity is some(capacity) {
+    blocked.short_run is none
+      and blocked.enough_slots is some(slots)
+      and is_enough(versions, site.resized(capacity, slots))
+  } else {
+    blocked.enough_slots is none and blocked.short_run is not none
+  }
+}

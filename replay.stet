@@ -13,6 +13,7 @@ pub type Unsafe =
   | third_outcome(step: Size, input: List<Int>)
   | unfinished
   | missed_slot(given: Size)
+  | locked_slot(step: Size)
 
 pub Unsafe is Shown {
   fn text(self) -> Text {
@@ -25,6 +26,7 @@ pub Unsafe is Shown {
         "after step {step}, the input {input} gets neither its old outcome nor its new one"
       :unfinished => "the steps don't end with the wanted rules in order"
       :missed_slot(given) => "the rule that's given slot {given} ends in another"
+      :locked_slot(step) => "step {step} writes to a locked slot"
     }
   }
 }
@@ -79,6 +81,7 @@ pub fn check<Outcome: Equal + Copy + Owned>(
 
     if step.after is some(rule) { device.validate_rule(rule) }
     if not device.has_slot(step.slot) { fail Unsafe.no_such_slot(at) }
+    if device.locked.has(step.slot) { fail Unsafe.locked_slot(at) }
     if table.get(step.slot) != step.before { fail Unsafe.wrong_row(at) }
     if step.before is not none and step.after is not none and not device.can_replace {
       fail Unsafe.cannot_replace(at)
@@ -135,6 +138,7 @@ pub spec fn is_safe_plan<Outcome: Equal + Owned>(
     })
     and rows_after(current, steps).map(row => row.rule) == wanted
     and are_in_given_slots(rows_after(current, steps), given)
+    and device.keeps_locked_rows(current, wanted, given)
 }
 
 pub spec fn are_in_given_slots<Outcome: Owned>(rows: [Row<Outcome>], given: [Size?]) -> Bool {
@@ -172,6 +176,7 @@ pub spec fn can_take<Outcome: Equal + Owned>(
   step: Step<Outcome>,
 ) -> Bool {
   device.has_slot(step.slot)
+    and not device.locked.holds(step.slot)
     and (if step.after is some(rule) { device.can_hold(rule) })
     and (device.can_replace or step.before is none or step.after is none)
     and if step.before is some(rule) {

@@ -18,6 +18,9 @@ pub data Device<Outcome: Owned> {
 
   // Whether it can overwrite a row in one write, so that no input sees the slot empty or half done.
   can_replace: Bool = false,
+
+  // The slots that mustn't be written to. An empty one stays empty, and a row in one stays there.
+  locked: Values = Values.one_of([]),
 }
 
 // A request that describes no possible table.
@@ -28,6 +31,8 @@ pub type Invalid =
   | wrong_slot_count(given: Size)
   | no_such_given_slot(Size)
   | slot_out_of_order(Size)
+  | locked_slot_given(Size)
+  | locked_row_not_wanted(Size)
 
 pub Invalid is Shown {
   fn text(self) -> Text {
@@ -40,6 +45,10 @@ pub Invalid is Shown {
         "the list of given slots has a length of {given}, and the wanted rules have another"
       :no_such_given_slot(slot) => "a rule is given slot {slot}, which the device doesn't have"
       :slot_out_of_order(slot) => "slot {slot} isn't greater than every slot that's given before it"
+      :locked_slot_given(slot) =>
+        "slot {slot} is locked, and is given to a rule that it doesn't hold"
+      :locked_row_not_wanted(slot) =>
+        "the row in slot {slot} is locked, and isn't wanted in that slot"
     }
   }
 }
@@ -68,8 +77,12 @@ pub fn Device.max_rows(self) -> Int {
   min(@capacity, @end_slot() - @first_slot)
 }
 
-pub fn Device.validate(self, current: Table<Outcome>, wanted: [Rule<Outcome>], given: [Size?] = [])
-    fails Invalid {
+pub fn Device.validate<Outcome: Equal + Owned>(
+  self,
+  current: Table<Outcome>,
+  wanted: [Rule<Outcome>],
+  given: [Size?] = [],
+) fails Invalid {
   claim succeeds == @is_valid_request(current.rows, wanted, given)
 
   if current.rows.size > @capacity { fail :over_capacity(current.rows.size) }
@@ -80,6 +93,7 @@ pub fn Device.validate(self, current: Table<Outcome>, wanted: [Rule<Outcome>], g
 
   for rule in wanted { @validate_rule(rule) }
   @validate_given(wanted.size, given)
+  @validate_locks(current, wanted, given)
 }
 
 fn Device.validate_given(self, wanted_count: Int, given: [Size?]) fails Invalid {
@@ -92,6 +106,28 @@ fn Device.validate_given(self, wanted_count: Int, given: [Size?]) fails Invalid 
     if not @has_slot(slot) { fail :no_such_given_slot(slot) }
     if slot <= previous { fail :slot_out_of_order(slot) }
     previous = slot
+  }
+}
+
+fn Device.validate_locks<Outcome: Equal + Owned>(
+  self,
+  current: Table<Outcome>,
+  wanted: [Rule<Outcome>],
+  given: [Size?],
+) fails Invalid {
+  require given.size <= wanted.size
+  claim succeeds == @keeps_locked_rows(current.rows, wanted, given)
+
+  var kept = Set<Int>()
+  for at, choice in given {
+    slot = choice else continue
+    if not @locked.has(slot) { continue }
+    if current.get(slot) != wanted[at] { fail :locked_slot_given(slot) }
+    kept.add(slot)
+  }
+
+  for row in current.rows {
+    if @locked.has(row.slot) and not kept.has(row.slot) { fail :locked_row_not_wanted(row.slot) }
   }
 }
 
@@ -116,7 +152,7 @@ spec fn has_slot_number<Outcome: Owned>(device: Device<Outcome>, slot: Int) -> B
     and slot <= (device.last_slot else (device.first_slot + device.capacity - 1))
 }
 
-pub spec fn Device.is_valid_request(
+pub spec fn Device.is_valid_request<Outcome: Equal + Owned>(
   self,
   current: [Row<Outcome>],
   wanted: [Rule<Outcome>],
@@ -126,6 +162,25 @@ pub spec fn Device.is_valid_request(
     and (every row in current { @has_slot(row.slot) and @can_hold(row.rule) })
     and (every rule in wanted { @can_hold(rule) })
     and @are_valid_slots(wanted.size, given)
+    and @keeps_locked_rows(current, wanted, given)
+}
+
+// A locked slot is only given to the rule that it holds, and each locked row is given its slot.
+pub spec fn Device.keeps_locked_rows<Outcome: Equal + Owned>(
+  self,
+  current: [Row<Outcome>],
+  wanted: [Rule<Outcome>],
+  given: [Size?],
+) -> Bool {
+  given.size <= wanted.size
+    and (every at, choice in given {
+      if choice is some(slot) and @locked.holds(slot) {
+        any row in current { row.slot == slot and row.rule == wanted[at] }
+      }
+    })
+    and every row in current {
+      if @locked.holds(row.slot) { given.has(row.slot) }
+    }
 }
 
 // The given slots are the device's, and rise.

@@ -130,9 +130,13 @@ fn Writer.write(edit self, step: Step<Int>) {
 
   // Its neighbors come next, even if they were due already, so that a run of wide rules moves in
   // one go. Each such write wakes every slot, and trying those in between would use up the tries.
-  for slot in [step.slot - 1, step.slot + 1, step.slot] {
+  for slot in [@neighbor(step.slot, -1), @neighbor(step.slot, 1), step.slot] {
     if not @held_up.has(slot) { @due.push_front(slot) }
   }
+}
+
+fn Writer.neighbor(self, slot: Int, direction: Int) -> Int {
+  @site.neighbor(@journal.table, slot, direction)
 }
 
 // What a slot is to hold for now.
@@ -187,21 +191,23 @@ fn Writer.clear(edit self, slot: Int) {
 }
 
 // Returns slots from this one to an empty one, where each row is to move into the next. A row can
-// pass any that it doesn't compete with for an input, and pushes along the first that it does.
+// pass any that it doesn't compete with for an input, and pushes along the first that it does,
+// unless that one is locked.
 // By now an empty slot is spare, lent, or waiting for a rule that can't go in, so any will do.
 fn Writer.chain_from(self, start: Int, direction: Int) -> List<Int>? {
-  var chain: List<Int> = [start], slot = start + direction
+  var chain: List<Int> = [start], slot = @neighbor(start, direction)
   while @site.first <= slot < @site.end {
     if @journal.table.get(slot) is some(rule) {
       moving = @rule_in(chain[chain.size - 1])
       if rule.outcome != moving.outcome and rule.pattern.overlaps(moving.pattern) {
+        if @site.locked.has(slot) { return none }
         chain.push(slot)
       }
     } else {
       return chain + [slot]
     }
 
-    slot += direction
+    slot = @neighbor(slot, direction)
   }
 
   none

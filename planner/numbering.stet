@@ -26,6 +26,7 @@ pub fn Numbering.device(edit self, device: Device<Outcome>) -> Device<Int> {
     first_slot: device.first_slot,
     last_slot: device.last_slot,
     can_replace: device.can_replace,
+    locked: device.locked,
   }
 }
 

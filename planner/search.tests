@@ -1,4 +1,3 @@
-import ../model/values { Values }
 import ../replay { versions_of }
 import ../tests/small { Sketch }
 import ../tests/worlds { World, random_pinned_world, random_world }
@@ -48,11 +47,7 @@ test "with locked rows, the search reaches every safe way to share the rules amo
   for seed in 0..6000 {
     world = random_pinned_world(seed, 3)
     versions = versions_of(world.table(), world.wanted_rules(), world.device())
-    site = Site {
-      ..Site.of(world.device(), world.wanted.size, world.given),
-      locked: Values.one_of(world.locked),
-    }
-
+    site = Site.of(world.device(), world.wanted.size, world.given)
     draft = order(versions, versions.current, Limits.of(site, versions.current))
     if draft.is_finished() or not site.fits() { continue }
 

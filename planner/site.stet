@@ -29,7 +29,7 @@ pub fn Site.of<Outcome: Owned>(
     can_replace: device.can_replace,
     first: device.first_slot,
     end: device.end_slot(),
-    locked: Values.one_of([]),
+    locked: device.locked,
     given: if given.is_empty() { List<Size?>.filled(wanted_count, none) } else { copy given },
   }
 }
@@ -106,6 +106,21 @@ pub fn Site.place(self, pinned: [Size?], preferred: [Int?]) -> List<Int> {
   }
 
   slots
+}
+
+// The nearest slot in a direction, which is 1 or -1, that's unlocked or holds one of the table's
+// rows. If there's none, it's the number just past the slots.
+pub fn Site.neighbor(self, table: Table<Int>, slot: Int, direction: Int) -> Int {
+  next = slot + direction
+  if not (@first <= next < @end) or not @locked.has(next) { return next }
+  lock = @locked.spans[@locked.spans.partition_point(span => span.high < next)]
+  if direction > 0 {
+    row = table.rows.get(table.count_above(next))?.slot else @end
+    if row <= lock.high { row } else { lock.high + 1 }
+  } else {
+    row = table.rows.get(table.count_above(slot) - 1)?.slot else (@first - 1)
+    if row >= lock.low { row } else { lock.low - 1 }
+  }
 }
 
 // The locked slots from `first` up to `end`.

@@ -1,5 +1,7 @@
 // Worked cases with given and locked slots.
-import liverules { Blocked, Device, Row, Rule, Step, Table, Unsafe, Values, check, plan }
+import liverules {
+  Blocked, Device, Invalid, Row, Rule, Step, Table, Unsafe, Values, check, plan, undo,
+}
 
 type Action = drop | allow | inspect | deny
 
@@ -112,4 +114,108 @@ test "a few edits to a thousand numbered rules take a few writes" {
   }
 
   expect plan_to(table_of(current), wanted, device_of(1, 32_766, 1010)).size <= 40
+}
+
+fn locking(device: Device<Action>, low: Int, high: Int) -> Device<Action> {
+  Device { ..device, locked: Values.between(low, high) }
+}
+
+test "a plan and its undo stay out of a wide locked range, whose row has to be wanted" {
+  device = locking(device_of(100, 65_500, 6), 4097, 65_500)
+  current = table_of([(ssh(), 100), (web(), 200), (deny(), 65_500)])
+  tls = port_rule("tls", 443)
+  wanted: List<(Rule<Action>, Size?)> = [(ssh(), 100), (web2(), 200), (tls, none), (deny(), 65_500)]
+  steps = plan_to(current, wanted, device)
+
+  var table = copy current
+  for at, step in steps {
+    expect 100 <= step.slot <= 4096
+    table.apply(step)
+    var undone = copy table
+    for back in undo(steps[..=at]) { undone.apply(back) }
+    expect undone == current
+  }
+
+  slot = table.rows[2].slot
+  expect 201 <= slot <= 4096
+  expect table == table_of([(ssh(), 100), (web2(), 200), (tls, slot), (deny(), 65_500)])
+  expect plan_to(current, wanted[..3], device) fails Invalid.locked_row_not_wanted(65_500)
+  expect plan_to(
+    current,
+    wanted[..3] + [(deny(), none)],
+    device,
+  ) fails Invalid.locked_row_not_wanted(65_500)
+  expect plan_to(current, wanted[..3] + [(dns(), 65_500)], device) fails Invalid.locked_slot_given(
+    65_500
+  )
+}
+
+test "no capacity helps a full stretch above a locked catch-all, though overwriting does" {
+  device = locking(device_of(0, each(9, 9999), 10), 1, 1)
+  current = Table.packed([web(), deny()])
+  expect "{refusal(current, [(web2(), none), (deny(), 1)], device)}"
+    == "there's no safe plan with just the current and wanted rules; web in slot 0 is still needed for [80]; there's no room for web2; slots 0 to 0 are too few"
+  expect "{plan_to(current, [(web2(), none), (deny(), 1)], Device { ..device, can_replace: true })}"
+    == "[replace web with web2 at 0]"
+}
+
+test "a full stretch borrows a slot from the next, and is offered the room to" {
+  current = Table.packed([web(), ssh()])
+  wanted: List<(Rule<Action>, Size?)> = [(web2(), none), (ssh(), 1)]
+  expect "{plan_to(current, wanted, locking(device_of(0, 9, 10), 1, 1))}"
+    == "[insert web at 2, delete web at 0, insert web2 at 0, delete web at 2]"
+  expect "{refusal(current, wanted, locking(device_of(0, 9, 2), 1, 1))}".ends_with(
+    "; 10 slots and a capacity of 3 would do"
+  )
+
+  // The numbers after the last slot are locked too, so those don't count when they're added.
+  expect "{refusal(current, wanted, locking(device_of(0, 1, 10), 1, 4))}".ends_with(
+    "; 6 slots and a capacity of 10 would do"
+  )
+  expect "{refusal(current, wanted, locking(device_of(0, 1, 10), 1, Int.max_value()))}".ends_with(
+    "; slots 0 to 0 are too few"
+  )
+}
+
+test "a rule moves to the other side of a locked row" {
+  current = table_of([(deny(), 2), (web(), 3)])
+  steps = plan_to(current, [(web(), none), (deny(), 2)], locking(device_of(0, 4, 5), 2, 2))
+  expect steps.size == 2 and steps.any(step => step.after == web() and step.slot <= 1)
+}
+
+test "an empty locked slot can't be given, filled or passed through" {
+  (empty, device) = (table_of([]), locking(device_of(0, 9, 10), 5, 5))
+  expect plan_to(empty, [(ssh(), 5)], device) fails Invalid.locked_slot_given(5)
+  expect plan_to(empty, [(ssh(), 10)], device) fails Invalid.no_such_given_slot(10)
+  expect plan_to(empty, [(ssh(), 3), (web(), 3)], device) fails Invalid.slot_out_of_order(3)
+  expect "{refusal(empty, [(ssh(), 4), (web(), none), (dns(), 6)], device)}"
+    == "the wanted rules don't fit; there's no room for web; slots 5 to 5 are too few"
+
+  insert = Step { slot: 5, before: none, after: ssh() }
+  steps = [insert, Step { ..insert, slot: 4 }, insert.inverse()]
+  expect check(empty, [ssh()], device, steps, [4]) fails Unsafe.locked_slot(0)
+}
+
+test "a locked row isn't overwritten, and isn't left over when the rules don't fit" {
+  device = Device { ..locking(device_of(0, 9, 2), 9, 9), can_replace: true }
+  current = table_of([(deny(), 9)])
+  overwrite = Step { slot: 9, before: deny(), after: deny() }
+  expect check(current, [deny()], device, [overwrite], [9]) fails Unsafe.locked_slot(0)
+  expect "{refusal(current, [(ssh(), none), (web(), none), (deny(), 9)], device)}"
+    == "the wanted rules don't fit; there's no room for web; 10 slots and a capacity of 3 would do"
+}
+
+test "a row is parked beyond a locked range of any width" {
+  far = 1 << 56
+  device = Device { ..device_of(0, far, 2), locked: Values.one_of([0, far]).complement() }
+  steps = plan_to(Table.packed([web()]), [(web2(), 0)], device)
+  expect steps.map(step => Int(step.slot)) == [far, 0, 0, far]
+}
+
+test "locking numbers that the device doesn't have changes nothing" {
+  device = device_of(5, 7, each(1, 3))
+  locked = Device { ..device, locked: Values.between(5, 7).complement() }
+  current = table_of([(web(), 5)])
+  expect ("{plan(current, [web2()], locked)}" catch e { "{e}" })
+    == ("{plan(current, [web2()], device)}" catch e { "{e}" })
 }

@@ -2,6 +2,7 @@
 import random
 import ../model/device { Device }
 import ../model/rules { Row, Rule, Table }
+import ../model/values { Values }
 import ./small { Sketch }
 
 // `slots` has the current rules. The capacity may be less than the number of slots, or more.
@@ -40,6 +41,7 @@ pub fn World.device(self) -> Device<Int> {
     unmatched: small.unmatched,
     first_slot,
     can_replace: @can_replace,
+    locked: Values.one_of(@locked),
     last_slot: if @slots.size == @capacity { none } else { first_slot + @slots.size - 1 },
   }
 }

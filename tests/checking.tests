@@ -2,7 +2,7 @@
 import liverules { Device, Invalid, Rule, Step, Table, Unsafe, Values, check, plan }
 import random
 import ./small
-import ./worlds { World, first_slot, random_sketch, random_world }
+import ./worlds { World, first_slot, random_pinned_world, random_sketch, random_world }
 
 // Drops, repeats, swaps or alters one step, or leaves them all alone.
 fn spoil(edit rng: random.Rng, edit steps: List<Step<Int>>, world: World) {
@@ -23,6 +23,7 @@ fn World.first_fault(self, steps: [Step<Int>]) -> Unsafe? {
   var slots = copy @slots
   for at, step in steps {
     held = slots.get(step.slot - first_slot) else return :no_such_slot(at)
+    if @locked.has(step.slot) { return :locked_slot(at) }
     if held != step.before.map(small.sketch_of) { return :wrong_row(at) }
     if held is not none and step.after is not none and not @can_replace {
       return :cannot_replace(at)
@@ -35,11 +36,16 @@ fn World.first_fault(self, steps: [Step<Int>]) -> Unsafe? {
   }
 
   if slots.filter_map(sketch => sketch) != @wanted { return :unfinished }
+  taken = List.filled_by(slots.size, at => at).filter(at => slots[at] is not none)
+  for position, given in @given {
+    if given is some(slot) and slot != first_slot + taken[position] { return :missed_slot(slot) }
+  }
+
   none
 }
 
 fn World.refusal(self, steps: [Step<Int>]) -> Unsafe? {
-  check(@table(), @wanted_rules(), @device(), steps) catch Unsafe(fault) {
+  check(@table(), @wanted_rules(), @device(), steps, @given) catch Unsafe(fault) {
     :third_outcome(at, input) = fault else return fault
     var slots = copy @slots
     for step in steps[..=at] {
@@ -77,6 +83,35 @@ test "check names the first step that's wrong, and says why" {
   ]
   for kind in kinds { expect faults.has(kind) }
   expect accepted > 100
+}
+
+test "check also names a write to a locked slot, and a given slot that's missed" {
+  var rng = random.new(1), locked = 0, missed = 0, accepted = 0
+  for seed in 0..3000 {
+    world = random_pinned_world(seed, 5)
+
+    // Some plans are made as if only the locked rows were given slots.
+    given = if rng.chance(0.3) {
+      world.given.map(slot => if world.locked.has(try slot) { slot } else { none })
+    } else {
+      world.given
+    }
+
+    var steps = plan(world.table(), world.wanted_rules(), world.device(), 0, given) catch _ {
+      continue
+    }
+
+    if steps.is_empty() { continue }
+
+    spoil(edit rng, edit steps, world)
+    fault = world.refusal(steps)
+    expect fault == world.first_fault(steps)
+    locked += Int(fault is some(:locked_slot(at)) and at > 0)
+    missed += Int(fault is some(:missed_slot(_)))
+    accepted += Int(fault is none)
+  }
+
+  expect locked > 5 and missed > 5 and accepted > 100
 }
 
 test "a wanted rule with the wrong number of fields is refused by plan and check alike" {

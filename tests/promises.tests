@@ -1,34 +1,7 @@
 // Plays plans on a plain array of slots, and tries every input after every step.
-import liverules { Blocked, Step, StuckRow, plan, undo }
+import liverules { Blocked, StuckRow }
 import ./small { Sketch }
 import ./worlds { World, first_slot, random_world }
-
-fn World.plan(self, effort: Size = 200_000) -> List<Step<Int>> {
-  plan(@table(), @wanted_rules(), @device(), effort)
-}
-
-fn World.play(self, edit slots: List<Sketch?>, steps: [Step<Int>]) {
-  for step in steps {
-    expect slots[step.slot - first_slot] == step.before.map(small.sketch_of)
-    expect step.before != step.after and (@can_replace or step.before is none or step.after is none)
-    after = step.after.map(small.sketch_of)
-    if after is some(sketch) { expect @current().has(sketch) or @wanted.has(sketch) }
-    slots[step.slot - first_slot] = after
-    now = slots.filter_map(sketch => sketch)
-    expect now.size <= @capacity
-    expect small.strays(now, @current(), @wanted).is_empty()
-  }
-}
-
-fn World.expect_safe(self, steps: [Step<Int>]) {
-  for done in 0..=steps.size {
-    var slots = copy @slots
-    @play(edit slots, steps[..done])
-    if done == steps.size { expect slots.filter_map(sketch => sketch) == @wanted }
-    @play(edit slots, undo(steps[..done]))
-    expect slots == @slots
-  }
-}
 
 fn World.blamed(self, row: StuckRow) -> Sketch {
   @slots[row.slot - first_slot] else panic("an empty slot was blamed")

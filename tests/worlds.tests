@@ -1,4 +1,5 @@
 // Small requests for tests: a device, the rows that it holds and the rules that are wanted.
+import liverules { Step, plan, undo }
 import random
 import ../model/device { Device }
 import ../model/rules { Row, Rule, Table }
@@ -97,6 +98,34 @@ pub fn World.reachable_slots(self) -> Set<List<Sketch?>> {
   }
 
   seen
+}
+
+pub fn World.plan(self, effort: Size = 200_000) -> List<Step<Int>> {
+  plan(@table(), @wanted_rules(), @device(), effort, @given)
+}
+
+fn World.play(self, edit slots: List<Sketch?>, steps: [Step<Int>]) {
+  for step in steps {
+    expect slots[step.slot - first_slot] == step.before.map(small.sketch_of)
+    expect not @locked.has(step.slot)
+    expect step.before != step.after and (@can_replace or step.before is none or step.after is none)
+    after = step.after.map(small.sketch_of)
+    if after is some(sketch) { expect @current().has(sketch) or @wanted.has(sketch) }
+    slots[step.slot - first_slot] = after
+    now = slots.filter_map(sketch => sketch)
+    expect now.size <= @capacity
+    expect small.strays(now, @current(), @wanted).is_empty()
+  }
+}
+
+pub fn World.expect_safe(self, steps: [Step<Int>]) {
+  for done in 0..=steps.size {
+    var slots = copy @slots
+    @play(edit slots, steps[..done])
+    if done == steps.size { expect @is_done(slots) }
+    @play(edit slots, undo(steps[..done]))
+    expect slots == @slots
+  }
 }
 
 // Most rules are narrow, since a wide one hides those below it and so makes planning easy.

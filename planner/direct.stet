@@ -55,7 +55,7 @@ pub fn write_directly(versions: Versions<Int>, site: Site) -> Journal {
     if writer.due.pop_front() is some(slot) {
       writer.advance(versions, slot)
     } else if writer.next_to_clear() is some(slot) and writer.find_room(versions) {
-      writer.clear(slot)
+      writer.clear(versions, slot)
     } else if not writer.lent.is_empty() {
       for slot in replace(edit writer.lent, Set()) { writer.due.push_back(slot) }
     } else {
@@ -160,25 +160,43 @@ fn Writer.next_to_clear(self) -> Int? {
 // Says whether there's room to park a row. If wanted rules have filled the spare slots before they
 // were needed, this takes one of them out again, and lends its slot.
 fn Writer.find_room(edit self, versions: Versions<Int>) -> Bool {
-  while @is_full() {
-    slot = @filled.pop_front() else return false
-    rule = @journal.table.get(slot) else continue
-    step = Step { slot, before: rule, after: none }
-    if versions.stray_after(@journal.table, step) is none {
-      @lent.add(slot)
-      @write(step)
+  while @is_full() { _ = @lend(versions, @filled.pop_front() else return false) }
+  true
+}
+
+// The same for one stretch, since the table's empty slots may all be beyond its locked rows.
+fn Writer.find_room_near(edit self, versions: Versions<Int>, slot: Int) {
+  run = @site.stretches().first_where(run => slot < run.end) else panic("a slot is in a stretch")
+  for _ in 0..@filled.size {
+    other = @filled.pop_front() else panic("no more are taken than there were")
+    if other == slot or not (run.first <= other < run.end) {
+      @filled.push_back(other)
+    } else if @lend(versions, other) {
+      return
     }
   }
+}
 
+// Empties a slot for now, if that's safe.
+fn Writer.lend(edit self, versions: Versions<Int>, slot: Int) -> Bool {
+  rule = @journal.table.get(slot) else return false
+  step = Step { slot, before: rule, after: none }
+  if versions.stray_after(@journal.table, step) is not none { return false }
+  @lent.add(slot)
+  @write(step)
   true
 }
 
 // Empties a slot without changing any outcome, if there's an empty slot above it or below it.
-fn Writer.clear(edit self, slot: Int) {
+fn Writer.clear(edit self, versions: Versions<Int>, slot: Int) {
   @cleared.add(slot)
-  chains = [1, -1].filter_map(direction => @chain_from(slot, direction))
-  chain = copy (chains.min_by(chain => chain.size) else return)
+  var found = @shortest_chain(slot)
+  if found is none {
+    @find_room_near(versions, slot)
+    found = @shortest_chain(slot)
+  }
 
+  chain = found else return
   for pushed in chain[1..chain.size - 1] {
     if @journal.table.get(pushed) == @goal.get(pushed) { @lent.add(pushed) }
   }
@@ -188,6 +206,10 @@ fn Writer.clear(edit self, slot: Int) {
     @write(Step { slot: chain[link], before: none, after: rule })
     @write(Step { slot: chain[link - 1], before: rule, after: none })
   }
+}
+
+fn Writer.shortest_chain(self, slot: Int) -> List<Int>? {
+  [1, -1].filter_map(direction => @chain_from(slot, direction)).min_by(chain => chain.size)
 }
 
 // Returns slots from this one to an empty one, where each row is to move into the next. A row can

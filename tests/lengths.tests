@@ -170,3 +170,36 @@ test "a rule can be added during a reordering in a few writes for each row" {
     expect writes(narrow + wide, wanted, spare, can_replace: rng.chance(0.5)) <= 6 * wanted.size
   }
 }
+
+// The device has room to spare, but it's below a locked catch-all, where no rule can be parked.
+test "a reordering that adds rules stays short in a tight stretch, with or without given slots" {
+  set_time_limit(120s)
+  for seed in 0..300 {
+    var rng = random.new(seed)
+    wide = wide_rules([1, 2, 8, 30][rng.below(4)], 900)
+    narrow = List.filled_by(60, port => port_rule(port, rng.between(1, 2)))
+
+    var wanted = copy narrow
+    reorder(edit rng, edit wanted)
+    for n in 0..rng.between(1, 3) {
+      wanted.insert(rng.below(wanted.size + 1), port_rule(500 + n))
+    }
+
+    wanted += if rng.chance(0.5) { with_change(wide, 0) } else { wide }
+
+    lock = wanted.size + rng.between(1, 2)
+    current = Table.of(Table.packed(narrow + wide).rows + [Row { slot: lock, rule: catch_all() }])
+    is_numbered = rng.chance(0.5)
+    given = List<Size?>.filled_by(wanted.size, slot => if is_numbered { slot } else { none })
+    device = Device {
+      capacity: 2 * lock,
+      fields: [Values.between(0, 999)],
+      unmatched: 0,
+      can_replace: rng.chance(0.5),
+      locked: Values.exactly(lock),
+    }
+
+    steps = plan(current, wanted + [catch_all()], device, given_slots: given + [some(lock)])
+    expect steps.size <= 6 * wanted.size
+  }
+}

@@ -1,6 +1,6 @@
 // Plans changes to a large firewall, and prints how many writes and how long each took. It follows
 // a sample of packets through every step. An argument sets the number of rows.
-import liverules { Blocked, Device, Rule, Step, Table, Values, plan }
+import liverules { Blocked, Device, Row, Rule, Step, Table, Values, plan }
 import random
 
 type Action = deny | allow | forward(Int)
@@ -142,6 +142,70 @@ fn run_crossed(size: Int) {
   fail Surprise { what: "a plan was found where there's none" }
 }
 
+// The rows are numbered in tens. Each number that ends in 5 is locked, and so is every 50th row,
+// which takes the place of that wanted rule. The others are to end `offset` slots after their tens.
+fn run_numbered(title: Str, current: [Rule<Action>], wanted: [Rule<Action>], offset: Size) {
+  var rules = copy wanted, given = List<Size?>(), locked = List<Int>()
+  for at, rule in current {
+    locked.push(10 * at + 5)
+    if at % 50 == 0 {
+      rules[at] = rule
+      locked.push(10 * at)
+    }
+
+    given.push(10 * at + if at % 50 == 0 { 0 } else { offset })
+  }
+
+  table = Table.of(List.filled_by(current.size, at => Row { slot: 10 * at, rule: current[at] }))
+  device = Device<Action> {
+    capacity: current.size + current.size / 10,
+    fields: fields(),
+    unmatched: :deny,
+    last_slot: 1 << 40,
+    locked: Values.one_of(locked).union(Values.between(10 * current.size, 1 << 40)),
+  }
+
+  start = Clock.monotonic()
+  steps = plan(table, rules, device, given_slots: given)
+  Console.print("{title}, numbered: {steps.size} writes in {Clock.monotonic() - start}")
+  follow_packets(table, rules, steps)
+}
+
+// Five rules change in their slots, five go and five come, among a thousand with given slots.
+fn run_numbered_edits() {
+  var rows = List<Row<Action>>(), wanted = List<Row<Action>>()
+  for port in 1..=1000 {
+    row = Row { slot: 10 * port, rule: port_rule(port, port, :allow) }
+    rows.push(row)
+    if port <= 500 and port % 100 == 0 {
+      added = 2000 + port / 100
+      wanted.push(Row { ..row, rule: port_rule(port, port, :forward(1)) })
+      wanted.push(Row { slot: row.slot + 5, rule: port_rule(added, added, :allow) })
+    } else if not [150, 250, 350, 450, 550].has(port) {
+      wanted.push(row)
+    }
+  }
+
+  device = Device<Action> {
+    capacity: 1010,
+    fields: fields(),
+    unmatched: :deny,
+    first_slot: 1,
+    last_slot: 32_766,
+  }
+
+  start = Clock.monotonic()
+  steps = plan(
+    Table.of(rows),
+    wanted.map(row => row.rule),
+    device,
+    given_slots: wanted.map(row => some(row.slot)),
+  )
+  took = Clock.monotonic() - start
+  Console.print("15 edits, numbered: {steps.size} writes in {took}")
+  if steps.size > 40 or took >= 1s { fail Surprise { what: "{steps.size} writes took {took}" } }
+}
+
 fn main() {
   size = if Env.args().first() is some(arg) {
     arg.to_int() else fail Surprise { what: "not a number" }
@@ -162,6 +226,10 @@ fn main() {
     run("all new", current, firewall(edit rng, size, "new"), spare)
   }
 
+  run_numbered("renumbered", current, current, 7)
+  run_numbered("shuffled", current, shuffled, 0)
+  run_numbered("all new", current, firewall(edit rng, size, "new"), 0)
+  run_numbered_edits()
   run_blocked(size)
   run_crossed(size / 5)
 }

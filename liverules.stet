@@ -53,8 +53,13 @@ pub fn plan<Outcome: Key + Copy + Owned>(
 
   claim (fails Invalid) == not device.is_valid_request(current.rows, wanted, given_slots)
 
+  spec site = Site.of(device, wanted.size, given_slots)
+  spec is_plain = site.given.all(slot => slot is none)
+    and every slot: Int { not (device.has_slot(slot) and device.locked.holds(slot)) }
+
   // With room for both versions, it never refuses. That it doesn't panic is only tested.
-  claim if device.has_room_for(current.rows.size + wanted.size) { never fails Blocked }
+  claim if site.holds_both(rules.slots_of(current.rows)) { never fails Blocked }
+  claim if is_plain and device.has_room_for(current.rows.size + wanted.size) { never fails Blocked }
 
   // A refusal names some row or rule, and only says that the rules don't fit if they don't.
   claim if fails Blocked(why) {
@@ -62,6 +67,10 @@ pub fn plan<Outcome: Key + Copy + Owned>(
   }
 
   claim if fails Blocked(why) {
+    (why.reason is :too_many_rules) == not site.holds_the_wanted()
+  }
+
+  claim if is_plain and fails Blocked(why) {
     (why.reason is :too_many_rules) == not device.has_room_for(wanted.size)
   }
 
@@ -70,12 +79,13 @@ pub fn plan<Outcome: Key + Copy + Owned>(
   }
 
   device.validate(current, wanted, given_slots)
+  prove site.is_valid_for(rules.slots_of(current.rows))
   var numbering = Numbering<Outcome>.new()
   numbered = numbering.device(device)
   versions =
     replay.versions_of(numbering.table(current), wanted.map(rule => numbering.rule(rule)), numbered)
-  site = Site.of(device, wanted.size, given_slots)
-  steps = planner.propose(versions, site, search_effort).map(step => numbering.restore(step))
+  steps = planner.propose(versions, Site.of(device, wanted.size, given_slots), search_effort)
+    .map(step => numbering.restore(step))
 
   replay.check(current, wanted, device, steps, given_slots) catch e {
     panic("the planner made a bad plan: {e}")

@@ -120,6 +120,10 @@ fn Device.validate_locks<Outcome: Equal + Owned>(
 
   var kept = Set<Int>()
   for at, choice in given {
+    invariant every slot: Size {
+      kept.has(slot) == (@locked.holds(slot) and given[..at].has(slot))
+    }
+
     slot = choice else continue
     if not @locked.has(slot) { continue }
     if current.get(slot) != wanted[at] { fail :locked_slot_given(slot) }

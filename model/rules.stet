@@ -64,6 +64,11 @@ pub SlotUsedTwice is Shown {
 pub fn Table.of<Outcome: Copy + Owned>(rows: [Row<Outcome>]) -> Table<Outcome> fails SlotUsedTwice {
   claim succeeds == rows.all_distinct(row => row.slot)
   claim if succeeds { is_permutation(result.rows, rows) }
+  claim if succeeds and every i in 0..rows.size {
+    every j in 0..i { rows[j].slot < rows[i].slot }
+  } {
+    identical(result.rows, rows)
+  }
 
   sorted = rows.sorted_by(row => row.slot)
   for at in 1..sorted.size {
@@ -138,6 +143,8 @@ pub fn Table.apply<Outcome: Copy + Owned>(edit self, step: Step<Outcome>) {
 pub spec fn rules_in<Outcome: Owned>(rows: [Row<Outcome>]) -> [Rule<Outcome>] {
   rows.map(row => row.rule)
 }
+
+pub spec fn slots_of<Outcome: Owned>(rows: [Row<Outcome>]) -> [Size] { rows.map(row => row.slot) }
 
 // The rows that a table has after a step.
 pub spec fn written<Outcome: Owned>(rows: [Row<Outcome>], step: Step<Outcome>) -> [Row<Outcome>] {

@@ -1,6 +1,6 @@
 // The planner only needs to know which outcomes are equal, so it works with numbers in their place.
 import ../model/device { Device }
-import ../model/rules { Row, Rule, Step, Table }
+import ../model/rules { Row, Rule, Step, Table, slots_of }
 
 pub type Numbering<Outcome: Key + Copy + Owned> {
   numbers: Map<Outcome, Int>,
@@ -14,7 +14,14 @@ pub fn Numbering.rule(edit self, rule: Rule<Outcome>) -> Rule<Int> {
 }
 
 pub fn Numbering.table(edit self, table: Table<Outcome>) -> Table<Int> {
+  claim slots_of(result.rows) == slots_of(table.rows)
+
   rows = table.rows.map(row => Row { slot: row.slot, rule: @rule(row.rule) })
+  prove slots_of(rows) == slots_of(table.rows)
+  prove every i in 0..rows.size {
+    every j in 0..i { rows[j].slot < rows[i].slot }
+  }
+
   Table.of(rows) catch _ { panic("a table has no slot twice") }
 }
 

@@ -11,10 +11,16 @@ type Growth = as_one | capacity | capacity_and_slots
 
 // Adds the room that would do to a refusal, or else the run that's too short.
 fn with_advice(versions: Versions<Int>, site: Site, effort: Int, take refusal: Blocked) -> Blocked {
+  require site.given.size == versions.wanted.rows.size
   claim has_true_advice(versions, site, result)
+  claim if not site.has_given_slots() and site.locked.spans.is_empty() { offers_as_one(result) }
+  claim result.reason == (old refusal).reason and identical(result.stuck, (old refusal).stuck)
+  claim identical(result.waiting, (old refusal).waiting)
+    and identical(result.misplaced, (old refusal).misplaced)
 
   (current, wanted) = (versions.current.rows.size, versions.wanted.rows.size)
   if is_plain(site, current + wanted) {
+    prove is_enough(versions, site.resized(current + wanted, current + wanted))
     rows = enough_rows(versions, site, :as_one, max(site.max_rows(), wanted - 1), effort)
     return Blocked { ..refusal, enough_capacity: rows, enough_slots: rows, short_run: none }
   }
@@ -145,26 +151,37 @@ fn short_run(versions: Versions<Int>, site: Site) -> Span {
 
 // The claims are written in these terms.
 
-pub spec fn has_room_for_both(versions: Versions<Int>, site: Site) -> Bool {
-  site.fits()
-    and Limits.of(site, versions.current)
-      .have_room_for_both(versions.current.rows.size, versions.wanted.rows.size)
-}
-
+// With no given slots, all that matters is how many rows the device can hold.
 spec fn is_enough(versions: Versions<Int>, site: Site) -> Bool {
-  has_room_for_both(versions, site)
-    or (site.fits()
+  if site.given.any(slot => slot is not none) {
+    return site.fits()
       and (order(versions, versions.current, Limits.of(site, versions.current)).is_finished()
-        or direct_plan(versions, site) is not none))
+        or direct_plan(versions, site) is not none)
+  }
+
+  (rows, wanted) = (versions.current.rows.size, site.given.size)
+  capacity = min(site.capacity, unlocked_between(site.locked, site.first, site.end))
+  limits = Limits {
+    capacity,
+    stretches: [Stretch { slots: capacity, rows, wanted }],
+    given: site.given,
+  }
+
+  rows + wanted <= capacity
+    or (wanted <= capacity and order(versions, versions.current, limits).is_finished())
 }
 
 // It offers room that's enough, or else gives a run, and not both.
 spec fn has_true_advice(versions: Versions<Int>, site: Site, blocked: Blocked) -> Bool {
   if blocked.enough_capacity is some(capacity) {
-    blocked.short_run is none
-      and blocked.enough_slots is some(slots)
-      and is_enough(versions, site.resized(capacity, slots))
+    blocked.short_run is none and blocked.enough_slots is some(slots) and every larger: Site {
+      if larger.is_resized(site, capacity, slots) { is_enough(versions, larger) }
+    }
   } else {
     blocked.enough_slots is none and blocked.short_run is not none
   }
+}
+
+spec fn offers_as_one(blocked: Blocked) -> Bool {
+  blocked.enough_capacity is not none and blocked.enough_slots == blocked.enough_capacity
 }

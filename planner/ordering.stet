@@ -65,7 +65,9 @@ pub fn order(versions: Versions<Int>, start: Table<Int>, limits: Limits) -> Draf
   }
 
   // Each entry is a row or a wanted rule, so they all fit at once, and no trade is ever made.
-  prove if has_room { draft.entries.size <= draft.capacity }
+  prove if has_room {
+    draft.entries.size <= draft.capacity and draft.tight.is_empty() and draft.unmoved.is_empty()
+  }
 
   // The draft starts out sound, since it has no edits and its table is as safe as `start`.
   prove if is_easy { draft.is_sound(versions) } by { slots_play_no_part(versions, start.rows) }
@@ -80,6 +82,7 @@ pub fn order(versions: Versions<Int>, start: Table<Int>, limits: Limits) -> Draf
 
   untraded = draft.history.size
   draft.trade_for_room(versions, :hasty)
+  prove if is_easy { draft.is_sound(versions) }
   if not draft.has_room_for_the_rest() { draft.take_back_to(untraded) }
 
   loop {
@@ -98,6 +101,7 @@ pub fn order(versions: Versions<Int>, start: Table<Int>, limits: Limits) -> Draf
 fn Draft.new(take entries: List<Entry>, capacity: Int) -> Draft {
   claim identical(result.entries, old entries) and result.capacity == capacity
   claim rules_in(result.table.rows) == rules_now(old entries) and result.edits.is_empty()
+  claim result.tight.is_empty() and result.unmoved.is_empty()
 
   var table = Table<Int>.packed([])
   for at, entry in entries {

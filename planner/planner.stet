@@ -2,23 +2,32 @@
 part offers
 
 import ../model/device { largest_slot }
-import ../model/rules { Step }
+import ../model/rules { Step, slots_of }
 import ../model/values { Span, Values }
 import ../model/versions { Versions }
 import ./blocked { Blocked, MisplacedRow, Reason, StuckRow, WaitingRule }
 import ./direct { write_directly }
 import ./layout { Journal }
-import ./limits { Limits }
+import ./limits { Limits, Stretch }
 import ./ordering { Draft, order }
 import ./search { search }
-import ./site { Site }
+import ./site { Site, unlocked_between }
 
 pub fn propose(versions: Versions<Int>, site: Site, effort: Int) -> List<Step<Int>> fails Blocked {
-  claim if has_room_for_both(versions, site) { succeeds }
+  require site.given.size == versions.wanted.rows.size
+
+  spec taken = slots_of(versions.current.rows)
+
+  claim if site.is_valid_for(taken) and site.holds_both(taken) { succeeds }
 
   // Together these say that a device with the room that a refusal asks for isn't refused.
   claim if is_enough(versions, site) { succeeds }
   claim if fails Blocked(blocked) { has_true_advice(versions, site, blocked) }
+
+  // With no given or locked slots, it always offers a capacity, and as many slots.
+  claim if not site.has_given_slots() and site.locked.spans.is_empty() and fails Blocked(blocked) {
+    offers_as_one(blocked)
+  }
 
   claim if fails Blocked(blocked) {
     not blocked.stuck.is_empty()
@@ -71,17 +80,28 @@ fn direct_plan(versions: Versions<Int>, site: Site) -> List<Step<Int>>? {
 // A locked row is already there, so it's never one of them.
 fn overflow(versions: Versions<Int>, site: Site, effort: Int) -> Blocked {
   claim has_true_advice(versions, site, result)
-
-  var left_over = List<Int>(), locked = List<Int>(), others = List<Int>()
-  for gap in site.gaps() {
-    fitting = gap.to - max(site.excess(gap), 0)
-    for position in gap.from..fitting { others.push(position) }
-    for position in fitting..gap.to { left_over.push(position) }
-    if gap.to == site.given.size { break }
-    if site.locked.has(gap.end) { locked.push(gap.to) } else { others.push(gap.to) }
+  claim result.reason is :too_many_rules and result.stuck.is_empty()
+  claim if result.waiting.is_empty() {
+    site.given.size <= site.capacity and every gap in site.gaps() { site.excess(gap) <= 0 }
   }
 
-  kept = locked + others
+  var left_over = List<Int>()
+  gaps = site.gaps()
+  for at, gap in gaps {
+    invariant left_over.is_empty() == gaps[..at].all(other => site.excess(other) <= 0)
+
+    excess = site.excess(gap)
+    if excess > 0 {
+      left_over.append(List.filled_by(excess, n => gap.to - excess + n))
+    }
+  }
+
+  is_left_over = Set.of(left_over)
+  kept = List
+    .filled_by(site.given.size, position => position)
+    .filter(position => not is_left_over.has(position))
+    .sorted_by(position => not (site.given[position] is some(slot) and site.locked.has(slot)))
+  prove not left_over.is_empty() or kept.size == site.given.size
   if kept.size > site.capacity { left_over.extend(kept[site.capacity..]) }
   waiting = left_over.sorted()
     .map(position => WaitingRule { position, name: versions.wanted.rows[position].rule.name })
@@ -102,6 +122,11 @@ fn blockage(
     or not result.waiting.is_empty()
     or not result.misplaced.is_empty()
   claim every row in result.stuck { draft.is_stuck(versions, row.slot, row.name, row.input) }
+  claim if draft.is_from(versions.current) {
+    every row in result.stuck {
+      any held in versions.current.rows { held.slot == row.slot and held.rule.name == row.name }
+    }
+  }
 
   stuck = draft.stuck(versions).map(((entry, input)) => StuckRow {
     slot: entry.slot else panic("a row that's leaving came from the table"),

@@ -1,7 +1,7 @@
 // Where rows can go: the device's slots, those that are locked, and those that rules are given.
 import ../model/device { Device }
 import ../model/rules { Table }
-import ../model/values { Span, Values }
+import ../model/values { Span, Values, spans_hold }
 import ./placement
 
 // The slots run from `first` up to but not including `end`. `given` has an item for each wanted
@@ -13,7 +13,7 @@ pub data Site {
   end: Int,
   locked: Values,
   given: List<Size?>,
-}
+} where first <= end
 
 // The rows from position `from` up to `to` in a list, which share the slots from `first` up to
 // `end`.
@@ -36,8 +36,36 @@ pub fn Site.of<Outcome: Owned>(
 
 // Divides a list of rows at each one that's pinned to a slot. The runs leave those rows out.
 pub fn Site.runs(self, pinned: [Size?]) -> List<Run> {
+  claim result.size == pinned.count(choice => choice is not none) + 1
+  claim if pinned.all(choice => choice is none) {
+    result == [Run { from: 0, to: pinned.size, first: @first, end: @end }]
+  }
+
+  claim every run in result { is_run(pinned, run.from, run.to) and @has_ends(pinned, run) }
+  claim every from in 0..=pinned.size {
+    every to in from..=pinned.size {
+      if is_run(pinned, from, to) {
+        any run in result { run.from == from and run.to == to }
+      }
+    }
+  }
+
   var runs = List<Run>(), from = 0, first = @first
   for at, choice in pinned {
+    invariant runs.size == pinned[..at].count(each => each is not none)
+    invariant 0 <= from <= at
+      and (from == 0 or pinned[from - 1] is not none)
+      and first == @slot_before(pinned, from) + 1
+    invariant every other in from..at { pinned[other] is none }
+    invariant every run in runs { is_run(pinned, run.from, run.to) and @has_ends(pinned, run) }
+    invariant every low in 0..at {
+      every high in low..at {
+        if is_run(pinned, low, high) {
+          any run in runs { run.from == low and run.to == high }
+        }
+      }
+    }
+
     slot = choice else continue
     runs.push(Run { from, to: at, first, end: slot })
     (from, first) = (at + 1, slot + 1)
@@ -51,7 +79,26 @@ pub fn Site.runs(self, pinned: [Size?]) -> List<Run> {
 pub fn Site.gaps(self) -> List<Run> { @runs(@given) }
 
 // The wanted rules between one locked row and the next.
-pub fn Site.stretches(self) -> List<Run> { @runs(@given.map(slot => @if_locked(try slot))) }
+pub fn Site.stretches(self) -> List<Run> {
+  claim result.size == @locked_rows().count(lock => lock is not none) + 1
+  claim every run in result {
+    is_run(@locked_rows(), run.from, run.to) and @has_ends(@locked_rows(), run)
+  }
+
+  claim if @is_in_order() {
+    every run in result { run.first <= run.end }
+  }
+
+  claim if result is [only] {
+    only == Run { from: 0, to: @given.size, first: @first, end: @end }
+  }
+
+  claim if not @has_given_slots() { result.size == 1 }
+
+  locks = @given.map(slot => @if_locked(try slot))
+  prove locks == @locked_rows()
+  @runs(locks)
+}
 
 pub fn Site.if_locked(self, slot: Size) -> Size? {
   if @locked.has(slot) { slot } else { none }
@@ -72,7 +119,11 @@ pub fn Site.resized(self, capacity: Int, slot_count: Int) -> Site {
 pub fn Site.has_given_slots(self) -> Bool { @given.any(slot => slot is not none) }
 
 pub fn Site.unlocked_count(self, first: Int, end: Int) -> Int {
-  end - first - @locks_in(first, end).sum(span => span.high - span.low + 1)
+  claim if first <= end { result == unlocked_between(@locked, first, end) }
+
+  locks = @locks_in(first, end)
+  proof if first <= end { counts_by_spans(@locked, locks, first, end) }
+  end - first - locks.sum(span => span.high - span.low + 1)
 }
 
 // How many more rules a run has than unlocked slots.
@@ -81,6 +132,11 @@ pub fn Site.excess(self, run: Run) -> Int {
 }
 
 pub fn Site.fits(self) -> Bool {
+  claim if @is_in_order() { result == @holds_the_wanted() }
+  claim if not @has_given_slots() {
+    result == (@given.size <= min(@capacity, unlocked_between(@locked, @first, @end)))
+  }
+
   @given.size <= @capacity and @gaps().all(gap => @excess(gap) <= 0)
 }
 
@@ -125,6 +181,8 @@ pub fn Site.neighbor(self, table: Table<Int>, slot: Int, direction: Int) -> Int 
 
 // The locked slots from `first` up to `end`.
 fn Site.locks_in(self, first: Int, end: Int) -> List<Span> {
+  claim are_locks(@locked, result, first, end)
+
   if end <= first { return [] }
   start = @locked.spans.partition_point(span => span.high < first)
   stop = @locked.spans.partition_point(span => span.low < end)
@@ -132,4 +190,111 @@ fn Site.locks_in(self, first: Int, end: Int) -> List<Span> {
     low: max(span.low, first),
     high: min(span.high, end - 1),
   })
+}
+
+// The claims are written in these terms.
+
+// The given slots rise, and are the device's.
+pub spec fn Site.is_in_order(self) -> Bool {
+  every at, choice in @given {
+    if choice is some(slot) {
+      @first <= slot < @end and every before in 0..at {
+        if @given[before] is some(other) { other < slot }
+      }
+    }
+  }
+}
+
+// It's the other device, but with this capacity, and with slots added until it has so many.
+pub spec fn Site.is_resized(self, other: Site, capacity: Int, slot_count: Int) -> Bool {
+  identical(self, Site { ..other, capacity: @capacity, end: max(other.end, @end) })
+    and @capacity == capacity
+    and @end == max(other.end, other.first + slot_count)
+}
+
+pub spec fn Site.is_valid_for(self, taken: [Size]) -> Bool {
+  @is_in_order() and every slot in taken { @first <= slot < @end }
+}
+
+// The capacity holds the wanted rules, and those without slots have enough unlocked ones between
+// their neighbors with slots, or the table's ends.
+pub spec fn Site.holds_the_wanted(self) -> Bool {
+  @given.size <= @capacity and every from in 0..=@given.size {
+    every to in from..=@given.size {
+      if is_run(@given, from, to) {
+        to - from
+          <= unlocked_between(@locked, @slot_before(@given, from) + 1, @slot_after(@given, to))
+      }
+    }
+  }
+}
+
+// The wanted rules fit, and the capacity holds them together with rows in the `taken` slots, where
+// a locked row counts once. So do the unlocked slots between each locked row and the next.
+pub spec fn Site.holds_both(self, taken: [Size]) -> Bool {
+  locks = @locked_rows()
+  @holds_the_wanted()
+    and taken.size + @given.size - locks.count(lock => lock is not none) <= @capacity
+    and every from in 0..=locks.size {
+      every to in from..=locks.size {
+        (above, below) = (@slot_before(locks, from), @slot_after(locks, to))
+        if is_run(locks, from, to) {
+          taken.count(slot => above + 1 <= slot < below) + to - from
+            <= unlocked_between(@locked, above + 1, below)
+        }
+      }
+    }
+}
+
+// For each wanted rule, its slot if that's locked.
+pub spec fn Site.locked_rows(self) -> [Size?] {
+  @given.map(choice => if choice is some(slot) and @locked.holds(slot) { choice } else { none })
+}
+
+pub spec fn unlocked_between(locked: Values, first: Int, end: Int) -> Int {
+  range_list(first, end).count(slot => not locked.holds(slot))
+}
+
+// The rows from `from` up to `to` aren't pinned, and have a pinned row or an end on each side.
+pub spec fn is_run(pinned: [Size?], from: Int, to: Int) -> Bool {
+  0 <= from <= to <= pinned.size
+    and (from == 0 or pinned[from - 1] is not none)
+    and (to == pinned.size or pinned[to] is not none)
+    and every at in from..to { pinned[at] is none }
+}
+
+pub spec fn Site.slot_before(self, pinned: [Size?], from: Int) -> Int {
+  if pinned.get(from - 1) is some(some(slot)) { slot } else { @first - 1 }
+}
+
+pub spec fn Site.slot_after(self, pinned: [Size?], to: Int) -> Int {
+  if pinned.get(to) is some(some(slot)) { slot } else { @end }
+}
+
+pub spec fn Site.has_ends(self, pinned: [Size?], run: Run) -> Bool {
+  run.first == @slot_before(pinned, run.from) + 1 and run.end == @slot_after(pinned, run.to)
+}
+
+// The spans are in order, and hold just the locked slots from `first` up to `end`.
+spec fn are_locks(locked: Values, spans: [Span], first: Int, end: Int) -> Bool {
+  (every span in spans { first <= span.low and span.high < end })
+    and (every i in 0..spans.size {
+      every j in 0..i { spans[j].high < spans[i].low }
+    })
+    and every slot in first..end { locked.holds(slot) == spans_hold(spans, slot) }
+}
+
+proof fn counts_by_spans(locked: Values, spans: [Span], first: Int, end: Int) {
+  require first <= end, are_locks(locked, spans, first, end)
+  claim unlocked_between(locked, first, end)
+    == end - first - spans.sum(span => span.high - span.low + 1)
+  decreases spans.size
+
+  if spans.last() is some(last) {
+    counts_by_spans(locked, spans[..spans.size - 1], first, last.low)
+    range_list_join(first, last.low, last.high + 1)
+    range_list_join(first, last.high + 1, end)
+    prove unlocked_between(locked, last.low, last.high + 1) == 0
+    prove unlocked_between(locked, last.high + 1, end) == end - last.high - 1
+  }
 }

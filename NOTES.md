@@ -32,5 +32,6 @@
 - Slot numbers run from 0 to 2^56. If a device has fewer slots than its capacity, the slots are the limit.
 - When rules don't fit, those left over are the last ones in each gap that's too short, and then the last unlocked ones beyond the capacity.
 - With no given or locked slots, a refusal offers as many slots as capacity, and either can be less than the device already has. Otherwise it never offers less, and asks for more slots only if it finds no capacity that would do alone.
+- A refusal only offers room that gets a plan without the search. So it may give a short run where a larger device would have had a plan.
 - A locked number past the last slot is still locked if an offer adds that slot.
 - A run that's too short leaves out the given or locked rows at its ends, unless there's no slot between them.

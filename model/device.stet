@@ -70,7 +70,7 @@ pub fn Device.has_slot(self, slot: Int) -> Bool {
   @first_slot <= slot < @end_slot()
 }
 
-// The capacity, unless there are fewer slots than that.
+// The capacity, unless there are fewer slots than that, locked or not.
 pub fn Device.max_rows(self) -> Int {
   claim every count: Size { (count <= result) == @has_room_for(count) }
 

@@ -33,8 +33,8 @@ pub proof fn locked_slots_keep_what_they_hold<Outcome: Equal + Copy + Owned>(
   }
 }
 
-// No steps are safe if the rules between two given slots outnumber the unlocked slots there, so
-// it's right to refuse those.
+// If any steps are safe, the wanted rules fit. So it's right to refuse rules that outnumber the
+// unlocked slots between their neighbors.
 pub proof fn a_short_gap_has_no_plan<Outcome: Equal + Copy + Owned>(
   current: [Row<Outcome>],
   wanted: [Rule<Outcome>],
@@ -61,10 +61,7 @@ pub proof fn a_short_gap_has_no_plan<Outcome: Equal + Copy + Owned>(
   prove every at, row in rows {
     site.given[at] is not none or not site.locked.holds(row.slot)
   } by {
-    if site.locked.holds(row.slot) {
-      prove current.has(row)
-      prove given.has(row.slot)
-    }
+    if site.locked.holds(row.slot) { prove given.has(row.slot) }
   }
 
   prove every from in 0..=rows.size {
@@ -101,10 +98,6 @@ proof fn gap_needs_slots<Outcome: Owned>(rows: [Row<Outcome>], site: Site, from:
 
   claim to - from <= unlocked_between(site.locked, first, end)
 
-  prove every at in from..to {
-    first <= rows[at].slot < end and not site.locked.holds(rows[at].slot)
-  }
-
   rows_need_slots(rows[from..to], site.locked, first, end)
 }
 
@@ -124,7 +117,6 @@ proof fn rows_need_slots<Outcome: Owned>(
 
   if rows.last() is some(last) {
     rows_need_slots(rows[..rows.size - 1], locked, first, last.slot)
-    range_list_join(first, last.slot, end)
     prove unlocked_between(locked, last.slot, end) >= 1 by {
       prove range_list(last.slot, end)[0] == last.slot
     }

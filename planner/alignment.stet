@@ -17,11 +17,9 @@ pub fn align(table: Table<Int>, wanted: Table<Int>, stretches: [Stretch]) -> Lis
   // Only the shared rules are taken from the diff, so the claims don't depend on what it finds.
   var entries = List<Entry>(), next_row = 0, next_wanted = 0
   for done, (at, position, is_locked) in shared_rules(table, wanted, stretches) {
-    invariant 0 <= next_row <= table.rows.size and 0 <= next_wanted <= wanted.rows.size
     invariant rules_now(entries) == rules_in(table.rows[..next_row])
     invariant rules_wanted(entries) == rules_in(wanted.rows[..next_wanted])
     invariant entries.size <= next_row + next_wanted - done
-    invariant every entry in entries { entry.is_from(table.rows) }
 
     if table.rows[at].rule != wanted.rows[position].rule { panic("a diff only pairs equal rules") }
     take_turns(edit entries, table.rows[next_row..at], wanted.rows[next_wanted..position])

@@ -47,14 +47,7 @@ fn rows_between(table: Table<Int>, first: Int, end: Int) -> Int {
     result == slots_of(table.rows).count(slot => first <= slot < end)
   }
 
-  (start, stop) = (table.count_above(first), table.count_above(end))
-  spec slots = slots_of(table.rows)
-  prove if first <= end { slots.count(slot => first <= slot < end) == stop - start } by {
-    count_join(slots[..start], slots[start..stop], slot => first <= slot < end)
-    count_join(slots[..stop], slots[stop..], slot => first <= slot < end)
-  }
-
-  stop - start
+  table.count_above(end) - table.count_above(first)
 }
 
 // The limits for a later list of rules, which has so many rows in each stretch.

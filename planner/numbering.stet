@@ -17,7 +17,6 @@ pub fn Numbering.table(edit self, table: Table<Outcome>) -> Table<Int> {
   claim slots_of(result.rows) == slots_of(table.rows)
 
   rows = table.rows.map(row => Row { slot: row.slot, rule: @rule(row.rule) })
-  prove slots_of(rows) == slots_of(table.rows)
   prove every i in 0..rows.size {
     every j in 0..i { rows[j].slot < rows[i].slot }
   }

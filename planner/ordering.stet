@@ -82,7 +82,6 @@ pub fn order(versions: Versions<Int>, start: Table<Int>, limits: Limits) -> Draf
 
   untraded = draft.history.size
   draft.trade_for_room(versions, :hasty)
-  prove if is_easy { draft.is_sound(versions) }
   if not draft.has_room_for_the_rest() { draft.take_back_to(untraded) }
 
   loop {

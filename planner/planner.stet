@@ -101,7 +101,6 @@ fn overflow(versions: Versions<Int>, site: Site, effort: Int) -> Blocked {
     .filled_by(site.given.size, position => position)
     .filter(position => not is_left_over.has(position))
     .sorted_by(position => not (site.given[position] is some(slot) and site.locked.has(slot)))
-  prove not left_over.is_empty() or kept.size == site.given.size
   if kept.size > site.capacity { left_over.extend(kept[site.capacity..]) }
   waiting = left_over.sorted()
     .map(position => WaitingRule { position, name: versions.wanted.rows[position].rule.name })

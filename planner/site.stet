@@ -52,19 +52,10 @@ pub fn Site.runs(self, pinned: [Size?]) -> List<Run> {
 
   var runs = List<Run>(), from = 0, first = @first
   for at, choice in pinned {
-    invariant runs.size == pinned[..at].count(each => each is not none)
     invariant 0 <= from <= at
       and (from == 0 or pinned[from - 1] is not none)
       and first == @slot_before(pinned, from) + 1
     invariant every other in from..at { pinned[other] is none }
-    invariant every run in runs { is_run(pinned, run.from, run.to) and @has_ends(pinned, run) }
-    invariant every low in 0..at {
-      every high in low..at {
-        if is_run(pinned, low, high) {
-          any run in runs { run.from == low and run.to == high }
-        }
-      }
-    }
 
     slot = choice else continue
     runs.push(Run { from, to: at, first, end: slot })
@@ -95,9 +86,7 @@ pub fn Site.stretches(self) -> List<Run> {
 
   claim if not @has_given_slots() { result.size == 1 }
 
-  locks = @given.map(slot => @if_locked(try slot))
-  prove locks == @locked_rows()
-  @runs(locks)
+  @runs(@given.map(slot => @if_locked(try slot)))
 }
 
 pub fn Site.if_locked(self, slot: Size) -> Size? {

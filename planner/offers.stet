@@ -25,26 +25,26 @@ fn with_advice(versions: Versions<Int>, site: Site, effort: Int, take refusal: B
     return Blocked { ..refusal, enough_capacity: rows, enough_slots: rows, short_run: none }
   }
 
-  for growth in [Growth.capacity, Growth.capacity_and_slots] {
-    if growth is :capacity and site.capacity >= site.slot_count() { continue }
-    if failed_tries(versions, grown(site, growth, current, current + wanted)) is not none {
-      continue
-    }
-
-    larger = grown(site, growth, current, enough_rows(versions, site, growth, current, effort))
+  // If the largest device fails, so would the others, and each failure can take long.
+  largest = grown(site, :capacity_and_slots, current, current + wanted)
+  if failure_of(versions, largest) is some(failure) {
     return Blocked {
       ..refusal,
-      enough_capacity: larger.capacity,
-      enough_slots: larger.slot_count(),
-      short_run: none,
+      enough_capacity: none,
+      enough_slots: none,
+      short_run: short_run(site, failure),
     }
   }
 
+  needs_slots = site.capacity >= min(site.slot_count(), current + wanted)
+    or failure_of(versions, grown(site, :capacity, current, current + wanted)) is not none
+  growth: Growth = if needs_slots { :capacity_and_slots } else { :capacity }
+  larger = grown(site, growth, current, enough_rows(versions, site, growth, current, effort))
   Blocked {
     ..refusal,
-    enough_capacity: none,
-    enough_slots: none,
-    short_run: short_run(versions, site),
+    enough_capacity: larger.capacity,
+    enough_slots: larger.slot_count(),
+    short_run: none,
   }
 }
 
@@ -106,9 +106,9 @@ fn enough_rows(
     invariant high == both or is_enough(versions, grown(site, growth, current, high))
 
     trial = low + min(1 + low - too_few, (high - low) / 2)
-    if failed_tries(versions, grown(site, growth, current, trial)) is some(tries) {
+    if failure_of(versions, grown(site, growth, current, trial)) is some(failure) {
       low = trial
-      tries_left -= tries
+      if failure is :stuck(draft) { tries_left -= draft.tries }
     } else {
       high = trial
     }
@@ -117,29 +117,33 @@ fn enough_rows(
   high
 }
 
-// Returns none if there's a plan without a search, and otherwise about how many edits it tried. An
-// ordering keeps each row in its own stretch, so with locked rows, direct writes can do more.
-fn failed_tries(versions: Versions<Int>, site: Site) -> Int? {
+// Why a device isn't enough.
+type Failure = over_capacity | short_gap(Int) | stuck(Draft)
+
+// Returns none if there's a plan without a search. An ordering keeps each row in its own stretch,
+// so with locked rows, direct writes can do more.
+fn failure_of(versions: Versions<Int>, site: Site) -> Failure? {
   claim if result is none { is_enough(versions, site) }
 
-  if not site.fits() { return 0 }
+  if not site.fits() {
+    at = site.gaps().find_where(gap => site.excess(gap) > 0) else return :over_capacity
+    return :short_gap(at)
+  }
+
   limits = Limits.of(site, versions.current)
   draft = order(versions, versions.current, limits)
   if draft.is_finished() { return none }
   if limits.locked_count() > 0 and direct_plan(versions, site) is not none { return none }
-  draft.tries
+  :stuck(draft)
 }
 
-// A gap or a stretch that's too short even on the largest device that was tried.
-fn short_run(versions: Versions<Int>, site: Site) -> Span {
-  current = versions.current.rows.size
-  largest = grown(site, :capacity_and_slots, current, current + versions.wanted.rows.size)
-  run = if largest.gaps().find_where(gap => largest.excess(gap) > 0) is some(at) {
-    site.gaps()[at]
-  } else {
+// The gap or the stretch that was too short even on the largest device.
+fn short_run(site: Site, failure: Failure) -> Span {
+  run = match failure {
+    :short_gap(at) => site.gaps()[at]
     // The ordering takes a lone stretch's slots as the capacity, so it doesn't call that crowded.
-    draft = order(versions, versions.current, Limits.of(largest, versions.current))
-    site.stretches()[draft.crowded_stretch() else 0]
+    :stuck(draft) => site.stretches()[draft.crowded_stretch() else 0]
+    :over_capacity => panic("the largest device has the capacity for the wanted rules")
   }
 
   if run.first < run.end { return Span { low: run.first, high: run.end - 1 } }

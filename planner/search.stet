@@ -81,15 +81,13 @@ fn Search.run(edit self, versions: Versions<Int>, can_replace: Bool, effort: Int
     table = @table_of(node)
     if @is_frozen and table.rows.size < capacity { @thaw(node) }
 
-    counts = @nodes[node].list.split_where(number => number >= @first_locked).map(own => own.size)
-    if @wanted.size + to_delete <= capacity {
+    lists = @by_stretch(@nodes[node].list)
+    counts = lists.map(own => own.size)
+    if @wanted.size + to_delete <= capacity and @has_slots_for_the_rest(lists) {
       rest = order(versions, table, @limits.holding(counts))
       if rest.is_finished() and not (@is_frozen and rest.edits.is_empty()) {
         return :found(@path_to(node) + rest.edits)
       }
-
-      // With a short stretch, this can be tried in vain at every node.
-      if node > 0 { tries_left -= rest.tries }
     }
 
     var stretch = 0
@@ -114,7 +112,7 @@ fn Search.run(edit self, versions: Versions<Int>, can_replace: Bool, effort: Int
       }
 
       for choice in allowed {
-        if tries_left <= 0 { return :gave_up }
+        if tries_left == 0 { return :gave_up }
         tries_left -= 1
         @try_write(versions, node, table, slot, choice)
       }
@@ -122,6 +120,20 @@ fn Search.run(edit self, versions: Versions<Int>, can_replace: Bool, effort: Int
   }
 
   :impossible
+}
+
+fn Search.by_stretch(self, list: [Int]) -> List<List<Int>> {
+  list.split_where(number => number >= @first_locked).map(own => copy own)
+}
+
+// Whether each stretch has slots for its wanted rules beside its rows that are still to go.
+fn Search.has_slots_for_the_rest(self, lists: [List<Int>]) -> Bool {
+  for at, wanted in @by_stretch(@wanted) {
+    shared = diff.items(lists[at], wanted).count(change => change is :same(_, _))
+    if wanted.size + lists[at].size - shared > @limits.stretches[at].slots { return false }
+  }
+
+  true
 }
 
 // Starts again from a node that has a row to spare, so that every later path passes through it.

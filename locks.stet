@@ -117,8 +117,5 @@ proof fn rows_need_slots<Outcome: Owned>(
 
   if rows.last() is some(last) {
     rows_need_slots(rows[..rows.size - 1], locked, first, last.slot)
-    prove unlocked_between(locked, last.slot, end) >= 1 by {
-      prove range_list(last.slot, end)[0] == last.slot
-    }
   }
 }

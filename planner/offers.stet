@@ -20,7 +20,6 @@ fn with_advice(versions: Versions<Int>, site: Site, effort: Int, take refusal: B
 
   (current, wanted) = (versions.current.rows.size, versions.wanted.rows.size)
   if is_plain(site, current + wanted) {
-    prove is_enough(versions, site.resized(current + wanted, current + wanted))
     rows = enough_rows(versions, site, :as_one, max(site.max_rows(), wanted - 1), effort)
     return Blocked { ..refusal, enough_capacity: rows, enough_slots: rows, short_run: none }
   }

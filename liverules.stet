@@ -70,6 +70,7 @@ pub fn plan<Outcome: Key + Copy + Owned>(
     (why.reason is :too_many_rules) == not site.holds_the_wanted()
   }
 
+  claim if is_plain and fails Blocked(why) { why.misplaced.is_empty() }
   claim if is_plain and fails Blocked(why) {
     (why.reason is :too_many_rules) == not device.has_room_for(wanted.size)
   }

@@ -35,6 +35,7 @@ pub fn propose(versions: Versions<Int>, site: Site, effort: Int) -> List<Step<In
       or not blocked.misplaced.is_empty()
   }
 
+  claim if fails Blocked(blocked) and not site.has_given_slots() { blocked.misplaced.is_empty() }
   claim if fails Blocked(blocked) { (blocked.reason is :too_many_rules) == not site.fits() }
 
   claim if fails Blocked(blocked) {
@@ -80,7 +81,7 @@ fn direct_plan(versions: Versions<Int>, site: Site) -> List<Step<Int>>? {
 // A locked row is already there, so it's never one of them.
 fn overflow(versions: Versions<Int>, site: Site, effort: Int) -> Blocked {
   claim has_true_advice(versions, site, result)
-  claim result.reason is :too_many_rules and result.stuck.is_empty()
+  claim result.reason is :too_many_rules and result.stuck.is_empty() and result.misplaced.is_empty()
   claim if result.waiting.is_empty() {
     site.given.size <= site.capacity and every gap in site.gaps() { site.excess(gap) <= 0 }
   }
@@ -121,6 +122,7 @@ fn blockage(
     or not result.waiting.is_empty()
     or not result.misplaced.is_empty()
   claim every row in result.stuck { draft.is_stuck(versions, row.slot, row.name, row.input) }
+  claim site.has_given_slots() or result.misplaced.is_empty()
   claim if draft.is_from(versions.current) {
     every row in result.stuck {
       any held in versions.current.rows { held.slot == row.slot and held.rule.name == row.name }

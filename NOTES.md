@@ -1,7 +1,7 @@
 # Notes
 
 ## Open questions
-- **Which further slots does a refusal's offer allow for?** The ticket says "any further slots added after its last". Here those are the ones that it takes to reach the number offered, and the offer is tried with just that many. More slots never rule a plan out, but with given or locked slots they can leave the planner to search for it.
+- **What if writing the urgent rule first isn't safe?** The ticket asks for it as the first write, but that can give an input a third outcome, as when a block has a new exception above it. Rule 1 outranks the ticket, so there the rule goes in later.
 
 ## Rules that must always hold
 1. After every step, each input gets either its old outcome or its new one.
@@ -12,6 +12,8 @@
 6. If I don't get a plan, I'm told which rows blocked it. I'm never told that it's impossible when a safe plan of the current and wanted rules respects the locks and the given slots.
 7. No step of a plan, or of its undo, writes to a locked slot.
 8. Every rule that's given a slot ends in it.
+9. If I get a plan without marking a rule as urgent, I get one with the mark.
+10. The mark never makes my rule go in later than it would without it. A rule is *in* from the write after which it stays in its given slot until the plan ends.
 
 ## Other rules
 - A plan only overwrites a row if the device says `can_replace`.
@@ -32,6 +34,12 @@
 - Slot numbers run from 0 to 2^56. If a device has fewer slots than its capacity, the slots are the limit.
 - When rules don't fit, those left over are the last ones in each gap that's too short, and then the last unlocked ones beyond the capacity.
 - With no given or locked slots, a refusal offers as many slots as capacity, and either can be less than the device already has. Otherwise it never offers less, and asks for more slots only if it finds no capacity that would do alone.
+- An offer is for just the number of slots that it gives. More slots never rule a plan out, but with given or locked slots they can leave the planner to search for it.
 - A refusal only offers room that gets a plan without the search. So it may give a short run where a larger device would have had a plan.
 - A locked number past the last slot is still locked if an offer adds that slot.
 - A run that's too short leaves out the given or locked rows at its ends, unless there's no slot between them.
+- One wanted rule may be marked as urgent, by its position from 0. The request is invalid if that isn't in the list, as a negative one isn't, or if the rule isn't given a slot. The failure names the position, unless the request is invalid without the mark too.
+- The first write puts the urgent rule in, if its slot is empty, or holds a row that's no longer wanted on a device that can overwrite. It may go in later if that write isn't safe, or the planner finds no room for it or for the rest of the change.
+- If the urgent rule is already in its slot, or the planner can't get it in any sooner, the plan is the same as without the mark.
+- A request that's refused without the mark gets the same refusal with a valid one.
+- The mark may make a plan longer, even if only the numbers change.

@@ -39,16 +39,15 @@ type Writer {
   filled: Deque<Int> = Deque(),
 }
 
-pub fn write_directly(versions: Versions<Int>, site: Site) -> Journal {
+pub fn write_directly(versions: Versions<Int>, start: Table<Int>, site: Site) -> Journal {
   var writer = Writer {
-    journal: Journal { table: versions.current, can_replace: site.can_replace },
+    journal: Journal { table: start, can_replace: site.can_replace },
     site,
     max_rows: site.max_rows(),
-    goal: goal_of(versions, site),
+    goal: goal_of(versions, start, site),
   }
 
-  slots =
-    (versions.current.rows.map(row => row.slot) + writer.goal.rows.map(row => row.slot)).sorted()
+  slots = (start.rows.map(row => row.slot) + writer.goal.rows.map(row => row.slot)).sorted()
   for slot in slots { writer.due.push_back(slot) }
 
   while writer.journal.steps.size + writer.refusals < tries_per_row * slots.size {
@@ -67,13 +66,9 @@ pub fn write_directly(versions: Versions<Int>, site: Site) -> Journal {
 }
 
 // A rule prefers the slot that it has, or else the slot of the row that it takes over from.
-fn goal_of(versions: Versions<Int>, site: Site) -> Table<Int> {
+fn goal_of(versions: Versions<Int>, start: Table<Int>, site: Site) -> Table<Int> {
   var preferred = List<Int?>(), vacated: Int? = none
-  for entry in align(
-    versions.current,
-    versions.wanted,
-    Limits.of(site, versions.current).stretches,
-  ) {
+  for entry in align(start, versions.wanted, Limits.of(site, start).stretches) {
     if entry.position is none {
       vacated = entry.slot
     } else {

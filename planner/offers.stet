@@ -132,7 +132,10 @@ fn failure_of(versions: Versions<Int>, site: Site) -> Failure? {
   limits = Limits.of(site, versions.current)
   draft = order(versions, versions.current, limits)
   if draft.is_finished() { return none }
-  if limits.locked_count() > 0 and direct_plan(versions, site) is not none { return none }
+  if limits.locked_count() > 0 and direct_plan(versions, versions.current, site) is not none {
+    return none
+  }
+
   :stuck(draft)
 }
 
@@ -159,7 +162,7 @@ spec fn is_enough(versions: Versions<Int>, site: Site) -> Bool {
   if site.given.any(slot => slot is not none) {
     return site.fits()
       and (order(versions, versions.current, Limits.of(site, versions.current)).is_finished()
-        or direct_plan(versions, site) is not none)
+        or direct_plan(versions, versions.current, site) is not none)
   }
 
   (rows, wanted) = (versions.current.rows.size, site.given.size)

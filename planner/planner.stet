@@ -2,7 +2,7 @@
 part offers
 
 import ../model/device { largest_slot }
-import ../model/rules { Step, slots_of }
+import ../model/rules { Step, Table, slots_of }
 import ../model/values { Span, Values }
 import ../model/versions { Versions }
 import ./blocked { Blocked, MisplacedRow, Reason, StuckRow, WaitingRule }
@@ -51,26 +51,39 @@ pub fn propose(versions: Versions<Int>, site: Site, effort: Int) -> List<Step<In
 
   if not site.fits() { fail overflow(versions, site, effort) }
 
-  direct = direct_plan(versions, site)
   draft = order(versions, versions.current, Limits.of(site, versions.current))
+  plan_from(versions, versions.current, site, draft, effort) catch reason {
+    fail blockage(versions, site, draft, effort, reason)
+  }
+}
+
+// Plans from a safe table of current and wanted rules, given the ordering that starts there.
+fn plan_from(
+  versions: Versions<Int>,
+  start: Table<Int>,
+  site: Site,
+  draft: Draft,
+  effort: Int,
+) -> List<Step<Int>> fails Reason {
+  direct = direct_plan(versions, start, site)
   var edits = copy draft.edits
   if not draft.is_finished() {
     if direct is some(steps) { return steps }
-    match search(versions, site, draft, effort) {
+    match search(versions, start, site, draft, effort) {
       :found(rest) => edits.extend(rest)
-      :impossible => fail blockage(versions, site, draft, effort, :impossible)
-      :gave_up => fail blockage(versions, site, draft, effort, :gave_up)
+      :impossible => fail :impossible
+      :gave_up => fail :gave_up
     }
   }
 
-  var shifting = Journal { table: versions.current, can_replace: site.can_replace }
+  var shifting = Journal { table: start, can_replace: site.can_replace }
   shifting.finish(edits, site, limit: direct?.size)
   if direct is some(steps) and steps.size < shifting.steps.size { steps } else { shifting.steps }
 }
 
 // Writes what it can directly, and shifts rows for the rest.
-fn direct_plan(versions: Versions<Int>, site: Site) -> List<Step<Int>>? {
-  var journal = write_directly(versions, site)
+fn direct_plan(versions: Versions<Int>, start: Table<Int>, site: Site) -> List<Step<Int>>? {
+  var journal = write_directly(versions, start, site)
   rest = order(versions, journal.table, Limits.of(site, journal.table))
   if not rest.is_finished() { return none }
   journal.finish(rest.edits, site)

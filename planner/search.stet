@@ -32,16 +32,22 @@ type Search {
   frontier: Heap<(Int, Int, Int)> = Heap(),
 }
 
-// Every edit can be undone, so the draft's table can reach all that the current one can. Trying
-// an edit uses up as much of the effort as there are rules and spans of values to look through.
-pub fn search(versions: Versions<Int>, site: Site, draft: Draft, effort: Int) -> Verdict {
-  var state = Search.after(versions, site, draft)
+// Every edit can be undone, so the draft's table can reach all that `start` can. Trying an edit
+// uses up as much of the effort as there are rules and spans of values to look through.
+pub fn search(
+  versions: Versions<Int>,
+  start: Table<Int>,
+  site: Site,
+  draft: Draft,
+  effort: Int,
+) -> Verdict {
+  var state = Search.after(versions, start, site, draft)
   state.run(versions, site.can_replace, effort)
 }
 
-fn Search.after(versions: Versions<Int>, site: Site, draft: Draft) -> Search {
-  limits = Limits.of(site, versions.current).holding(draft.rows_by_stretch())
-  Search(versions, draft.table, limits, draft.edits.is_empty() and site.is_frozen(versions.current))
+fn Search.after(versions: Versions<Int>, start: Table<Int>, site: Site, draft: Draft) -> Search {
+  limits = Limits.of(site, start).holding(draft.rows_by_stretch())
+  Search(versions, draft.table, limits, draft.edits.is_empty() and site.is_frozen(start))
 }
 
 fn Search.new(

@@ -22,7 +22,8 @@ test "before it says that there's no plan, the search has reached every safe tab
     draft = order(versions, versions.current, Limits.of(site, versions.current))
     if draft.is_finished() { continue }
 
-    reached = reached_in_vain(versions, Search.after(versions, site, draft), site) else continue
+    reached = reached_in_vain(versions, Search.after(versions, versions.current, site, draft), site)
+      else continue
     expect reached == world.reachable()
     afresh = Search(versions, versions.current, Limits.of(site, versions.current), false)
     expect reached == reached_in_vain(versions, afresh, site)
@@ -51,7 +52,7 @@ test "with locked rows, the search reaches every safe way to share the rules amo
     draft = order(versions, versions.current, Limits.of(site, versions.current))
     if draft.is_finished() or not site.fits() { continue }
 
-    var state = Search.after(versions, site, draft)
+    var state = Search.after(versions, versions.current, site, draft)
     if state.run(versions, site.can_replace, 10_000_000) is not :impossible { continue }
     sketches = state.rules.map(small.sketch_of)
     reached = Set.of(

@@ -40,18 +40,24 @@ pub type MisplacedRow = blocked.MisplacedRow
 //
 // `given_slots` is empty, or has an item for each wanted rule: the slot that it has to end in, or
 // none if the planner may pick.
+//
+// `urgent` is the position of a wanted rule that's to go in as early as it can. That rule has to be
+// given a slot.
 pub fn plan<Outcome: Key + Copy + Owned>(
   current: Table<Outcome>,
   wanted: [Rule<Outcome>],
   device: Device<Outcome>,
   search_effort: Size = 10_000_000,
   given_slots: [Size?] = [],
+  urgent: Int? = none,
 ) -> List<Step<Outcome>> fails Invalid | Blocked {
   claim if succeeds {
     replay.is_safe_plan(current.rows, wanted, device, result, given_slots)
   }
 
-  claim (fails Invalid) == not device.is_valid_request(current.rows, wanted, given_slots)
+  claim (fails Invalid)
+    == not (device.is_valid_request(current.rows, wanted, given_slots)
+      and devices.is_valid_mark(urgent, wanted.size, given_slots))
 
   spec site = Site.of(device, wanted.size, given_slots)
   spec is_plain = site.given.all(slot => slot is none)
@@ -80,14 +86,19 @@ pub fn plan<Outcome: Key + Copy + Owned>(
   }
 
   device.validate(current, wanted, given_slots)
+  devices.validate_urgent(urgent, wanted.size, given_slots)
   prove site.is_valid_for(rules.slots_of(current.rows))
   var numbering = Numbering<Outcome>.new()
   numbered = numbering.device(device)
   versions =
     replay.versions_of(numbering.table(current), wanted.map(rule => numbering.rule(rule)), numbered)
-  steps = planner.propose(versions, Site.of(device, wanted.size, given_slots), search_effort)
-    .map(step => numbering.restore(step))
+  room = Site.of(device, wanted.size, given_slots)
+  var proposed = planner.propose(versions, room, search_effort)
+  if urgent is some(position) {
+    proposed = planner.hurry(versions, room, search_effort, position, proposed)
+  }
 
+  steps = proposed.map(step => numbering.restore(step))
   replay.check(current, wanted, device, steps, given_slots) catch e {
     panic("the planner made a bad plan: {e}")
   }

@@ -33,6 +33,8 @@ pub type Invalid =
   | slot_out_of_order(Size)
   | locked_slot_given(Size)
   | locked_row_not_wanted(Size)
+  | no_such_urgent_rule(position: Int)
+  | urgent_rule_without_slot(position: Int)
 
 pub Invalid is Shown {
   fn text(self) -> Text {
@@ -49,6 +51,10 @@ pub Invalid is Shown {
         "slot {slot} is locked, and is given to a rule that it doesn't hold"
       :locked_row_not_wanted(slot) =>
         "the row in slot {slot} is locked, and isn't wanted in that slot"
+      :no_such_urgent_rule(position) =>
+        "position {position} is marked as urgent, and no wanted rule is there"
+      :urgent_rule_without_slot(position) =>
+        "the rule at position {position} is marked as urgent, and isn't given a slot"
     }
   }
 }
@@ -140,7 +146,21 @@ pub fn Device.validate_rule(self, rule: Rule<Outcome>) fails Invalid {
   if rule.pattern.fields.size != @fields.size { fail :wrong_field_count(rule.name) }
 }
 
+pub fn validate_urgent(urgent: Int?, wanted_count: Int, given: [Size?]) fails Invalid {
+  claim succeeds == is_valid_mark(urgent, wanted_count, given)
+
+  position = urgent else return
+  if not (0 <= position < wanted_count) { fail :no_such_urgent_rule(position) }
+  if given.get(position) is not some(some(_)) { fail :urgent_rule_without_slot(position) }
+}
+
 // The claims are written in these terms.
+
+// No rule is marked as urgent, or one of the wanted rules is, and it's given a slot.
+pub spec fn is_valid_mark(urgent: Int?, wanted_count: Int, given: [Size?]) -> Bool {
+  urgent is none
+    or any at, choice in given { at == urgent and at < wanted_count and choice is not none }
+}
 
 pub spec fn Device.can_hold(self, rule: Rule<Outcome>) -> Bool {
   rule.pattern.fields.size == @fields.size

@@ -39,14 +39,17 @@ type Writer {
   filled: Deque<Int> = Deque(),
 }
 
-pub fn write_directly(versions: Versions<Int>, start: Table<Int>, site: Site) -> Journal {
-  var writer = Writer {
+fn Writer.new(versions: Versions<Int>, start: Table<Int>, site: Site) -> Writer {
+  Writer {
     journal: Journal { table: start, can_replace: site.can_replace },
     site,
     max_rows: site.max_rows(),
     goal: goal_of(versions, start, site),
   }
+}
 
+pub fn write_directly(versions: Versions<Int>, start: Table<Int>, site: Site) -> Journal {
+  var writer = Writer(versions, start, site)
   slots = (start.rows.map(row => row.slot) + writer.goal.rows.map(row => row.slot)).sorted()
   for slot in slots { writer.due.push_back(slot) }
 
@@ -63,6 +66,13 @@ pub fn write_directly(versions: Versions<Int>, start: Table<Int>, site: Site) ->
   }
 
   writer.journal
+}
+
+// Gives one slot its rule before any other, or returns none if that isn't safe or there's no room.
+pub fn write_first(versions: Versions<Int>, site: Site, slot: Int) -> Journal? {
+  var writer = Writer(versions, versions.current, site)
+  writer.advance(versions, slot)
+  if writer.journal.table.get(slot) == writer.goal.get(slot) { writer.journal } else { none }
 }
 
 // A rule prefers the slot that it has, or else the slot of the row that it takes over from.

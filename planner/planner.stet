@@ -1,12 +1,12 @@
 // Proposes a plan. Nothing here is trusted, since every plan is replayed before it's returned.
-part offers
+part offers, urgent
 
 import ../model/device { largest_slot }
 import ../model/rules { Step, Table, slots_of }
 import ../model/values { Span, Values }
 import ../model/versions { Versions }
 import ./blocked { Blocked, MisplacedRow, Reason, StuckRow, WaitingRule }
-import ./direct { write_directly }
+import ./direct { write_directly, write_first }
 import ./layout { Journal }
 import ./limits { Limits, Stretch }
 import ./ordering { Draft, order }

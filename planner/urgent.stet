@@ -1,0 +1,29 @@
+// Gets one rule into its slot ahead of the rest of the change.
+part of planner
+
+// Returns a plan that has the rule at this position in sooner than the usual one does, or else the
+// usual one. Once the rule is in, its slot is locked, so the rest of the plan leaves it there.
+pub fn hurry(
+  versions: Versions<Int>,
+  site: Site,
+  effort: Int,
+  position: Int,
+  take usual: List<Step<Int>>,
+) -> List<Step<Int>> {
+  slot = site.given[position] else panic("an urgent rule is given a slot")
+  rule = versions.wanted.rows[position].rule
+  if versions.current.get(slot) == rule { return usual }
+
+  opening = write_first(versions, site, slot) else return usual
+  if writes_until_settled(opening.steps, slot) >= writes_until_settled(usual, slot) { return usual }
+
+  held = Site { ..site, locked: site.locked.union(Values.exactly(slot)) }
+  draft = order(versions, opening.table, Limits.of(held, opening.table))
+  rest = plan_from(versions, opening.table, held, draft, effort) catch _ { return usual }
+  opening.steps + rest
+}
+
+// How many steps there are, up to and including the last that writes to this slot.
+fn writes_until_settled(steps: [Step<Int>], slot: Int) -> Int {
+  if steps.find_last_where(step => step.slot == slot) is some(last) { last + 1 } else { 0 }
+}

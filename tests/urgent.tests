@@ -1,0 +1,151 @@
+// Worked cases with a rule that's marked as urgent.
+import liverules { Blocked, Device, Invalid, Row, Rule, Step, Table, Values, plan }
+
+type Action = drop | allow | inspect | deny
+
+fn port_rule(name: Str, port: Int, outcome: Action = :allow) -> Rule<Action> {
+  Rule(name, [Values.exactly(port)], outcome)
+}
+
+fn ssh() -> Rule<Action> { port_rule("ssh", 22) }
+fn telnet() -> Rule<Action> { port_rule("telnet", 23) }
+fn dns() -> Rule<Action> { port_rule("dns", 53) }
+fn web() -> Rule<Action> { port_rule("web", 80) }
+fn web2() -> Rule<Action> { port_rule("web2", 80, :inspect) }
+fn block() -> Rule<Action> { port_rule("block", 23, :deny) }
+fn rest() -> Rule<Action> { Rule("rest", [Values.between(0, 65_535)], :allow) }
+
+data Request {
+  capacity: Size,
+  current: List<(Rule<Action>, Size)>,
+  wanted: List<(Rule<Action>, Size?)>,
+  last_slot: Size = 1000,
+  can_replace: Bool = false,
+  locked: Values = Values.one_of([]),
+}
+
+fn Request.plan(self, urgent: Int? = none) -> List<Step<Action>> {
+  device = Device<Action> {
+    capacity: @capacity,
+    fields: [Values.between(0, 65_535)],
+    unmatched: :drop,
+    first_slot: 1,
+    last_slot: @last_slot,
+    can_replace: @can_replace,
+    locked: @locked,
+  }
+
+  table = Table.of(@current.map(((rule, slot)) => Row { slot, rule }))
+  given = @wanted.map(each => each.1)
+  plan(table, @wanted.map(each => each.0), device, given_slots: given, urgent: urgent)
+}
+
+// The plan or the failure, as text.
+fn Request.answer(self, urgent: Int? = none) -> Text {
+  "{@plan(urgent)}" catch e { "{e}" }
+}
+
+fn expect_block_first(steps: [Step<Action>], slot: Int) {
+  expect steps[0] == Step { slot, before: none, after: block() }
+  expect steps[1..].all(step => step.slot != slot)
+}
+
+test "the first write inserts an urgent rule in its empty slot" {
+  request = Request {
+    capacity: 8,
+    current: [(ssh(), 100), (web(), 200), (rest(), 900)],
+    wanted: [(dns(), 50), (ssh(), 100), (web2(), 200), (block(), 300), (rest(), 900)],
+  }
+
+  expect_block_first(request.plan(urgent: 3), 300)
+}
+
+test "the first write replaces a row that's no longer wanted" {
+  request = Request {
+    capacity: 2,
+    can_replace: true,
+    current: [(web(), 200), (telnet(), 300)],
+    wanted: [(web2(), 200), (block(), 300)],
+  }
+
+  expect request.answer(urgent: 1)
+    == "[replace telnet with block at 300, replace web with web2 at 200]"
+}
+
+fn partly_locked() -> Request {
+  Request {
+    capacity: 6,
+    locked: Values.between(500, 1000),
+    current: [(ssh(), 100), (rest(), 1000)],
+    wanted: [(dns(), none), (web2(), none), (block(), 300), (rest(), 1000)],
+  }
+}
+
+test "an urgent rule goes in ahead of rules with no slots, above a locked row" {
+  expect_block_first(partly_locked().plan(urgent: 2), 300)
+}
+
+test "marking a locked row changes nothing" {
+  expect partly_locked().plan(urgent: 3) == partly_locked().plan()
+}
+
+test "marking a rule that's in its slot changes nothing, even if the plan borrows its room" {
+  idle = port_rule("idle", 9, :drop)
+  request = Request {
+    capacity: 2,
+    current: [(idle, 1), (ssh(), 2)],
+    wanted: [(idle, 1), (ssh(), 10)],
+  }
+
+  expect request.plan(urgent: 0) == request.plan()
+  expect request.answer().starts_with("[delete idle at 1")
+}
+
+test "an urgent rule waits if the rest of the change needs its room" {
+  var request = Request {
+    capacity: 3,
+    current: [(web(), 200)],
+    wanted: [(web2(), 200), (block(), 300)],
+  }
+
+  expect_block_first(request.plan(urgent: 1), 300)
+
+  request.capacity = 2
+  expect request.answer(urgent: 1).ends_with(", insert block at 300]")
+
+  request.capacity = 1
+  expect request.plan(urgent: 1) fails Blocked { reason: :too_many_rules, .. }
+  expect request.answer(urgent: 1) == request.answer()
+}
+
+test "an urgent rule has to be given a slot" {
+  expect partly_locked().plan(urgent: 1) fails Invalid.urgent_rule_without_slot(1)
+  expect partly_locked().answer(urgent: 1)
+    == "the rule at position 1 is marked as urgent, and isn't given a slot"
+
+  device = Device<Action> { capacity: 1, fields: [Values.between(0, 65_535)], unmatched: :drop }
+  empty = Table<Action>.packed([])
+  expect plan(empty, [block()], device, urgent: 0) fails Invalid.urgent_rule_without_slot(0)
+}
+
+test "an urgent rule has to be in the list" {
+  position = each(4, -1, Int.max_value(), Int.min_value())
+  expect partly_locked().plan(urgent: position) fails Invalid.no_such_urgent_rule(position)
+  expect partly_locked().answer(urgent: position)
+    == "position {position} is marked as urgent, and no wanted rule is there"
+}
+
+// test/large.stet times this one.
+test "an urgent rule goes in ahead of changes to a thousand rows" {
+  var request = Request { capacity: 1010, last_slot: 32_766, current: [], wanted: [] }
+  for n in 1..=1000 {
+    request.current.push((port_rule("{1000 + n}", 1000 + n), 10 * n))
+    request.wanted.push((port_rule("{1000 + n}", 1000 + n, :inspect), 10 * n))
+  }
+
+  request.current.push((rest(), 32_766))
+  request.wanted.extend([(block(), 20_000), (rest(), 32_766)])
+  steps = request.plan(urgent: 1000)
+  expect_block_first(steps, 20_000)
+  expect steps.size <= 2010
+}

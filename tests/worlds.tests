@@ -73,12 +73,14 @@ pub fn World.reachable(self) -> Set<List<Sketch>> {
   Set.of(@reachable_slots().map(slots => slots.filter_map(sketch => sketch)))
 }
 
+pub fn World.reachable_slots(self) -> Set<List<Sketch?>> { @reachable_from(@slots) }
+
 // Tries every write of a current or a wanted rule to every unlocked slot, from every table that's
 // reached, and returns those that are safe.
-pub fn World.reachable_slots(self) -> Set<List<Sketch?>> {
+pub fn World.reachable_from(self, start: List<Sketch?>) -> Set<List<Sketch?>> {
   current = @current()
   choices = Set.of(current + @wanted).keys().map(sketch => some(sketch)) + [none]
-  var seen = Set.of([@slots]), to_visit: List<List<Sketch?>> = [@slots]
+  var seen = Set.of([start]), to_visit: List<List<Sketch?>> = [start]
   while to_visit.pop() is some(slots) {
     for at, held in slots {
       if @is_locked(at) { continue }
@@ -100,8 +102,8 @@ pub fn World.reachable_slots(self) -> Set<List<Sketch?>> {
   seen
 }
 
-pub fn World.plan(self, effort: Size = 200_000) -> List<Step<Int>> {
-  plan(@table(), @wanted_rules(), @device(), effort, @given)
+pub fn World.plan(self, effort: Size = 200_000, urgent: Int? = none) -> List<Step<Int>> {
+  plan(@table(), @wanted_rules(), @device(), effort, @given, urgent)
 }
 
 fn World.play(self, edit slots: List<Sketch?>, steps: [Step<Int>]) {

@@ -1,0 +1,98 @@
+// Marks each rule of random requests as urgent, and judges the answers on a plain array.
+import liverules { Blocked, Step }
+import ./small { Sketch }
+import ./worlds { World, first_slot, random_pinned_world }
+
+// A rule's position among the wanted ones, and that of its given slot in a world's `slots`.
+data Mark { position: Int, at: Int }
+
+fn World.marks(self) -> List<Mark> {
+  List
+    .filled_by(@given.size, position => position)
+    .filter_map(position => @given[position].map(slot => Mark { position, at: slot - first_slot }))
+}
+
+// The number of writes after which the rule stays in its slot.
+fn World.in_after(self, steps: [Step<Int>], mark: Mark) -> Int {
+  var slots = copy @slots, writes = 0
+  for done, step in steps {
+    if slots[mark.at] != @wanted[mark.position] { writes = done + 1 }
+    slots[step.slot - first_slot] = step.after.map(small.sketch_of)
+  }
+
+  writes
+}
+
+// Returns how many writes sooner the mark got its rule in.
+fn World.expect_no_harm_from(self, mark: Mark, effort: Size) -> Int {
+  usual = @plan(effort) catch Blocked(refusal) {
+    _ = @plan(effort, mark.position) catch Blocked(marked) {
+      expect marked == refusal
+      return 0
+    }
+
+    panic("only the marked request got a plan")
+  }
+
+  steps = @plan(effort, mark.position)
+  @expect_safe(steps)
+  sooner = @in_after(usual, mark) - @in_after(steps, mark)
+  expect sooner >= 0
+  if sooner == 0 or @slots[mark.at] == @wanted[mark.position] { expect steps == usual }
+  sooner
+}
+
+test "a mark never loses a plan, makes it unsafe or delays its rule" {
+  set_time_limit(120s)
+  effort = each(0, 200_000)
+  var hurried = 0
+  for seed in 0..1500 {
+    world = random_pinned_world(seed, 7)
+    for mark in world.marks() { hurried += Int(world.expect_no_harm_from(mark, effort) > 0) }
+  }
+
+  expect hurried > 300
+}
+
+test "a mark does no harm in longer tables either" (seed: Int, pick: Size) {
+  world = random_pinned_world(seed, 24)
+  marks = world.marks()
+  if not marks.is_empty() {
+    _ = world.expect_no_harm_from(marks[pick % marks.size], 200_000)
+  }
+}
+
+// Whether some safe plan puts the rule in with its first write, and then leaves its slot alone.
+fn World.can_start_with(self, mark: Mark) -> Bool {
+  var start = copy @slots
+  start[mark.at] = @wanted[mark.position]
+  now = start.filter_map(sketch => sketch)
+  held = World { ..self, locked: @locked + [first_slot + mark.at] }
+  now.size <= @capacity
+    and small.strays(now, @current(), @wanted).is_empty()
+    and held.reachable_from(start).any(slots => @is_done(slots))
+}
+
+test "in a small table, the first write puts the urgent rule in if any safe plan starts that way" {
+  set_time_limit(120s)
+  var inserted = 0, replaced = 0, later = 0
+  for seed in 0..4000 {
+    world = random_pinned_world(seed, 3)
+    for mark in world.marks() {
+      held = world.slots[mark.at]
+      if held is some(sketch) and (world.wanted.has(sketch) or not world.can_replace) { continue }
+      steps = world.plan(urgent: mark.position) catch Blocked(_) { continue }
+      world.expect_safe(steps)
+      if world.in_after(steps, mark) > 1 {
+        expect not world.can_start_with(mark)
+        later += 1
+      } else if held is none {
+        inserted += 1
+      } else {
+        replaced += 1
+      }
+    }
+  }
+
+  expect inserted > 100 and replaced > 100 and later > 100
+}

@@ -1,7 +1,7 @@
 # Notes
 
 ## Open questions
-- **What if writing the urgent rule first isn't safe?** The ticket asks for it as the first write, but that can give an input a third outcome, as when a block has a new exception above it. Rule 1 outranks the ticket, so there the rule goes in later.
+- **What if writing the urgent rule first isn't safe?** The ticket asks for it as the first write, but that can give an input a third outcome, as when a block has a new exception above it. Rule 1 outranks the ticket, so there the rules that it needs go in first, and it follows them.
 
 ## Rules that must always hold
 1. After every step, each input gets either its old outcome or its new one.
@@ -40,6 +40,7 @@
 - A run that's too short leaves out the given or locked rows at its ends, unless there's no slot between them.
 - One wanted rule may be marked as urgent, by its position from 0. The request is invalid if that isn't in the list, as a negative one isn't, or if the rule isn't given a slot. The failure names the position, unless the request is invalid without the mark too.
 - The first write puts the urgent rule in, if its slot is empty, or holds a row that's no longer wanted on a device that can overwrite. It may go in later if that write isn't safe, or the planner finds no room for it or for the rest of the change.
+- Any other row in the urgent rule's slot is first overwritten, deleted or parked in a spare slot, if there's room.
 - If the urgent rule is already in its slot, or the planner can't get it in any sooner, the plan is the same as without the mark.
 - A request that's refused without the mark gets the same refusal with a valid one.
 - The mark may make a plan longer, even if only the numbers change.

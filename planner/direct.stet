@@ -68,11 +68,39 @@ pub fn write_directly(versions: Versions<Int>, start: Table<Int>, site: Site) ->
   writer.journal
 }
 
-// Gives one slot its rule before any other, or returns none if that isn't safe or there's no room.
-pub fn write_first(versions: Versions<Int>, site: Site, slot: Int) -> Journal? {
-  var writer = Writer(versions, versions.current, site)
-  writer.advance(versions, slot)
-  if writer.journal.table.get(slot) == writer.goal.get(slot) { writer.journal } else { none }
+// Gives one slot its rule, and only makes the other writes that this has to wait for. It returns
+// none if there's no room for them.
+pub fn write_first(versions: Versions<Int>, site: Site, urgent_slot: Int) -> Journal? {
+  var writer = Writer(versions, versions.current, site), pending: List<Int> = [urgent_slot]
+  while pending.last() is some(slot) {
+    writer.advance(versions, slot)
+    if not writer.held_up.has(slot) {
+      if writer.journal.table.get(slot) == writer.goal.get(slot) { _ = pending.pop() }
+    } else if writer.missing_exception(slot) is some(above) {
+      pending.push(above)
+    } else if writer.is_full() or writer.cleared.has(slot) {
+      return none
+    } else {
+      writer.clear(versions, slot)
+      writer.lent = Set()  // A pending slot that stayed lent would never get its rule.
+    }
+  }
+
+  writer.journal
+}
+
+// The slot of a rule that has to go in above this held-up one, to take some of its inputs first.
+fn Writer.missing_exception(self, slot: Int) -> Int? {
+  rule = try @goal.get(slot)
+  for input in @held_up[slot] {
+    if rule.pattern.matches(input)
+        and @goal.winner(input) is some(row)
+        and row.rule.outcome != rule.outcome {
+      return row.slot
+    }
+  }
+
+  none
 }
 
 // A rule prefers the slot that it has, or else the slot of the row that it takes over from.

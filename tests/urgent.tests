@@ -118,6 +118,33 @@ test "an urgent rule waits if the rest of the change needs its room" {
   expect request.answer(urgent: 1) == request.answer()
 }
 
+// Written first, the wide block would deny port 22, which is allowed both before and after.
+test "an urgent rule waits for its exception, and for nothing else" {
+  wide = Rule<Action>("wide block", [Values.between(22, 23)], :deny)
+  request = Request {
+    capacity: 8,
+    current: [(web(), 200), (rest(), 900)],
+    wanted: [(dns(), 50), (ssh(), 100), (web2(), 200), (wide, 300), (rest(), 900)],
+  }
+
+  expect request.answer(urgent: 3).starts_with("[insert ssh at 100, insert wide block at 300, ")
+}
+
+test "a row in an urgent rule's slot is deleted first, or parked if it's still needed" {
+  var request = Request {
+    capacity: 8,
+    current: [(web(), 200), (telnet(), 300)],
+    wanted: [(web2(), 200), (block(), 300)],
+  }
+
+  expect request.answer(urgent: 1)
+    .starts_with("[insert telnet at 301, delete telnet at 300, insert block at 300, ")
+
+  request.current.push((rest(), 900))
+  request.wanted.push((rest(), 900))
+  expect request.answer(urgent: 1).starts_with("[delete telnet at 300, insert block at 300, ")
+}
+
 test "an urgent rule has to be given a slot" {
   expect partly_locked().plan(urgent: 1) fails Invalid.urgent_rule_without_slot(1)
   expect partly_locked().answer(urgent: 1)

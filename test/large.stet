@@ -171,6 +171,16 @@ fn run_numbered(title: Str, current: [Rule<Action>], wanted: [Rule<Action>], off
   follow_packets(table, rules, steps)
 }
 
+fn numbered_device() -> Device<Action> {
+  Device<Action> {
+    capacity: 1010,
+    fields: fields(),
+    unmatched: :deny,
+    first_slot: 1,
+    last_slot: 32_766,
+  }
+}
+
 // Five rules change in their slots, five go and five come, among a thousand with given slots.
 fn run_numbered_edits() {
   var rows = List<Row<Action>>(), wanted = List<Row<Action>>()
@@ -186,24 +196,42 @@ fn run_numbered_edits() {
     }
   }
 
-  device = Device<Action> {
-    capacity: 1010,
-    fields: fields(),
-    unmatched: :deny,
-    first_slot: 1,
-    last_slot: 32_766,
-  }
-
   start = Clock.monotonic()
   steps = plan(
     Table.of(rows),
     wanted.map(row => row.rule),
-    device,
+    numbered_device(),
     given_slots: wanted.map(row => some(row.slot)),
   )
   took = Clock.monotonic() - start
   Console.print("15 edits, numbered: {steps.size} writes in {took}")
   if steps.size > 40 or took >= 1s { fail Surprise { what: "{steps.size} writes took {took}" } }
+}
+
+// A thousand rules change in their slots, and a block below them is urgent.
+fn run_urgent() {
+  rows = List.filled_by(1000, n => Row {
+    slot: 10 * (n + 1),
+    rule: port_rule(1001 + n, 1001 + n, :allow),
+  })
+
+  block = Row { slot: 20_000, rule: port_rule(23, 23, :deny) }
+  rest = Row { slot: 32_766, rule: port_rule(0, 65_535, :allow) }
+  wanted =
+    rows.map(row => Row { ..row, rule: Rule { ..row.rule, outcome: :forward(1) } }) + [block, rest]
+
+  start = Clock.monotonic()
+  steps = plan(
+    Table.of(rows + [rest]),
+    wanted.map(row => row.rule),
+    numbered_device(),
+    given_slots: wanted.map(row => some(row.slot)),
+    urgent: 1000,
+  )
+  took = Clock.monotonic() - start
+  Console.print("1,000 edits and an urgent rule: {steps.size} writes in {took}")
+  if steps[0].after != block.rule { fail Surprise { what: "the first write was {steps[0]}" } }
+  if steps.size > 2010 or took >= 1s { fail Surprise { what: "{steps.size} writes took {took}" } }
 }
 
 fn main() {
@@ -230,6 +258,7 @@ fn main() {
   run_numbered("shuffled", current, shuffled, 0)
   run_numbered("all new", current, firewall(edit rng, size, "new"), 0)
   run_numbered_edits()
+  run_urgent()
   run_blocked(size)
   run_crossed(size / 5)
 }

@@ -22,7 +22,7 @@
 - An input is a whole number for each field, and a rule has a set of values for each field.
 - `plan` never writes a rule that's in neither version. `check` accepts steps that do.
 - With little room, `plan` searches for about a second and then says `:gave_up`, though a plan may exist.
-- Planning has no time limit. `search_effort` only limits the search and the work on a refusal's offer.
+- Planning has no time limit. `search_effort` only limits the search, the work on a refusal's offer, and the work on finding room after an urgent rule.
 - Plans are kept short only as far as planning stays quick, so they aren't always the shortest.
 - Two rules are the same only if their names, values and outcomes all are. So a renamed rule is written again.
 - An input may go back and forth between its two outcomes while a plan runs.

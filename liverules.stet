@@ -42,7 +42,7 @@ pub type MisplacedRow = blocked.MisplacedRow
 // none if the planner may pick.
 //
 // `urgent` is the position of a wanted rule that's to go in as early as it can. That rule has to be
-// given a slot.
+// given a slot. The effort also limits the work of finding room for the rest after it.
 pub fn plan<Outcome: Key + Copy + Owned>(
   current: Table<Outcome>,
   wanted: [Rule<Outcome>],

@@ -5,6 +5,12 @@ part of planner
 // lets `enough_rows` finish for such a table, however large it is and whatever the effort.
 const failed_tries_per_row = 16
 
+// How many tries may go into orderings that would only improve on an answer.
+fn spare_tries(versions: Versions<Int>, effort: Int) -> Int {
+  both = versions.current.rows.size + versions.wanted.rows.size
+  failed_tries_per_row * both + effort / both
+}
+
 // What a larger device has more of. If no slots are given or locked, only their number matters, so
 // the capacity and the slots are offered as one.
 type Growth = as_one | capacity | capacity_and_slots
@@ -100,7 +106,7 @@ fn enough_rows(
 
   current = versions.current.rows.size
   both = current + versions.wanted.rows.size
-  var low = too_few, high = both, tries_left = failed_tries_per_row * both + effort / both
+  var low = too_few, high = both, tries_left = spare_tries(versions, effort)
   while high - low > 1 and tries_left > 0 {
     invariant high == both or is_enough(versions, grown(site, growth, current, high))
 

@@ -40,8 +40,14 @@ pub type Draft {
     row.slot < @entries.size and row.rule == @entries[row.slot].rule
   }
 
-// Goes as far as it can from `start` toward the wanted rules.
-pub fn order(versions: Versions<Int>, start: Table<Int>, limits: Limits) -> Draft {
+// Goes as far as it can from `start` toward the wanted rules. It starts no trade once it has made
+// `most_tries` tries, so with that limit, a row that's left may not be stuck.
+pub fn order(
+  versions: Versions<Int>,
+  start: Table<Int>,
+  limits: Limits,
+  most_tries: Int? = none,
+) -> Draft {
   spec capacity = limits.capacity
   spec rules = rules_in(start.rows)
   spec has_room = limits.have_room_for_both(start.rows.size, versions.wanted.rows.size)
@@ -81,13 +87,13 @@ pub fn order(versions: Versions<Int>, start: Table<Int>, limits: Limits) -> Draf
   }
 
   untraded = draft.history.size
-  draft.trade_for_room(versions, :hasty)
+  draft.trade_for_room(versions, :hasty, most_tries)
   if not draft.has_room_for_the_rest() { draft.take_back_to(untraded) }
 
   loop {
     invariant if is_easy { draft.is_sound(versions) }
 
-    draft.trade_for_room(versions, :careful)
+    draft.trade_for_room(versions, :careful, most_tries)
     if draft.has_room_for_the_rest() and not draft.is_frozen() { break }
     if not draft.borrow_room(versions) { return draft }
   }

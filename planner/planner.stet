@@ -64,8 +64,9 @@ fn plan_from(
   site: Site,
   draft: Draft,
   effort: Int,
+  most_tries: Int? = none,
 ) -> List<Step<Int>> fails Reason {
-  direct = direct_plan(versions, start, site)
+  direct = direct_plan(versions, start, site, most_tries)
   var edits = copy draft.edits
   if not draft.is_finished() {
     if direct is some(steps) { return steps }
@@ -82,9 +83,14 @@ fn plan_from(
 }
 
 // Writes what it can directly, and shifts rows for the rest.
-fn direct_plan(versions: Versions<Int>, start: Table<Int>, site: Site) -> List<Step<Int>>? {
+fn direct_plan(
+  versions: Versions<Int>,
+  start: Table<Int>,
+  site: Site,
+  most_tries: Int? = none,
+) -> List<Step<Int>>? {
   var journal = write_directly(versions, start, site)
-  rest = order(versions, journal.table, Limits.of(site, journal.table))
+  rest = order(versions, journal.table, Limits.of(site, journal.table), most_tries)
   if not rest.is_finished() { return none }
   journal.finish(rest.edits, site)
   journal.steps

@@ -20,12 +20,13 @@ type Attempt = freed(insertions: Int) | too_dear | no_slot(TightStretch)
 // many times longer but can get by with less room.
 type Manner = hasty | careful
 
-// Trades until the remaining rules fit, or until no trade does.
-fn Draft.trade_for_room(edit self, versions: Versions<Int>, manner: Manner) {
+// Trades until the remaining rules fit, no trade does, or the tries run out.
+fn Draft.trade_for_room(edit self, versions: Versions<Int>, manner: Manner, most_tries: Int?) {
   claim if @entries.size <= @capacity and @tight.is_empty() { identical(self, old self) }
 
   var quotes = Map.of(@leaving(), entry => (entry, Quote {}))
   while not @has_room_for_the_rest() {
+    if most_tries is some(most) and @tries >= most { return }
     entry = @best_offer(quotes) else return
     price = quotes[entry].price
     start = @history.size

@@ -18,8 +18,12 @@ pub fn hurry(
   if writes_until_settled(opening.steps, slot) >= writes_until_settled(usual, slot) { return usual }
 
   held = Site { ..site, locked: site.locked.union(Values.exactly(slot)) }
-  draft = order(versions, opening.table, Limits.of(held, opening.table))
-  rest = plan_from(versions, opening.table, held, draft, effort) catch _ { return usual }
+
+  // The lock can leave a stretch short on a roomy device. Trying every trade there could take
+  // longer than making all of the usual plan's writes.
+  tries = spare_tries(versions, effort)
+  draft = order(versions, opening.table, Limits.of(held, opening.table), tries)
+  rest = plan_from(versions, opening.table, held, draft, effort, tries) catch _ { return usual }
   opening.steps + rest
 }
 

@@ -116,7 +116,7 @@ fn run_blocked(size: Int) {
 }
 
 // Rules by source become rules by destination, so no row can go until every new rule is in.
-fn run_crossed(size: Int) {
+fn crossed(size: Int) -> (List<Rule<Action>>, List<Rule<Action>>) {
   (hosts, rest) = (Values.between(0, size - 1), fields()[2..].list())
   current =
     List.filled_by(size, n => Rule<Action>("from {n}", [Values.exactly(n), hosts] + rest, :allow))
@@ -124,6 +124,11 @@ fn run_crossed(size: Int) {
     size,
     n => Rule<Action>("to {n}", [hosts, Values.exactly(n)] + rest, :forward(1)),
   )
+  (current, wanted)
+}
+
+fn run_crossed(size: Int) {
+  (current, wanted) = crossed(size)
   device = Device<Action> { capacity: size + 1, fields: fields(), unmatched: :deny }
 
   start = Clock.monotonic()
@@ -140,6 +145,21 @@ fn run_crossed(size: Int) {
   }
 
   fail Surprise { what: "a plan was found where there's none" }
+}
+
+// The device has room for both versions, but the slots above the urgent catch-all haven't. Finding
+// that out by trying every trade would take minutes.
+fn run_crossed_above_urgent(size: Int) {
+  (current, wanted) = crossed(size)
+  device = Device<Action> { capacity: 3 * size, fields: fields(), unmatched: :deny }
+  given = List<Size?>.filled_by(size + 1, at => if at == size { size + size / 2 } else { none })
+  rules = wanted + [Rule<Action>("the rest", fields(), :forward(99))]
+
+  start = Clock.monotonic()
+  steps = plan(Table.packed(current), rules, device, 100_000, given, urgent: size)
+  took = Clock.monotonic() - start
+  Console.print("crossed, above an urgent rule: {steps.size} writes in {took}")
+  if took > 30s { fail Surprise { what: "the marked plan took {took}" } }
 }
 
 // The rows are numbered in tens. Each number that ends in 5 is locked, and so is every 50th row,
@@ -261,4 +281,5 @@ fn main() {
   run_urgent()
   run_blocked(size)
   run_crossed(size / 5)
+  run_crossed_above_urgent(300)
 }

@@ -1,86 +1,8 @@
 // Plans changes to a large firewall, and prints how many writes and how long each took. It follows
 // a sample of packets through every step. An argument sets the number of rows.
-import liverules { Blocked, Device, Row, Rule, Step, Table, Values, plan }
+import liverules { Blocked, Device, Row, Rule, Table, Values, plan }
 import random
-
-type Action = deny | allow | forward(Int)
-
-data Surprise { what: Text }
-
-// Source, destination, protocol and port.
-fn fields() -> List<Values> {
-  [
-    Values.prefix(0, 0, 32),
-    Values.prefix(0, 0, 32),
-    Values.between(0, 255),
-    Values.between(0, 65_535),
-  ]
-}
-
-// Networks come from one /16, so that many rules overlap.
-fn random_network(edit rng: random.Rng, lengths: [Int]) -> Values {
-  Values.prefix(0x0a00_0000 + rng.below(1 << 16), lengths[rng.below(lengths.size)], 32)
-}
-
-fn random_rule(edit rng: random.Rng, name: Str) -> Rule<Action> {
-  source = random_network(edit rng, [0, 18, 20, 24, 24, 32])
-  destination = random_network(edit rng, [20, 24, 24, 28, 32, 32])
-  protocol = if rng.chance(0.2) {
-    Values.between(0, 255)
-  } else {
-    Values.exactly([6, 17][rng.below(2)])
-  }
-
-  port = match rng.below(4) {
-    0 => Values.between(0, 65_535)
-    1 => Values.one_of([80, 443, 8000 + rng.below(10)])
-    else => Values.exactly(rng.below(100))
-  }
-
-  outcome: Action = match rng.below(3) {
-    0 => :deny
-    1 => :allow
-    else => :forward(rng.below(8))
-  }
-
-  Rule(name, [source, destination, protocol, port], outcome)
-}
-
-fn firewall(edit rng: random.Rng, size: Int, label: Str) -> List<Rule<Action>> {
-  List.filled_by(size - 1, n => random_rule(edit rng, "{label} {n}"))
-    + [Rule("the rest", fields(), :forward(99))]
-}
-
-// Changes, drops and adds rules, above the catch-all.
-fn edited(edit rng: random.Rng, take rules: List<Rule<Action>>, count: Int) -> List<Rule<Action>> {
-  for n in 0..count {
-    rules[rng.below(rules.size - 1)].outcome = :forward(50)
-    _ = rules.remove(rng.below(rules.size - 1))
-    rules.insert(rng.below(rules.size - 1), random_rule(edit rng, "added {n}"))
-  }
-
-  rules
-}
-
-fn outcome(table: Table<Action>, packet: [Int]) -> Action {
-  table.winner(packet)?.rule.outcome else :deny
-}
-
-fn follow_packets(current: Table<Action>, wanted: [Rule<Action>], steps: [Step<Action>]) {
-  final = Table.packed(wanted)
-  var table = copy current
-  for at, step in steps {
-    table.apply(step)
-    if at % (1 + steps.size / 2000) != 0 { continue }
-
-    packet = (step.before else step.after)?.pattern.lowest() else continue
-    if not [outcome(current, packet), outcome(final, packet)].has(outcome(table, packet)) {
-      fail Surprise { what: "{packet} strayed at step {at}" }
-    }
-  }
-
-  if table.rules() != wanted { fail Surprise { what: "the table ended wrong" } }
-}
+import ./firewalls { Action, Surprise, edited, fields, firewall, follow_packets }
 
 fn run(title: Str, current: [Rule<Action>], wanted: [Rule<Action>], spare: Size) {
   table = Table.packed(current)

@@ -1,0 +1,103 @@
+// Times changes that alter or move the catch-all of a large firewall with few spare rows.
+import liverules { Blocked, Device, Rule, Table, plan }
+import random
+import tasks
+import ./firewalls { Action, Surprise, edited, fields, firewall, follow_packets, random_rule }
+
+// The current rules are packed from slot 0. With a `shift`, wanted rule n is given slot n + shift.
+data Request {
+  current: List<Rule<Action>>,
+  wanted: List<Rule<Action>>,
+  capacity: Size,
+  shift: Size? = none,
+}
+
+type Change = edit_some | rewrite
+
+fn Request.new(seed: Int, size: Int, change: Change, capacity: Size) -> Request {
+  var rng = random.new(seed)
+  current = firewall(edit rng, size, "old")
+  wanted = match change {
+    :edit_some => edited(edit rng, current, size / 20)
+    :rewrite => firewall(edit rng, size, "new")
+  }
+
+  Request { current, wanted, capacity }
+}
+
+fn Request.with_new_default(self) -> Request {
+  var wanted = copy @wanted
+  wanted[wanted.size - 1].outcome = :forward(98)
+  Request { ..self, wanted }
+}
+
+// Fails unless there's an answer within 10 s. Returns the refusal, if that's the answer.
+fn Request.answer(self, title: Str) -> Blocked? {
+  device = Device<Action> {
+    capacity: @capacity,
+    fields: fields(),
+    unmatched: :deny,
+    last_slot: @shift.map(shift => Size(@capacity + shift)),
+  }
+
+  given = List<Size?>.filled_by(@wanted.size, n => @shift.map(shift => Size(n + shift)))
+  start = Clock.monotonic()
+  steps = tasks.isolated(
+    limits: tasks.Limits { cpu: :total(10s) },
+    () => plan(Table.packed(@current), @wanted, device, given_slots: given),
+  ) catch e {
+    if e is Blocked(blocked) {
+      Console.print("{title}: {blocked.reason} in {Clock.monotonic() - start}")
+      return blocked
+    }
+
+    fail Surprise { what: "{title}: {e}" }
+  }
+
+  Console.print("{title}: {steps.size} writes in {Clock.monotonic() - start}")
+  follow_packets(Table.packed(@current), @wanted, steps)
+  none
+}
+
+fn Request.expect_plan(self, title: Str) {
+  if @answer(title) is not none { fail Surprise { what: "{title}: there was no plan" } }
+}
+
+fn Request.expect_plan_on_offer(self, blocked: Blocked) {
+  capacity = blocked.enough_capacity else fail Surprise { what: "nothing was offered" }
+  Request { ..self, capacity }.expect_plan("  with the {capacity} rows on offer")
+}
+
+fn Request.expect_plan_or_offer(self, title: Str) {
+  if @answer(title) is some(blocked) { @expect_plan_on_offer(blocked) }
+}
+
+fn run_one_rule_too_many() {
+  var rng = random.new(1)
+  current = firewall(edit rng, 1000, "old")
+  var wanted = edited(edit rng, current, 50)
+  wanted.insert(0, random_rule(edit rng, "extra"))
+  request = Request { current, wanted, capacity: 1000 }.with_new_default()
+  blocked = request.answer("a new default, and a rule too many")
+    else fail Surprise { what: "1,001 rules fitted" }
+  if blocked.reason is not :too_many_rules { fail Surprise { what: "the wrong reason was given" } }
+  request.expect_plan_on_offer(blocked)
+}
+
+fn main() {
+  for capacity in [1010, 1001] {
+    Request(1, 1000, :edit_some, capacity)
+      .with_new_default()
+      .expect_plan("15% edited and a new default, in {capacity} rows")
+  }
+
+  Request(1, 300, :rewrite, 330)
+    .with_new_default()
+    .expect_plan_or_offer("300 new rules and a new default")
+  run_one_rule_too_many()
+
+  for (capacity, shift) in [(1001, 300), (1100, 300), (1100, 1000)] {
+    request = Request { ..Request(1, 1000, :rewrite, capacity), shift }
+    request.expect_plan("all new and {shift} slots on, in {capacity} rows")
+  }
+}

@@ -25,10 +25,9 @@ fn Request.new(seed: Int, size: Int, change: Change, capacity: Size) -> Request 
   Request { current, wanted, capacity }
 }
 
-fn Request.with_new_default(self) -> Request {
-  var wanted = copy @wanted
-  wanted[wanted.size - 1].outcome = :forward(98)
-  Request { ..self, wanted }
+fn Request.with_new_default(take self) -> Request {
+  @wanted[@wanted.size - 1].outcome = :forward(98)
+  self
 }
 
 // Fails unless there's an answer within 10 s. Returns the refusal, if that's the answer.
@@ -84,7 +83,25 @@ fn run_one_rule_too_many() {
   request.expect_plan_on_offer(blocked)
 }
 
+// Draws a size, a change, a default, the slots and the spare rows independently.
+fn run_drawn(seed: Int) {
+  var rng = random.new(seed)
+  (change, size) = if rng.chance(0.5) {
+    (Change.edit_some, rng.between(500, 1000))
+  } else {
+    (Change.rewrite, rng.between(150, 300))
+  }
+
+  spare = [1, size / 100, size / 10][rng.below(3)]
+  var request = Request(seed, size, change, size + spare)
+  if rng.chance(0.7) { request = request.with_new_default() }
+  if rng.chance(0.5) { request.shift = rng.below(size) }
+  request.expect_plan_or_offer("seed {seed}, {change} of {size} with {spare} spare")
+}
+
 fn main() {
+  for seed in 2..14 { run_drawn(seed) }
+
   for capacity in [1010, 1001] {
     Request(1, 1000, :edit_some, capacity)
       .with_new_default()

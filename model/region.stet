@@ -3,7 +3,7 @@ import ./pattern { Pattern, any_holds }
 
 // The inputs that match `bounds` and none of the holes. Most holes are only cut out when an example
 // is asked for, since the pieces can be very many and an example is usually in the first few.
-pub type Region { pub readonly bounds: Pattern, holes: List<Pattern> }
+pub type Region { pub readonly bounds: Pattern, pub readonly holes: List<Pattern> }
 
 pub fn Region.of(bounds: Pattern) -> Region {
   claim every input: List<Int> { result.holds(input) == bounds.holds(input) }
@@ -40,6 +40,7 @@ pub fn Region.within(self, pattern: Pattern) -> Region? {
         == (@bounds.holds(input) and pattern.holds(input) and not any_holds(@holes[..at], input))
     }
 
+    if not hole.overlaps(part.bounds) { continue }
     if hole.covers(part.bounds) { return none }
     part.exclude(hole)
   }

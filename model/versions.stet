@@ -83,7 +83,7 @@ fn Versions.stray_among_gained<Outcome: Equal + Copy + Owned>(
 
   gained = try @reaching(added, above)
   if gained.example() is none { return none }
-  @near(gained.bounds).stray_in(gained, added.outcome)
+  @near(gained).stray_in(gained, added.outcome)
 }
 
 // Looks among the inputs that a removed rule lets fall to the rows below it.
@@ -110,19 +110,58 @@ fn Versions.stray_among_lost<Outcome: Equal + Copy + Owned>(
   var lost = try @reaching(removed, above)
   if added is some(rule) { lost.exclude(rule.pattern) }
   if lost.example() is none { return none }
-  near = @near(lost.bounds)
-  for share in shares(lost, below, @unmatched, removed.outcome) {
-    if near.stray_in(share.region, share.outcome) is some(input) { return input }
+  @near(lost).stray_below(lost, below, removed.outcome)
+}
+
+// Lets a region's inputs fall through these rows, and looks among those whose outcome that changes.
+fn Versions.stray_below<Outcome: Equal + Copy + Owned>(
+  self,
+  region: Region,
+  rows: [Row<Outcome>],
+  before: Outcome,
+) -> List<Int>? {
+  claim if result is some(input) {
+    region.holds(input) and not @is_old_or_new(outcome_of(rows, @unmatched, input), input)
+  } else {
+    every input: List<Int> {
+      outcome = outcome_of(rows, @unmatched, input)
+      if region.holds(input) { outcome == before or @is_old_or_new(outcome, input) }
+    }
   }
 
-  none
+  var rest = copy region
+  for at, row in rows {
+    invariant every input: List<Int> {
+      rest.holds(input) == (region.holds(input) and misses(rows[..at], input))
+    }
+
+    invariant every input: List<Int> {
+      outcome = outcome_of(rows, @unmatched, input)
+      if region.holds(input) and not rest.holds(input) {
+        outcome == before or @is_old_or_new(outcome, input)
+      }
+    }
+
+    rule = row.rule
+    if not rule.pattern.overlaps(rest.bounds) { continue }
+    if rule.outcome != before
+        and rest.within(rule.pattern) is some(won)
+        and @stray_in(won, rule.outcome) is some(input) {
+      return input
+    }
+
+    if rule.pattern.covers(rest.bounds) { return none }
+    rest.exclude(rule.pattern)
+  }
+
+  if @unmatched == before { none } else { @stray_in(rest, @unmatched) }
 }
 
 // Leaves out the rows that play no part for these inputs, so that they're only passed over once.
-fn Versions.near<Outcome: Equal + Copy + Owned>(self, bounds: Pattern) -> Versions<Outcome> {
+fn Versions.near<Outcome: Equal + Copy + Owned>(self, region: Region) -> Versions<Outcome> {
   claim result.unmatched == @unmatched
   claim every input: List<Int> {
-    if bounds.holds(input) {
+    if region.holds(input) {
       outcome_of(result.current.rows, @unmatched, input)
           == outcome_of(@current.rows, @unmatched, input)
         and outcome_of(result.wanted.rows, @unmatched, input)
@@ -133,8 +172,8 @@ fn Versions.near<Outcome: Equal + Copy + Owned>(self, bounds: Pattern) -> Versio
   Versions {
     inputs: @inputs,
     unmatched: @unmatched,
-    current: @current.near(bounds),
-    wanted: @wanted.near(bounds),
+    current: @current.near(region),
+    wanted: @wanted.near(region),
   }
 }
 
@@ -163,89 +202,53 @@ fn Versions.stray_in<Outcome: Equal + Copy + Owned>(
     }
   }
 
-  if region.example() is none { return none }
-  for not_old in shares(region, @current.rows, @unmatched, outcome) {
-    if example_without(not_old.region, @wanted.rows, @unmatched, outcome) is some(input) {
-      return input
-    }
-  }
-
-  none
+  example_without(region, [@current.rows[..], @wanted.rows[..]], @unmatched, outcome)
 }
 
-// Returns an input in the region to which these rows don't give this outcome.
+// Returns an input in the region to which none of the tables gives this outcome.
 fn example_without<Outcome: Equal + Copy + Owned>(
   region: Region,
-  rows: [Row<Outcome>],
+  tables: [[Row<Outcome>]],
   unmatched: Outcome,
   outcome: Outcome,
 ) -> List<Int>? {
   claim if result is some(input) {
-    region.holds(input) and outcome_of(rows, unmatched, input) != outcome
+    region.holds(input) and not any_gives(tables, unmatched, outcome, input)
   } else {
     every input: List<Int> {
-      if region.holds(input) { outcome_of(rows, unmatched, input) == outcome }
+      if region.holds(input) { any_gives(tables, unmatched, outcome, input) }
     }
   }
 
-  if region.example() is none { return none }
-  for share in shares(region, rows, unmatched, outcome) {
-    if share.region.example() is some(input) { return input }
-  }
+  decreases tables.size
 
-  none
-}
-
-data Share<Outcome: Owned> { region: Region, outcome: Outcome }
-
-// Divides a region among the rows that win its inputs, and leaves out those with one outcome.
-fn shares<Outcome: Equal + Copy + Owned>(
-  region: Region,
-  rows: [Row<Outcome>],
-  unmatched: Outcome,
-  left_out: Outcome,
-) -> List<Share<Outcome>> {
-  claim every share in result {
-    is_share(share, region, rows, unmatched) and share.outcome != left_out
-  }
-
-  claim every input: List<Int> {
-    if region.holds(input) and outcome_of(rows, unmatched, input) != left_out {
-      any share in result { share.region.holds(input) }
-    }
-  }
-
-  var found = List<Share<Outcome>>(), rest = copy region
+  example = try region.example()
+  rows = tables.first() else return example
+  var rest = copy region
   for at, row in rows {
     invariant every input: List<Int> {
       rest.holds(input) == (region.holds(input) and misses(rows[..at], input))
     }
 
-    invariant every share in found {
-      is_share(share, region, rows, unmatched) and share.outcome != left_out
-    }
-
-    // Each input that a row so far has won is in a share, unless its outcome is left out.
     invariant every input: List<Int> {
-      if region.holds(input)
-          and not rest.holds(input)
-          and outcome_of(rows, unmatched, input) != left_out {
-        any share in found { share.region.holds(input) }
+      if region.holds(input) and not rest.holds(input) {
+        any_gives(tables, unmatched, outcome, input)
       }
     }
 
     rule = row.rule
     if not rule.pattern.overlaps(rest.bounds) { continue }
-    if rule.outcome != left_out and rest.within(rule.pattern) is some(part) {
-      found.push(Share { region: part, outcome: rule.outcome })
+    if rule.outcome != outcome
+        and rest.within(rule.pattern) is some(won)
+        and example_without(won, tables[1..], unmatched, outcome) is some(input) {
+      return input
     }
 
-    if rule.pattern.covers(rest.bounds) { return found }
+    if rule.pattern.covers(rest.bounds) { return none }
     rest.exclude(rule.pattern)
   }
 
-  if unmatched != left_out { found.push(Share { region: rest, outcome: unmatched }) }
-  found
+  if unmatched == outcome { none } else { example_without(rest, tables[1..], unmatched, outcome) }
 }
 
 // The claims are written in these terms.
@@ -293,17 +296,13 @@ spec fn reaches<Outcome: Owned>(rule: Rule<Outcome>, above: [Row<Outcome>], inpu
   rule.pattern.holds(input) and misses(above, input)
 }
 
-spec fn is_share<Outcome: Equal + Owned>(
-  share: Share<Outcome>,
-  region: Region,
-  rows: [Row<Outcome>],
+spec fn any_gives<Outcome: Equal + Owned>(
+  tables: [[Row<Outcome>]],
   unmatched: Outcome,
+  outcome: Outcome,
+  input: [Int],
 ) -> Bool {
-  every input: List<Int> {
-    if share.region.holds(input) {
-      region.holds(input) and outcome_of(rows, unmatched, input) == share.outcome
-    }
-  }
+  any rows in tables { outcome_of(rows, unmatched, input) == outcome }
 }
 
 spec fn outcome_around<Outcome: Owned>(

@@ -33,6 +33,9 @@ pub type Draft {
   // Wanted rules that have been taken out for a while, to use their room.
   borrowed: Set<Int> = Set(),
 
+  // For each entry, how many other rows' trades have run out of room while they waited for it.
+  failures: List<Int>,
+
   // How many edits have been checked for strays, which is nearly all of the work.
   pub readonly tries: Int = 0,
 }
@@ -119,7 +122,8 @@ fn Draft.new(take entries: List<Entry>, capacity: Int) -> Draft {
     }
   }
 
-  Draft { capacity, entries, table, edits: [], history: [] }
+  failures = List.filled(entries.size, 0)
+  Draft { capacity, entries, table, edits: [], history: [], failures }
 }
 
 pub fn Draft.is_finished(self) -> Bool {

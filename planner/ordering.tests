@@ -115,3 +115,27 @@ test "a full table that only has to change slots lends a row that it can do with
   draft = checked_order(rules, rules, limits)
   expect draft.edits.size == edit_count and draft.is_finished() == (edit_count > 0)
 }
+
+// No old rule can go until the catch-all has changed, and that can't until every new rule is in.
+test "rows that wait for the same catch-all don't each work out its price" {
+  set_time_limit(120s)
+
+  // The longer list has the lower catch-all, so the rows come to the old one or to the new one.
+  (old_count, new_count) = each((200, 201), (201, 200))
+  current = List.filled_by(old_count, n => rule(n, n, 1)) + [rule(0, 999, 8)]
+  wanted = List.filled_by(new_count, n => rule(500 + n, 500 + n, 2)) + [rule(0, 999, 9)]
+  capacity = current.size + 100
+  stretch = Stretch { slots: capacity, rows: current.size, wanted: wanted.size }
+  draft = checked_order(current, wanted, Limits { capacity, stretches: [stretch] })
+  expect not draft.is_finished() and draft.tries <= 20 * current.size
+}
+
+// The idle rules match nothing that can arrive, and just put the new catch-all higher or lower.
+test "rows behind a bottleneck go on once there's room to get past it" {
+  set_time_limit(120s)
+  idle = List.filled_by(each(60, 100), n => rule(2000 + n, 2000 + n, 9))
+  current = List.filled_by(100, n => rule(n, n, 1)) + [rule(0, 999, 8)]
+  wanted = List.filled_by(10, n => rule(500 + n, 500 + n, 2)) + idle + [rule(0, 999, 9)]
+  expect can_order(current, wanted, 11)
+  expect not can_order(current, wanted, 10)
+}

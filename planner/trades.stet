@@ -3,8 +3,14 @@
 part of ordering
 
 // What's known about trading a row away. It holds until an edit touches one of the inputs that got
-// in the way, so a row that's stuck isn't tried again and again.
-data Quote { price: Price = :at_least(0), obstacles: List<List<Int>> = [] }
+// in the way, so a row that's stuck isn't tried again and again. A trade that's `behind` a
+// bottleneck isn't tried until there's room to get past that.
+data Quote { price: Price = :at_least(0), obstacles: List<List<Int>> = [], behind: Int? = none }
+
+// An entry at which so many trades have run out of room is a bottleneck, such as a catch-all that
+// changes or moves. It gets its own quote, or each row behind it would work out its price again.
+// A much lower number loses plans, since one row's insertions can happen to make it cheaper.
+const failures_per_bottleneck = 64
 
 // A price is in spare rows. A losing trade frees fewer rows than it needs, in the table or in one
 // stretch. One that ran out of a stretch's slots waits until that has more empty ones than it had.
@@ -14,7 +20,7 @@ type Price =
   | no_slot(stretch: TightStretch, empty: Int)
 
 // How an attempt at a trade ended.
-type Attempt = freed(insertions: Int) | too_dear | no_slot(TightStretch)
+type Attempt = freed(insertions: Int) | too_dear | behind(bottleneck: Int) | no_slot(TightStretch)
 
 // A hasty trader takes any trade that fits, and a careful one shops for the cheapest, which takes
 // many times longer but can get by with less room.
@@ -40,6 +46,13 @@ fn Draft.trade_for_room(edit self, versions: Versions<Int>, manner: Manner, most
 
     var obstacles = List<List<Int>>()
     attempt = @free_a_row(versions, entry, allowance, edit obstacles)
+    if attempt is :behind(bottleneck) {
+      @take_back_to(start)
+      quotes[entry] = Quote { price, obstacles, behind: bottleneck }
+      _ = quotes.get_or_insert(bottleneck, Quote {})
+      continue
+    }
+
     :freed(needs) = attempt else {
       @take_back_to(start)
       next_price: Price = if attempt is :no_slot(stretch) {
@@ -52,8 +65,17 @@ fn Draft.trade_for_room(edit self, versions: Versions<Int>, manner: Manner, most
       continue
     }
 
+    // A bottleneck that's a wanted rule only goes in as part of a row's trade.
+    if @is_wanted(entry) {
+      @take_back_to(start)
+      @reopen(entry, needs, edit quotes)
+      continue
+    }
+
     for other, quote in quotes {
-      if @is_present(other) and @has_touched(quote, start) { _ = @try_flip(versions, other) }
+      if not @is_wanted(other) and @is_present(other) and @has_touched(quote, start) {
+        _ = @try_flip(versions, other)
+      }
     }
 
     // A loss may leave too little room for other trades, so it waits until they're done.
@@ -68,11 +90,22 @@ fn Draft.trade_for_room(edit self, versions: Versions<Int>, manner: Manner, most
     }
 
     quotes[entry] = Quote {}
-    quotes.retain((other, _) => @is_present(other))
+    quotes.retain((other, _) => @is_present(other) != @is_wanted(other))
     for _, edit quote in quotes {
       has_gained_slots = quote.price is :no_slot(stretch, empty) and @empty_slots(stretch) > empty
       if has_gained_slots or @has_touched(quote, start) { quote = Quote {} }
     }
+  }
+}
+
+// Lets the trades behind a bottleneck go on, now that it's known how much room it needs.
+fn Draft.reopen(edit self, bottleneck: Int, needs: Int, edit quotes: Map<Int, Quote>) {
+  @failures[bottleneck] = 0
+  quotes.retain((entry, _) => entry != bottleneck)
+  for _, edit quote in quotes {
+    if quote.behind != bottleneck { continue }
+    quote.behind = none
+    if quote.price is :at_least(least) { quote.price = :at_least(max(least, needs)) }
   }
 }
 
@@ -81,6 +114,7 @@ fn Draft.trade_for_room(edit self, versions: Versions<Int>, manner: Manner, most
 fn Draft.best_offer(self, quotes: Map<Int, Quote>) -> Int? {
   var best: (Bool, Int, Int)? = none
   for entry, quote in quotes {
+    if quote.behind is not none { continue }
     (needs, rank) = match quote.price {
       :at_least(least) => (least, (false, least, entry))
       :losing(needs, frees) => (needs, (true, -frees, entry))
@@ -104,7 +138,8 @@ fn Draft.free_a_row(
   allowance: Int,
   edit obstacles: List<List<Int>>,
 ) -> Attempt {
-  var goals: List<Int> = [entry], insertions = 0
+  var goals: List<Int> = [entry], insertions = Int(@is_wanted(entry))
+  if insertions > allowance { return :too_dear }
   while goals.last() is some(goal) {
     if @is_wanted(goal)
         and @tight_stretch_of(goal) is some(stretch)
@@ -115,9 +150,14 @@ fn Draft.free_a_row(
     if @try_flip(versions, goal) is some(stray) {
       blocker = @blocker(stray, goal)
       obstacles.push(stray)
-      insertions += Int(@is_wanted(blocker))
-      if insertions > allowance { return :too_dear }
       goals.push(blocker)
+      insertions += Int(@is_wanted(blocker))
+      if insertions > allowance {
+        for other in goals[1..] { @failures[other] += 1 }
+        return :too_dear
+      }
+
+      if @failures[blocker] >= failures_per_bottleneck { return :behind(blocker) }
     } else if @is_wanted(goal) {
       _ = goals.pop()
     } else {

@@ -36,6 +36,12 @@ pub type Draft {
   // For each entry, how many other rows' trades have run out of room while they waited for it.
   failures: List<Int>,
 
+  // The bottleneck that each row's trade last came to. It can take many insertions to get there.
+  last_behind: Map<Int, Int> = Map(),
+
+  // For each bottleneck, the inputs that have kept it from being flipped.
+  strays: Map<Int, Deque<List<Int>>> = Map(),
+
   // How many edits have been checked for strays, which is nearly all of the work.
   pub readonly tries: Int = 0,
 }

@@ -1,6 +1,10 @@
+import random
 import ../model/pattern { Pattern }
 import ../model/rules { Rule }
 import ../model/values { Values }
+import ../replay { versions_of }
+import ../tests/small
+import ../tests/worlds { random_world }
 import ./limits { Stretch }
 
 fn rule(low: Int, high: Int, outcome: Int) -> Rule<Int> {
@@ -138,4 +142,25 @@ test "rows behind a bottleneck go on once there's room to get past it" {
   wanted = List.filled_by(10, n => rule(500 + n, 500 + n, 2)) + idle + [rule(0, 999, 9)]
   expect can_order(current, wanted, 11)
   expect not can_order(current, wanted, 10)
+}
+
+test "a remembered input only refuses a flip if it still strays" {
+  for seed in 0..300 {
+    world = random_world(seed, 6)
+    versions = versions_of(world.table(), world.wanted_rules(), world.device())
+    limits = Limits.of(Site.of(world.device(), world.wanted.size, []), versions.current)
+    var draft = Draft(align(versions.current, versions.wanted, limits.stretches), 99)
+    var rng = random.new(seed)
+    for _ in 0..100 {
+      entry = rng.below(draft.entries.size)
+      var flipped = copy draft.table
+      flipped.apply(draft.flip_step(entry))
+      strays = small.strays(flipped.rules().map(small.sketch_of), world.current(), world.wanted)
+      if draft.retry_flip(versions, entry) is some(input) {
+        expect strays.has(input)
+      } else {
+        expect strays.is_empty()
+      }
+    }
+  }
 }

@@ -93,7 +93,8 @@ fn Draft.trade_for_room(edit self, versions: Versions<Int>, manner: Manner, most
     quotes.retain((other, _) => @is_present(other) != @is_wanted(other))
     for _, edit quote in quotes {
       has_gained_slots = quote.price is :no_slot(stretch, empty) and @empty_slots(stretch) > empty
-      if has_gained_slots or @has_touched(quote, start) { quote = Quote {} }
+      is_let_through = quote.behind is some(other) and not @is_bottleneck(other)
+      if has_gained_slots or is_let_through or @has_touched(quote, start) { quote = Quote {} }
     }
   }
 }
@@ -147,7 +148,13 @@ fn Draft.free_a_row(
       return :no_slot(stretch)
     }
 
-    if @try_flip(versions, goal) is some(stray) {
+    refusal = if @is_bottleneck(goal) {
+      @retry_flip(versions, goal)
+    } else {
+      @try_flip(versions, goal)
+    }
+
+    if refusal is some(stray) {
       blocker = @blocker(stray, goal)
       obstacles.push(stray)
       goals.push(blocker)
@@ -157,7 +164,8 @@ fn Draft.free_a_row(
         return :too_dear
       }
 
-      if @failures[blocker] >= failures_per_bottleneck { return :behind(blocker) }
+      if @is_bottleneck(blocker) { @last_behind[entry] = blocker }
+      if @last_behind.get(entry) is some(known) and @is_bottleneck(known) { return :behind(known) }
     } else if @is_wanted(goal) {
       _ = goals.pop()
     } else {
@@ -166,6 +174,38 @@ fn Draft.free_a_row(
   }
 
   :freed(insertions)
+}
+
+fn Draft.is_bottleneck(self, entry: Int) -> Bool {
+  @failures[entry] >= failures_per_bottleneck and @is_present(entry) != @is_wanted(entry)
+}
+
+// The same as `try_flip`, for an entry that's refused over and over. Following the inputs that
+// strayed before is far quicker than finding one. They take turns, since the last has usually just
+// been dealt with.
+fn Draft.retry_flip(edit self, versions: Versions<Int>, entry: Int) -> List<Int>? {
+  step = @flip_step(entry)
+  edit known = @strays.get_or_insert(entry, Deque())
+  for _ in 0..known.size {
+    input = known.pop_front() else panic("no more are taken than there were")
+    known.push_back(input)
+    if strays_after(versions, @table, step, input) {
+      @tries += 1
+      return input
+    }
+  }
+
+  stray = try @try_flip(versions, entry)
+  @strays[entry].push_back(stray)
+  stray
+}
+
+fn strays_after(versions: Versions<Int>, table: Table<Int>, step: Step<Int>, input: [Int]) -> Bool {
+  other = table.rows.first_where(row => row.slot != step.slot and row.rule.pattern.matches(input))
+  if other is some(row) and row.slot < step.slot { return false }
+  outcome = step.after?.outcome else (other?.rule.outcome else versions.unmatched)
+  outcome != (versions.current.winner(input)?.rule.outcome else versions.unmatched)
+    and outcome != (versions.wanted.winner(input)?.rule.outcome else versions.unmatched)
 }
 
 // The first entry that keeps an input from its new outcome: a wanted rule that's still to come, or

@@ -7,6 +7,10 @@ fn port_rule(name: Str, port: Int, outcome: Action = :allow) -> Rule<Action> {
   Rule(name, [Values.exactly(port)], outcome)
 }
 
+fn range_rule(name: Str, low: Int, high: Int, outcome: Action) -> Rule<Action> {
+  Rule(name, [Values.between(low, high)], outcome)
+}
+
 fn ssh() -> Rule<Action> { port_rule("ssh", 22) }
 fn telnet() -> Rule<Action> { port_rule("telnet", 23) }
 fn dns() -> Rule<Action> { port_rule("dns", 53) }
@@ -162,17 +166,55 @@ test "an urgent rule has to be in the list" {
     == "position {position} is marked as urgent, and no wanted rule is there"
 }
 
-// test/large.stet times this one.
-test "an urgent rule goes in ahead of changes to a thousand rows" {
-  var request = Request { capacity: 1010, last_slot: 32_766, current: [], wanted: [] }
-  for n in 1..=1000 {
+// A change to many rows that have nothing to do with the urgent rule, and these below them.
+fn long_change(
+  capacity: Size,
+  current: [(Rule<Action>, Size)],
+  wanted: [(Rule<Action>, Size?)],
+  count: Size = 1000,
+) -> Request {
+  var request = Request { capacity, last_slot: 32_766, current: [], wanted: [] }
+  for n in 1..=count {
     request.current.push((port_rule("{1000 + n}", 1000 + n), 10 * n))
     request.wanted.push((port_rule("{1000 + n}", 1000 + n, :inspect), 10 * n))
   }
 
-  request.current.push((rest(), 32_766))
-  request.wanted.extend([(block(), 20_000), (rest(), 32_766)])
-  steps = request.plan(urgent: 1000)
+  request.current.extend(current + [(rest(), 32_766)])
+  request.wanted.extend(wanted + [(rest(), 32_766)])
+  request
+}
+
+// The port's outcome at the start, and after each write.
+fn Request.outcomes(self, steps: [Step<Action>], port: Int) -> List<Action> {
+  var table = Table.of(@current.map(((rule, slot)) => Row { slot, rule }))
+  List.filled_by(steps.size + 1, done => {
+    if done > 0 { table.apply(steps[done - 1]) }
+    table.winner([port])?.rule.outcome else :drop
+  })
+}
+
+fn Request.denies_from(self, steps: [Step<Action>], write: Int) -> Bool {
+  @outcomes(steps, 23)[write..].all(outcome => outcome is :deny)
+}
+
+// test/large.stet times this one.
+test "an urgent rule goes in ahead of changes to a thousand rows" {
+  steps = long_change(1010, [], [(block(), 20_000)]).plan(urgent: 1000)
   expect_block_first(steps, 20_000)
   expect steps.size <= 2010
+}
+
+test "an urgent rule and its exception take neighboring slots that are in use" {
+  count = each(2, 1000)
+  (wide, dns2) = (range_rule("block", 22, 23, :deny), port_rule("dns", 53, :inspect))
+  request = long_change(
+    5000,
+    [(web2(), 20_000), (dns2, 20_001)],
+    [(ssh(), 20_000), (wide, 20_001), (web2(), 20_100), (dns2, 20_110)],
+    count,
+  )
+
+  steps = request.plan(urgent: count + 1)
+  expect steps[6..].all(step => step.slot != 20_001) and steps.size <= 2020
+  expect request.denies_from(steps, 6) and not request.outcomes(steps, 22).has(:deny)
 }

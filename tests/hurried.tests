@@ -1,7 +1,8 @@
 // Marks each rule of random requests as urgent, and judges the answers on a plain array.
 import liverules { Blocked, Step }
+import random
 import ./small { Sketch }
-import ./worlds { World, first_slot, random_pinned_world }
+import ./worlds { World, first_slot, random_pinned_world, random_sketch }
 
 // A rule's position among the wanted ones, and that of its given slot in a world's `slots`.
 data Mark { position: Int, at: Int }
@@ -95,4 +96,59 @@ test "in a small table, the first write puts the urgent rule in if any safe plan
   }
 
   expect inserted > 100 and replaced > 100 and later > 100
+}
+
+// The top slots of a buried world hold rules that match nothing, and that all change.
+const filler_count = 3
+
+// A buried world has this many slots to spare on each side of its own.
+const margin = 16
+
+fn filler(label: Int, outcome: Int) -> Sketch { Sketch { first: 0, second: 0, outcome, label } }
+
+// New rules take the slots of rows that are mostly still wanted. The device is roomy, and has
+// changes at its top that no rule has to wait for.
+fn buried_world(seed: Int) -> World {
+  var rng = random.new(seed)
+  current = List.filled_by(rng.between(2, 5), _ => random_sketch(edit rng))
+  var wanted = List.filled_by(rng.between(1, 4), _ => random_sketch(edit rng))
+    + current.filter(_ => rng.chance(0.7))
+  if rng.chance(0.5) { rng.shuffle(edit wanted) }
+
+  empty = List<Sketch?>.filled(margin, none)
+  above = List<Sketch?>.filled_by(filler_count, n => filler(n, 1)) + empty
+  slots = above + current.map(sketch => some(sketch)) + empty
+  World {
+    slots,
+    wanted: List.filled_by(filler_count, n => filler(n, 2)) + wanted,
+    capacity: slots.size,
+    can_replace: rng.chance(0.3),
+    given: List<Size?>.filled_by(filler_count, n => first_slot + n)
+      + List<Size?>.filled_by(wanted.size, n => if rng.chance(0.8) {
+        first_slot + above.size + n
+      } else {
+        none
+      }),
+  }
+}
+
+// Returns how many marks it tried.
+fn World.expect_marks_before_fillers(self) -> Int {
+  marks = @marks()[filler_count..]
+  for mark in marks {
+    steps = @plan(urgent: mark.position)
+    first_filler = steps.find_where(
+      step => step.after is some(rule) and @wanted[..filler_count].has(small.sketch_of(rule))
+    ) else panic("the fillers are wanted")
+    expect @slots[mark.at] == @wanted[mark.position] or @in_after(steps, mark) <= first_filler
+  }
+
+  marks.size
+}
+
+test "on a roomy device, an urgent rule never waits for an unrelated change" {
+  set_time_limit(120s)
+  var tried = 0
+  for seed in 0..1000 { tried += buried_world(seed).expect_marks_before_fillers() }
+  expect tried > 1000
 }

@@ -37,6 +37,9 @@ type Writer {
 
   // Slots in the order that they were given a rule, so those that took the spare room come first.
   filled: Deque<Int> = Deque(),
+
+  // Slots that are to get their rules ahead of the rest. Each waits for the one after it.
+  pending: List<Int> = [],
 }
 
 fn Writer.new(versions: Versions<Int>, start: Table<Int>, site: Site) -> Writer {
@@ -71,22 +74,34 @@ pub fn write_directly(versions: Versions<Int>, start: Table<Int>, site: Site) ->
 // Gives one slot its rule, and only makes the other writes that this has to wait for. It returns
 // none if there's no room for them.
 pub fn write_first(versions: Versions<Int>, site: Site, urgent_slot: Int) -> Journal? {
-  var writer = Writer(versions, versions.current, site), pending: List<Int> = [urgent_slot]
-  while pending.last() is some(slot) {
-    writer.advance(versions, slot)
-    if not writer.held_up.has(slot) {
-      if writer.journal.table.get(slot) == writer.goal.get(slot) { _ = pending.pop() }
-    } else if writer.missing_exception(slot) is some(above) {
-      pending.push(above)
-    } else if writer.is_full() or writer.cleared.has(slot) {
-      return none
+  var writer = Writer(versions, versions.current, site)
+  if writer.fill(versions, urgent_slot) { writer.journal } else { none }
+}
+
+// Says whether the slot got its rule.
+fn Writer.fill(edit self, versions: Versions<Int>, target: Int) -> Bool {
+  @pending = [target]
+  while @pending.last() is some(slot) {
+    if @is_worn_out(versions) { return false }
+    @advance(versions, slot)
+    if not @held_up.has(slot) {
+      if @is_right(slot) { _ = @pending.pop() }
+    } else if @missing_exception(slot) is some(above) {
+      @pending.push(above)
+    } else if @is_full() or @shortest_chain(slot) is none {
+      return false
     } else {
-      writer.clear(versions, slot)
-      writer.lent = Set()  // A pending slot that stayed lent would never get its rule.
+      @clear(versions, slot)
+      @lent = Set()  // A pending slot that stayed lent would never get its rule.
     }
   }
 
-  writer.journal
+  true
+}
+
+// With too few slots, rows could be parked back and forth forever.
+fn Writer.is_worn_out(self, versions: Versions<Int>) -> Bool {
+  @refusals > tries_per_row * (versions.current.rows.size + versions.wanted.rows.size)
 }
 
 // The slot of a rule that has to go in above this held-up one, to take some of its inputs first.
@@ -177,6 +192,8 @@ fn Writer.goal_for(self, slot: Int) -> read Rule<Int>? {
   if @lent.has(slot) { none } else { @goal.get(slot) }
 }
 
+fn Writer.is_right(self, slot: Int) -> Bool { @journal.table.get(slot) == @goal.get(slot) }
+
 fn Writer.is_full(self) -> Bool { @journal.table.rows.size == @max_rows }
 
 // The topmost slot whose row is in the way of a wanted rule, since rules go in best from the top.
@@ -231,7 +248,7 @@ fn Writer.clear(edit self, versions: Versions<Int>, slot: Int) {
 
   chain = found else return
   for pushed in chain[1..chain.size - 1] {
-    if @journal.table.get(pushed) == @goal.get(pushed) { @lent.add(pushed) }
+    if @is_right(pushed) { @lent.add(pushed) }
   }
 
   for link in reverse 1..chain.size {
@@ -241,15 +258,24 @@ fn Writer.clear(edit self, versions: Versions<Int>, slot: Int) {
   }
 }
 
+// A row that's parked in a pending slot may have to move again, so those are a last resort.
 fn Writer.shortest_chain(self, slot: Int) -> List<Int>? {
-  [1, -1].filter_map(direction => @chain_from(slot, direction)).min_by(chain => chain.size)
+  found = @shortest_chain_past(slot, @pending)
+  if found is none and not @pending.is_empty() { @shortest_chain_past(slot, []) } else { found }
+}
+
+fn Writer.shortest_chain_past(self, slot: Int, kept_empty: [Int]) -> List<Int>? {
+  [1, -1]
+    .filter_map(direction => @chain_from(slot, direction, kept_empty))
+    .min_by(chain => chain.size)
 }
 
 // Returns slots from this one to an empty one, where each row is to move into the next. A row can
 // pass any that it doesn't compete with for an input, and pushes along the first that it does,
 // unless that one is locked.
-// By now an empty slot is spare, lent, or waiting for a rule that can't go in, so any will do.
-fn Writer.chain_from(self, start: Int, direction: Int) -> List<Int>? {
+// By now any other empty slot is spare, lent, or waiting for a rule that can't go in, so it will
+// do.
+fn Writer.chain_from(self, start: Int, direction: Int, kept_empty: [Int]) -> List<Int>? {
   var chain: List<Int> = [start], slot = @neighbor(start, direction)
   while @site.first <= slot < @site.end {
     if @journal.table.get(slot) is some(rule) {
@@ -258,7 +284,7 @@ fn Writer.chain_from(self, start: Int, direction: Int) -> List<Int>? {
         if @site.locked.has(slot) { return none }
         chain.push(slot)
       }
-    } else {
+    } else if not kept_empty.has(slot) {
       return chain + [slot]
     }
 

@@ -218,3 +218,11 @@ test "an urgent rule and its exception take neighboring slots that are in use" {
   expect steps[6..].all(step => step.slot != 20_001) and steps.size <= 2020
   expect request.denies_from(steps, 6) and not request.outcomes(steps, 22).has(:deny)
 }
+
+test "a full table deletes a retired row to make room for an urgent rule" {
+  request = long_change(1002, [(port_rule("retired", 99), 25_000)], [(block(), 20_000)])
+  steps = request.plan(urgent: 1000)
+  expect "{steps[..2]}" == "[delete retired at 25000, insert block at 20000]"
+  expect_block_first(steps[1..], 20_000)
+  expect request.denies_from(steps, 2) and steps.size <= 2020
+}

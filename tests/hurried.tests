@@ -152,3 +152,16 @@ test "on a roomy device, an urgent rule never waits for an unrelated change" {
   for seed in 0..1000 { tried += buried_world(seed).expect_marks_before_fillers() }
   expect tried > 1000
 }
+
+test "nor does it in a table that's full or nearly so, if there are rows to retire" {
+  set_time_limit(120s)
+  var tried = 0
+  for seed in 0..1000 {
+    var world = buried_world(seed)
+    world.slots += List<Sketch?>.filled_by(margin, n => filler(n, 3))
+    world.capacity = world.current().size + seed % 2
+    tried += world.expect_marks_before_fillers()
+  }
+
+  expect tried > 1000
+}

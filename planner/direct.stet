@@ -40,6 +40,9 @@ type Writer {
 
   // Slots that are to get their rules ahead of the rest. Each waits for the one after it.
   pending: List<Int> = [],
+
+  // Slots that have been pending. Their rules are needed, so they don't make room for others.
+  hurried: Set<Int> = Set(),
 }
 
 fn Writer.new(versions: Versions<Int>, start: Table<Int>, site: Site) -> Writer {
@@ -83,13 +86,16 @@ fn Writer.fill(edit self, versions: Versions<Int>, target: Int) -> Bool {
   @pending = [target]
   while @pending.last() is some(slot) {
     if @is_worn_out(versions) { return false }
+    @hurried.add(slot)
     @advance(versions, slot)
-    if not @held_up.has(slot) {
-      if @is_right(slot) { _ = @pending.pop() }
+    if @is_right(slot) {
+      _ = @pending.pop()
+    } else if not @held_up.has(slot) {
+      continue
     } else if @missing_exception(slot) is some(above) {
       @pending.push(above)
     } else if @is_full() or @shortest_chain(slot) is none {
-      return false
+      if not @drop_a_row(versions, target) { return false }
     } else {
       @clear(versions, slot)
       @lent = Set()  // A pending slot that stayed lent would never get its rule.
@@ -97,6 +103,38 @@ fn Writer.fill(edit self, versions: Versions<Int>, target: Int) -> Bool {
   }
 
   true
+}
+
+// Deletes a row that the table can do without, to make room for the target's rule, and says whether
+// there was one. The best is one that has to go anyway, and would take that rule's inputs.
+fn Writer.drop_a_row(edit self, versions: Versions<Int>, target: Int) -> Bool {
+  rule = @goal.get(target) else panic("only a slot that's to hold a rule is filled")
+  slots = @journal.table.rows
+    .map(row => Int(row.slot))
+    .filter(slot => not @held_up.has(slot) and not @site.locked.has(slot))
+    .filter(slot => not (@is_right(slot) and @hurried.has(slot)))
+    .sorted_by(
+      slot => (
+        @is_right(slot),
+        not (slot < target and compete(@rule_in(slot), rule)),
+        @goal.get(slot) is not none,
+      )
+    )
+  for slot in slots {
+    stray = @try_write(versions, slot, none) else return true
+    @refusals += 1
+    @held_up[slot] = [stray]
+  }
+
+  false
+}
+
+// Makes a write if that's safe, and otherwise returns an input that would stray.
+fn Writer.try_write(edit self, versions: Versions<Int>, slot: Int, rule: Rule<Int>?) -> List<Int>? {
+  step = Step { slot, before: @journal.table.get(slot), after: rule }
+  stray = versions.stray_after(@journal.table, step)
+  if stray is none { @write(step) }
+  stray
 }
 
 // With too few slots, rows could be parked back and forth forever.
@@ -279,8 +317,7 @@ fn Writer.chain_from(self, start: Int, direction: Int, kept_empty: [Int]) -> Lis
   var chain: List<Int> = [start], slot = @neighbor(start, direction)
   while @site.first <= slot < @site.end {
     if @journal.table.get(slot) is some(rule) {
-      moving = @rule_in(chain[chain.size - 1])
-      if rule.outcome != moving.outcome and rule.pattern.overlaps(moving.pattern) {
+      if compete(rule, @rule_in(chain[chain.size - 1])) {
         if @site.locked.has(slot) { return none }
         chain.push(slot)
       }
@@ -295,5 +332,10 @@ fn Writer.chain_from(self, start: Int, direction: Int, kept_empty: [Int]) -> Lis
 }
 
 fn Writer.rule_in(self, slot: Int) -> read Rule<Int> {
-  @journal.table.get(slot) else panic("only a slot with a row is in a chain")
+  @journal.table.get(slot) else panic("the slot has a row")
+}
+
+// Whether it can matter which of the two comes first.
+fn compete(a: Rule<Int>, b: Rule<Int>) -> Bool {
+  a.outcome != b.outcome and a.pattern.overlaps(b.pattern)
 }

@@ -226,3 +226,29 @@ test "a full table deletes a retired row to make room for an urgent rule" {
   expect_block_first(steps[1..], 20_000)
   expect request.denies_from(steps, 2) and steps.size <= 2020
 }
+
+test "a retired row that hides an urgent rule is deleted next" {
+  request = long_change(1010, [(telnet(), 15_000)], [(block(), 20_000)])
+  steps = request.plan(urgent: 1000)
+  expect "{steps[..2]}" == "[insert block at 20000, delete telnet at 15000]"
+  expect request.denies_from(steps, 2) and steps.size <= 2020
+}
+
+test "an urgent rule that's already in its slot is put into effect" {
+  request = long_change(1010, [(telnet(), 15_000), (block(), 20_000)], [(block(), 20_000)])
+  steps = request.plan(urgent: 1000)
+  expect "{steps[0]}" == "delete telnet at 15000" and steps.all(step => step.slot != 20_000)
+  expect request.denies_from(steps, 1) and steps.size <= 2020
+}
+
+test "the rest of the change doesn't lift an urgent block" {
+  request = Request {
+    capacity: 4,
+    last_slot: 4,
+    current: [(range_rule("old", 20, 25, :allow), 3)],
+    wanted: [(block(), 3), (range_rule("new", 22, 23, :inspect), 4)],
+  }
+
+  steps = request.plan(urgent: 0)
+  expect steps[4..].all(step => step.slot != 3) and request.denies_from(steps, 5)
+}

@@ -24,6 +24,23 @@ fn World.in_after(self, steps: [Step<Int>], mark: Mark) -> Int {
   writes
 }
 
+fn World.is_in_effect(self, slots: [Sketch?], mark: Mark) -> Bool {
+  outcomes = small.outcomes(slots.filter_map(sketch => sketch))
+  small.inputs_won(@wanted, mark.position)
+    .all(input => outcomes[input] == @wanted[mark.position].outcome)
+}
+
+// The number of writes after which every input that the rule wins keeps its new outcome.
+fn World.in_effect_after(self, steps: [Step<Int>], mark: Mark) -> Int {
+  var slots = copy @slots, writes = 0
+  for done, step in steps {
+    if not @is_in_effect(slots, mark) { writes = done + 1 }
+    slots[step.slot - first_slot] = step.after.map(small.sketch_of)
+  }
+
+  writes
+}
+
 // Returns how many writes sooner the mark got its rule in.
 fn World.expect_no_harm_from(self, mark: Mark, effort: Size) -> Int {
   usual = @plan(effort) catch Blocked(refusal) {
@@ -38,8 +55,10 @@ fn World.expect_no_harm_from(self, mark: Mark, effort: Size) -> Int {
   steps = @plan(effort, mark.position)
   @expect_safe(steps)
   sooner = @in_after(usual, mark) - @in_after(steps, mark)
-  expect sooner >= 0
-  if sooner == 0 or @slots[mark.at] == @wanted[mark.position] { expect steps == usual }
+  sooner_in_effect = @in_effect_after(usual, mark) - @in_effect_after(steps, mark)
+  expect sooner >= 0 and sooner_in_effect >= 0
+  is_done = @slots[mark.at] == @wanted[mark.position] and @in_effect_after(usual, mark) == 0
+  if is_done or (sooner == 0 and sooner_in_effect == 0) { expect steps == usual }
   sooner
 }
 
@@ -63,15 +82,22 @@ test "a mark does no harm in longer tables either" (seed: Int, pick: Size) {
   }
 }
 
-// Whether some safe plan puts the rule in with its first write, and then leaves its slot alone.
+// Whether some safe plan puts the rule in with its first write, then leaves its slot alone, and has
+// it in effect as soon as the unmarked plan does. A write can be undone, so the tables that can
+// finish with the rule in effect are found by starting from the end.
 fn World.can_start_with(self, mark: Mark) -> Bool {
   var start = copy @slots
   start[mark.at] = @wanted[mark.position]
   now = start.filter_map(sketch => sketch)
+  if now.size > @capacity or not small.strays(now, @current(), @wanted).is_empty() { return false }
+
   held = World { ..self, locked: @locked + [first_slot + mark.at] }
-  now.size <= @capacity
-    and small.strays(now, @current(), @wanted).is_empty()
-    and held.reachable_from(start).any(slots => @is_done(slots))
+  distances = held.distances_from([start], _ => true)
+  ends = distances.keys().filter(slots => @is_done(slots))
+  deadline = max(@in_effect_after(@plan(), mark), 1)
+  held
+    .distances_from(ends, slots => @is_in_effect(slots, mark))
+    .any((slots, _) => 1 + distances[slots] <= deadline)
 }
 
 test "in a small table, the first write puts the urgent rule in if any safe plan starts that way" {
@@ -141,6 +167,7 @@ fn World.expect_marks_before_fillers(self) -> Int {
       step => step.after is some(rule) and @wanted[..filler_count].has(small.sketch_of(rule))
     ) else panic("the fillers are wanted")
     expect @slots[mark.at] == @wanted[mark.position] or @in_after(steps, mark) <= first_filler
+    expect @in_effect_after(steps, mark) <= first_filler
   }
 
   marks.size

@@ -68,6 +68,11 @@ pub fn outcomes(sketches: [Sketch]) -> List<Int> {
   })
 }
 
+// The inputs that the rule at this position is the first to match, numbered as above.
+pub fn inputs_won(sketches: [Sketch], position: Int) -> List<Int> {
+  List.filled_by(input_count, n => n).filter(n => sketches.find_where(sketch => sketch.matches([n / 3, n % 3])) == position)
+}
+
 // The inputs that get neither their old outcome nor their new one.
 pub fn strays(now: [Sketch], current: [Sketch], wanted: [Sketch]) -> List<List<Int>> {
   (actual, before, after) = (outcomes(now), outcomes(current), outcomes(wanted))

@@ -73,15 +73,22 @@ pub fn World.reachable(self) -> Set<List<Sketch>> {
   Set.of(@reachable_slots().map(slots => slots.filter_map(sketch => sketch)))
 }
 
-pub fn World.reachable_slots(self) -> Set<List<Sketch?>> { @reachable_from(@slots) }
+pub fn World.reachable_slots(self) -> Set<List<Sketch?>> {
+  Set.of(@distances_from([@slots], _ => true).keys())
+}
 
 // Tries every write of a current or a wanted rule to every unlocked slot, from every table that's
-// reached, and returns those that are safe.
-pub fn World.reachable_from(self, start: List<Sketch?>) -> Set<List<Sketch?>> {
+// reached. It returns those that are safe and allowed, with the fewest writes that lead to each.
+pub fn World.distances_from(
+  self,
+  starts: [List<Sketch?>],
+  is_allowed: fn([Sketch?]) -> Bool,
+) -> Map<List<Sketch?>, Int> {
   current = @current()
   choices = Set.of(current + @wanted).keys().map(sketch => some(sketch)) + [none]
-  var seen = Set.of([start]), to_visit: List<List<Sketch?>> = [start]
-  while to_visit.pop() is some(slots) {
+  var seen = Map.of(starts, start => (start, 0)), to_visit = Deque<List<Sketch?>>()
+  for start in starts { to_visit.push_back(start) }
+  while to_visit.pop_front() is some(slots) {
     for at, held in slots {
       if @is_locked(at) { continue }
       for choice in choices {
@@ -91,9 +98,10 @@ pub fn World.reachable_from(self, start: List<Sketch?>) -> Set<List<Sketch?>> {
         now = next.filter_map(sketch => sketch)
         if now.size <= @capacity
             and not seen.has(next)
-            and small.strays(now, current, @wanted).is_empty() {
-          seen.add(next)
-          to_visit.push(next)
+            and small.strays(now, current, @wanted).is_empty()
+            and is_allowed(next) {
+          seen[next] = seen[slots] + 1
+          to_visit.push_back(next)
         }
       }
     }

@@ -177,7 +177,8 @@ fn Versions.near<Outcome: Equal + Copy + Owned>(self, region: Region) -> Version
   }
 }
 
-fn Versions.reaching(self, rule: Rule<Outcome>, above: [Row<Outcome>]) -> Region? {
+// The inputs that can arrive, and that a rule wins if it's below these rows.
+internal fn Versions.reaching(self, rule: Rule<Outcome>, above: [Row<Outcome>]) -> Region? {
   claim every input: List<Int> {
     (result is some(region) and region.holds(input))
       == (@inputs.holds(input) and reaches(rule, above, input))
@@ -206,7 +207,8 @@ fn Versions.stray_in<Outcome: Equal + Copy + Owned>(
 }
 
 // Returns an input in the region to which none of the tables gives this outcome.
-fn example_without<Outcome: Equal + Copy + Owned>(
+// allow(deep-input): it goes one level deeper for each table, and there are at most two.
+internal fn example_without<Outcome: Equal + Copy + Owned>(
   region: Region,
   tables: [[Row<Outcome>]],
   unmatched: Outcome,

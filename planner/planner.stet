@@ -2,6 +2,7 @@
 part offers, urgent
 
 import ../model/device { largest_slot }
+import ../model/effect { takes_effect_as_soon }
 import ../model/rules { Step, Table, slots_of }
 import ../model/values { Span, Values }
 import ../model/versions { Versions }

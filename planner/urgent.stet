@@ -11,6 +11,7 @@ pub fn hurry(
   take usual: List<Step<Int>>,
 ) -> List<Step<Int>> {
   claim if site.given[position] is some(slot) { settles_as_soon(result, old usual, slot) }
+  claim takes_effect_as_soon(versions, position, result, old usual)
 
   slot = site.given[position] else panic("an urgent rule is given a slot")
   rule = versions.wanted.rows[position].rule

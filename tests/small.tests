@@ -70,7 +70,9 @@ pub fn outcomes(sketches: [Sketch]) -> List<Int> {
 
 // The inputs that the rule at this position is the first to match, numbered as above.
 pub fn inputs_won(sketches: [Sketch], position: Int) -> List<Int> {
-  List.filled_by(input_count, n => n).filter(n => sketches.find_where(sketch => sketch.matches([n / 3, n % 3])) == position)
+  List
+    .filled_by(input_count, n => n)
+    .filter(n => sketches.find_where(sketch => sketch.matches([n / 3, n % 3])) == position)
 }
 
 // The inputs that get neither their old outcome nor their new one.

@@ -1,0 +1,118 @@
+// Works out when a wanted rule takes effect. That's from the write after which every input that it
+// wins in the wanted table has its new outcome until the plan ends.
+import ./region { Region }
+import ./rules { Row, Rule, Step, Table, written }
+import ./versions { Versions, example_without, outcome_of }
+import ../replay { rows_after }
+
+// What a wanted rule is there to do. `won` is none if it plainly wins no input.
+pub type Effect { won: Region?, outcome: Int, unmatched: Int }
+
+pub fn Effect.of(versions: Versions<Int>, position: Int) -> Effect {
+  claim every rows: List<Row<Int>> {
+    result.holds_in(rows) == is_in_effect(versions, position, rows)
+  }
+
+  rule = versions.wanted.rows[position].rule
+  won = versions.reaching(rule, versions.wanted.rows[..position])
+  Effect { won, outcome: rule.outcome, unmatched: versions.unmatched }
+}
+
+// Returns one of the rule's inputs to which the table doesn't give its new outcome.
+pub fn Effect.laggard(self, table: Table<Int>) -> List<Int>? {
+  claim if result is some(input) { @lags(table.rows, input) } else { @holds_in(table.rows) }
+
+  @laggard_in(try @won, table)
+}
+
+// The same, among the inputs that another rule matches.
+fn Effect.laggard_under(self, rule: Rule<Int>?, table: Table<Int>) -> List<Int>? {
+  claim if result is some(input) {
+    @lags(table.rows, input)
+  } else {
+    every input: List<Int> {
+      if rule is some(own) and own.pattern.holds(input) { not @lags(table.rows, input) }
+    }
+  }
+
+  @laggard_in(try (try @won).within((try rule).pattern), table)
+}
+
+fn Effect.laggard_in(self, region: Region, table: Table<Int>) -> List<Int>? {
+  claim if result is some(input) {
+    region.holds(input) and outcome_of(table.rows, @unmatched, input) != @outcome
+  } else {
+    every input: List<Int> {
+      if region.holds(input) { outcome_of(table.rows, @unmatched, input) == @outcome }
+    }
+  }
+
+  example_without(region, [table.near(region).rows[..]], @unmatched, @outcome)
+}
+
+// How many of the steps it takes. That's one more than there are, if they don't get there.
+pub fn Effect.writes_needed(self, start: Table<Int>, steps: [Step<Int>]) -> Int {
+  claim 0 <= result <= steps.size + 1
+  claim every done in result..=steps.size { @holds_in(rows_after(start.rows, steps[..done])) }
+  claim result == 0 or not @holds_in(rows_after(start.rows, steps[..result - 1]))
+
+  var table = copy start, laggard = @laggard(start)
+  var needed = Int(laggard is not none)
+  for at, step in steps {
+    invariant identical(table.rows, rows_after(start.rows, steps[..at]))
+    invariant if laggard is some(input) { @lags(table.rows, input) } else { @holds_in(table.rows) }
+    invariant 0 <= needed <= at + 1
+    invariant every done in needed..=at { @holds_in(rows_after(start.rows, steps[..done])) }
+    invariant needed == 0 or not @holds_in(rows_after(start.rows, steps[..needed - 1]))
+
+    before: Rule<Int>? = table.get(step.slot)
+    table.apply(step)
+    if laggard is some(input) {
+      outcome = table.winner(input)?.rule.outcome else @unmatched
+      if outcome == @outcome { laggard = @laggard(table) }
+    } else {
+      laggard = @laggard_under(before, table) else @laggard_under(step.after, table)
+    }
+
+    if laggard is not none { needed = at + 2 }
+  }
+
+  needed
+}
+
+// The claims are written in these terms.
+
+spec fn Effect.lags(self, rows: [Row<Int>], input: [Int]) -> Bool {
+  @won is some(region) and region.holds(input) and outcome_of(rows, @unmatched, input) != @outcome
+}
+
+pub spec fn Effect.holds_in(self, rows: [Row<Int>]) -> Bool {
+  every input: List<Int> { not @lags(rows, input) }
+}
+
+// Whenever these steps leave the rule out of effect, the others do too, then or later.
+pub spec fn takes_effect_as_soon(
+  versions: Versions<Int>,
+  position: Int,
+  steps: [Step<Int>],
+  others: [Step<Int>],
+) -> Bool {
+  start = versions.current.rows
+  every done in 0..=steps.size {
+    is_in_effect(versions, position, rows_after(start, steps[..done]))
+      or any later in done..=others.size {
+        not is_in_effect(versions, position, rows_after(start, others[..later]))
+      }
+  }
+}
+
+// Each input that the wanted rule at this position wins gets its new outcome from these rows.
+pub spec fn is_in_effect(versions: Versions<Int>, position: Int, rows: [Row<Int>]) -> Bool {
+  wanted = versions.wanted.rows
+  every input: List<Int> {
+    if versions.inputs.holds(input)
+        and wanted.find_where(row => row.rule.pattern.holds(input)) == position {
+      outcome_of(rows, versions.unmatched, input) == outcome_of(wanted, versions.unmatched, input)
+    }
+  }
+}

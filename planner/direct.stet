@@ -3,6 +3,7 @@
 // It may get stuck, but it only makes safe writes, so an ordering can go on from where it stops.
 part opening
 
+import ../model/effect { Effect }
 import ../model/rules { Row, Rule, Step, Table }
 import ../model/versions { Versions }
 import ./alignment { align }

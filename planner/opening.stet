@@ -3,9 +3,94 @@ part of direct
 
 // Gives one slot its rule, and only makes the other writes that this has to wait for. It returns
 // none if there's no room for them.
-pub fn write_first(versions: Versions<Int>, site: Site, urgent_slot: Int) -> Journal? {
+pub fn put_in(versions: Versions<Int>, site: Site, slot: Int) -> List<Step<Int>>? {
   var writer = Writer(versions, versions.current, site)
-  if writer.fill(versions, urgent_slot) { writer.journal } else { none }
+  if writer.fill(versions, slot) { writer.journal.steps } else { none }
+}
+
+// What to do about a row that takes the urgent rule's inputs, and that other inputs still need. A
+// bypass is quick, but may tie up a spare row. To retire the row takes the rules for those inputs.
+pub type Remedy = bypass | retire
+
+// Gives the urgent rule's inputs their new outcome, and only makes the writes that this takes. It
+// returns none if there's no room for them.
+pub fn put_in_effect(
+  versions: Versions<Int>,
+  start: Table<Int>,
+  site: Site,
+  urgent: Row<Int>,
+  effect: Effect,
+  remedy: Remedy,
+) -> List<Step<Int>>? {
+  var writer = Writer(versions, start, site)
+  while effect.laggard(writer.journal.table) is some(input) {
+    if writer.is_worn_out(versions) { return none }
+    var missing: Int? = urgent.slot
+    if writer.journal.table.winner(input)?.slot is some(slot) and not writer.is_right(slot) {
+      missing = writer.get_past(versions, slot, urgent, remedy)
+    }
+
+    if missing is some(slot) and not writer.fill(versions, slot) { return none }
+  }
+
+  writer.journal.steps
+}
+
+// Bypasses or deletes the row in this slot, or deletes one below it that has to go first. Failing
+// that, it returns the slot of a rule that they're waiting for.
+fn Writer.get_past(
+  edit self,
+  versions: Versions<Int>,
+  start: Int,
+  urgent: Row<Int>,
+  remedy: Remedy,
+) -> Int? {
+  var slot = start
+  loop {
+    @advance(versions, slot)
+    stray = copy try (try @held_up.get(slot)).last()
+    if slot == start and remedy is :bypass and @bypass(versions, slot, urgent) { return none }
+    if @goal.winner(stray) is some(row) and not @is_right(row.slot) { return row.slot }
+    slot = @journal.table.rows.first_where(
+      row => row.slot > slot and row.rule.pattern.matches(stray)
+    )?.slot else panic("an input whose rule is in only strays to a row that has to go")
+  }
+}
+
+// Puts a copy of the urgent rule above the row in this slot, or else moves that row below the
+// rule's own slot. In a full table it only makes room for that. It says whether it wrote anything.
+fn Writer.bypass(edit self, versions: Versions<Int>, slot: Int, urgent: Row<Int>) -> Bool {
+  if slot >= urgent.slot { return false }
+  if @is_full() { return @drop_a_row(versions, urgent.slot) }
+  if @next_empty(slot, -1) is some(above) and @try_write(versions, above, urgent.rule) is none {
+    return true
+  }
+
+  @next_empty(urgent.slot, 1) is some(below) and @try_move(versions, slot, below)
+}
+
+// Moves a row to an empty slot, if the table has room and both writes are safe.
+fn Writer.try_move(edit self, versions: Versions<Int>, from: Int, to: Int) -> Bool {
+  if @is_full() { return false }
+  rule = copy @rule_in(from)
+  move = [
+    Step { slot: to, before: none, after: rule },
+    Step { slot: from, before: rule, after: none },
+  ]
+  var table = copy @journal.table
+  for step in move {
+    if versions.stray_after(table, step) is not none { return false }
+    table.apply(step)
+  }
+
+  for step in move { @write(step) }
+  true
+}
+
+fn Writer.next_empty(self, start: Int, direction: Int) -> Int? {
+  var slot = @neighbor(start, direction)
+  while @journal.table.get(slot) is not none { slot = @neighbor(slot, direction) }
+  if @site.first <= slot < @site.end { slot } else { none }
 }
 
 // Says whether the slot got its rule.
@@ -21,6 +106,8 @@ fn Writer.fill(edit self, versions: Versions<Int>, target: Int) -> Bool {
       continue
     } else if @missing_exception(slot) is some(above) {
       @pending.push(above)
+    } else if @empty_home_of(slot) is some(home) and @try_move(versions, slot, home) {
+      continue
     } else if @is_full() or @shortest_chain(slot) is none {
       if not @drop_a_row(versions, target) { return false }
     } else {
@@ -30,6 +117,12 @@ fn Writer.fill(edit self, versions: Versions<Int>, target: Int) -> Bool {
   }
 
   true
+}
+
+// An empty slot in which this slot's row is wanted. Moving it there saves parking it.
+fn Writer.empty_home_of(self, slot: Int) -> Size? {
+  rule = try @journal.table.get(slot)
+  @goal.rows.first_where(row => row.rule == rule and @journal.table.get(row.slot) is none)?.slot
 }
 
 // Deletes a row that the table can do without, to make room for the target's rule, and says whether

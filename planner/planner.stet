@@ -2,12 +2,12 @@
 part offers, urgent
 
 import ../model/device { largest_slot }
-import ../model/effect { takes_effect_as_soon }
-import ../model/rules { Step, Table, slots_of }
+import ../model/effect { Effect, takes_effect_as_soon }
+import ../model/rules { Row, Step, Table, slots_of }
 import ../model/values { Span, Values }
 import ../model/versions { Versions }
 import ./blocked { Blocked, MisplacedRow, Reason, StuckRow, WaitingRule }
-import ./direct { write_directly, write_first }
+import ./direct { Remedy, put_in, put_in_effect, write_directly }
 import ./layout { Journal }
 import ./limits { Limits, Stretch }
 import ./ordering { Draft, order }

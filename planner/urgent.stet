@@ -1,8 +1,21 @@
-// Gets one rule into its slot ahead of the rest of the change.
+// Gets one rule into its slot, and into effect, ahead of the rest of the change.
 part of planner
 
-// Returns a plan that has the rule at this position in sooner than the usual one does, or else the
-// usual one. Once the rule is in, its slot is locked, so the rest of the plan leaves it there.
+// A request with an urgent rule.
+type Rush { versions: Versions<Int>, site: Site, effort: Int, urgent: Row<Int>, effect: Effect }
+
+// The best plan so far, and the openings that have been tried for a better one.
+type Contest { best: List<Step<Int>>, timing: Timing, tried: Set<List<Step<Int>>> = Set() }
+
+// How many writes it takes for the urgent rule to be in, and to take effect.
+data Timing { slot: Int, effect: Int }
+
+fn Timing.beats(self, other: Timing) -> Bool {
+  @slot <= other.slot and @effect <= other.effect and self != other
+}
+
+// Returns a plan in which the rule at this position is in sooner or takes effect sooner than in the
+// usual one, and does neither later. If it finds none, it returns the usual one.
 pub fn hurry(
   versions: Versions<Int>,
   site: Site,
@@ -14,21 +27,114 @@ pub fn hurry(
   claim takes_effect_as_soon(versions, position, result, old usual)
 
   slot = site.given[position] else panic("an urgent rule is given a slot")
-  rule = versions.wanted.rows[position].rule
-  if versions.current.get(slot) == rule { return usual }
+  urgent = Row { slot, rule: versions.wanted.rows[position].rule }
+  rush = Rush { versions, site, effort, urgent, effect: Effect.of(versions, position) }
+  timing = rush.timing(usual)
+  if timing.effect == 0 and rush.is_in(versions.current) { return usual }
 
-  opening = write_first(versions, site, slot) else return usual
-  if writes_until_settled(opening.steps, slot) >= writes_until_settled(usual, slot) { return usual }
+  // Only this last comparison is proved, so the ways of finding a plan can change freely.
+  best = rush.best_plan(Contest { best: usual, timing })
+  if rush.timing(best).beats(timing) { best } else { usual }
+}
 
-  held = Site { ..site, locked: site.locked.union(Values.exactly(slot)) }
+// Tries the ways to start a plan, best first.
+fn Rush.best_plan(self, take contest: Contest) -> List<Step<Int>> {
+  lead = copy contest.best[..min(contest.timing.slot, contest.timing.effect)]
+  if @try_from([], edit contest) { return contest.best }
 
+  // Going in first can put off the effect, if another row gives the rule's inputs the same outcome.
+  // With that row, the effect doesn't even have to wait until there's room for the rule.
+  effective = Remedy.all.filter_map(remedy => @with_effect([], remedy))
+
+  // Once the usual plan has the rule in or in effect, hurrying the other can't put that off.
+  for start in Set.of(effective + [lead]) {
+    if not start.is_empty() and @try_from(start, edit contest) { return contest.best }
+  }
+
+  for opening in effective { @try_opening(opening, edit contest) }
+  contest.best
+}
+
+// Goes on from these writes until the rule is in, and then in effect. It says whether the best plan
+// now does both as soon as that.
+fn Rush.try_from(self, start: [Step<Int>], edit contest: Contest) -> Bool {
+  versions = @one_way_from(@table_after(start))
+  inserted = start + (put_in(versions, @site, @urgent.slot) else return false)
+  for remedy in Remedy.all {
+    opening = @with_effect(inserted, remedy) else continue
+    @try_opening(opening, edit contest)
+    if contest.timing.slot <= inserted.size and contest.timing.effect <= opening.size {
+      return true
+    }
+  }
+
+  @try_opening(inserted, edit contest)
+  false
+}
+
+fn Rush.with_effect(self, start: [Step<Int>], remedy: Remedy) -> List<Step<Int>>? {
+  table = @table_after(start)
+  start + try put_in_effect(@versions, table, @site_for(table), @urgent, @effect, remedy)
+}
+
+fn Rush.try_opening(self, opening: [Step<Int>], edit contest: Contest) {
+  if contest.tried.has(opening) or not @earliest_after(opening).beats(contest.timing) { return }
+  contest.tried.add(opening)
+  steps = @plan_after(opening) else return
+  timing = @timing(steps)
+  if timing.beats(contest.timing) { (contest.best, contest.timing) = (steps, timing) }
+}
+
+fn Rush.timing(self, steps: [Step<Int>]) -> Timing {
+  Timing {
+    slot: writes_until_settled(steps, @urgent.slot),
+    effect: @effect.writes_needed(@versions.current, steps),
+  }
+}
+
+// No plan that starts with these writes can do better than this.
+fn Rush.earliest_after(self, opening: [Step<Int>]) -> Timing {
+  var timing = @timing(opening)
+  if not @is_in(@table_after(opening)) { timing.slot = opening.size + 1 }
+  timing
+}
+
+// Adds the rest of the change to an opening, if there's room.
+fn Rush.plan_after(self, opening: [Step<Int>]) -> List<Step<Int>>? {
+  table = @table_after(opening)
+  steps = opening + try @rest_from(@versions, table)
+  is_lifted = @effect.laggard(table) is none and @timing(steps).effect > opening.size
+  if not is_lifted { return steps }
+  rest = @rest_from(@one_way_from(table), table) else return steps
+  opening + rest
+}
+
+// With a safe table as the old version, no input that has its new outcome there can go back.
+fn Rush.one_way_from(self, table: Table<Int>) -> Versions<Int> {
+  Versions { ..@versions, current: table }
+}
+
+fn Rush.rest_from(self, versions: Versions<Int>, table: Table<Int>) -> List<Step<Int>>? {
   // The lock can leave a stretch short on a roomy device. Trying every trade there could take
   // longer than making all of the usual plan's writes.
-  tries = spare_tries(versions, effort)
-  draft = order(versions, opening.table, Limits.of(held, opening.table), tries)
-  rest = plan_from(versions, opening.table, held, draft, effort, tries) catch _ { return usual }
-  if rest.any(step => step.slot == slot) { panic("the planner wrote to a slot that it had locked") }
-  opening.steps + rest
+  site = @site_for(table)
+  tries = spare_tries(@versions, @effort)
+  draft = order(versions, table, Limits.of(site, table), tries)
+  plan_from(versions, table, site, draft, @effort, tries) catch _ { return none }
+}
+
+// Once the rule is in, its slot is locked, so that later writes leave it there.
+fn Rush.site_for(self, table: Table<Int>) -> Site {
+  if not @is_in(table) { return @site }
+  Site { ..@site, locked: @site.locked.union(Values.exactly(@urgent.slot)) }
+}
+
+fn Rush.is_in(self, table: Table<Int>) -> Bool { table.get(@urgent.slot) == @urgent.rule }
+
+fn Rush.table_after(self, steps: [Step<Int>]) -> Table<Int> {
+  var table = copy @versions.current
+  for step in steps { table.apply(step) }
+  table
 }
 
 // How many steps there are, up to and including the last that writes to this slot.

@@ -124,8 +124,9 @@ test "in a small table, the first write puts the urgent rule in if any safe plan
   expect inserted > 100 and replaced > 100 and later > 100
 }
 
-// The top slots of a buried world hold rules that match nothing, and that all change.
-const filler_count = 3
+// The top slots of a buried world hold rules that match nothing, and that all change. With only a
+// few, the usual plan could get through them sooner than a marked one can clear the urgent slot.
+const filler_count = 12
 
 // A buried world has this many slots to spare on each side of its own.
 const margin = 16

@@ -252,3 +252,37 @@ test "the rest of the change doesn't lift an urgent block" {
   steps = request.plan(urgent: 0)
   expect steps[4..].all(step => step.slot != 3) and request.denies_from(steps, 5)
 }
+
+test "a full table deletes the row that hides an urgent rule, and so makes room for it" {
+  request = long_change(22, [(telnet(), 15_000)], [(block(), 20_000)], count: 20)
+  expect request.answer(urgent: 20).starts_with("[delete telnet at 15000, insert block at 20000, ")
+}
+
+// Deleting the wide row would uncover the old rules below it, so it has to outlast them all.
+test "a copy of an urgent rule goes above a row that the rest of the change still needs" {
+  request =
+    long_change(30, [(range_rule("wide", 0, 5000, :drop), 5)], [(block(), 20_000)], count: 20)
+  steps = request.plan(urgent: 20)
+  expect "{steps[..2]}" == "[insert block at 20000, insert block at 4]"
+  expect request.denies_from(steps, 2)
+}
+
+test "a row that's still needed moves below an urgent rule, if there's no slot above it" {
+  request = long_change(30, [(range_rule("wide", 0, 5000, :drop), 1)], [(block(), 2)], count: 20)
+  ordered = Request { ..request, wanted: request.wanted.sorted_by(each => each.1 else 0) }
+  steps = ordered.plan(urgent: 0)
+  expect "{steps[..3]}" == "[insert block at 2, insert wide at 3, delete wide at 1]"
+  expect request.denies_from(steps, 3)
+}
+
+// With no mark, the first write deletes telnet, which is enough to close the port.
+test "an urgent rule goes in second, if going first would put off its effect" {
+  closed = range_rule("closed", 0, 65_535, :deny)
+  request = Request {
+    capacity: 8,
+    current: [(telnet(), 100), (web(), 200), (closed, 900)],
+    wanted: [(web2(), 200), (block(), 300), (closed, 900)],
+  }
+
+  expect request.answer(urgent: 1).starts_with("[delete telnet at 100, insert block at 300, ")
+}

@@ -150,30 +150,61 @@ fn run_numbered_edits() {
   if steps.size > 40 or took >= 1s { fail Surprise { what: "{steps.size} writes took {took}" } }
 }
 
-// A thousand rules change in their slots, and a block below them is urgent.
-fn run_urgent() {
+// A thousand rules change in their slots, and so do a few rows below them. The one that denies is
+// urgent, and has to be in within `writes`. tests/urgent.tests says more about these plans.
+fn run_urgent(
+  title: Str,
+  capacity: Size,
+  before: [Row<Action>],
+  after: [Row<Action>],
+  writes: Size,
+) {
   rows = List.filled_by(1000, n => Row {
     slot: 10 * (n + 1),
     rule: port_rule(1001 + n, 1001 + n, :allow),
   })
 
-  block = Row { slot: 20_000, rule: port_rule(23, 23, :deny) }
-  rest = Row { slot: 32_766, rule: port_rule(0, 65_535, :allow) }
+  rest = port_row(32_766, 0, 65_535, :allow)
   wanted =
-    rows.map(row => Row { ..row, rule: Rule { ..row.rule, outcome: :forward(1) } }) + [block, rest]
+    rows.map(row => Row { ..row, rule: Rule { ..row.rule, outcome: :forward(1) } }) + after + [rest]
+  urgent = wanted.find_where(row => row.rule.outcome is :deny) else panic("a block is wanted")
 
   start = Clock.monotonic()
   steps = plan(
-    Table.of(rows + [rest]),
+    Table.of(rows + before + [rest]),
     wanted.map(row => row.rule),
-    numbered_device(),
+    Device { ..numbered_device(), capacity },
     given_slots: wanted.map(row => some(row.slot)),
-    urgent: 1000,
+    urgent: urgent,
   )
   took = Clock.monotonic() - start
-  Console.print("1,000 edits and an urgent rule: {steps.size} writes in {took}")
-  if steps[0].after != block.rule { fail Surprise { what: "the first write was {steps[0]}" } }
+  Console.print("1,000 edits and {title}: {steps.size} writes in {took}")
+  if steps[writes..].any(step => step.slot == wanted[urgent].slot) {
+    fail Surprise { what: "the block wasn't in by write {writes}" }
+  }
+
   if steps.size > 2010 or took >= 1s { fail Surprise { what: "{steps.size} writes took {took}" } }
+}
+
+fn port_row(slot: Size, low: Int, high: Int, outcome: Action) -> Row<Action> {
+  Row { slot, rule: port_rule(low, high, outcome) }
+}
+
+fn run_urgent_blocks() {
+  (telnet, block) = (port_row(15_000, 23, 23, :allow), port_row(20_000, 23, 23, :deny))
+  run_urgent("an urgent block", 1010, [], [block], 1)
+  run_urgent("a hidden block", 1010, [telnet], [block], 1)
+  run_urgent("a hidden block that's in", 1010, [telnet, block], [block], 0)
+  run_urgent("a block in a full table", 1002, [port_row(25_000, 99, 99, :allow)], [block], 2)
+
+  (web, dns) = (port_row(20_000, 80, 80, :forward(1)), port_row(20_001, 53, 53, :forward(1)))
+  after = [
+    port_row(20_000, 22, 22, :allow),
+    port_row(20_001, 22, 23, :deny),
+    Row { ..web, slot: 20_100 },
+    Row { ..dns, slot: 20_110 },
+  ]
+  run_urgent("a block with an exception", 5000, [web, dns], after, 6)
 }
 
 fn main() {
@@ -200,7 +231,7 @@ fn main() {
   run_numbered("shuffled", current, shuffled, 0)
   run_numbered("all new", current, firewall(edit rng, size, "new"), 0)
   run_numbered_edits()
-  run_urgent()
+  run_urgent_blocks()
   run_blocked(size)
   run_crossed(size / 5)
   run_crossed_above_urgent(300)

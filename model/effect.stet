@@ -47,7 +47,8 @@ fn Effect.laggard_in(self, region: Region, table: Table<Int>) -> List<Int>? {
     }
   }
 
-  example_without(region, [table.near(region).rows[..]], @unmatched, @outcome)
+  near = table.near(region.bounds).except(Set.of(region.holes))
+  example_without(region, [near.rows[..]], @unmatched, @outcome)
 }
 
 // How many of the steps it takes. That's one more than there are, if they don't get there.

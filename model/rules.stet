@@ -1,6 +1,5 @@
 // Rules, the slots that they sit in, and the single-row writes that change them.
 import ./pattern { Pattern }
-import ./region { Region }
 import ./values { Values }
 
 // The name is for the caller, to tell which of its own rows a step is about. It takes no part in
@@ -109,22 +108,22 @@ pub fn Table.winner(self, input: [Int]) -> read Row<Outcome>? {
   @rows.first_where(row => row.rule.pattern.matches(input))
 }
 
-// Just the rows that may match one of the region's inputs. A catch-all's region has most rows as
-// holes, and looking those up saves comparing each row with each hole.
-internal fn Table.near<Outcome: Copy + Owned>(self, region: Region) -> Table<Outcome> {
-  claim identical(
-    result.rows,
-    @rows.filter(
-      row => row.rule.pattern.overlaps(region.bounds) and not region.holes.has(row.rule.pattern)
-    ),
-  )
+// Just the rows that may match one of the pattern's inputs.
+internal fn Table.near<Outcome: Copy + Owned>(self, pattern: Pattern) -> Table<Outcome> {
+  claim identical(result.rows, @rows.filter(row => row.rule.pattern.overlaps(pattern)))
 
-  holes = Set.of(region.holes)
-  Table {
-    rows: @rows.filter(
-      row => row.rule.pattern.overlaps(region.bounds) and not holes.has(row.rule.pattern)
-    ),
-  }
+  Table { rows: @rows.filter(row => row.rule.pattern.overlaps(pattern)) }
+}
+
+// Just the rows that have none of these patterns.
+internal fn Table.except<Outcome: Copy + Owned>(
+  take self,
+  patterns: Set<Pattern>,
+) -> Table<Outcome> {
+  claim identical(result.rows, (old @rows).filter(row => not patterns.has(row.rule.pattern)))
+
+  @rows.retain(row => not patterns.has(row.rule.pattern))
+  self
 }
 
 // The number of rows that come before this slot.

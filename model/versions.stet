@@ -169,11 +169,13 @@ fn Versions.near<Outcome: Equal + Copy + Owned>(self, region: Region) -> Version
     }
   }
 
+  // A catch-all's region has most rows as holes, and this saves comparing each with each.
+  holes = Set.of(region.holes)
   Versions {
     inputs: @inputs,
     unmatched: @unmatched,
-    current: @current.near(region),
-    wanted: @wanted.near(region),
+    current: @current.near(region.bounds).except(holes),
+    wanted: @wanted.near(region.bounds).except(holes),
   }
 }
 

@@ -19,6 +19,7 @@ type Writer {
   journal: Journal,
   site: Site,
   max_rows: Int,
+  most_tries: Int,
 
   // The table as it's to end up.
   goal: Table<Int>,
@@ -53,6 +54,7 @@ fn Writer.new(versions: Versions<Int>, start: Table<Int>, site: Site) -> Writer 
     journal: Journal { table: start, can_replace: site.can_replace },
     site,
     max_rows: site.max_rows(),
+    most_tries: tries_per_row * (start.rows.size + versions.wanted.rows.size),
     goal: goal_of(versions, start, site),
   }
 }
@@ -62,7 +64,7 @@ pub fn write_directly(versions: Versions<Int>, start: Table<Int>, site: Site) ->
   slots = (start.rows.map(row => row.slot) + writer.goal.rows.map(row => row.slot)).sorted()
   for slot in slots { writer.due.push_back(slot) }
 
-  while writer.journal.steps.size + writer.refusals < tries_per_row * slots.size {
+  while not writer.is_worn_out() {
     if writer.due.pop_front() is some(slot) {
       writer.advance(versions, slot)
     } else if writer.next_to_clear() is some(slot) and writer.find_room(versions) {
@@ -150,6 +152,8 @@ fn Writer.neighbor(self, slot: Int, direction: Int) -> Int {
 fn Writer.goal_for(self, slot: Int) -> read Rule<Int>? {
   if @lent.has(slot) { none } else { @goal.get(slot) }
 }
+
+fn Writer.is_worn_out(self) -> Bool { @journal.steps.size + @refusals >= @most_tries }
 
 fn Writer.is_right(self, slot: Int) -> Bool { @journal.table.get(slot) == @goal.get(slot) }
 

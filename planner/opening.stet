@@ -24,7 +24,7 @@ pub fn put_in_effect(
 ) -> List<Step<Int>>? {
   var writer = Writer(versions, start, site)
   while effect.laggard(writer.journal.table) is some(input) {
-    if writer.is_worn_out(versions) { return none }
+    if writer.is_worn_out() { return none }
     var missing: Int? = urgent.slot
     if writer.journal.table.winner(input)?.slot is some(slot) and not writer.is_right(slot) {
       missing = writer.get_past(versions, slot, urgent, remedy)
@@ -97,7 +97,7 @@ fn Writer.next_empty(self, start: Int, direction: Int) -> Int? {
 fn Writer.fill(edit self, versions: Versions<Int>, target: Int) -> Bool {
   @pending = [target]
   while @pending.last() is some(slot) {
-    if @is_worn_out(versions) { return false }
+    if @is_worn_out() { return false }
     @hurried.add(slot)
     @advance(versions, slot)
     if @is_right(slot) {
@@ -155,11 +155,6 @@ fn Writer.try_write(edit self, versions: Versions<Int>, slot: Int, rule: Rule<In
   stray = versions.stray_after(@journal.table, step)
   if stray is none { @write(step) }
   stray
-}
-
-// With too few slots, rows could be parked back and forth forever.
-fn Writer.is_worn_out(self, versions: Versions<Int>) -> Bool {
-  @refusals > tries_per_row * (versions.current.rows.size + versions.wanted.rows.size)
 }
 
 // The slot of a rule that has to go in above this held-up one, to take some of its inputs first.

@@ -2,7 +2,7 @@
 // wins in the wanted table has its new outcome until the plan ends.
 import ./region { Region }
 import ./rules { Row, Rule, Step, Table, written }
-import ./versions { Versions, example_without, outcome_of }
+import ./versions { Versions, example_without, is_idle_step, near_region, outcome_of }
 import ../replay { rows_after }
 
 // What a wanted rule is there to do. `won` is none if it plainly wins no input.
@@ -47,8 +47,7 @@ fn Effect.laggard_in(self, region: Region, table: Table<Int>) -> List<Int>? {
     }
   }
 
-  near = table.near(region.bounds).except(Set.of(region.holes))
-  example_without(region, [near.rows[..]], @unmatched, @outcome)
+  example_without(region, [near_region(table, region).rows[..]], @unmatched, @outcome)
 }
 
 // How many of the steps it takes. That's one more than there are, if they don't get there.
@@ -66,19 +65,31 @@ pub fn Effect.writes_needed(self, start: Table<Int>, steps: [Step<Int>]) -> Int 
     invariant every done in needed..=at { @holds_in(rows_after(start.rows, steps[..done])) }
     invariant needed == 0 or not @holds_in(rows_after(start.rows, steps[..needed - 1]))
 
-    before: Rule<Int>? = table.get(step.slot)
-    table.apply(step)
-    if laggard is some(input) {
-      outcome = table.winner(input)?.rule.outcome else @unmatched
-      if outcome == @outcome { laggard = @laggard(table) }
-    } else {
-      laggard = @laggard_under(before, table) else @laggard_under(step.after, table)
-    }
-
+    laggard = @laggard_after(edit table, step, laggard)
     if laggard is not none { needed = at + 2 }
   }
 
   needed
+}
+
+// Makes a write, and returns a laggard, given one from before it. That's quicker than a fresh look.
+fn Effect.laggard_after(
+  self,
+  edit table: Table<Int>,
+  step: Step<Int>,
+  last: List<Int>?,
+) -> List<Int>? {
+  proved require if last is some(input) { @lags(table.rows, input) } else { @holds_in(table.rows) }
+  claim identical(table.rows, written(old table.rows, step))
+  claim if result is some(input) { @lags(table.rows, input) } else { @holds_in(table.rows) }
+
+  before: Rule<Int>? = table.get(step.slot)
+  is_idle = is_idle_step(table, step, @unmatched)
+  table.apply(step)
+  if is_idle { return last }
+  input = last else return (@laggard_under(before, table) else @laggard_under(step.after, table))
+  outcome = table.winner(input)?.rule.outcome else @unmatched
+  if outcome == @outcome { @laggard(table) } else { input }
 }
 
 // The claims are written in these terms.

@@ -29,6 +29,9 @@ pub fn Versions.stray_after<Outcome: Equal + Copy + Owned>(
     }
   }
 
+  // Most steps of a long plan only shift a row, so those get a short cut.
+  if is_idle_step(table, step, @unmatched) { return none }
+
   start = table.count_above(step.slot)
   end = table.count_above(step.slot + 1)
   above = table.rows[..start]
@@ -49,11 +52,39 @@ pub fn Versions.stray_after<Outcome: Equal + Copy + Owned>(
     reads_in_parts(above, step.slot, removed, below, @unmatched, input)
   }
 
-  // Most steps of a long plan only shift a row past empty slots, so those get a short cut.
-  if is_idle(removed, above, below) and is_idle(step.after, above, below) { return none }
-
   if step.after is some(rule) and @stray_among_gained(rule, above) is some(input) { return input }
   @stray_among_lost(try removed, step.after, above, below)
+}
+
+// Whether a step plainly changes no outcome, as when it's half of a shift past empty slots.
+internal fn is_idle_step<Outcome: Equal + Copy + Owned>(
+  table: Table<Outcome>,
+  step: Step<Outcome>,
+  unmatched: Outcome,
+) -> Bool {
+  claim if result {
+    every input: List<Int> {
+      outcome_of(written(table.rows, step), unmatched, input)
+        == outcome_of(table.rows, unmatched, input)
+    }
+  }
+
+  start = table.count_above(step.slot)
+  end = table.count_above(step.slot + 1)
+  (above, below) = (table.rows[..start], table.rows[end..])
+  removed = if start < end { some(table.rows[start].rule) } else { none }
+  proof splits_at(table.rows, step.slot, start, end)
+  prove every input: List<Int> {
+    outcome_of(written(table.rows, step), unmatched, input)
+        == outcome_around(above, step.after, below, unmatched, input)
+      and outcome_of(table.rows, unmatched, input)
+        == outcome_around(above, removed, below, unmatched, input)
+  } by {
+    reads_in_parts(above, step.slot, step.after, below, unmatched, input)
+    reads_in_parts(above, step.slot, removed, below, unmatched, input)
+  }
+
+  is_idle(removed, above, below) and is_idle(step.after, above, below)
 }
 
 // Whether a slot does nothing, because it's empty or its rule is the same as its neighbor's.
@@ -169,14 +200,28 @@ fn Versions.near<Outcome: Equal + Copy + Owned>(self, region: Region) -> Version
     }
   }
 
-  // A catch-all's region has most rows as holes, and this saves comparing each with each.
-  holes = Set.of(region.holes)
   Versions {
     inputs: @inputs,
     unmatched: @unmatched,
-    current: @current.near(region.bounds).except(holes),
-    wanted: @wanted.near(region.bounds).except(holes),
+    current: near_region(@current, region),
+    wanted: near_region(@wanted, region),
   }
+}
+
+// A catch-all's region has most rows as holes, so looking them up saves comparing each with each.
+internal fn near_region<Outcome: Equal + Copy + Owned>(
+  table: Table<Outcome>,
+  region: Region,
+) -> Table<Outcome> {
+  claim every unmatched: Outcome {
+    every input: List<Int> {
+      if region.holds(input) {
+        outcome_of(result.rows, unmatched, input) == outcome_of(table.rows, unmatched, input)
+      }
+    }
+  }
+
+  table.near(region.bounds).except(Set.of(region.holes))
 }
 
 // The inputs that can arrive, and that a rule wins if it's below these rows.

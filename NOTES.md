@@ -1,7 +1,7 @@
 # Notes
 
 ## Open questions
-- **What if writing the urgent rule first isn't safe?** The ticket asks for it as the first write, but that can give an input a third outcome, as when a block has a new exception above it. Rule 1 outranks the ticket, so there the rules that it needs go in first, and it follows them.
+- **Does the 10 s for a new default policy cover every size?** I read it as covering the ticket's tables, and added no limit, since one could lose plans. A complete rewrite of 1,000 rows with a new default takes longer to refuse (README.md, Speed).
 
 ## Rules that must always hold
 1. After every step, each input gets either its old outcome or its new one.
@@ -13,7 +13,8 @@
 7. No step of a plan, or of its undo, writes to a locked slot.
 8. Every rule that's given a slot ends in it.
 9. If I get a plan without marking a rule as urgent, I get one with the mark.
-10. The mark never makes my rule go in later than it would without it. A rule is *in* from the write after which it stays in its given slot until the plan ends.
+10. The mark never makes my rule go in, or take effect, later than it would without it. A rule is *in* from the write after which it stays in its given slot until the plan ends. It *takes effect* from the write after which every input that it wins in the wanted table has its new outcome until the plan ends.
+11. Safety outranks the mark. If writing the urgent rule first would give an input a third outcome, the rules that it needs go first.
 
 ## Other rules
 - A plan only overwrites a row if the device says `can_replace`.
@@ -39,8 +40,10 @@
 - A locked number past the last slot is still locked if an offer adds that slot.
 - A run that's too short leaves out the given or locked rows at its ends, unless there's no slot between them.
 - One wanted rule may be marked as urgent, by its position from 0. The request is invalid if that isn't in the list, as a negative one isn't, or if the rule isn't given a slot. The failure names the position, unless the request is invalid without the mark too.
-- The first write puts the urgent rule in, if its slot is empty, or holds a row that's no longer wanted on a device that can overwrite. It may go in later if that write isn't safe, or the planner finds no room for it or for the rest of the change.
-- Any other row in the urgent rule's slot is first overwritten, deleted or parked in a spare slot, if there's room.
-- If the urgent rule is already in its slot, or the planner can't get it in any sooner, the plan is the same as without the mark.
+- The first write puts the urgent rule in, if its slot is empty, or holds a row that's no longer wanted on a device that can overwrite. It may go in later if that write isn't safe, or the planner finds no room for it or for the rest of the change, or no way on from it that has the rule in effect as soon as without the mark.
+- Any other row in the urgent rule's slot is first overwritten, deleted, moved to its own slot or parked in a spare one, if there's room.
+- To make room for an urgent rule, a full table deletes a row that it can do without: first one that hides the rule, then another that has to go, and last a wanted one, which is put back later.
+- A rule that wins no input in the wanted table is in effect from the start.
+- If the urgent rule is already in its slot and in effect, or the planner can't get it in or into effect any sooner, the plan is the same as without the mark.
 - A request that's refused without the mark gets the same refusal with a valid one.
 - The mark may make a plan longer, even if only the numbers change.

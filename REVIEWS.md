@@ -1,4 +1,5 @@
 # Reviews
+The bugs below have been fixed, and the owner has settled the questions. NOTES.md and README.md say what holds today.
 
 ## 2027-01-08, at 3d25455
 I called the package from a separate program, starting with README's example. I planned 600,000 random requests of up to 30 slots, and some 14,000 of up to 80, with each possible mark. They had zero to three fields, repeated rules, locks, given slots and slot numbers up to 2^56. None panicked, and the offers that I took got plans. On those of up to six slots, trying every write (up to 20,000 tables each) found no false `:impossible`, and no urgent rule that could have been the first write and wasn't. I also timed about 50 large requests, changing one argument at a time. I found no unsafe plan, and two bugs.

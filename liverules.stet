@@ -41,8 +41,8 @@ pub type MisplacedRow = blocked.MisplacedRow
 // `given_slots` is empty, or has an item for each wanted rule: the slot that it has to end in, or
 // none if the planner may pick.
 //
-// `urgent` is the position of a wanted rule that's to go in as early as it can. That rule has to be
-// given a slot. The effort also limits the work of finding room for the rest after it.
+// `urgent` is the position of a wanted rule that's to go in and take effect as early as it can. It
+// has to be given a slot. The effort also limits the work of finding room for the rest after it.
 pub fn plan<Outcome: Key + Copy + Owned>(
   current: Table<Outcome>,
   wanted: [Rule<Outcome>],

@@ -158,6 +158,7 @@ fn run_urgent(
   before: [Row<Action>],
   after: [Row<Action>],
   writes: Size,
+  field_count: Size = 1,
 ) {
   rows = List.filled_by(1000, n => Row {
     slot: 10 * (n + 1),
@@ -171,9 +172,12 @@ fn run_urgent(
 
   start = Clock.monotonic()
   steps = plan(
-    Table.of(rows + before + [rest]),
-    wanted.map(row => row.rule),
-    Device { ..numbered_device(), capacity },
+    Table.of((rows + before + [rest]).map(row => Row {
+      ..row,
+      rule: on_last_fields(row.rule, field_count),
+    })),
+    wanted.map(row => on_last_fields(row.rule, field_count)),
+    Device { ..numbered_device(), capacity, fields: fields().last_items(field_count) },
     given_slots: wanted.map(row => some(row.slot)),
     urgent: urgent,
   )
@@ -186,13 +190,17 @@ fn run_urgent(
   if steps.size > 2010 or took >= 1s { fail Surprise { what: "{steps.size} writes took {took}" } }
 }
 
+fn on_last_fields(rule: Rule<Action>, count: Size) -> Rule<Action> {
+  Rule(rule.name, rule.pattern.fields.last_items(count), rule.outcome)
+}
+
 fn port_row(slot: Size, low: Int, high: Int, outcome: Action) -> Row<Action> {
   Row { slot, rule: port_rule(low, high, outcome) }
 }
 
 fn run_urgent_blocks() {
   (telnet, block) = (port_row(15_000, 23, 23, :allow), port_row(20_000, 23, 23, :deny))
-  run_urgent("an urgent block", 1010, [], [block], 1)
+  run_urgent("an urgent block", 1010, [], [block], 1, field_count: 4)
   run_urgent("a hidden block", 1010, [telnet], [block], 1)
   run_urgent("a hidden block that's in", 1010, [telnet, block], [block], 0)
   run_urgent("a block in a full table", 1002, [port_row(25_000, 99, 99, :allow)], [block], 2)

@@ -236,8 +236,8 @@ fn Writer.shortest_chain_past(self, slot: Int, kept_empty: [Int]) -> List<Int>? 
 // Returns slots from this one to an empty one, where each row is to move into the next. A row can
 // pass any that it doesn't compete with for an input, and pushes along the first that it does,
 // unless that one is locked.
-// By now any other empty slot is spare, lent, or waiting for a rule that can't go in, so it will
-// do.
+// By now an empty slot is spare, lent, or waiting for a rule that can't go in, so any will do that
+// isn't to be kept empty.
 fn Writer.chain_from(self, start: Int, direction: Int, kept_empty: [Int]) -> List<Int>? {
   var chain: List<Int> = [start], slot = @neighbor(start, direction)
   while @site.first <= slot < @site.end {

@@ -9,7 +9,7 @@ data Quote { price: Price = :at_least(0), obstacles: List<List<Int>> = [], behin
 
 // An entry at which so many trades have run out of room is a bottleneck, such as a catch-all that
 // changes or moves. It gets its own quote, or each row behind it would work out its price again.
-// A much lower number loses plans, since one row's insertions can happen to make it cheaper.
+// A much lower number could lose plans, since one row's insertions can happen to make it cheaper.
 const failures_per_bottleneck = 64
 
 // A price is in spare rows. A losing trade frees fewer rows than it needs, in the table or in one

@@ -208,6 +208,9 @@ fn Versions.near<Outcome: Equal + Copy + Owned>(self, region: Region) -> Version
   }
 }
 
+// With fewer, hashing a rule that has thousands of values costs more than it saves.
+const many_holes = 32
+
 // A catch-all's region has most rows as holes, so looking them up saves comparing each with each.
 internal fn near_region<Outcome: Equal + Copy + Owned>(
   table: Table<Outcome>,
@@ -221,7 +224,8 @@ internal fn near_region<Outcome: Equal + Copy + Owned>(
     }
   }
 
-  table.near(region.bounds).except(Set.of(region.holes))
+  near = table.near(region.bounds)
+  if region.holes.size < many_holes { near } else { near.except(Set.of(region.holes)) }
 }
 
 // The inputs that can arrive, and that a rule wins if it's below these rows.

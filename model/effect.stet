@@ -60,8 +60,8 @@ pub fn Effect.writes_needed(self, start: Table<Int>, steps: [Step<Int>]) -> Int 
   var needed = Int(laggard is not none)
   for at, step in steps {
     invariant identical(table.rows, rows_after(start.rows, steps[..at]))
-    invariant if laggard is some(input) { @lags(table.rows, input) } else { @holds_in(table.rows) }
-    invariant 0 <= needed <= at + 1
+
+    // `needed` is the answer for the steps so far.
     invariant every done in needed..=at { @holds_in(rows_after(start.rows, steps[..done])) }
     invariant needed == 0 or not @holds_in(rows_after(start.rows, steps[..needed - 1]))
 

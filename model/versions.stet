@@ -79,9 +79,6 @@ internal fn is_idle_step<Outcome: Equal + Copy + Owned>(
         == outcome_around(above, step.after, below, unmatched, input)
       and outcome_of(table.rows, unmatched, input)
         == outcome_around(above, removed, below, unmatched, input)
-  } by {
-    reads_in_parts(above, step.slot, step.after, below, unmatched, input)
-    reads_in_parts(above, step.slot, removed, below, unmatched, input)
   }
 
   is_idle(removed, above, below) and is_idle(step.after, above, below)

@@ -2,7 +2,7 @@
 import liverules { Blocked, Device, Rule, Table, plan }
 import random
 import tasks
-import ./firewalls { Action, Surprise, edited, fields, firewall, follow_packets, random_rule }
+import ../firewalls { Action, Surprise, edited, fields, firewall, follow_packets, random_rule }
 
 // The current rules are packed from slot 0. With a `shift`, wanted rule n is given slot n + shift.
 data Request {

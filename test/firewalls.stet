@@ -1,5 +1,5 @@
 // Generates firewalls for the scripts, and follows a sample of packets through a plan.
-import liverules { Rule, Step, Table, Values }
+import liverules { Device, Rule, Step, Table, Values }
 import random
 
 pub type Action = deny | allow | forward(Int)
@@ -83,4 +83,18 @@ pub fn follow_packets(current: Table<Action>, wanted: [Rule<Action>], steps: [St
   }
 
   if table.rules() != wanted { fail Surprise { what: "the table ended wrong" } }
+}
+
+pub fn port_rule(low: Int, high: Int, outcome: Action) -> Rule<Action> {
+  Rule("ports {low}-{high}", fields()[..3] + [Values.between(low, high)], outcome)
+}
+
+pub fn numbered_device() -> Device<Action> {
+  Device<Action> {
+    capacity: 1010,
+    fields: fields(),
+    unmatched: :deny,
+    first_slot: 1,
+    last_slot: 32_766,
+  }
 }

@@ -1,15 +1,20 @@
 // Sets of inputs. An input is a list with one number for each of the table's fields.
+import ./outline { Outline }
 import ./values { Values }
 
 // The inputs whose every field has one of that field's values. Copying a pattern is cheap.
-pub type Pattern { pub readonly fields: Frozen<List<Values>> }
+pub type Pattern { pub readonly fields: Frozen<List<Values>>, outline: Outline }
+  claim every input: List<Int> {
+    if @holds(input) { @outline.holds(input) }
+  }
 
 Pattern is Equal
 
 pub fn Pattern.of(take fields: List<Values>) -> Pattern {
   claim identical(result.fields.value, old fields)
 
-  Pattern { fields: Frozen.of(fields) }
+  outline = Outline.of(fields)
+  Pattern { fields: Frozen.of(fields), outline }
 }
 
 pub fn Pattern.matches(self, input: [Int]) -> Bool {
@@ -23,7 +28,13 @@ pub fn Pattern.matches(self, input: [Int]) -> Bool {
   true
 }
 
-pub fn Pattern.overlaps(self, other: Pattern) -> Bool {
+pub inline fn Pattern.overlaps(self, other: Pattern) -> Bool {
+  claim result == any input: List<Int> { @holds(input) and other.holds(input) }
+
+  @outline.meets(other.outline) and @overlaps_in_each_field(other)
+}
+
+fn Pattern.overlaps_in_each_field(self, other: Pattern) -> Bool {
   claim result == any input: List<Int> { @holds(input) and other.holds(input) }
 
   if other.fields.size != @fields.size { return false }
@@ -64,17 +75,27 @@ fn Pattern.is_empty(self) -> Bool {
   @fields.any(values => values.spans.is_empty())
 }
 
-// Whether there's just one field in which this pattern has values that `other` lacks.
-internal fn Pattern.exceeds_in_one_field(self, other: Pattern) -> Bool {
+// The inputs that `other` doesn't match, if there's just one field in which it lacks any values.
+internal fn Pattern.one_piece_without(self, other: Pattern) -> Pattern? {
   require other.fields.size == @fields.size
-
-  var count = 0
-  for at, values in @fields {
-    count += Int(not other.fields[at].covers(values))
-    if count > 1 { return false }
+  claim if result is some(piece) {
+    every input: List<Int> {
+      piece.holds(input) == (@holds(input) and not other.holds(input))
+    }
   }
 
-  count == 1
+  var excess: Size? = none
+  for at, values in @fields {
+    invariant every done in 0..at { done == excess or other.fields[done].covers(@fields[done]) }
+    invariant if excess is some(field) { field < at }
+
+    if other.fields[at].covers(values) { continue }
+    if excess is not none { return none }
+    excess = at
+  }
+
+  field = try excess
+  @narrowed(field, @fields[field].intersection(other.fields[field]).complement())
 }
 
 pub fn Pattern.intersection(self, other: Pattern) -> Pattern {

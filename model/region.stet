@@ -19,7 +19,7 @@ pub fn Region.exclude(edit self, pattern: Pattern) {
   if not pattern.overlaps(@bounds) { return }
 
   // A hole that leaves one piece is cut out at once, so a table with one field never has holes.
-  if @bounds.exceeds_in_one_field(pattern) and @bounds.without(pattern) is [piece] {
+  if @bounds.one_piece_without(pattern) is some(piece) {
     @bounds = piece
   } else {
     @holes.push(pattern)

@@ -19,14 +19,14 @@ pub fn Effect.of(versions: Versions<Int>, position: Int) -> Effect {
 }
 
 // Returns one of the rule's inputs to which the table doesn't give its new outcome.
-pub fn Effect.laggard(self, table: Table<Int>) -> List<Int>? {
+pub fn Effect.laggard(self, table: Table<Int>, edit work: Int) -> List<Int>? {
   claim if result is some(input) { @lags(table.rows, input) } else { @holds_in(table.rows) }
 
-  @laggard_in(try @won, table)
+  @laggard_in(try @won, table, edit work)
 }
 
 // The same, among the inputs that another rule matches.
-fn Effect.laggard_under(self, rule: Rule<Int>?, table: Table<Int>) -> List<Int>? {
+fn Effect.laggard_under(self, rule: Rule<Int>?, table: Table<Int>, edit work: Int) -> List<Int>? {
   claim if result is some(input) {
     @lags(table.rows, input)
   } else {
@@ -35,10 +35,10 @@ fn Effect.laggard_under(self, rule: Rule<Int>?, table: Table<Int>) -> List<Int>?
     }
   }
 
-  @laggard_in(try (try @won).within((try rule).pattern), table)
+  @laggard_in(try (try @won).within((try rule).pattern), table, edit work)
 }
 
-fn Effect.laggard_in(self, region: Region, table: Table<Int>) -> List<Int>? {
+fn Effect.laggard_in(self, region: Region, table: Table<Int>, edit work: Int) -> List<Int>? {
   claim if result is some(input) {
     region.holds(input) and outcome_of(table.rows, @unmatched, input) != @outcome
   } else {
@@ -47,7 +47,8 @@ fn Effect.laggard_in(self, region: Region, table: Table<Int>) -> List<Int>? {
     }
   }
 
-  example_without(region, [near_region(table, region).rows[..]], @unmatched, @outcome)
+  near = near_region(table, region, edit work)
+  example_without(region, [near.rows[..]], @unmatched, @outcome, edit work)
 }
 
 // How many of the steps it takes. That's one more than there are, if they don't get there.
@@ -56,7 +57,8 @@ pub fn Effect.writes_needed(self, start: Table<Int>, steps: [Step<Int>]) -> Int 
   claim every done in result..=steps.size { @holds_in(rows_after(start.rows, steps[..done])) }
   claim result == 0 or not @holds_in(rows_after(start.rows, steps[..result - 1]))
 
-  var table = copy start, laggard = @laggard(start)
+  var work = 0
+  var table = copy start, laggard = @laggard(start, edit work)
   var needed = Int(laggard is not none)
   for at, step in steps {
     invariant identical(table.rows, rows_after(start.rows, steps[..at]))
@@ -65,7 +67,7 @@ pub fn Effect.writes_needed(self, start: Table<Int>, steps: [Step<Int>]) -> Int 
     invariant every done in needed..=at { @holds_in(rows_after(start.rows, steps[..done])) }
     invariant needed == 0 or not @holds_in(rows_after(start.rows, steps[..needed - 1]))
 
-    laggard = @laggard_after(edit table, step, laggard)
+    laggard = @laggard_after(edit table, step, laggard, edit work)
     if laggard is not none { needed = at + 2 }
   }
 
@@ -78,6 +80,7 @@ fn Effect.laggard_after(
   edit table: Table<Int>,
   step: Step<Int>,
   last: List<Int>?,
+  edit work: Int,
 ) -> List<Int>? {
   proved require if last is some(input) { @lags(table.rows, input) } else { @holds_in(table.rows) }
   claim identical(table.rows, written(old table.rows, step))
@@ -87,9 +90,13 @@ fn Effect.laggard_after(
   is_idle = is_idle_step(table, step, @unmatched)
   table.apply(step)
   if is_idle { return last }
-  input = last else return (@laggard_under(before, table) else @laggard_under(step.after, table))
+  input = last else {
+    return @laggard_under(before, table, edit work)
+      else @laggard_under(step.after, table, edit work)
+  }
+
   outcome = table.winner(input)?.rule.outcome else @unmatched
-  if outcome == @outcome { @laggard(table) } else { input }
+  if outcome == @outcome { @laggard(table, edit work) } else { input }
 }
 
 // The claims are written in these terms.

@@ -13,6 +13,11 @@ pub data Versions<Outcome: Owned> {
   wanted: Table<Outcome>,
 }
 
+// Work is counted in rows and holes that are passed over, so it's the same on every machine.
+// Cutting a part out of a region, or looking up a pattern, takes about as long as so many of those.
+const work_per_part = 200
+const work_per_lookup = 40
+
 // Returns an input that would be a stray after this step, or none if the step makes no new strays.
 pub fn Versions.stray_after<Outcome: Equal + Copy + Owned>(
   self,
@@ -29,9 +34,31 @@ pub fn Versions.stray_after<Outcome: Equal + Copy + Owned>(
     }
   }
 
+  var work = 0
+  @find_stray(table, step, edit work)
+}
+
+// The same, and adds the work that it takes. A catch-all's can be hundreds of times another rule's.
+pub fn Versions.find_stray<Outcome: Equal + Copy + Owned>(
+  self,
+  table: Table<Outcome>,
+  step: Step<Outcome>,
+  edit work: Int,
+) -> List<Int>? {
+  spec after = written(table.rows, step)
+
+  claim if result is some(input) {
+    not @allows(after, input)
+  } else {
+    every input: List<Int> {
+      if @allows(table.rows, input) { @allows(after, input) }
+    }
+  }
+
   // Most steps of a long plan only shift a row, so those get a short cut.
   if is_idle_step(table, step, @unmatched) { return none }
 
+  work += table.rows.size
   start = table.count_above(step.slot)
   end = table.count_above(step.slot + 1)
   above = table.rows[..start]
@@ -52,8 +79,11 @@ pub fn Versions.stray_after<Outcome: Equal + Copy + Owned>(
     reads_in_parts(above, step.slot, removed, below, @unmatched, input)
   }
 
-  if step.after is some(rule) and @stray_among_gained(rule, above) is some(input) { return input }
-  @stray_among_lost(try removed, step.after, above, below)
+  if step.after is some(rule) and @stray_among_gained(rule, above, edit work) is some(input) {
+    return input
+  }
+
+  @stray_among_lost(try removed, step.after, above, below, edit work)
 }
 
 // Whether a step plainly changes no outcome, as when it's half of a shift past empty slots.
@@ -100,6 +130,7 @@ fn Versions.stray_among_gained<Outcome: Equal + Copy + Owned>(
   self,
   added: Rule<Outcome>,
   above: [Row<Outcome>],
+  edit work: Int,
 ) -> List<Int>? {
   claim if result is some(input) {
     reaches(added, above, input) and not @accepts(added.outcome, input)
@@ -111,7 +142,7 @@ fn Versions.stray_among_gained<Outcome: Equal + Copy + Owned>(
 
   gained = try @reaching(added, above)
   if gained.example() is none { return none }
-  @near(gained).stray_in(gained, added.outcome)
+  @near(gained, edit work).stray_in(gained, added.outcome, edit work)
 }
 
 // Looks among the inputs that a removed rule lets fall to the rows below it.
@@ -121,6 +152,7 @@ fn Versions.stray_among_lost<Outcome: Equal + Copy + Owned>(
   added: Rule<Outcome>?,
   above: [Row<Outcome>],
   below: [Row<Outcome>],
+  edit work: Int,
 ) -> List<Int>? {
   claim if result is some(input) {
     reaches(removed, above, input)
@@ -138,7 +170,7 @@ fn Versions.stray_among_lost<Outcome: Equal + Copy + Owned>(
   var lost = try @reaching(removed, above)
   if added is some(rule) { lost.exclude(rule.pattern) }
   if lost.example() is none { return none }
-  @near(lost).stray_below(lost, below, removed.outcome)
+  @near(lost, edit work).stray_below(lost, below, removed.outcome, edit work)
 }
 
 // Lets a region's inputs fall through these rows, and looks among those whose outcome that changes.
@@ -147,6 +179,7 @@ fn Versions.stray_below<Outcome: Equal + Copy + Owned>(
   region: Region,
   rows: [Row<Outcome>],
   before: Outcome,
+  edit work: Int,
 ) -> List<Int>? {
   claim if result is some(input) {
     region.holds(input) and not @is_old_or_new(outcome_of(rows, @unmatched, input), input)
@@ -173,8 +206,8 @@ fn Versions.stray_below<Outcome: Equal + Copy + Owned>(
     rule = row.rule
     if not rule.pattern.overlaps(rest.bounds) { continue }
     if rule.outcome != before
-        and rest.within(rule.pattern) is some(won)
-        and @stray_in(won, rule.outcome) is some(input) {
+        and part_within(rest, rule, edit work) is some(won)
+        and @stray_in(won, rule.outcome, edit work) is some(input) {
       return input
     }
 
@@ -182,11 +215,15 @@ fn Versions.stray_below<Outcome: Equal + Copy + Owned>(
     rest.exclude(rule.pattern)
   }
 
-  if @unmatched == before { none } else { @stray_in(rest, @unmatched) }
+  if @unmatched == before { none } else { @stray_in(rest, @unmatched, edit work) }
 }
 
 // Leaves out the rows that play no part for these inputs, so that they're only passed over once.
-fn Versions.near<Outcome: Equal + Copy + Owned>(self, region: Region) -> Versions<Outcome> {
+fn Versions.near<Outcome: Equal + Copy + Owned>(
+  self,
+  region: Region,
+  edit work: Int,
+) -> Versions<Outcome> {
   claim result.unmatched == @unmatched
   claim every input: List<Int> {
     if region.holds(input) {
@@ -200,8 +237,8 @@ fn Versions.near<Outcome: Equal + Copy + Owned>(self, region: Region) -> Version
   Versions {
     inputs: @inputs,
     unmatched: @unmatched,
-    current: near_region(@current, region),
-    wanted: near_region(@wanted, region),
+    current: near_region(@current, region, edit work),
+    wanted: near_region(@wanted, region, edit work),
   }
 }
 
@@ -212,6 +249,7 @@ const many_holes = 32
 internal fn near_region<Outcome: Equal + Copy + Owned>(
   table: Table<Outcome>,
   region: Region,
+  edit work: Int,
 ) -> Table<Outcome> {
   claim every unmatched: Outcome {
     every input: List<Int> {
@@ -221,8 +259,11 @@ internal fn near_region<Outcome: Equal + Copy + Owned>(
     }
   }
 
+  work += table.rows.size
   near = table.near(region.bounds)
-  if region.holes.size < many_holes { near } else { near.except(Set.of(region.holes)) }
+  if region.holes.size < many_holes { return near }
+  work += work_per_lookup * (region.holes.size + near.rows.size)
+  near.except(Set.of(region.holes))
 }
 
 // The inputs that can arrive, and that a rule wins if it's below these rows.
@@ -242,6 +283,7 @@ fn Versions.stray_in<Outcome: Equal + Copy + Owned>(
   self,
   region: Region,
   outcome: Outcome,
+  edit work: Int,
 ) -> List<Int>? {
   claim if result is some(input) {
     region.holds(input) and not @is_old_or_new(outcome, input)
@@ -251,7 +293,7 @@ fn Versions.stray_in<Outcome: Equal + Copy + Owned>(
     }
   }
 
-  example_without(region, [@current.rows[..], @wanted.rows[..]], @unmatched, outcome)
+  example_without(region, [@current.rows[..], @wanted.rows[..]], @unmatched, outcome, edit work)
 }
 
 // Returns an input in the region to which none of the tables gives this outcome.
@@ -261,6 +303,7 @@ internal fn example_without<Outcome: Equal + Copy + Owned>(
   tables: [[Row<Outcome>]],
   unmatched: Outcome,
   outcome: Outcome,
+  edit work: Int,
 ) -> List<Int>? {
   claim if result is some(input) {
     region.holds(input) and not any_gives(tables, unmatched, outcome, input)
@@ -274,6 +317,7 @@ internal fn example_without<Outcome: Equal + Copy + Owned>(
 
   example = try region.example()
   rows = tables.first() else return example
+  work += rows.size
   var rest = copy region
   for at, row in rows {
     invariant every input: List<Int> {
@@ -289,8 +333,8 @@ internal fn example_without<Outcome: Equal + Copy + Owned>(
     rule = row.rule
     if not rule.pattern.overlaps(rest.bounds) { continue }
     if rule.outcome != outcome
-        and rest.within(rule.pattern) is some(won)
-        and example_without(won, tables[1..], unmatched, outcome) is some(input) {
+        and part_within(rest, rule, edit work) is some(won)
+        and example_without(won, tables[1..], unmatched, outcome, edit work) is some(input) {
       return input
     }
 
@@ -298,7 +342,16 @@ internal fn example_without<Outcome: Equal + Copy + Owned>(
     rest.exclude(rule.pattern)
   }
 
-  if unmatched == outcome { none } else { example_without(rest, tables[1..], unmatched, outcome) }
+  if unmatched == outcome {
+    none
+  } else {
+    example_without(rest, tables[1..], unmatched, outcome, edit work)
+  }
+}
+
+fn part_within<Outcome: Owned>(region: Region, rule: Rule<Outcome>, edit work: Int) -> Region? {
+  work += work_per_part + region.holes.size
+  region.within(rule.pattern)
 }
 
 // The claims are written in these terms.

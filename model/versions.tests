@@ -1,4 +1,5 @@
 import ../tests/small { Sketch }
+import ./values { Values }
 
 type Slot = Int where 0 <= it < 6
 
@@ -39,4 +40,31 @@ test "deleting a rule that's about to change exposes its inputs to a third outco
   delete = Step { slot: 0, before: before.rule(), after: none }
   expect versions.stray_after(versions.current, delete) == [0, 1].list()
   expect versions.stray_after(versions.current, Step { ..delete, after: after.rule() }) is none
+}
+
+fn diagonal(count: Int, offset: Int, outcome: Int) -> List<Rule<Int>> {
+  List.filled_by(count, n => Rule("", [Values.exactly(n), Values.exactly(n + offset)], outcome))
+}
+
+// Each new rule is compared with each old one to see whether the catch-all between them can go.
+test "the work for a catch-all grows with the square of the rows, and for another rule it doesn't" {
+  count = each(300, 1000)
+  all = [Values.between(0, 9999), Values.between(0, 9999)]
+  (current, wanted) = (diagonal(count, 0, 1) + [Rule("", all, 2)], diagonal(count, 1, 3))
+  versions = Versions {
+    inputs: Pattern.of(all),
+    unmatched: 0,
+    current: Table.packed(current),
+    wanted: Table.packed(wanted),
+  }
+
+  table = Table.packed(current + wanted)
+  var narrow = 0, wide = 0
+  _ = versions.find_stray(table, Step { slot: 0, before: current[0], after: none }, edit narrow)
+  _ = versions.find_stray(
+    table,
+    Step { slot: count, before: current[count], after: none },
+    edit wide,
+  )
+  expect count < narrow < 10 * count and wide > count * count
 }

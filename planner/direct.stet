@@ -15,6 +15,9 @@ import ./site { Site }
 // many tries for each row of the two versions, shifting is the better way to finish.
 const tries_per_row = 8
 
+// After a write, looking at a slot that's held up takes about this much work.
+const work_per_wait = 4
+
 type Writer {
   journal: Journal,
   site: Site,
@@ -34,6 +37,7 @@ type Writer {
   // A slot is only cleared by force once, so that this ends.
   cleared: Set<Int> = Set(),
   refusals: Int = 0,
+  work: Int = 0,
 
   // Slots whose rows were already right, but made way to park another. They serve as spare slots
   // until nothing else can be done, or a catch-all would go out and back for each parked row.
@@ -109,7 +113,7 @@ fn Writer.advance(edit self, versions: Versions<Int>, slot: Int) {
 
   var obstacles = List<List<Int>>()
   for step in choices {
-    stray = versions.stray_after(@journal.table, step) else return @write(step)
+    stray = versions.find_stray(@journal.table, step, edit @work) else return @write(step)
     obstacles.push(stray)
   }
 
@@ -121,6 +125,7 @@ fn Writer.advance(edit self, versions: Versions<Int>, slot: Int) {
 fn Writer.write(edit self, step: Step<Int>) {
   @journal.write(step.slot, step.after)
   if step.after is not none { @filled.push_back(step.slot) }
+  @work += work_per_wait * @held_up.size
   var woken = List<Int>()
   for slot, obstacles in @held_up {
     is_freed = if obstacles.is_empty() {
@@ -194,7 +199,7 @@ fn Writer.find_room_near(edit self, versions: Versions<Int>, slot: Int) {
 fn Writer.lend(edit self, versions: Versions<Int>, slot: Int) -> Bool {
   rule = @journal.table.get(slot) else return false
   step = Step { slot, before: rule, after: none }
-  if versions.stray_after(@journal.table, step) is not none { return false }
+  if versions.find_stray(@journal.table, step, edit @work) is not none { return false }
   @lent.add(slot)
   @write(step)
   true

@@ -23,7 +23,7 @@ pub fn put_in_effect(
   remedy: Remedy,
 ) -> List<Step<Int>>? {
   var writer = Writer(versions, start, site)
-  while effect.laggard(writer.journal.table) is some(input) {
+  while effect.laggard(writer.journal.table, edit writer.work) is some(input) {
     if writer.is_worn_out() { return none }
     var missing: Int? = urgent.slot
     if writer.journal.table.winner(input)?.slot is some(slot) and not writer.is_right(slot) {
@@ -79,7 +79,7 @@ fn Writer.try_move(edit self, versions: Versions<Int>, from: Int, to: Int) -> Bo
   ]
   var table = copy @journal.table
   for step in move {
-    if versions.stray_after(table, step) is not none { return false }
+    if versions.find_stray(table, step, edit @work) is not none { return false }
     table.apply(step)
   }
 
@@ -152,7 +152,7 @@ fn Writer.drop_a_row(edit self, versions: Versions<Int>, target: Int) -> Bool {
 // Makes a write if that's safe, and otherwise returns an input that would stray.
 fn Writer.try_write(edit self, versions: Versions<Int>, slot: Int, rule: Rule<Int>?) -> List<Int>? {
   step = Step { slot, before: @journal.table.get(slot), after: rule }
-  stray = versions.stray_after(@journal.table, step)
+  stray = versions.find_stray(@journal.table, step, edit @work)
   if stray is none { @write(step) }
   stray
 }

@@ -44,6 +44,9 @@ pub type Draft {
 
   // How many edits have been checked for strays, which is nearly all of the work.
   pub readonly tries: Int = 0,
+
+  // The same work, as `find_stray` counts it.
+  pub readonly work: Int = 0,
 }
   claim every row in @table.rows {
     row.slot < @entries.size and row.rule == @entries[row.slot].rule
@@ -309,7 +312,7 @@ fn Draft.try_flip(edit self, versions: Versions<Int>, entry: Int) -> List<Int>? 
   claim if (old self).is_sound(versions) { @is_sound(versions) }
 
   @tries += 1
-  stray = versions.stray_after(@table, @flip_step(entry))
+  stray = versions.find_stray(@table, @flip_step(entry), edit @work)
   if stray is none { @flip(entry) }
   stray
 }

@@ -12,6 +12,9 @@ data Quote { price: Price = :at_least(0), obstacles: List<List<Int>> = [], behin
 // A much lower number could lose plans, since one row's insertions can happen to make it cheaper.
 const failures_per_bottleneck = 64
 
+// Going through the entries or the quotes takes about this much work for each.
+const work_per_entry = 2
+
 // A price is in spare rows. A losing trade frees fewer rows than it needs, in the table or in one
 // stretch. One that ran out of a stretch's slots waits until that has more empty ones than it had.
 type Price =
@@ -33,6 +36,7 @@ fn Draft.trade_for_room(edit self, versions: Versions<Int>, manner: Manner, most
   var quotes = Map.of(@leaving(), entry => (entry, Quote {}))
   while not @has_room_for_the_rest() {
     if most_tries is some(most) and @tries >= most { return }
+    @work += work_per_entry * @entries.size
     entry = @best_offer(quotes) else return
     price = quotes[entry].price
     start = @history.size
@@ -155,6 +159,7 @@ fn Draft.free_a_row(
     }
 
     if refusal is some(stray) {
+      @work += work_per_entry * @entries.size
       blocker = @blocker(stray, goal)
       obstacles.push(stray)
       goals.push(blocker)
@@ -189,6 +194,7 @@ fn Draft.retry_flip(edit self, versions: Versions<Int>, entry: Int) -> List<Int>
   for _ in 0..known.size {
     input = known.pop_front() else panic("no more are taken than there were")
     known.push_back(input)
+    @work += work_per_entry * @table.rows.size
     if strays_after(versions, @table, step, input) {
       @tries += 1
       return input

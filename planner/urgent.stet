@@ -103,7 +103,8 @@ fn Rush.earliest_after(self, opening: [Step<Int>]) -> Timing {
 fn Rush.plan_after(self, opening: [Step<Int>]) -> List<Step<Int>>? {
   table = @table_after(opening)
   steps = opening + try @rest_from(@versions, table)
-  is_lifted = @effect.laggard(table) is none and @timing(steps).effect > opening.size
+  var work = 0
+  is_lifted = @effect.laggard(table, edit work) is none and @timing(steps).effect > opening.size
   if not is_lifted { return steps }
   rest = @rest_from(@one_way_from(table), table) else return steps
   opening + rest

@@ -42,12 +42,14 @@ pub type MisplacedRow = blocked.MisplacedRow
 // none if the planner may pick.
 //
 // `urgent` is the position of a wanted rule that's to go in and take effect as early as it can. It
-// has to be given a slot. The effort also limits the work of finding room for the rest after it.
+// has to be given a slot. The effort also limits the work of hurrying it, which by default takes
+// about 4 s at most, or twice the work of the plan with no mark if that's more. Each 1,000,000
+// above the default allows as much again.
 pub fn plan<Outcome: Key + Copy + Owned>(
   current: Table<Outcome>,
   wanted: [Rule<Outcome>],
   device: Device<Outcome>,
-  search_effort: Size = 10_000_000,
+  search_effort: Size = planner.default_effort,
   given_slots: [Size?] = [],
   urgent: Int? = none,
 ) -> List<Step<Outcome>> fails Invalid | Blocked {
@@ -93,9 +95,11 @@ pub fn plan<Outcome: Key + Copy + Owned>(
   versions =
     replay.versions_of(numbering.table(current), wanted.map(rule => numbering.rule(rule)), numbered)
   room = Site.of(device, wanted.size, given_slots)
-  var proposed = planner.propose(versions, room, search_effort)
-  if urgent is some(position) {
-    proposed = planner.hurry(versions, room, search_effort, position, proposed)
+  usual = planner.propose(versions, room, search_effort)
+  proposed = if urgent is some(position) {
+    planner.hurry(versions, room, search_effort, position, usual)
+  } else {
+    usual.steps
   }
 
   steps = proposed.map(step => numbering.restore(step))

@@ -23,6 +23,7 @@ type Writer {
   site: Site,
   max_rows: Int,
   most_tries: Int,
+  most_work: Int?,
 
   // The table as it's to end up.
   goal: Table<Int>,
@@ -53,18 +54,25 @@ type Writer {
   hurried: Set<Int> = Set(),
 }
 
-fn Writer.new(versions: Versions<Int>, start: Table<Int>, site: Site) -> Writer {
+fn Writer.new(versions: Versions<Int>, start: Table<Int>, site: Site, most_work: Int?) -> Writer {
   Writer {
     journal: Journal { table: start, can_replace: site.can_replace },
     site,
     max_rows: site.max_rows(),
     most_tries: tries_per_row * (start.rows.size + versions.wanted.rows.size),
+    most_work,
     goal: goal_of(versions, start, site),
   }
 }
 
-pub fn write_directly(versions: Versions<Int>, start: Table<Int>, site: Site) -> Journal {
-  var writer = Writer(versions, start, site)
+// Returns the writes, and the work that they took.
+pub fn write_directly(
+  versions: Versions<Int>,
+  start: Table<Int>,
+  site: Site,
+  most_work: Int?,
+) -> (Journal, Int) {
+  var writer = Writer(versions, start, site, most_work)
   slots = (start.rows.map(row => row.slot) + writer.goal.rows.map(row => row.slot)).sorted()
   for slot in slots { writer.due.push_back(slot) }
 
@@ -80,7 +88,7 @@ pub fn write_directly(versions: Versions<Int>, start: Table<Int>, site: Site) ->
     }
   }
 
-  writer.journal
+  (writer.journal, writer.work)
 }
 
 // A rule prefers the slot that it has, or else the slot of the row that it takes over from.
@@ -158,7 +166,9 @@ fn Writer.goal_for(self, slot: Int) -> read Rule<Int>? {
   if @lent.has(slot) { none } else { @goal.get(slot) }
 }
 
-fn Writer.is_worn_out(self) -> Bool { @journal.steps.size + @refusals >= @most_tries }
+fn Writer.is_worn_out(self) -> Bool {
+  @journal.steps.size + @refusals >= @most_tries or (@most_work is some(most) and @work >= most)
+}
 
 fn Writer.is_right(self, slot: Int) -> Bool { @journal.table.get(slot) == @goal.get(slot) }
 

@@ -138,7 +138,7 @@ fn failure_of(versions: Versions<Int>, site: Site) -> Failure? {
   limits = Limits.of(site, versions.current)
   draft = order(versions, versions.current, limits)
   if draft.is_finished() { return none }
-  if limits.locked_count() > 0 and direct_plan(versions, versions.current, site) is not none {
+  if limits.locked_count() > 0 and direct_plan(versions, versions.current, site).0 is not none {
     return none
   }
 
@@ -168,7 +168,7 @@ spec fn is_enough(versions: Versions<Int>, site: Site) -> Bool {
   if site.given.any(slot => slot is not none) {
     return site.fits()
       and (order(versions, versions.current, Limits.of(site, versions.current)).is_finished()
-        or direct_plan(versions, versions.current, site) is not none)
+        or direct_plan(versions, versions.current, site).0 is not none)
   }
 
   (rows, wanted) = (versions.current.rows.size, site.given.size)

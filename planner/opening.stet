@@ -2,10 +2,17 @@
 part of direct
 
 // Gives one slot its rule, and only makes the other writes that this has to wait for. It returns
-// none if there's no room for them.
-pub fn put_in(versions: Versions<Int>, site: Site, slot: Int) -> List<Step<Int>>? {
-  var writer = Writer(versions, versions.current, site)
-  if writer.fill(versions, slot) { writer.journal.steps } else { none }
+// none if there's no room for them, or the work runs out.
+pub fn put_in(
+  versions: Versions<Int>,
+  site: Site,
+  slot: Int,
+  edit work_left: Int,
+) -> List<Step<Int>>? {
+  var writer = Writer(versions, versions.current, site, work_left)
+  is_in = writer.fill(versions, slot)
+  work_left -= writer.work
+  if is_in { writer.journal.steps } else { none }
 }
 
 // What to do about a row that takes the urgent rule's inputs, and that other inputs still need. A
@@ -13,7 +20,7 @@ pub fn put_in(versions: Versions<Int>, site: Site, slot: Int) -> List<Step<Int>>
 pub type Remedy = bypass | retire
 
 // Gives the urgent rule's inputs their new outcome, and only makes the writes that this takes. It
-// returns none if there's no room for them.
+// returns none if there's no room for them, or the work runs out.
 pub fn put_in_effect(
   versions: Versions<Int>,
   start: Table<Int>,
@@ -21,19 +28,33 @@ pub fn put_in_effect(
   urgent: Row<Int>,
   effect: Effect,
   remedy: Remedy,
+  edit work_left: Int,
 ) -> List<Step<Int>>? {
-  var writer = Writer(versions, start, site)
-  while effect.laggard(writer.journal.table, edit writer.work) is some(input) {
-    if writer.is_worn_out() { return none }
+  var writer = Writer(versions, start, site, work_left)
+  is_in_effect = writer.catch_up(versions, urgent, effect, remedy)
+  work_left -= writer.work
+  if is_in_effect { writer.journal.steps } else { none }
+}
+
+// Says whether the rule's inputs all got their new outcome.
+fn Writer.catch_up(
+  edit self,
+  versions: Versions<Int>,
+  urgent: Row<Int>,
+  effect: Effect,
+  remedy: Remedy,
+) -> Bool {
+  while effect.laggard(@journal.table, edit @work) is some(input) {
+    if @is_worn_out() { return false }
     var missing: Int? = urgent.slot
-    if writer.journal.table.winner(input)?.slot is some(slot) and not writer.is_right(slot) {
-      missing = writer.get_past(versions, slot, urgent, remedy)
+    if @journal.table.winner(input)?.slot is some(slot) and not @is_right(slot) {
+      missing = @get_past(versions, slot, urgent, remedy)
     }
 
-    if missing is some(slot) and not writer.fill(versions, slot) { return none }
+    if missing is some(slot) and not @fill(versions, slot) { return false }
   }
 
-  writer.journal.steps
+  true
 }
 
 // Bypasses or deletes the row in this slot, or deletes one below it that has to go first. Failing

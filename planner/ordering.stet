@@ -47,18 +47,21 @@ pub type Draft {
 
   // The same work, as `find_stray` counts it.
   pub readonly work: Int = 0,
+  most_work: Int? = none,
 }
   claim every row in @table.rows {
     row.slot < @entries.size and row.rule == @entries[row.slot].rule
   }
 
 // Goes as far as it can from `start` toward the wanted rules. It starts no trade once it has made
-// `most_tries` tries, so with that limit, a row that's left may not be stuck.
+// `most_tries` tries, and drops even the one that it's in after `most_work`. So with either limit,
+// a row that's left may not be stuck.
 pub fn order(
   versions: Versions<Int>,
   start: Table<Int>,
   limits: Limits,
   most_tries: Int? = none,
+  most_work: Int? = none,
 ) -> Draft {
   spec capacity = limits.capacity
   spec rules = rules_in(start.rows)
@@ -75,6 +78,7 @@ pub fn order(
   }
 
   var draft = Draft(align(start, versions.wanted, limits.stretches), limits.capacity)
+  draft.most_work = most_work
   if not limits.have_room_for_both(start.rows.size, versions.wanted.rows.size) {
     draft.tight = tight_stretches(draft.entries, limits)
     if start.rows.size == limits.capacity {
@@ -107,7 +111,7 @@ pub fn order(
 
     draft.trade_for_room(versions, :careful, most_tries)
     if draft.has_room_for_the_rest() and not draft.is_frozen() { break }
-    if not draft.borrow_room(versions) { return draft }
+    if draft.is_out_of_work() or not draft.borrow_room(versions) { return draft }
   }
 
   draft.finish()
@@ -166,6 +170,8 @@ pub fn Draft.waiting(self) -> List<Entry> {
   new = absent.filter(entry => entry.slot is none)
   if new.is_empty() { absent } else { new }
 }
+
+fn Draft.is_out_of_work(self) -> Bool { @most_work is some(most) and @work >= most }
 
 fn Draft.is_present(self, entry: Int) -> Bool {
   claim result == has_row(@table.rows, entry)

@@ -14,7 +14,12 @@ import ./ordering { Draft, order }
 import ./search { search }
 import ./site { Site, unlocked_between }
 
-pub fn propose(versions: Versions<Int>, site: Site, effort: Int) -> List<Step<Int>> fails Blocked {
+pub const default_effort = 10_000_000
+
+// A plan, and the work that went into it, apart from any search.
+pub data Proposal { steps: List<Step<Int>>, work: Int }
+
+pub fn propose(versions: Versions<Int>, site: Site, effort: Int) -> Proposal fails Blocked {
   require site.given.size == versions.wanted.rows.size
 
   spec taken = slots_of(versions.current.rows)
@@ -53,21 +58,24 @@ pub fn propose(versions: Versions<Int>, site: Site, effort: Int) -> List<Step<In
   if not site.fits() { fail overflow(versions, site, effort) }
 
   draft = order(versions, versions.current, Limits.of(site, versions.current))
-  plan_from(versions, versions.current, site, draft, effort) catch reason {
+  (direct, work) = direct_plan(versions, versions.current, site)
+  steps = plan_from(versions, versions.current, site, draft, direct, effort) catch reason {
     fail blockage(versions, site, draft, effort, reason)
   }
+
+  Proposal { steps, work: work + draft.work }
 }
 
-// Plans from a safe table of current and wanted rules, given the ordering that starts there.
+// Plans from a safe table of current and wanted rules, given the ordering and any direct plan that
+// start there.
 fn plan_from(
   versions: Versions<Int>,
   start: Table<Int>,
   site: Site,
   draft: Draft,
+  direct: List<Step<Int>>?,
   effort: Int,
-  most_tries: Int? = none,
 ) -> List<Step<Int>> fails Reason {
-  direct = direct_plan(versions, start, site, most_tries)
   var edits = copy draft.edits
   if not draft.is_finished() {
     if direct is some(steps) { return steps }
@@ -83,18 +91,20 @@ fn plan_from(
   if direct is some(steps) and steps.size < shifting.steps.size { steps } else { shifting.steps }
 }
 
-// Writes what it can directly, and shifts rows for the rest.
+// Writes what it can directly, and shifts rows for the rest. It also returns the work that it took.
 fn direct_plan(
   versions: Versions<Int>,
   start: Table<Int>,
   site: Site,
   most_tries: Int? = none,
-) -> List<Step<Int>>? {
-  var journal = write_directly(versions, start, site)
-  rest = order(versions, journal.table, Limits.of(site, journal.table), most_tries)
-  if not rest.is_finished() { return none }
+  most_work: Int? = none,
+) -> (List<Step<Int>>?, Int) {
+  var (journal, work) = write_directly(versions, start, site, most_work)
+  limits = Limits.of(site, journal.table)
+  rest = order(versions, journal.table, limits, most_tries, most_work.map(most => most - work))
+  if not rest.is_finished() { return (none, work + rest.work) }
   journal.finish(rest.edits, site)
-  journal.steps
+  (journal.steps, work + rest.work)
 }
 
 // The rules left over are the last of each gap that's too short, and the last beyond the capacity.

@@ -12,7 +12,38 @@ test "planning can go on from any table that a plan passes through" {
     for at, step in steps {
       table.apply(step)
       draft = order(versions, table, Limits.of(site, table))
-      world.expect_safe(steps[..=at] + plan_from(versions, table, site, draft, 10_000_000))
+      (direct, _) = direct_plan(versions, table, site)
+      world.expect_safe(steps[..=at] + plan_from(versions, table, site, draft, direct, 10_000_000))
     }
   }
+}
+
+// Small tables never reach the real limit, so this gives them ones that run out at every stage.
+test "wherever the work of hurrying a rule runs out, there's still a safe plan" {
+  set_time_limit(120s)
+  var hurried = 0, cut_short = 0
+  for seed in 0..1000 {
+    world = random_pinned_world(seed, 7)
+    versions = versions_of(world.table(), world.wanted_rules(), world.device())
+    site = Site.of(world.device(), world.wanted.size, world.given)
+    usual = world.plan(0) catch Blocked(_) { continue }
+    for position, given in world.given {
+      urgent = Row { slot: given else continue, rule: world.wanted_rules()[position] }
+      rush = Rush { versions, site, effort: 0, urgent, effect: Effect.of(versions, position) }
+      contest = Contest { best: usual, timing: rush.timing(usual), work_left: Int.max_value() }
+      steps = rush.best_plan(Contest { ..contest, work_left: 1 << (seed % 14) })
+      world.expect_safe(steps)
+      hurried += Int(steps != usual)
+      cut_short += Int(steps != rush.best_plan(contest))
+    }
+  }
+
+  expect hurried > 100 and cut_short > 100
+}
+
+test "the limit on that work grows with the effort and with the change, and never overflows" {
+  least = work_limit(default_effort, 0)
+  expect work_limit(0, 0) == least and work_limit(default_effort, least) == 2 * least
+  expect work_limit(default_effort + 3_000_000, 0) == 4 * least
+  expect work_limit(1 << 56, least) == Int.max_value()
 }

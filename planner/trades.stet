@@ -29,13 +29,13 @@ type Attempt = freed(insertions: Int) | too_dear | behind(bottleneck: Int) | no_
 // many times longer but can get by with less room.
 type Manner = hasty | careful
 
-// Trades until the remaining rules fit, no trade does, or the tries run out.
+// Trades until the remaining rules fit, no trade does, or the tries or the work run out.
 fn Draft.trade_for_room(edit self, versions: Versions<Int>, manner: Manner, most_tries: Int?) {
   claim if @entries.size <= @capacity and @tight.is_empty() { identical(self, old self) }
 
   var quotes = Map.of(@leaving(), entry => (entry, Quote {}))
   while not @has_room_for_the_rest() {
-    if most_tries is some(most) and @tries >= most { return }
+    if @is_out_of_work() or (most_tries is some(most) and @tries >= most) { return }
     @work += work_per_entry * @entries.size
     entry = @best_offer(quotes) else return
     price = quotes[entry].price
@@ -164,7 +164,7 @@ fn Draft.free_a_row(
       obstacles.push(stray)
       goals.push(blocker)
       insertions += Int(@is_wanted(blocker))
-      if insertions > allowance {
+      if insertions > allowance or @is_out_of_work() {
         for other in goals[1..] { @failures[other] += 1 }
         return :too_dear
       }

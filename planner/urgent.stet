@@ -1,11 +1,29 @@
 // Gets one rule into its slot, and into effect, ahead of the rest of the change.
 part of planner
 
+// No write can be made until there's a plan, so the work of hurrying a rule is limited. This is
+// about 4 s of it. A large or tangled change gets twice the work of its usual plan, if that's more.
+const least_work_limit = 700_000_000
+
+// Each time that the effort goes this far beyond the default, the limit grows by as much again.
+// That has to be steep, since more effort also lets each attempt that fails go on for longer.
+const effort_per_work_limit = 1_000_000
+
+fn work_limit(effort: Int, usual_work: Int) -> Int {
+  multiple = 1 + max(effort - default_effort, 0) / effort_per_work_limit
+  max(least_work_limit, 2 * usual_work).saturating_mul(multiple)
+}
+
 // A request with an urgent rule.
 type Rush { versions: Versions<Int>, site: Site, effort: Int, urgent: Row<Int>, effect: Effect }
 
 // The best plan so far, and the openings that have been tried for a better one.
-type Contest { best: List<Step<Int>>, timing: Timing, tried: Set<List<Step<Int>>> = Set() }
+type Contest {
+  best: List<Step<Int>>,
+  timing: Timing,
+  work_left: Int,
+  tried: Set<List<Step<Int>>> = Set(),
+}
 
 // How many writes it takes for the urgent rule to be in, and to take effect.
 data Timing { slot: Int, effect: Int }
@@ -21,20 +39,21 @@ pub fn hurry(
   site: Site,
   effort: Int,
   position: Int,
-  take usual: List<Step<Int>>,
+  usual: Proposal,
 ) -> List<Step<Int>> {
-  claim if site.given[position] is some(slot) { settles_as_soon(result, old usual, slot) }
-  claim takes_effect_as_soon(versions, position, result, old usual)
+  claim if site.given[position] is some(slot) { settles_as_soon(result, usual.steps, slot) }
+  claim takes_effect_as_soon(versions, position, result, usual.steps)
 
   slot = site.given[position] else panic("an urgent rule is given a slot")
   urgent = Row { slot, rule: versions.wanted.rows[position].rule }
   rush = Rush { versions, site, effort, urgent, effect: Effect.of(versions, position) }
-  timing = rush.timing(usual)
-  if timing.effect == 0 and rush.is_in(versions.current) { return usual }
+  timing = rush.timing(usual.steps)
+  if timing.effect == 0 and rush.is_in(versions.current) { return usual.steps }
 
   // Only this last comparison is proved, so the ways of finding a plan can change freely.
-  best = rush.best_plan(Contest { best: usual, timing })
-  if rush.timing(best).beats(timing) { best } else { usual }
+  work_left = work_limit(effort, usual.work)
+  best = rush.best_plan(Contest { best: usual.steps, timing, work_left })
+  if rush.timing(best).beats(timing) { best } else { usual.steps }
 }
 
 // Tries the ways to start a plan, best first.
@@ -44,7 +63,7 @@ fn Rush.best_plan(self, take contest: Contest) -> List<Step<Int>> {
 
   // Going in first can put off the effect, if another row gives the rule's inputs the same outcome.
   // With that row, the effect doesn't even have to wait until there's room for the rule.
-  effective = Remedy.all.filter_map(remedy => @with_effect([], remedy))
+  effective = Remedy.all.filter_map(remedy => @with_effect([], remedy, edit contest.work_left))
 
   // Once the usual plan has the rule in or in effect, hurrying the other can't put that off.
   for start in Set.of(effective + [lead]) {
@@ -59,9 +78,10 @@ fn Rush.best_plan(self, take contest: Contest) -> List<Step<Int>> {
 // now does both as soon as that.
 fn Rush.try_from(self, start: [Step<Int>], edit contest: Contest) -> Bool {
   versions = @one_way_from(@table_after(start))
-  inserted = start + (put_in(versions, @site, @urgent.slot) else return false)
+  inserted =
+    start + (put_in(versions, @site, @urgent.slot, edit contest.work_left) else return false)
   for remedy in Remedy.all {
-    opening = @with_effect(inserted, remedy) else continue
+    opening = @with_effect(inserted, remedy, edit contest.work_left) else continue
     @try_opening(opening, edit contest)
     if contest.timing.slot <= inserted.size and contest.timing.effect <= opening.size {
       return true
@@ -72,15 +92,21 @@ fn Rush.try_from(self, start: [Step<Int>], edit contest: Contest) -> Bool {
   false
 }
 
-fn Rush.with_effect(self, start: [Step<Int>], remedy: Remedy) -> List<Step<Int>>? {
+fn Rush.with_effect(
+  self,
+  start: [Step<Int>],
+  remedy: Remedy,
+  edit work_left: Int,
+) -> List<Step<Int>>? {
   table = @table_after(start)
-  start + try put_in_effect(@versions, table, @site_for(table), @urgent, @effect, remedy)
+  site = @site_for(table)
+  start + try put_in_effect(@versions, table, site, @urgent, @effect, remedy, edit work_left)
 }
 
 fn Rush.try_opening(self, opening: [Step<Int>], edit contest: Contest) {
   if contest.tried.has(opening) or not @earliest_after(opening).beats(contest.timing) { return }
   contest.tried.add(opening)
-  steps = @plan_after(opening) else return
+  steps = @plan_after(opening, edit contest.work_left) else return
   timing = @timing(steps)
   if timing.beats(contest.timing) { (contest.best, contest.timing) = (steps, timing) }
 }
@@ -100,13 +126,14 @@ fn Rush.earliest_after(self, opening: [Step<Int>]) -> Timing {
 }
 
 // Adds the rest of the change to an opening, if there's room.
-fn Rush.plan_after(self, opening: [Step<Int>]) -> List<Step<Int>>? {
+fn Rush.plan_after(self, opening: [Step<Int>], edit work_left: Int) -> List<Step<Int>>? {
   table = @table_after(opening)
-  steps = opening + try @rest_from(@versions, table)
+  steps = opening + try @rest_from(@versions, table, edit work_left)
   var work = 0
   is_lifted = @effect.laggard(table, edit work) is none and @timing(steps).effect > opening.size
+  work_left -= work
   if not is_lifted { return steps }
-  rest = @rest_from(@one_way_from(table), table) else return steps
+  rest = @rest_from(@one_way_from(table), table, edit work_left) else return steps
   opening + rest
 }
 
@@ -115,13 +142,24 @@ fn Rush.one_way_from(self, table: Table<Int>) -> Versions<Int> {
   Versions { ..@versions, current: table }
 }
 
-fn Rush.rest_from(self, versions: Versions<Int>, table: Table<Int>) -> List<Step<Int>>? {
+// Where there's room for both versions, this finds a plan even if no work is left.
+fn Rush.rest_from(
+  self,
+  versions: Versions<Int>,
+  table: Table<Int>,
+  edit work_left: Int,
+) -> List<Step<Int>>? {
   // The lock can leave a stretch short on a roomy device. Trying every trade there could take
   // longer than making all of the usual plan's writes.
   site = @site_for(table)
   tries = spare_tries(@versions, @effort)
-  draft = order(versions, table, Limits.of(site, table), tries)
-  plan_from(versions, table, site, draft, @effort, tries) catch _ { return none }
+
+  // Direct writes get the first call on the work, since they're the likelier to find room.
+  (direct, work) = direct_plan(versions, table, site, tries, work_left)
+  work_left -= work
+  draft = order(versions, table, Limits.of(site, table), tries, work_left)
+  work_left -= draft.work
+  plan_from(versions, table, site, draft, direct, @effort) catch _ { return none }
 }
 
 // Once the rule is in, its slot is locked, so that later writes leave it there.

@@ -106,7 +106,8 @@ fn Rush.with_effect(
 fn Rush.try_opening(self, opening: [Step<Int>], edit contest: Contest) {
   if contest.tried.has(opening) or not @earliest_after(opening).beats(contest.timing) { return }
   contest.tried.add(opening)
-  steps = @plan_after(opening, edit contest.work_left) else return
+  reordered = if contest.work_left <= 0 { @brought_forward(opening, contest.best) } else { none }
+  steps = (reordered else @plan_after(opening, edit contest.work_left)) else return
   timing = @timing(steps)
   if timing.beats(contest.timing) { (contest.best, contest.timing) = (steps, timing) }
 }
@@ -134,6 +135,26 @@ fn Rush.plan_after(self, opening: [Step<Int>], edit work_left: Int) -> List<Step
   work_left -= work
   if not is_lifted { return steps }
   rest = @rest_from(@one_way_from(table), table, edit work_left) else return steps
+  opening + rest
+}
+
+// Moves an opening's writes to the front of a plan that has them, if that's safe and there's room.
+// It takes no planning, and from the last of those writes on, the two plans have the same tables.
+fn Rush.brought_forward(self, opening: [Step<Int>], steps: [Step<Int>]) -> List<Step<Int>>? {
+  var rest = copy steps, passed = 0
+  for step in opening {
+    at = try rest.find_where(other => other.slot == step.slot)
+    if rest.remove(at) != step { return none }
+    passed = max(passed - 1, at)
+  }
+
+  var table = @table_after(opening)
+  for step in rest[..passed] {
+    if @versions.stray_after(table, step) is not none { return none }
+    table.apply(step)
+    if table.rows.size > @site.capacity { return none }
+  }
+
   opening + rest
 }
 

@@ -38,8 +38,14 @@ fn Pattern.overlaps_in_each_field(self, other: Pattern) -> Bool {
   claim result == any input: List<Int> { @holds(input) and other.holds(input) }
 
   if other.fields.size != @fields.size { return false }
-  for at, values in @fields {
-    if not values.overlaps(other.fields[at]) { return false }
+
+  // The outlines have met, so the first two fields are the least likely to be apart.
+  for at in 2..@fields.size {
+    if not @fields[at].overlaps(other.fields[at]) { return false }
+  }
+
+  for at in 0..min(2, @fields.size) {
+    if not @fields[at].overlaps(other.fields[at]) { return false }
   }
 
   // Each field has a value that both accept, and those make an input.

@@ -1,7 +1,7 @@
 # Notes
 
 ## Open questions
-- **Does the 10 s for a new default policy cover every size?** I read it as covering the ticket's tables, and added no limit, since one could lose plans. A complete rewrite of 1,000 rows with a new default takes longer to refuse (README.md, Speed).
+There are none.
 
 ## Rules that must always hold
 1. After every step, each input gets either its old outcome or its new one.
@@ -23,7 +23,9 @@
 - An input is a whole number for each field, and a rule has a set of values for each field.
 - `plan` never writes a rule that's in neither version. `check` accepts steps that do.
 - With little room, `plan` searches for about a second and then says `:gave_up`, though a plan may exist.
-- Planning has no time limit. `search_effort` only limits the search, the work on a refusal's offer, and the work on finding room after an urgent rule.
+- Planning has no time limit. `search_effort` only limits the search, the work on a refusal's offer, and the work on hurrying an urgent rule.
+- With room for both versions of README's firewall of 1,000 rows, any mark gets a plan within 10 s at the default effort, even if that plan hurries its rule less.
+- A complete rewrite of that firewall with a new default and few spare rows may take up to 25 s to give up.
 - Plans are kept short only as far as planning stays quick, so they aren't always the shortest.
 - Two rules are the same only if their names, values and outcomes all are. So a renamed rule is written again.
 - An input may go back and forth between its two outcomes while a plan runs.
@@ -40,10 +42,10 @@
 - A locked number past the last slot is still locked if an offer adds that slot.
 - A run that's too short leaves out the given or locked rows at its ends, unless there's no slot between them.
 - One wanted rule may be marked as urgent, by its position from 0. The request is invalid if that isn't in the list, as a negative one isn't, or if the rule isn't given a slot. The failure names the position, unless the request is invalid without the mark too.
-- The first write puts the urgent rule in, if its slot is empty, or holds a row that's no longer wanted on a device that can overwrite. It may go in later if that write isn't safe, or the planner finds no room for it or for the rest of the change, or no way on from it that has the rule in effect as soon as without the mark.
+- The first write puts the urgent rule in, if its slot is empty, or holds a row that's no longer wanted on a device that can overwrite. It may go in later if that write isn't safe, or the planner finds no room for it or for the rest of the change, or no way on from it that has the rule in effect as soon as without the mark, within its limit on work.
 - Any other row in the urgent rule's slot is first overwritten, deleted, moved to its own slot or parked in a spare one, if there's room.
 - To make room for an urgent rule, a full table deletes a row that it can do without: first one that hides the rule, then another that has to go, and last a wanted one, which is put back later.
 - A rule that wins no input in the wanted table is in effect from the start.
-- If the urgent rule is already in its slot and in effect, or the planner can't get it in or into effect any sooner, the plan is the same as without the mark.
+- If the urgent rule is already in its slot and in effect, or the planner can't get it in or into effect any sooner within its limit on work, the plan is the same as without the mark.
 - A request that's refused without the mark gets the same refusal with a valid one.
 - The mark may make a plan longer, even if only the numbers change.

@@ -35,8 +35,8 @@ pub type MisplacedRow = blocked.MisplacedRow
 // order.
 //
 // If the usual ways of finding room fail, it searches. `search_effort` limits that search, and its
-// default is about a second's work on most tables. It also limits the work that goes into making a
-// refusal's `enough_capacity` small.
+// default of 10,000,000 is about a second's work on most tables. It also limits the work that goes
+// into making a refusal's `enough_capacity` small.
 //
 // `given_slots` is empty, or has an item for each wanted rule: the slot that it has to end in, or
 // none if the planner may pick.

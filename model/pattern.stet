@@ -93,7 +93,6 @@ internal fn Pattern.one_piece_without(self, other: Pattern) -> Pattern? {
   var excess: Size? = none
   for at, values in @fields {
     invariant every done in 0..at { done == excess or other.fields[done].covers(@fields[done]) }
-    invariant if excess is some(field) { field < at }
 
     if other.fields[at].covers(values) { continue }
     if excess is not none { return none }

@@ -1,19 +1,6 @@
 // Worked cases, which use the package as a caller would.
 import liverules { Blocked, Device, Invalid, Row, Rule, Step, StuckRow, Table, Values, check, plan }
-
-type Action = drop | blue | green
-
-fn rule(name: Str, low: Int, high: Int, outcome: Action) -> Rule<Action> {
-  Rule(name, [Values.between(low, high)], outcome)
-}
-
-fn device_of(capacity: Size) -> Device<Action> {
-  Device { capacity, fields: [Values.between(0, 65_535)], unmatched: :drop }
-}
-
-fn web() -> Rule<Action> { rule("web", 80, 80, :blue) }
-fn new_web() -> Rule<Action> { rule("new web", 80, 80, :green) }
-fn mail() -> Rule<Action> { rule("mail", 25, 25, :blue) }
+import ./ports { Action, device_of, mail, range_rule, ssh, web, web2 }
 
 test "a table that's already right needs no writes" {
   expect plan(Table.packed([web(), mail()]), [web(), mail()], device_of(2)).is_empty()
@@ -21,8 +8,8 @@ test "a table that's already right needs no writes" {
 }
 
 test "a changed rule goes in before the old one goes out" {
-  expect "{plan(Table.packed([web()]), [new_web()], device_of(2))}"
-    == "[insert new web at 1, delete web at 0]"
+  expect "{plan(Table.packed([web()]), [web2()], device_of(2))}"
+    == "[insert web2 at 1, delete web at 0]"
 }
 
 test "a rule that's only renamed is written again" {
@@ -31,13 +18,13 @@ test "a rule that's only renamed is written again" {
 }
 
 test "two rules that share a name aren't taken for each other" {
-  (http, https) = (web(), rule("web", 443, 443, :blue))
+  (http, https) = (web(), range_rule("web", 443, 443, :allow))
   steps = plan(Table.packed([http, https]), [https], device_of(2))
   expect steps == [Step { slot: 0, before: http, after: none }]
 }
 
 test "values that the device never sees don't hold a change up" {
-  (low, high) = (rule("low", 0, 99, :blue), rule("high", 50, 199, :green))
+  (low, high) = (range_rule("low", 0, 99, :allow), range_rule("high", 50, 199, :inspect))
   device = Device { ..device_of(1), fields: [Values.one_of([0, 199])] }
   expect "{plan(Table.packed([low]), [high], device)}" == "[delete low at 0, insert high at 0]"
   expect plan(Table.packed([low]), [high], device_of(1)) fails Blocked { reason: :impossible, .. }
@@ -49,13 +36,9 @@ test "a full table first drops a row that it can do without" {
 }
 
 test "a full table names the rows that block a change" {
-  _ = plan(
-    Table.packed([mail(), web()]),
-    [mail(), new_web()],
-    device_of(2),
-  ) catch Blocked(blocked) {
+  _ = plan(Table.packed([mail(), web()]), [mail(), web2()], device_of(2)) catch Blocked(blocked) {
     expect "{blocked}"
-      == "there's no safe plan with just the current and wanted rules; web in slot 1 is still needed for [80]; there's no room for new web; 3 slots and a capacity of 3 would do"
+      == "there's no safe plan with just the current and wanted rules; web in slot 1 is still needed for [80]; there's no room for web2; 3 slots and a capacity of 3 would do"
     expect blocked.waiting.map(rule => rule.position) == [1]
     return
   }
@@ -66,8 +49,8 @@ test "a full table names the rows that block a change" {
 test "a stuck row comes with an input that can arrive, and that needs the row" {
   // Of the row's ports, 0 to 9 never arrive, 10 to 79 are to be dropped, and 80 is to change.
   device = Device { ..device_of(1), fields: [Values.between(10, 65_535)] }
-  current = Table.packed([rule("low", 0, 80, :blue)])
-  _ = plan(current, [new_web()], device) catch Blocked(blocked) {
+  current = Table.packed([range_rule("low", 0, 80, :allow)])
+  _ = plan(current, [web2()], device) catch Blocked(blocked) {
     expect blocked.stuck == [StuckRow { slot: 0, name: "low", input: [80] }]
     return
   }
@@ -84,18 +67,20 @@ fn waiting_for(current: [Rule<Action>], wanted: [Rule<Action>]) -> List<Text> {
 }
 
 test "every new rule that there's no room for is named, and not one that only lent its room" {
-  expect waiting_for([web(), mail()], [new_web(), rule("new mail", 25, 25, :green)])
-    == ["new web", "new mail"]
+  expect waiting_for([web(), mail()], [web2(), range_rule("new mail", 25, 25, :inspect)])
+    == ["web2", "new mail"]
 
-  hidden = rule("hidden", 0, 0, :green)
-  expect waiting_for([rule("low", 0, 1, :blue), hidden], [hidden, rule("one", 1, 1, :green)])
-    == ["one"]
+  hidden = range_rule("hidden", 0, 0, :inspect)
+  expect waiting_for(
+    [range_rule("low", 0, 1, :allow), hidden],
+    [hidden, range_rule("one", 1, 1, :inspect)],
+  ) == ["one"]
 }
 
 test "rules that lent their room are named if they're all that's missing" {
-  hidden = [rule("zero", 0, 0, :green), rule("one", 1, 1, :green)].list()
-  current = [rule("low", 0, 2, :blue), rule("high", 3, 4, :blue)].list() + hidden
-  wanted = hidden + [rule("middle", 2, 3, :green), rule("four", 4, 4, :green)]
+  hidden = [range_rule("zero", 0, 0, :inspect), range_rule("one", 1, 1, :inspect)].list()
+  current = [range_rule("low", 0, 2, :allow), range_rule("high", 3, 4, :allow)].list() + hidden
+  wanted = hidden + [range_rule("middle", 2, 3, :inspect), range_rule("four", 4, 4, :inspect)]
   expect waiting_for(current, wanted) == ["zero", "one"]
 }
 
@@ -125,21 +110,20 @@ test "the slots and the capacity that would do are written alike" {
 test "a service's slot numbers can go far beyond its capacity" {
   current = Table.of([Row { slot: 100, rule: web() }, Row { slot: 200, rule: mail() }])
   device = Device { ..device_of(3), first_slot: 1, last_slot: 32_766 }
-  ssh = rule("ssh", 22, 22, :blue)
-  expect "{plan(current, [web(), ssh, mail()], device)}" == "[insert ssh at 150]"
+  expect "{plan(current, [web(), ssh(), mail()], device)}" == "[insert ssh at 150]"
 }
 
 test "a device with fewer slots than its capacity is limited by its slots" {
   device = Device { ..device_of(10), first_slot: 5, last_slot: 6 }
   current = Table.of([Row { slot: 5, rule: web() }])
-  expect "{plan(current, [new_web()], device)}" == "[insert new web at 6, delete web at 5]"
-  expect plan(current, [new_web(), mail(), web()], device) fails Blocked {
+  expect "{plan(current, [web2()], device)}" == "[insert web2 at 6, delete web at 5]"
+  expect plan(current, [web2(), mail(), web()], device) fails Blocked {
     reason: :too_many_rules,
     enough_capacity: 3,
     ..,
   }
 
-  expect plan(current, [new_web()], Device { ..device, last_slot: 5 }) fails Blocked {
+  expect plan(current, [web2()], Device { ..device, last_slot: 5 }) fails Blocked {
     reason: :impossible,
     enough_capacity: 2,
     ..,
@@ -148,7 +132,7 @@ test "a device with fewer slots than its capacity is limited by its slots" {
 
 test "a device that's short of slots is told how many it needs" {
   device = Device { ..device_of(10), last_slot: 0 }
-  _ = plan(Table.packed([web()]), [new_web()], device) catch Blocked(blocked) {
+  _ = plan(Table.packed([web()]), [web2()], device) catch Blocked(blocked) {
     expect "{blocked}".ends_with("; 2 slots and a capacity of 2 would do")
     return
   }
@@ -174,8 +158,8 @@ test "a table that the device couldn't hold is refused" {
 }
 
 test "a search that was cut short doesn't say that there's no plan" {
-  current = Table.packed([rule("both", 1, 2, :blue)])
-  wanted = [rule("one", 1, 1, :green), rule("two", 2, 2, :green)]
+  current = Table.packed([range_rule("both", 1, 2, :allow)])
+  wanted = [range_rule("one", 1, 1, :inspect), range_rule("two", 2, 2, :inspect)]
   expect plan(current, wanted, device_of(2), search_effort: 0) fails Blocked {
     reason: :gave_up,
     ..,
@@ -185,10 +169,10 @@ test "a search that was cut short doesn't say that there's no plan" {
 }
 
 test "a refusal doesn't deny the plans that write a rule from neither version" {
-  (low, high) = (rule("low", 1, 2, :blue), rule("high", 3, 4, :blue))
-  odd = Rule<Action>("odd", [Values.one_of([1, 3])], :green)
-  even = Rule<Action>("even", [Values.one_of([2, 4])], :green)
-  stand_in = rule("stand-in", 1, 4, :green)
+  (low, high) = (range_rule("low", 1, 2, :allow), range_rule("high", 3, 4, :allow))
+  odd = Rule<Action>("odd", [Values.one_of([1, 3])], :inspect)
+  even = Rule<Action>("even", [Values.one_of([2, 4])], :inspect)
+  stand_in = range_rule("stand-in", 1, 4, :inspect)
   current = Table.packed([low, high])
   check(current, [odd, even], device_of(3), [
     Step { slot: 2, before: none, after: stand_in },
@@ -210,15 +194,16 @@ test "a refusal doesn't deny the plans that write a rule from neither version" {
 test "with little effort, the capacity that would do is generous but still true" {
   // No old rule can go until all 30 new ones are in, and the 10 others stay.
   (effort, expected) = each((0, 80), (10_000_000, 70))
-  others = List.filled_by(10, n => rule("other {n}", 1000 + n, 1000 + n, :blue))
-  current =
-    Table.packed(others + List.filled_by(30, n => rule("row {n}", 30 * n, 30 * n + 29, :blue)))
+  others = List.filled_by(10, n => range_rule("other {n}", 1000 + n, 1000 + n, :allow))
+  current = Table.packed(
+    others + List.filled_by(30, n => range_rule("row {n}", 30 * n, 30 * n + 29, :allow))
+  )
   wanted = others + List.filled_by(
     30,
     n => Rule<Action>(
       "column {n}",
       [Values.one_of(List.filled_by(30, row => 30 * row + n))],
-      :green,
+      :inspect,
     ),
   )
   _ = plan(current, wanted, device_of(40), effort) catch Blocked(blocked) {
@@ -232,7 +217,7 @@ test "with little effort, the capacity that would do is generous but still true"
 
 test "it takes no effort to see that a full table needs every row" {
   current = Table.packed([mail(), web()])
-  expect plan(current, [mail(), new_web()], device_of(2), search_effort: 0) fails Blocked {
+  expect plan(current, [mail(), web2()], device_of(2), search_effort: 0) fails Blocked {
     reason: :impossible,
     ..,
   }

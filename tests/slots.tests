@@ -2,26 +2,9 @@
 import liverules {
   Blocked, Device, Invalid, Row, Rule, Step, Table, Unsafe, Values, check, plan, undo,
 }
+import ./ports { Action, dns, numbered_device, port_rule, range_rule, ssh, table_of, web, web2 }
 
-type Action = drop | allow | inspect | deny
-
-fn port_rule(name: Str, port: Int, outcome: Action = :allow) -> Rule<Action> {
-  Rule(name, [Values.exactly(port)], outcome)
-}
-
-fn ssh() -> Rule<Action> { port_rule("ssh", 22) }
-fn dns() -> Rule<Action> { port_rule("dns", 53) }
-fn web() -> Rule<Action> { port_rule("web", 80) }
-fn web2() -> Rule<Action> { port_rule("web2", 80, :inspect) }
-fn deny() -> Rule<Action> { Rule("deny", [Values.between(0, 65_535)], :deny) }
-
-fn device_of(first_slot: Size, last_slot: Size, capacity: Size) -> Device<Action> {
-  Device { capacity, fields: [Values.between(0, 65_535)], unmatched: :drop, first_slot, last_slot }
-}
-
-fn table_of(rows: [(Rule<Action>, Size)]) -> Table<Action> {
-  Table.of(rows.map(((rule, slot)) => Row { slot, rule }))
-}
+fn deny() -> Rule<Action> { range_rule("deny", 0, 65_535, :deny) }
 
 fn plan_to(
   current: Table<Action>,
@@ -41,7 +24,7 @@ fn refusal(
 }
 
 test "a new rule goes straight to its given slot, and no other will do" {
-  (current, device) = (table_of([(ssh(), 100), (web(), 200)]), device_of(1, 1000, 3))
+  (current, device) = (table_of([(ssh(), 100), (web(), 200)]), numbered_device(1, 1000, 3))
   expect "{plan_to(current, [(ssh(), 100), (dns(), 150), (web(), 200)], device)}"
     == "[insert dns at 150]"
   expect "{plan_to(current, [(ssh(), none), (dns(), 101), (web(), none)], device)}"
@@ -55,31 +38,33 @@ test "a new rule goes straight to its given slot, and no other will do" {
 
 test "a full table that's already in its given slots takes no writes" {
   current = table_of([(ssh(), 100), (web(), 200)])
-  expect plan_to(current, [(ssh(), 100), (web(), each(200, none))], device_of(1, 1000, 2))
+  expect plan_to(current, [(ssh(), 100), (web(), each(200, none))], numbered_device(1, 1000, 2))
     .is_empty()
 }
 
 test "renumbering takes two writes for each row" {
   current = Table.packed([ssh(), web(), deny()])
-  expect plan_to(current, [(ssh(), 1), (web(), 2), (deny(), 3)], device_of(0, 3, 4)).size == 6
+  expect plan_to(current, [(ssh(), 1), (web(), 2), (deny(), 3)], numbered_device(0, 3, 4)).size == 6
 }
 
 test "a row can't change slots without a row of the capacity to spare" {
   current = table_of([(ssh(), 1)])
-  expect "{refusal(current, [(ssh(), 10)], device_of(1, 100, 1))}"
+  expect "{refusal(current, [(ssh(), 10)], numbered_device(1, 100, 1))}"
     == "there's no safe plan with just the current and wanted rules; ssh in slot 1 can't reach slot 10; 100 slots and a capacity of 2 would do"
-  expect "{plan_to(current, [(ssh(), 10)], device_of(1, 100, 2))}"
+  expect "{plan_to(current, [(ssh(), 10)], numbered_device(1, 100, 2))}"
     == "[insert ssh at 10, delete ssh at 1]"
 }
 
 test "a full table is renumbered in the room of a rule that changes nothing" {
   idle = port_rule("idle", 9, :drop)
-  steps = plan_to(table_of([(idle, 1), (ssh(), 2)]), [(idle, 1), (ssh(), 10)], device_of(1, 100, 2))
+  steps =
+    plan_to(table_of([(idle, 1), (ssh(), 2)]), [(idle, 1), (ssh(), 10)], numbered_device(1, 100, 2))
   expect "{steps}" == "[delete idle at 1, insert ssh at 10, delete ssh at 2, insert idle at 1]"
 }
 
 test "a row is named if a stuck row keeps it from its given slot" {
-  blocked = refusal(Table.packed([web(), ssh()]), [(ssh(), 0), (web2(), 1)], device_of(0, 1, 9))
+  blocked =
+    refusal(Table.packed([web(), ssh()]), [(ssh(), 0), (web2(), 1)], numbered_device(0, 1, 9))
   expect "{blocked}".ends_with(
     "; web in slot 0 is still needed for [80]; there's no room for web2; ssh in slot 1 can't reach slot 0; 3 slots and a capacity of 9 would do"
   )
@@ -87,16 +72,16 @@ test "a row is named if a stuck row keeps it from its given slot" {
 
 test "rules that don't fit between two given slots are named, with the run that's too short" {
   empty = table_of([])
-  expect "{refusal(empty, [(ssh(), 4), (web(), none), (web2(), none), (dns(), 6)], device_of(0, 9, 10))}"
+  expect "{refusal(empty, [(ssh(), 4), (web(), none), (web2(), none), (dns(), 6)], numbered_device(0, 9, 10))}"
     == "the wanted rules don't fit; there's no room for web2; slots 5 to 5 are too few"
-  expect "{refusal(empty, [(ssh(), 4), (web(), none), (dns(), 5)], device_of(0, 9, 10))}"
+  expect "{refusal(empty, [(ssh(), 4), (web(), none), (dns(), 5)], numbered_device(0, 9, 10))}"
     == "the wanted rules don't fit; there's no room for web; slots 4 to 5 are too few"
-  expect "{refusal(empty, [(web(), none), (dns(), 0)], device_of(0, 9, 10))}"
+  expect "{refusal(empty, [(web(), none), (dns(), 0)], numbered_device(0, 9, 10))}"
     == "the wanted rules don't fit; there's no room for web; slots 0 to 0 are too few"
 }
 
 test "rules that don't fit after the last given slot are offered more slots" {
-  expect "{refusal(table_of([]), [(ssh(), 9), (web(), none)], device_of(0, 9, 5))}"
+  expect "{refusal(table_of([]), [(ssh(), 9), (web(), none)], numbered_device(0, 9, 5))}"
     == "the wanted rules don't fit; there's no room for web; 11 slots and a capacity of 5 would do"
 }
 
@@ -113,7 +98,7 @@ test "a few edits to a thousand numbered rules take a few writes" {
     }
   }
 
-  expect plan_to(table_of(current), wanted, device_of(1, 32_766, 1010)).size <= 40
+  expect plan_to(table_of(current), wanted, numbered_device(1, 32_766, 1010)).size <= 40
 }
 
 fn locking(device: Device<Action>, low: Int, high: Int) -> Device<Action> {
@@ -121,7 +106,7 @@ fn locking(device: Device<Action>, low: Int, high: Int) -> Device<Action> {
 }
 
 test "a plan and its undo stay out of a wide locked range, whose row has to be wanted" {
-  device = locking(device_of(100, 65_500, 6), 4097, 65_500)
+  device = locking(numbered_device(100, 65_500, 6), 4097, 65_500)
   current = table_of([(ssh(), 100), (web(), 200), (deny(), 65_500)])
   tls = port_rule("tls", 443)
   wanted: List<(Rule<Action>, Size?)> = [(ssh(), 100), (web2(), 200), (tls, none), (deny(), 65_500)]
@@ -151,7 +136,7 @@ test "a plan and its undo stay out of a wide locked range, whose row has to be w
 }
 
 test "no capacity helps a full stretch above a locked catch-all, though overwriting does" {
-  device = locking(device_of(0, each(9, 9999), 10), 1, 1)
+  device = locking(numbered_device(0, each(9, 9999), 10), 1, 1)
   current = Table.packed([web(), deny()])
   expect "{refusal(current, [(web2(), none), (deny(), 1)], device)}"
     == "there's no safe plan with just the current and wanted rules; web in slot 0 is still needed for [80]; there's no room for web2; slots 0 to 0 are too few"
@@ -162,29 +147,29 @@ test "no capacity helps a full stretch above a locked catch-all, though overwrit
 test "a full stretch borrows a slot from the next, and is offered the room to" {
   current = Table.packed([web(), ssh()])
   wanted: List<(Rule<Action>, Size?)> = [(web2(), none), (ssh(), 1)]
-  expect "{plan_to(current, wanted, locking(device_of(0, 9, 10), 1, 1))}"
+  expect "{plan_to(current, wanted, locking(numbered_device(0, 9, 10), 1, 1))}"
     == "[insert web at 2, delete web at 0, insert web2 at 0, delete web at 2]"
-  expect "{refusal(current, wanted, locking(device_of(0, 9, 2), 1, 1))}".ends_with(
+  expect "{refusal(current, wanted, locking(numbered_device(0, 9, 2), 1, 1))}".ends_with(
     "; 10 slots and a capacity of 3 would do"
   )
 
   // The numbers after the last slot are locked too, so those don't count when they're added.
-  expect "{refusal(current, wanted, locking(device_of(0, 1, 10), 1, 4))}".ends_with(
+  expect "{refusal(current, wanted, locking(numbered_device(0, 1, 10), 1, 4))}".ends_with(
     "; 6 slots and a capacity of 10 would do"
   )
-  expect "{refusal(current, wanted, locking(device_of(0, 1, 10), 1, Int.max_value()))}".ends_with(
+  expect "{refusal(current, wanted, locking(numbered_device(0, 1, 10), 1, Int.max_value()))}".ends_with(
     "; slots 0 to 0 are too few"
   )
 }
 
 test "a rule moves to the other side of a locked row" {
   current = table_of([(deny(), 2), (web(), 3)])
-  steps = plan_to(current, [(web(), none), (deny(), 2)], locking(device_of(0, 4, 5), 2, 2))
+  steps = plan_to(current, [(web(), none), (deny(), 2)], locking(numbered_device(0, 4, 5), 2, 2))
   expect steps.size == 2 and steps.any(step => step.after == web() and step.slot <= 1)
 }
 
 test "an empty locked slot can't be given, filled or passed through" {
-  (empty, device) = (table_of([]), locking(device_of(0, 9, 10), 5, 5))
+  (empty, device) = (table_of([]), locking(numbered_device(0, 9, 10), 5, 5))
   expect plan_to(empty, [(ssh(), 5)], device) fails Invalid.locked_slot_given(5)
   expect plan_to(empty, [(ssh(), 10)], device) fails Invalid.no_such_given_slot(10)
   expect plan_to(empty, [(ssh(), 3), (web(), 3)], device) fails Invalid.slot_out_of_order(3)
@@ -197,7 +182,7 @@ test "an empty locked slot can't be given, filled or passed through" {
 }
 
 test "a locked row isn't overwritten, and isn't left over when the rules don't fit" {
-  device = Device { ..locking(device_of(0, 9, 2), 9, 9), can_replace: true }
+  device = Device { ..locking(numbered_device(0, 9, 2), 9, 9), can_replace: true }
   current = table_of([(deny(), 9)])
   overwrite = Step { slot: 9, before: deny(), after: deny() }
   expect check(current, [deny()], device, [overwrite], [9]) fails Unsafe.locked_slot(0)
@@ -207,13 +192,13 @@ test "a locked row isn't overwritten, and isn't left over when the rules don't f
 
 test "a row is parked beyond a locked range of any width" {
   far = 1 << 56
-  device = Device { ..device_of(0, far, 2), locked: Values.one_of([0, far]).complement() }
+  device = Device { ..numbered_device(0, far, 2), locked: Values.one_of([0, far]).complement() }
   steps = plan_to(Table.packed([web()]), [(web2(), 0)], device)
   expect steps.map(step => Int(step.slot)) == [far, 0, 0, far]
 }
 
 test "locking numbers that the device doesn't have changes nothing" {
-  device = device_of(5, 7, each(1, 3))
+  device = numbered_device(5, 7, each(1, 3))
   locked = Device { ..device, locked: Values.between(5, 7).complement() }
   current = table_of([(web(), 5)])
   expect ("{plan(current, [web2()], locked)}" catch e { "{e}" })

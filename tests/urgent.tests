@@ -1,23 +1,12 @@
 // Worked cases with a rule that's marked as urgent.
 import liverules { Blocked, Device, Invalid, Row, Rule, Step, Table, Values, plan }
-
-type Action = drop | allow | inspect | deny
-
-fn port_rule(name: Str, port: Int, outcome: Action = :allow) -> Rule<Action> {
-  Rule(name, [Values.exactly(port)], outcome)
+import ./ports {
+  Action, device_of, dns, numbered_device, port_rule, range_rule, ssh, table_of, web, web2,
 }
 
-fn range_rule(name: Str, low: Int, high: Int, outcome: Action) -> Rule<Action> {
-  Rule(name, [Values.between(low, high)], outcome)
-}
-
-fn ssh() -> Rule<Action> { port_rule("ssh", 22) }
 fn telnet() -> Rule<Action> { port_rule("telnet", 23) }
-fn dns() -> Rule<Action> { port_rule("dns", 53) }
-fn web() -> Rule<Action> { port_rule("web", 80) }
-fn web2() -> Rule<Action> { port_rule("web2", 80, :inspect) }
 fn block() -> Rule<Action> { port_rule("block", 23, :deny) }
-fn rest() -> Rule<Action> { Rule("rest", [Values.between(0, 65_535)], :allow) }
+fn rest() -> Rule<Action> { range_rule("rest", 0, 65_535, :allow) }
 
 data Request {
   capacity: Size,
@@ -29,19 +18,14 @@ data Request {
 }
 
 fn Request.plan(self, urgent: Int? = none) -> List<Step<Action>> {
-  device = Device<Action> {
-    capacity: @capacity,
-    fields: [Values.between(0, 65_535)],
-    unmatched: :drop,
-    first_slot: 1,
-    last_slot: @last_slot,
+  device = Device {
+    ..numbered_device(1, @last_slot, @capacity),
     can_replace: @can_replace,
     locked: @locked,
   }
 
-  table = Table.of(@current.map(((rule, slot)) => Row { slot, rule }))
   given = @wanted.map(each => each.1)
-  plan(table, @wanted.map(each => each.0), device, given_slots: given, urgent: urgent)
+  plan(table_of(@current), @wanted.map(each => each.0), device, given_slots: given, urgent: urgent)
 }
 
 // The plan or the failure, as text.
@@ -124,7 +108,7 @@ test "an urgent rule waits if the rest of the change needs its room" {
 
 // Written first, the wide block would deny port 22, which is allowed both before and after.
 test "an urgent rule waits for its exception, and for nothing else" {
-  wide = Rule<Action>("wide block", [Values.between(22, 23)], :deny)
+  wide = range_rule("wide block", 22, 23, :deny)
   request = Request {
     capacity: 8,
     current: [(web(), 200), (rest(), 900)],
@@ -154,7 +138,7 @@ test "an urgent rule has to be given a slot" {
   expect partly_locked().answer(urgent: 1)
     == "the rule at position 1 is marked as urgent, and isn't given a slot"
 
-  device = Device<Action> { capacity: 1, fields: [Values.between(0, 65_535)], unmatched: :drop }
+  device = device_of(1)
   empty = Table<Action>.packed([])
   expect plan(empty, [block()], device, urgent: 0) fails Invalid.urgent_rule_without_slot(0)
 }
@@ -186,7 +170,7 @@ fn long_change(
 
 // The port's outcome at the start, and after each write.
 fn Request.outcomes(self, steps: [Step<Action>], port: Int) -> List<Action> {
-  var table = Table.of(@current.map(((rule, slot)) => Row { slot, rule }))
+  var table = table_of(@current)
   List.filled_by(steps.size + 1, done => {
     if done > 0 { table.apply(steps[done - 1]) }
     table.winner([port])?.rule.outcome else :drop

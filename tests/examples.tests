@@ -1,6 +1,6 @@
 // Worked cases, which use the package as a caller would.
 import liverules { Blocked, Device, Invalid, Row, Rule, Step, StuckRow, Table, Values, check, plan }
-import ./ports { Action, device_of, mail, range_rule, ssh, web, web2 }
+import ./ports { Action, device_of, mail, port_rule, range_rule, ssh, web, web2 }
 
 test "a table that's already right needs no writes" {
   expect plan(Table.packed([web(), mail()]), [web(), mail()], device_of(2)).is_empty()
@@ -21,6 +21,28 @@ test "two rules that share a name aren't taken for each other" {
   (http, https) = (web(), range_rule("web", 443, 443, :allow))
   steps = plan(Table.packed([http, https]), [https], device_of(2))
   expect steps == [Step { slot: 0, before: http, after: none }]
+}
+
+test "rules that are repeated, hidden or match nothing are kept" {
+  nothing = Rule<Action>("nothing", [Values.one_of([])], :deny)
+  wanted = [web(), web(), port_rule("hidden", 80, :deny), nothing]
+  expect "{plan(Table.packed([web()]), wanted, device_of(4))}"
+    == "[insert web at 1, insert hidden at 2, insert nothing at 3]"
+}
+
+test "values beyond 32 bits are told apart" {
+  device = Device { ..device_of(1), fields: [Values.between(0, (1 << 48) - 1)] }
+  current = Table.packed([port_rule("old", 1 << 40)])
+  expect "{plan(current, [port_rule("new", (1 << 40) + 1, :deny)], device)}"
+    == "[delete old at 0, insert new at 0]"
+
+  _ = plan(current, [port_rule("new", 1 << 40, :deny)], device) catch Blocked(blocked) {
+    expect blocked.reason is :impossible
+    expect blocked.stuck == [StuckRow { slot: 0, name: "old", input: [1_099_511_627_776] }]
+    return
+  }
+
+  expect false
 }
 
 test "values that the device never sees don't hold a change up" {

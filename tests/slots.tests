@@ -1,8 +1,10 @@
 // Worked cases with given and locked slots.
 import liverules {
-  Blocked, Device, Invalid, Row, Rule, Step, Table, Unsafe, Values, check, plan, undo,
+  Blocked, Device, Invalid, Row, Rule, Step, StuckRow, Table, Unsafe, Values, check, plan, undo,
 }
-import ./ports { Action, dns, numbered_device, port_rule, range_rule, ssh, table_of, web, web2 }
+import ./ports {
+  Action, device_of, dns, numbered_device, port_rule, range_rule, ssh, table_of, web, web2,
+}
 
 fn deny() -> Rule<Action> { range_rule("deny", 0, 65_535, :deny) }
 
@@ -85,6 +87,20 @@ test "rules that don't fit after the last given slot are offered more slots" {
     == "the wanted rules don't fit; there's no room for web; 11 slots and a capacity of 5 would do"
 }
 
+test "planning again after an interruption can be refused" {
+  (a, b) = (port_rule("a", 11, :inspect), range_rule("b", 10, 11, :allow))
+  var table = table_of([(range_rule("old", 0, 11, :allow), 1)])
+  steps = plan_to(table, [(a, 0), (b, 1)], device_of(2))
+  expect steps[0] == Step { slot: 0, before: none, after: a }
+
+  table.apply(steps[0])
+  blocked = refusal(table, [(a, 0), (b, 1)], device_of(2))
+  expect blocked.reason is :impossible
+  expect blocked.stuck == [StuckRow { slot: 1, name: "old", input: [10] }]
+  expect blocked.waiting.map(rule => rule.name) == ["b"]
+  expect blocked.enough_slots == 3 and blocked.enough_capacity == 3
+}
+
 test "a few edits to a thousand numbered rules take a few writes" {
   var current = List<(Rule<Action>, Size)>(), wanted = List<(Rule<Action>, Size?)>()
   for port in 1..=1000 {
@@ -160,6 +176,21 @@ test "a full stretch borrows a slot from the next, and is offered the room to" {
   expect "{refusal(current, wanted, locking(numbered_device(0, 1, 10), 1, Int.max_value()))}".ends_with(
     "; slots 0 to 0 are too few"
   )
+}
+
+test "an offer allows for locked numbers past the last slot" {
+  (current, device) = (Table.packed([web()]), locking(device_of(1), 1, 2))
+  blocked = refusal(current, [(web2(), none)], device)
+  expect blocked.reason is :impossible
+  expect blocked.enough_slots == 4 and blocked.enough_capacity == 4
+  expect "{plan(current, [web2()], Device { ..device, capacity: 4 })}"
+    == "[insert web2 at 3, delete web at 0]"
+}
+
+test "if a locked row's rule is repeated, the copy that's given its slot is that row" {
+  (current, device) = (Table.packed([web(), dns(), web()]), locking(device_of(4), 2, 2))
+  expect "{plan_to(current, [(dns(), none), (web(), 2), (web(), none)], device)}"
+    == "[delete web at 0, insert web at 3]"
 }
 
 test "a rule moves to the other side of a locked row" {

@@ -60,6 +60,14 @@ test "the first write replaces a row that's no longer wanted" {
     == "[replace telnet with block at 300, replace web with web2 at 200]"
 }
 
+test "an urgent rule that wins no input still goes in first" {
+  (current, wanted) = (Table.packed([web()]), [web(), ssh(), port_rule("hidden", 80, :deny)])
+  expect "{plan(current, wanted, device_of(3), given_slots: [0, 1, 2])}"
+    == "[insert ssh at 1, insert hidden at 2]"
+  expect "{plan(current, wanted, device_of(3), given_slots: [0, 1, 2], urgent: 2)}"
+    == "[insert hidden at 2, insert ssh at 1]"
+}
+
 fn partly_locked() -> Request {
   Request {
     capacity: 6,

@@ -87,7 +87,10 @@ pub fn check<Outcome: Equal + Copy + Owned>(
       fail Unsafe.cannot_replace(at)
     }
 
-    if versions.stray_after(table, step) is some(input) { fail Unsafe.third_outcome(at, input) }
+    if versions.find_stray_uncounted(table, step) is some(input) {
+      fail Unsafe.third_outcome(at, input)
+    }
+
     table.apply(step)
     if table.rows.size > device.capacity { fail Unsafe.over_capacity(at) }
 

@@ -3,6 +3,7 @@
 import ./region { Region }
 import ./rules { Row, Rule, Step, Table, written }
 import ./versions { Versions, example_without, is_idle_step, near_region, outcome_of }
+import ./work { Work }
 import ../replay { rows_after }
 
 // What a wanted rule is there to do. `won` is none if it plainly wins no input.
@@ -19,14 +20,14 @@ pub fn Effect.of(versions: Versions<Int>, position: Int) -> Effect {
 }
 
 // Returns one of the rule's inputs to which the table doesn't give its new outcome.
-pub fn Effect.laggard(self, table: Table<Int>, edit work: Int) -> List<Int>? {
+pub fn Effect.laggard(self, table: Table<Int>, edit work: Work) -> List<Int>? {
   claim if result is some(input) { @lags(table.rows, input) } else { @holds_in(table.rows) }
 
   @laggard_in(try @won, table, edit work)
 }
 
 // The same, among the inputs that another rule matches.
-fn Effect.laggard_under(self, rule: Rule<Int>?, table: Table<Int>, edit work: Int) -> List<Int>? {
+fn Effect.laggard_under(self, rule: Rule<Int>?, table: Table<Int>, edit work: Work) -> List<Int>? {
   claim if result is some(input) {
     @lags(table.rows, input)
   } else {
@@ -38,7 +39,7 @@ fn Effect.laggard_under(self, rule: Rule<Int>?, table: Table<Int>, edit work: In
   @laggard_in(try (try @won).within((try rule).pattern), table, edit work)
 }
 
-fn Effect.laggard_in(self, region: Region, table: Table<Int>, edit work: Int) -> List<Int>? {
+fn Effect.laggard_in(self, region: Region, table: Table<Int>, edit work: Work) -> List<Int>? {
   claim if result is some(input) {
     region.holds(input) and outcome_of(table.rows, @unmatched, input) != @outcome
   } else {
@@ -57,7 +58,7 @@ pub fn Effect.writes_needed(self, start: Table<Int>, steps: [Step<Int>]) -> Int 
   claim every done in result..=steps.size { @holds_in(rows_after(start.rows, steps[..done])) }
   claim result == 0 or not @holds_in(rows_after(start.rows, steps[..result - 1]))
 
-  var work = 0
+  var work = Work.unlimited()
   var table = copy start, laggard = @laggard(start, edit work)
   var needed = Int(laggard is not none)
   for at, step in steps {
@@ -80,7 +81,7 @@ fn Effect.laggard_after(
   edit table: Table<Int>,
   step: Step<Int>,
   last: List<Int>?,
-  edit work: Int,
+  edit work: Work,
 ) -> List<Int>? {
   proved require if last is some(input) { @lags(table.rows, input) } else { @holds_in(table.rows) }
   claim identical(table.rows, written(old table.rows, step))

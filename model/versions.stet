@@ -3,6 +3,7 @@
 import ./pattern { Pattern }
 import ./region { Region }
 import ./rules { Row, Rule, Step, Table, splits_at, written }
+import ./work { Work }
 
 // The two versions of a table. `inputs` is everything that can arrive, and `unmatched` is the
 // outcome of an input that no row matches.
@@ -13,37 +14,13 @@ pub data Versions<Outcome: Owned> {
   wanted: Table<Outcome>,
 }
 
-// Work is counted in rows and holes that are passed over, so it's the same on every machine.
-// Cutting a part out of a region, or looking up a pattern, takes about as long as so many of those.
-const work_per_part = 200
-const work_per_lookup = 40
-
 // Returns an input that would be a stray after this step, or none if the step makes no new strays.
-pub fn Versions.stray_after<Outcome: Equal + Copy + Owned>(
-  self,
-  table: Table<Outcome>,
-  step: Step<Outcome>,
-) -> List<Int>? {
-  spec after = written(table.rows, step)
-
-  claim if result is some(input) {
-    not @allows(after, input)
-  } else {
-    every input: List<Int> {
-      if @allows(table.rows, input) { @allows(after, input) }
-    }
-  }
-
-  var work = 0
-  @find_stray(table, step, edit work)
-}
-
-// The same, and adds the work that it takes. A catch-all's can be hundreds of times another rule's.
+// For a catch-all, that can take hundreds of times the work that it does for another rule.
 pub fn Versions.find_stray<Outcome: Equal + Copy + Owned>(
   self,
   table: Table<Outcome>,
   step: Step<Outcome>,
-  edit work: Int,
+  edit work: Work,
 ) -> List<Int>? {
   spec after = written(table.rows, step)
 
@@ -58,7 +35,7 @@ pub fn Versions.find_stray<Outcome: Equal + Copy + Owned>(
   // Most steps of a long plan only shift a row, so those get a short cut.
   if is_idle_step(table, step, @unmatched) { return none }
 
-  work += table.rows.size
+  work.spend(:row, table.rows.size)
   start = table.count_above(step.slot)
   end = table.count_above(step.slot + 1)
   above = table.rows[..start]
@@ -84,6 +61,16 @@ pub fn Versions.find_stray<Outcome: Equal + Copy + Owned>(
   }
 
   @stray_among_lost(try removed, step.after, above, below, edit work)
+}
+
+// The same, for a caller whose work doesn't count toward any limit.
+pub fn Versions.find_stray_uncounted<Outcome: Equal + Copy + Owned>(
+  self,
+  table: Table<Outcome>,
+  step: Step<Outcome>,
+) -> List<Int>? {
+  var work = Work.unlimited()
+  @find_stray(table, step, edit work)
 }
 
 // Whether a step plainly changes no outcome, as when it's half of a shift past empty slots.
@@ -130,7 +117,7 @@ fn Versions.stray_among_gained<Outcome: Equal + Copy + Owned>(
   self,
   added: Rule<Outcome>,
   above: [Row<Outcome>],
-  edit work: Int,
+  edit work: Work,
 ) -> List<Int>? {
   claim if result is some(input) {
     reaches(added, above, input) and not @accepts(added.outcome, input)
@@ -152,7 +139,7 @@ fn Versions.stray_among_lost<Outcome: Equal + Copy + Owned>(
   added: Rule<Outcome>?,
   above: [Row<Outcome>],
   below: [Row<Outcome>],
-  edit work: Int,
+  edit work: Work,
 ) -> List<Int>? {
   claim if result is some(input) {
     reaches(removed, above, input)
@@ -179,7 +166,7 @@ fn Versions.stray_below<Outcome: Equal + Copy + Owned>(
   region: Region,
   rows: [Row<Outcome>],
   before: Outcome,
-  edit work: Int,
+  edit work: Work,
 ) -> List<Int>? {
   claim if result is some(input) {
     region.holds(input) and not @is_old_or_new(outcome_of(rows, @unmatched, input), input)
@@ -222,7 +209,7 @@ fn Versions.stray_below<Outcome: Equal + Copy + Owned>(
 fn Versions.near<Outcome: Equal + Copy + Owned>(
   self,
   region: Region,
-  edit work: Int,
+  edit work: Work,
 ) -> Versions<Outcome> {
   claim result.unmatched == @unmatched
   claim every input: List<Int> {
@@ -249,7 +236,7 @@ const many_holes = 32
 internal fn near_region<Outcome: Equal + Copy + Owned>(
   table: Table<Outcome>,
   region: Region,
-  edit work: Int,
+  edit work: Work,
 ) -> Table<Outcome> {
   claim every unmatched: Outcome {
     every input: List<Int> {
@@ -259,10 +246,10 @@ internal fn near_region<Outcome: Equal + Copy + Owned>(
     }
   }
 
-  work += table.rows.size
+  work.spend(:row, table.rows.size)
   near = table.near(region.bounds)
   if region.holes.size < many_holes { return near }
-  work += work_per_lookup * (region.holes.size + near.rows.size)
+  work.spend(:lookup, region.holes.size + near.rows.size)
   near.except(Set.of(region.holes))
 }
 
@@ -283,7 +270,7 @@ fn Versions.stray_in<Outcome: Equal + Copy + Owned>(
   self,
   region: Region,
   outcome: Outcome,
-  edit work: Int,
+  edit work: Work,
 ) -> List<Int>? {
   claim if result is some(input) {
     region.holds(input) and not @is_old_or_new(outcome, input)
@@ -303,7 +290,7 @@ internal fn example_without<Outcome: Equal + Copy + Owned>(
   tables: [[Row<Outcome>]],
   unmatched: Outcome,
   outcome: Outcome,
-  edit work: Int,
+  edit work: Work,
 ) -> List<Int>? {
   claim if result is some(input) {
     region.holds(input) and not any_gives(tables, unmatched, outcome, input)
@@ -317,7 +304,7 @@ internal fn example_without<Outcome: Equal + Copy + Owned>(
 
   example = try region.example()
   rows = tables.first() else return example
-  work += rows.size
+  work.spend(:row, rows.size)
   var rest = copy region
   for at, row in rows {
     invariant every input: List<Int> {
@@ -349,8 +336,9 @@ internal fn example_without<Outcome: Equal + Copy + Owned>(
   }
 }
 
-fn part_within<Outcome: Owned>(region: Region, rule: Rule<Outcome>, edit work: Int) -> Region? {
-  work += work_per_part + region.holes.size
+fn part_within<Outcome: Owned>(region: Region, rule: Rule<Outcome>, edit work: Work) -> Region? {
+  work.spend(:cut)
+  work.spend(:hole, region.holes.size)
   region.within(rule.pattern)
 }
 

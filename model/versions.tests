@@ -24,7 +24,7 @@ test "a step is refused exactly when some input would stray" (
     var next = copy table
     next.apply(step)
     strays = small.strays(next.rules().map(small.sketch_of), current, wanted)
-    if versions.stray_after(table, step) is some(input) {
+    if versions.find_stray_uncounted(table, step) is some(input) {
       expect strays.has(input)
     } else {
       expect strays.is_empty()
@@ -38,8 +38,9 @@ test "deleting a rule that's about to change exposes its inputs to a third outco
     (Sketch { first: 1, second: 2, outcome: 1 }, Sketch { first: 1, second: 2, outcome: 2 })
   versions = versions_of([before], [after])
   delete = Step { slot: 0, before: before.rule(), after: none }
-  expect versions.stray_after(versions.current, delete) == [0, 1].list()
-  expect versions.stray_after(versions.current, Step { ..delete, after: after.rule() }) is none
+  expect versions.find_stray_uncounted(versions.current, delete) == [0, 1].list()
+  expect versions.find_stray_uncounted(versions.current, Step { ..delete, after: after.rule() })
+    is none
 }
 
 fn diagonal(count: Int, offset: Int, outcome: Int) -> List<Rule<Int>> {
@@ -59,12 +60,12 @@ test "the work for a catch-all grows with the square of the rows, and for anothe
   }
 
   table = Table.packed(current + wanted)
-  var narrow = 0, wide = 0
+  var narrow = Work.unlimited(), wide = Work.unlimited()
   _ = versions.find_stray(table, Step { slot: 0, before: current[0], after: none }, edit narrow)
   _ = versions.find_stray(
     table,
     Step { slot: count, before: current[count], after: none },
     edit wide,
   )
-  expect count < narrow < 10 * count and wide > count * count
+  expect count < narrow.spent < 10 * count and wide.spent > count * count
 }

@@ -6,6 +6,7 @@ part opening
 import ../model/effect { Effect }
 import ../model/rules { Row, Rule, Step, Table }
 import ../model/versions { Versions }
+import ../model/work { Work }
 import ./alignment { align }
 import ./layout { Journal }
 import ./limits { Limits }
@@ -15,15 +16,12 @@ import ./site { Site }
 // many tries for each row of the two versions, shifting is the better way to finish.
 const tries_per_row = 8
 
-// After a write, looking at a slot that's held up takes about this much work.
-const work_per_wait = 4
-
 type Writer {
+  versions: read Versions<Int>,
   journal: Journal,
   site: Site,
   max_rows: Int,
   most_tries: Int,
-  most_work: Int?,
 
   // The table as it's to end up.
   goal: Table<Int>,
@@ -38,7 +36,6 @@ type Writer {
   // A slot is only cleared by force once, so that this ends.
   cleared: Set<Int> = Set(),
   refusals: Int = 0,
-  work: Int = 0,
 
   // Slots whose rows were already right, but made way to park another. They serve as spare slots
   // until nothing else can be done, or a catch-all would go out and back for each parked row.
@@ -54,33 +51,32 @@ type Writer {
   hurried: Set<Int> = Set(),
 }
 
-fn Writer.new(versions: Versions<Int>, start: Table<Int>, site: Site, most_work: Int?) -> Writer {
+fn Writer.new(versions: Versions<Int>, start: Table<Int>, site: Site) -> Writer {
   Writer {
+    versions,
     journal: Journal { table: start, can_replace: site.can_replace },
     site,
     max_rows: site.max_rows(),
     most_tries: tries_per_row * (start.rows.size + versions.wanted.rows.size),
-    most_work,
     goal: goal_of(versions, start, site),
   }
 }
 
-// Returns the writes, and the work that they took.
 pub fn write_directly(
   versions: Versions<Int>,
   start: Table<Int>,
   site: Site,
-  most_work: Int?,
-) -> (Journal, Int) {
-  var writer = Writer(versions, start, site, most_work)
+  edit work: Work,
+) -> Journal {
+  var writer = Writer(versions, start, site)
   slots = (start.rows.map(row => row.slot) + writer.goal.rows.map(row => row.slot)).sorted()
   for slot in slots { writer.due.push_back(slot) }
 
-  while not writer.is_worn_out() {
+  while not writer.is_worn_out(work) {
     if writer.due.pop_front() is some(slot) {
-      writer.advance(versions, slot)
-    } else if writer.next_to_clear() is some(slot) and writer.find_room(versions) {
-      writer.clear(versions, slot)
+      writer.advance(slot, edit work)
+    } else if writer.next_to_clear() is some(slot) and writer.find_room(edit work) {
+      writer.clear(slot, edit work)
     } else if not writer.lent.is_empty() {
       for slot in replace(edit writer.lent, Set()) { writer.due.push_back(slot) }
     } else {
@@ -88,7 +84,7 @@ pub fn write_directly(
     }
   }
 
-  (writer.journal, writer.work)
+  writer.journal
 }
 
 // A rule prefers the slot that it has, or else the slot of the row that it takes over from.
@@ -109,7 +105,7 @@ fn goal_of(versions: Versions<Int>, start: Table<Int>, site: Site) -> Table<Int>
 }
 
 // Makes the slot's next write toward the goal, if that's safe.
-fn Writer.advance(edit self, versions: Versions<Int>, slot: Int) {
+fn Writer.advance(edit self, slot: Int, edit work: Work) {
   before = @journal.table.get(slot)
   goal = @goal_for(slot)
   if before == goal { return }
@@ -121,7 +117,8 @@ fn Writer.advance(edit self, versions: Versions<Int>, slot: Int) {
 
   var obstacles = List<List<Int>>()
   for step in choices {
-    stray = versions.find_stray(@journal.table, step, edit @work) else return @write(step)
+    stray =
+      @versions.find_stray(@journal.table, step, edit work) else return @write(step, edit work)
     obstacles.push(stray)
   }
 
@@ -130,10 +127,10 @@ fn Writer.advance(edit self, versions: Versions<Int>, slot: Int) {
 }
 
 // Makes a write, and makes due whatever it may have freed, starting with its own slot.
-fn Writer.write(edit self, step: Step<Int>) {
+fn Writer.write(edit self, step: Step<Int>, edit work: Work) {
   @journal.write(step.slot, step.after)
   if step.after is not none { @filled.push_back(step.slot) }
-  @work += work_per_wait * @held_up.size
+  work.spend(:held_up_slot, @held_up.size)
   var woken = List<Int>()
   for slot, obstacles in @held_up {
     is_freed = if obstacles.is_empty() {
@@ -166,8 +163,8 @@ fn Writer.goal_for(self, slot: Int) -> read Rule<Int>? {
   if @lent.has(slot) { none } else { @goal.get(slot) }
 }
 
-fn Writer.is_worn_out(self) -> Bool {
-  @journal.steps.size + @refusals >= @most_tries or (@most_work is some(most) and @work >= most)
+fn Writer.is_worn_out(self, work: Work) -> Bool {
+  @journal.steps.size + @refusals >= @most_tries or work.is_used_up()
 }
 
 fn Writer.is_right(self, slot: Int) -> Bool { @journal.table.get(slot) == @goal.get(slot) }
@@ -187,40 +184,40 @@ fn Writer.next_to_clear(self) -> Int? {
 
 // Says whether there's room to park a row. If wanted rules have filled the spare slots before they
 // were needed, this takes one of them out again, and lends its slot.
-fn Writer.find_room(edit self, versions: Versions<Int>) -> Bool {
-  while @is_full() { _ = @lend(versions, @filled.pop_front() else return false) }
+fn Writer.find_room(edit self, edit work: Work) -> Bool {
+  while @is_full() { _ = @lend(@filled.pop_front() else return false, edit work) }
   true
 }
 
 // The same for one stretch, since the table's empty slots may all be beyond its locked rows.
-fn Writer.find_room_near(edit self, versions: Versions<Int>, slot: Int) {
+fn Writer.find_room_near(edit self, slot: Int, edit work: Work) {
   run = @site.stretches().first_where(run => slot < run.end) else panic("a slot is in a stretch")
   for _ in 0..@filled.size {
     other = @filled.pop_front() else panic("no more are taken than there were")
     if other == slot or not (run.first <= other < run.end) {
       @filled.push_back(other)
-    } else if @lend(versions, other) {
+    } else if @lend(other, edit work) {
       return
     }
   }
 }
 
 // Empties a slot for now, if that's safe.
-fn Writer.lend(edit self, versions: Versions<Int>, slot: Int) -> Bool {
+fn Writer.lend(edit self, slot: Int, edit work: Work) -> Bool {
   rule = @journal.table.get(slot) else return false
   step = Step { slot, before: rule, after: none }
-  if versions.find_stray(@journal.table, step, edit @work) is not none { return false }
+  if @versions.find_stray(@journal.table, step, edit work) is not none { return false }
   @lent.add(slot)
-  @write(step)
+  @write(step, edit work)
   true
 }
 
 // Empties a slot without changing any outcome, if there's an empty slot above it or below it.
-fn Writer.clear(edit self, versions: Versions<Int>, slot: Int) {
+fn Writer.clear(edit self, slot: Int, edit work: Work) {
   @cleared.add(slot)
   var found = @shortest_chain(slot)
   if found is none {
-    @find_room_near(versions, slot)
+    @find_room_near(slot, edit work)
     found = @shortest_chain(slot)
   }
 
@@ -231,8 +228,8 @@ fn Writer.clear(edit self, versions: Versions<Int>, slot: Int) {
 
   for link in reverse 1..chain.size {
     rule = copy @rule_in(chain[link - 1])
-    @write(Step { slot: chain[link], before: none, after: rule })
-    @write(Step { slot: chain[link - 1], before: rule, after: none })
+    @write(Step { slot: chain[link], before: none, after: rule }, edit work)
+    @write(Step { slot: chain[link - 1], before: rule, after: none }, edit work)
   }
 }
 

@@ -136,13 +136,16 @@ fn failure_of(versions: Versions<Int>, site: Site) -> Failure? {
   }
 
   limits = Limits.of(site, versions.current)
-  draft = order(versions, versions.current, limits)
+  draft = order_uncounted(versions, versions.current, limits)
   if draft.is_finished() { return none }
-  if limits.locked_count() > 0 and direct_plan(versions, versions.current, site).0 is not none {
-    return none
-  }
+  if limits.locked_count() > 0 and has_direct_plan(versions, site) { return none }
 
   :stuck(draft)
+}
+
+fn has_direct_plan(versions: Versions<Int>, site: Site) -> Bool {
+  var work = Work.unlimited()
+  direct_plan(versions, versions.current, site, edit work) is not none
 }
 
 // The gap or the stretch that was too short even on the largest device.
@@ -167,8 +170,9 @@ fn short_run(site: Site, failure: Failure) -> Span {
 spec fn is_enough(versions: Versions<Int>, site: Site) -> Bool {
   if site.given.any(slot => slot is not none) {
     return site.fits()
-      and (order(versions, versions.current, Limits.of(site, versions.current)).is_finished()
-        or direct_plan(versions, versions.current, site).0 is not none)
+      and (order_uncounted(versions, versions.current, Limits.of(site, versions.current))
+          .is_finished()
+        or has_direct_plan(versions, site))
   }
 
   (rows, wanted) = (versions.current.rows.size, site.given.size)
@@ -180,7 +184,7 @@ spec fn is_enough(versions: Versions<Int>, site: Site) -> Bool {
   }
 
   rows + wanted <= capacity
-    or (wanted <= capacity and order(versions, versions.current, limits).is_finished())
+    or (wanted <= capacity and order_uncounted(versions, versions.current, limits).is_finished())
 }
 
 // It offers room that's enough, or else gives a run, and not both.

@@ -3,16 +3,9 @@ part of direct
 
 // Gives one slot its rule, and only makes the other writes that this has to wait for. It returns
 // none if there's no room for them, or the work runs out.
-pub fn put_in(
-  versions: Versions<Int>,
-  site: Site,
-  slot: Int,
-  edit work_left: Int,
-) -> List<Step<Int>>? {
-  var writer = Writer(versions, versions.current, site, work_left)
-  is_in = writer.fill(versions, slot)
-  work_left -= writer.work
-  if is_in { writer.journal.steps } else { none }
+pub fn put_in(versions: Versions<Int>, site: Site, slot: Int, edit work: Work) -> List<Step<Int>>? {
+  var writer = Writer(versions, versions.current, site)
+  if writer.fill(slot, edit work) { writer.journal.steps } else { none }
 }
 
 // What to do about a row that takes the urgent rule's inputs, and that other inputs still need. A
@@ -28,30 +21,28 @@ pub fn put_in_effect(
   urgent: Row<Int>,
   effect: Effect,
   remedy: Remedy,
-  edit work_left: Int,
+  edit work: Work,
 ) -> List<Step<Int>>? {
-  var writer = Writer(versions, start, site, work_left)
-  is_in_effect = writer.catch_up(versions, urgent, effect, remedy)
-  work_left -= writer.work
-  if is_in_effect { writer.journal.steps } else { none }
+  var writer = Writer(versions, start, site)
+  if writer.catch_up(urgent, effect, remedy, edit work) { writer.journal.steps } else { none }
 }
 
 // Says whether the rule's inputs all got their new outcome.
 fn Writer.catch_up(
   edit self,
-  versions: Versions<Int>,
   urgent: Row<Int>,
   effect: Effect,
   remedy: Remedy,
+  edit work: Work,
 ) -> Bool {
-  while effect.laggard(@journal.table, edit @work) is some(input) {
-    if @is_worn_out() { return false }
+  while effect.laggard(@journal.table, edit work) is some(input) {
+    if @is_worn_out(work) { return false }
     var missing: Int? = urgent.slot
     if @journal.table.winner(input)?.slot is some(slot) and not @is_right(slot) {
-      missing = @get_past(versions, slot, urgent, remedy)
+      missing = @get_past(slot, urgent, remedy, edit work)
     }
 
-    if missing is some(slot) and not @fill(versions, slot) { return false }
+    if missing is some(slot) and not @fill(slot, edit work) { return false }
   }
 
   true
@@ -61,16 +52,16 @@ fn Writer.catch_up(
 // that, it returns the slot of a rule that they're waiting for.
 fn Writer.get_past(
   edit self,
-  versions: Versions<Int>,
   start: Int,
   urgent: Row<Int>,
   remedy: Remedy,
+  edit work: Work,
 ) -> Int? {
   var slot = start
   loop {
-    @advance(versions, slot)
+    @advance(slot, edit work)
     stray = copy try (try @held_up.get(slot)).last()
-    if slot == start and remedy is :bypass and @bypass(versions, slot, urgent) { return none }
+    if slot == start and remedy is :bypass and @bypass(slot, urgent, edit work) { return none }
     if @goal.winner(stray) is some(row) and not @is_right(row.slot) { return row.slot }
     slot = @journal.table.rows.first_where(
       row => row.slot > slot and row.rule.pattern.matches(stray)
@@ -80,18 +71,18 @@ fn Writer.get_past(
 
 // Puts a copy of the urgent rule above the row in this slot, or else moves that row below the
 // rule's own slot. In a full table it only makes room for that. It says whether it wrote anything.
-fn Writer.bypass(edit self, versions: Versions<Int>, slot: Int, urgent: Row<Int>) -> Bool {
+fn Writer.bypass(edit self, slot: Int, urgent: Row<Int>, edit work: Work) -> Bool {
   if slot >= urgent.slot { return false }
-  if @is_full() { return @drop_a_row(versions, urgent.slot) }
-  if @next_empty(slot, -1) is some(above) and @try_write(versions, above, urgent.rule) is none {
+  if @is_full() { return @drop_a_row(urgent.slot, edit work) }
+  if @next_empty(slot, -1) is some(above) and @try_write(above, urgent.rule, edit work) is none {
     return true
   }
 
-  @next_empty(urgent.slot, 1) is some(below) and @try_move(versions, slot, below)
+  @next_empty(urgent.slot, 1) is some(below) and @try_move(slot, below, edit work)
 }
 
 // Moves a row to an empty slot, if the table has room and both writes are safe.
-fn Writer.try_move(edit self, versions: Versions<Int>, from: Int, to: Int) -> Bool {
+fn Writer.try_move(edit self, from: Int, to: Int, edit work: Work) -> Bool {
   if @is_full() { return false }
   rule = copy @rule_in(from)
   move = [
@@ -100,11 +91,11 @@ fn Writer.try_move(edit self, versions: Versions<Int>, from: Int, to: Int) -> Bo
   ]
   var table = copy @journal.table
   for step in move {
-    if versions.find_stray(table, step, edit @work) is not none { return false }
+    if @versions.find_stray(table, step, edit work) is not none { return false }
     table.apply(step)
   }
 
-  for step in move { @write(step) }
+  for step in move { @write(step, edit work) }
   true
 }
 
@@ -115,24 +106,24 @@ fn Writer.next_empty(self, start: Int, direction: Int) -> Int? {
 }
 
 // Says whether the slot got its rule.
-fn Writer.fill(edit self, versions: Versions<Int>, target: Int) -> Bool {
+fn Writer.fill(edit self, target: Int, edit work: Work) -> Bool {
   @pending = [target]
   while @pending.last() is some(slot) {
-    if @is_worn_out() { return false }
+    if @is_worn_out(work) { return false }
     @hurried.add(slot)
-    @advance(versions, slot)
+    @advance(slot, edit work)
     if @is_right(slot) {
       _ = @pending.pop()
     } else if not @held_up.has(slot) {
       continue
     } else if @missing_exception(slot) is some(above) {
       @pending.push(above)
-    } else if @empty_home_of(slot) is some(home) and @try_move(versions, slot, home) {
+    } else if @empty_home_of(slot) is some(home) and @try_move(slot, home, edit work) {
       continue
     } else if @is_full() or @shortest_chain(slot) is none {
-      if not @drop_a_row(versions, target) { return false }
+      if not @drop_a_row(target, edit work) { return false }
     } else {
-      @clear(versions, slot)
+      @clear(slot, edit work)
       @lent = Set()  // A pending slot that stayed lent would never get its rule.
     }
   }
@@ -148,7 +139,7 @@ fn Writer.empty_home_of(self, slot: Int) -> Size? {
 
 // Deletes a row that the table can do without, to make room for the target's rule, and says whether
 // there was one. The best is one that has to go anyway, and would take that rule's inputs.
-fn Writer.drop_a_row(edit self, versions: Versions<Int>, target: Int) -> Bool {
+fn Writer.drop_a_row(edit self, target: Int, edit work: Work) -> Bool {
   rule = @goal.get(target) else panic("only a slot that's to hold a rule is filled")
   slots = @journal.table.rows
     .map(row => Int(row.slot))
@@ -162,7 +153,7 @@ fn Writer.drop_a_row(edit self, versions: Versions<Int>, target: Int) -> Bool {
       )
     )
   for slot in slots {
-    stray = @try_write(versions, slot, none) else return true
+    stray = @try_write(slot, none, edit work) else return true
     @refusals += 1
     @held_up[slot] = [stray]
   }
@@ -171,10 +162,10 @@ fn Writer.drop_a_row(edit self, versions: Versions<Int>, target: Int) -> Bool {
 }
 
 // Makes a write if that's safe, and otherwise returns an input that would stray.
-fn Writer.try_write(edit self, versions: Versions<Int>, slot: Int, rule: Rule<Int>?) -> List<Int>? {
+fn Writer.try_write(edit self, slot: Int, rule: Rule<Int>?, edit work: Work) -> List<Int>? {
   step = Step { slot, before: @journal.table.get(slot), after: rule }
-  stray = versions.find_stray(@journal.table, step, edit @work)
-  if stray is none { @write(step) }
+  stray = @versions.find_stray(@journal.table, step, edit work)
+  if stray is none { @write(step, edit work) }
   stray
 }
 

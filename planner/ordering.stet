@@ -7,6 +7,7 @@ part room, stretches, trades
 
 import ../model/rules { Row, Rule, Step, Table, rules_in, splits_at, written }
 import ../model/versions { Versions, outcome_of }
+import ../model/work { Work }
 import ../replay { wanted_outcome }
 import ./alignment { Entry, align, rules_now, rules_wanted, wanted_count }
 import ./layout { Edit, edited, rules_after }
@@ -44,24 +45,20 @@ pub type Draft {
 
   // How many edits have been checked for strays, which is nearly all of the work.
   pub readonly tries: Int = 0,
-
-  // The same work, as `find_stray` counts it.
-  pub readonly work: Int = 0,
-  most_work: Int? = none,
 }
   claim every row in @table.rows {
     row.slot < @entries.size and row.rule == @entries[row.slot].rule
   }
 
 // Goes as far as it can from `start` toward the wanted rules. It starts no trade once it has made
-// `most_tries` tries, and drops even the one that it's in after `most_work`. So with either limit,
-// a row that's left may not be stuck.
+// `most_tries` tries, and drops even the one that it's in if the work is used up. So with either
+// limit, a row that's left may not be stuck.
 pub fn order(
   versions: Versions<Int>,
   start: Table<Int>,
   limits: Limits,
+  edit work: Work,
   most_tries: Int? = none,
-  most_work: Int? = none,
 ) -> Draft {
   spec capacity = limits.capacity
   spec rules = rules_in(start.rows)
@@ -78,7 +75,6 @@ pub fn order(
   }
 
   var draft = Draft(align(start, versions.wanted, limits.stretches), limits.capacity)
-  draft.most_work = most_work
   if not limits.have_room_for_both(start.rows.size, versions.wanted.rows.size) {
     draft.tight = tight_stretches(draft.entries, limits)
     if start.rows.size == limits.capacity {
@@ -99,24 +95,30 @@ pub fn order(
     // Only safe deletions are made, so it stays sound.
     invariant if is_easy { draft.is_sound(versions) }
 
-    _ = draft.try_flip(versions, entry)
+    _ = draft.try_flip(versions, entry, edit work)
   }
 
   untraded = draft.history.size
-  draft.trade_for_room(versions, :hasty, most_tries)
+  draft.trade_for_room(versions, :hasty, most_tries, edit work)
   if not draft.has_room_for_the_rest() { draft.take_back_to(untraded) }
 
   loop {
     invariant if is_easy { draft.is_sound(versions) }
 
-    draft.trade_for_room(versions, :careful, most_tries)
+    draft.trade_for_room(versions, :careful, most_tries, edit work)
     if draft.has_room_for_the_rest() and not draft.is_frozen() { break }
-    if draft.is_out_of_work() or not draft.borrow_room(versions) { return draft }
+    if work.is_used_up() or not draft.borrow_room(versions, edit work) { return draft }
   }
 
   draft.finish()
   proof holds_just_the_wanted(draft.entries, draft.table.rows)
   draft
+}
+
+// The same, for a caller whose work doesn't count toward any limit.
+pub fn order_uncounted(versions: Versions<Int>, start: Table<Int>, limits: Limits) -> Draft {
+  var work = Work.unlimited()
+  order(versions, start, limits, edit work)
 }
 
 fn Draft.new(take entries: List<Entry>, capacity: Int) -> Draft {
@@ -154,8 +156,8 @@ pub fn Draft.stuck(self, versions: Versions<Int>) -> List<(Entry, List<Int>)> {
 
   var stuck = List<(Entry, List<Int>)>()
   for entry in @leaving() {
-    stray =
-      versions.stray_after(@table, @flip_step(entry)) else panic("a row that could go was left")
+    stray = versions.find_stray_uncounted(@table, @flip_step(entry))
+      else panic("a row that could go was left")
     stuck.push((@entries[entry], stray))
   }
 
@@ -170,8 +172,6 @@ pub fn Draft.waiting(self) -> List<Entry> {
   new = absent.filter(entry => entry.slot is none)
   if new.is_empty() { absent } else { new }
 }
-
-fn Draft.is_out_of_work(self) -> Bool { @most_work is some(most) and @work >= most }
 
 fn Draft.is_present(self, entry: Int) -> Bool {
   claim result == has_row(@table.rows, entry)
@@ -222,7 +222,7 @@ fn Draft.has_capacity_for(self, leaving: [Int]) -> Bool {
 
 // Deletes wanted rules that the table can do without for now, and says whether there were any. Each
 // call takes as many as all the earlier ones, so there are few calls. No rule is borrowed twice.
-fn Draft.borrow_room(edit self, versions: Versions<Int>) -> Bool {
+fn Draft.borrow_room(edit self, versions: Versions<Int>, edit work: Work) -> Bool {
   before = @borrowed.size
   var lenders = List.filled_by(@entries.size, entry => entry)
   if @has_capacity_for(@leaving()) and not @is_frozen() { lenders = @in_crowded_stretches(lenders) }
@@ -230,7 +230,7 @@ fn Draft.borrow_room(edit self, versions: Versions<Int>) -> Bool {
     if @borrowed.size > 2 * before { break }
     if @entries[entry].is_locked { continue }
     if not @is_wanted(entry) or not @is_present(entry) or @borrowed.has(entry) { continue }
-    if @try_flip(versions, entry) is none { @borrowed.add(entry) }
+    if @try_flip(versions, entry, edit work) is none { @borrowed.add(entry) }
   }
 
   @borrowed.size > before
@@ -314,11 +314,11 @@ fn Draft.flip(edit self, entry: Int) {
 }
 
 // Flips an entry if that's safe, and otherwise returns an input that would stray.
-fn Draft.try_flip(edit self, versions: Versions<Int>, entry: Int) -> List<Int>? {
+fn Draft.try_flip(edit self, versions: Versions<Int>, entry: Int, edit work: Work) -> List<Int>? {
   claim if (old self).is_sound(versions) { @is_sound(versions) }
 
   @tries += 1
-  stray = versions.find_stray(@table, @flip_step(entry), edit @work)
+  stray = versions.find_stray(@table, @flip_step(entry), edit work)
   if stray is none { @flip(entry) }
   stray
 }

@@ -27,10 +27,10 @@ fn checked_order(current: [Rule<Int>], wanted: [Rule<Int>], limits: Limits) -> D
     wanted: Table.packed(wanted),
   }
 
-  draft = order(versions, versions.current, limits)
-  var again = Draft(draft.entries, draft.capacity)
+  draft = order_uncounted(versions, versions.current, limits)
+  var again = Draft(draft.entries, draft.capacity), work = Work.unlimited()
   for entry in draft.history {
-    expect again.try_flip(versions, entry) is none and again.room() >= 0
+    expect again.try_flip(versions, entry, edit work) is none and again.room() >= 0
     expect not draft.entries[entry].is_locked
     for n, rows in again.table.rows.split_where(row => draft.entries[row.slot].is_locked) {
       expect rows.size <= limits.stretches[n].slots
@@ -150,13 +150,13 @@ test "a remembered input only refuses a flip if it still strays" {
     versions = versions_of(world.table(), world.wanted_rules(), world.device())
     limits = Limits.of(Site.of(world.device(), world.wanted.size, []), versions.current)
     var draft = Draft(align(versions.current, versions.wanted, limits.stretches), 99)
-    var rng = random.new(seed)
+    var rng = random.new(seed), work = Work.unlimited()
     for _ in 0..100 {
       entry = rng.below(draft.entries.size)
       var flipped = copy draft.table
       flipped.apply(draft.flip_step(entry))
       strays = small.strays(flipped.rules().map(small.sketch_of), world.current(), world.wanted)
-      if draft.retry_flip(versions, entry) is some(input) {
+      if draft.retry_flip(versions, entry, edit work) is some(input) {
         expect strays.has(input)
       } else {
         expect strays.is_empty()

@@ -6,11 +6,12 @@ import ../model/effect { Effect, takes_effect_as_soon }
 import ../model/rules { Row, Step, Table, slots_of }
 import ../model/values { Span, Values }
 import ../model/versions { Versions }
+import ../model/work { Work }
 import ./blocked { Blocked, MisplacedRow, Reason, StuckRow, WaitingRule }
 import ./direct { Remedy, put_in, put_in_effect, write_directly }
 import ./layout { Journal }
 import ./limits { Limits, Stretch }
-import ./ordering { Draft, order }
+import ./ordering { Draft, order, order_uncounted }
 import ./search { search }
 import ./site { Site, unlocked_between }
 
@@ -57,13 +58,15 @@ pub fn propose(versions: Versions<Int>, site: Site, effort: Int) -> Proposal fai
 
   if not site.fits() { fail overflow(versions, site, effort) }
 
-  draft = order(versions, versions.current, Limits.of(site, versions.current))
-  (direct, work) = direct_plan(versions, versions.current, site)
+  // Each starts a new count, so that it's the very call that an offer was tried with.
+  var ordering_work = Work.unlimited(), direct_work = Work.unlimited()
+  draft = order(versions, versions.current, Limits.of(site, versions.current), edit ordering_work)
+  direct = direct_plan(versions, versions.current, site, edit direct_work)
   steps = plan_from(versions, versions.current, site, draft, direct, effort) catch reason {
     fail blockage(versions, site, draft, effort, reason)
   }
 
-  Proposal { steps, work: work + draft.work }
+  Proposal { steps, work: ordering_work.spent + direct_work.spent }
 }
 
 // Plans from a safe table of current and wanted rules, given the ordering and any direct plan that
@@ -91,20 +94,19 @@ fn plan_from(
   if direct is some(steps) and steps.size < shifting.steps.size { steps } else { shifting.steps }
 }
 
-// Writes what it can directly, and shifts rows for the rest. It also returns the work that it took.
+// Writes what it can directly, and shifts rows for the rest.
 fn direct_plan(
   versions: Versions<Int>,
   start: Table<Int>,
   site: Site,
+  edit work: Work,
   most_tries: Int? = none,
-  most_work: Int? = none,
-) -> (List<Step<Int>>?, Int) {
-  var (journal, work) = write_directly(versions, start, site, most_work)
-  limits = Limits.of(site, journal.table)
-  rest = order(versions, journal.table, limits, most_tries, most_work.map(most => most - work))
-  if not rest.is_finished() { return (none, work + rest.work) }
+) -> List<Step<Int>>? {
+  var journal = write_directly(versions, start, site, edit work)
+  rest = order(versions, journal.table, Limits.of(site, journal.table), edit work, most_tries)
+  if not rest.is_finished() { return none }
   journal.finish(rest.edits, site)
-  (journal.steps, work + rest.work)
+  journal.steps
 }
 
 // The rules left over are the last of each gap that's too short, and the last beyond the capacity.

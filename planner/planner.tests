@@ -8,11 +8,11 @@ test "planning can go on from any table that a plan passes through" {
     steps = world.plan() catch Blocked(_) { continue }
     versions = versions_of(world.table(), world.wanted_rules(), world.device())
     site = Site.of(world.device(), world.wanted.size, world.given)
-    var table = world.table()
+    var table = world.table(), work = Work.unlimited()
     for at, step in steps {
       table.apply(step)
-      draft = order(versions, table, Limits.of(site, table))
-      (direct, _) = direct_plan(versions, table, site)
+      draft = order(versions, table, Limits.of(site, table), edit work)
+      direct = direct_plan(versions, table, site, edit work)
       world.expect_safe(steps[..=at] + plan_from(versions, table, site, draft, direct, 10_000_000))
     }
   }
@@ -39,11 +39,12 @@ test "wherever the work of hurrying a rule runs out, there's still a safe plan" 
     usual = world.plan(0) catch Blocked(_) { continue }
     for position in 0..world.given.size {
       rush = rush_of(world, position) else continue
-      contest = Contest { best: usual, timing: rush.timing(usual), work_left: Int.max_value() }
-      steps = rush.best_plan(Contest { ..contest, work_left: 1 << (seed % 14) })
+      contest = Contest { best: usual, timing: rush.timing(usual) }
+      var little = Work.limited_to(1 << (seed % 14)), plenty = Work.unlimited()
+      steps = rush.best_plan(contest, edit little)
       world.expect_safe(steps)
       hurried += Int(steps != usual)
-      cut_short += Int(steps != rush.best_plan(contest))
+      cut_short += Int(steps != rush.best_plan(contest, edit plenty))
     }
   }
 
@@ -65,8 +66,8 @@ test "writes are only brought forward if the plan is then safe" {
     usual = world.plan(0) catch Blocked(_) { continue }
     for position in 0..world.given.size {
       rush = rush_of(world, position) else continue
-      var work_left = Int.max_value()
-      opening = put_in(rush.versions, rush.site, rush.urgent.slot, edit work_left) else continue
+      var work = Work.unlimited()
+      opening = put_in(rush.versions, rush.site, rush.urgent.slot, edit work) else continue
       if rush.brought_forward(opening, usual) is some(steps) {
         world.expect_safe(steps)
         expect steps[..opening.size] == opening and steps.size == usual.size

@@ -6,7 +6,7 @@ import ../model/rules { Row, Rule, Step, Table }
 import ../model/versions { Versions }
 import ./layout { Edit }
 import ./limits { Limits }
-import ./ordering { Draft, order }
+import ./ordering { Draft, order_uncounted }
 import ./site { Site }
 
 pub type Verdict = found(List<Edit>) | impossible | gave_up
@@ -90,7 +90,7 @@ fn Search.run(edit self, versions: Versions<Int>, can_replace: Bool, effort: Int
     lists = @by_stretch(@nodes[node].list)
     counts = lists.map(own => own.size)
     if @wanted.size + to_delete <= capacity and @has_slots_for_the_rest(lists) {
-      rest = order(versions, table, @limits.holding(counts))
+      rest = order_uncounted(versions, table, @limits.holding(counts))
       if rest.is_finished() and not (@is_frozen and rest.edits.is_empty()) {
         return :found(@path_to(node) + rest.edits)
       }
@@ -173,7 +173,7 @@ fn Search.try_write(
   var list = copy @nodes[node].list
   if step.before is not none { _ = list.remove(at) }
   if choice is some(number) { list.insert(at, number) }
-  if @seen.has(list) or versions.stray_after(table, step) is not none { return }
+  if @seen.has(list) or versions.find_stray_uncounted(table, step) is not none { return }
 
   change: Edit = match step.after {
     none => :delete(at)

@@ -19,7 +19,7 @@ test "before it says that there's no plan, the search has reached every safe tab
     world = random_world(seed, 4)
     versions = versions_of(world.table(), world.wanted_rules(), world.device())
     site = Site.of(world.device(), world.wanted.size, [])
-    draft = order(versions, versions.current, Limits.of(site, versions.current))
+    draft = order_uncounted(versions, versions.current, Limits.of(site, versions.current))
     if draft.is_finished() { continue }
 
     reached = reached_in_vain(versions, Search.after(versions, versions.current, site, draft), site)
@@ -49,7 +49,7 @@ test "with locked rows, the search reaches every safe way to share the rules amo
     world = random_pinned_world(seed, 3)
     versions = versions_of(world.table(), world.wanted_rules(), world.device())
     site = Site.of(world.device(), world.wanted.size, world.given)
-    draft = order(versions, versions.current, Limits.of(site, versions.current))
+    draft = order_uncounted(versions, versions.current, Limits.of(site, versions.current))
     if draft.is_finished() or not site.fits() { continue }
 
     var state = Search.after(versions, versions.current, site, draft)

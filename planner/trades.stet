@@ -12,9 +12,6 @@ data Quote { price: Price = :at_least(0), obstacles: List<List<Int>> = [], behin
 // A much lower number could lose plans, since one row's insertions can happen to make it cheaper.
 const failures_per_bottleneck = 64
 
-// Going through the entries or the quotes takes about this much work for each.
-const work_per_entry = 2
-
 // A price is in spare rows. A losing trade frees fewer rows than it needs, in the table or in one
 // stretch. One that ran out of a stretch's slots waits until that has more empty ones than it had.
 type Price =
@@ -30,13 +27,19 @@ type Attempt = freed(insertions: Int) | too_dear | behind(bottleneck: Int) | no_
 type Manner = hasty | careful
 
 // Trades until the remaining rules fit, no trade does, or the tries or the work run out.
-fn Draft.trade_for_room(edit self, versions: Versions<Int>, manner: Manner, most_tries: Int?) {
+fn Draft.trade_for_room(
+  edit self,
+  versions: Versions<Int>,
+  manner: Manner,
+  most_tries: Int?,
+  edit work: Work,
+) {
   claim if @entries.size <= @capacity and @tight.is_empty() { identical(self, old self) }
 
   var quotes = Map.of(@leaving(), entry => (entry, Quote {}))
   while not @has_room_for_the_rest() {
-    if @is_out_of_work() or (most_tries is some(most) and @tries >= most) { return }
-    @work += work_per_entry * @entries.size
+    if work.is_used_up() or (most_tries is some(most) and @tries >= most) { return }
+    work.spend(:entry, @entries.size)
     entry = @best_offer(quotes) else return
     price = quotes[entry].price
     start = @history.size
@@ -49,7 +52,7 @@ fn Draft.trade_for_room(edit self, versions: Versions<Int>, manner: Manner, most
     }
 
     var obstacles = List<List<Int>>()
-    attempt = @free_a_row(versions, entry, allowance, edit obstacles)
+    attempt = @free_a_row(versions, entry, allowance, edit obstacles, edit work)
     if attempt is :behind(bottleneck) {
       @take_back_to(start)
       quotes[entry] = Quote { price, obstacles, behind: bottleneck }
@@ -78,7 +81,7 @@ fn Draft.trade_for_room(edit self, versions: Versions<Int>, manner: Manner, most
 
     for other, quote in quotes {
       if not @is_wanted(other) and @is_present(other) and @has_touched(quote, start) {
-        _ = @try_flip(versions, other)
+        _ = @try_flip(versions, other, edit work)
       }
     }
 
@@ -142,6 +145,7 @@ fn Draft.free_a_row(
   entry: Int,
   allowance: Int,
   edit obstacles: List<List<Int>>,
+  edit work: Work,
 ) -> Attempt {
   var goals: List<Int> = [entry], insertions = Int(@is_wanted(entry))
   if insertions > allowance { return :too_dear }
@@ -153,18 +157,18 @@ fn Draft.free_a_row(
     }
 
     refusal = if @is_bottleneck(goal) {
-      @retry_flip(versions, goal)
+      @retry_flip(versions, goal, edit work)
     } else {
-      @try_flip(versions, goal)
+      @try_flip(versions, goal, edit work)
     }
 
     if refusal is some(stray) {
-      @work += work_per_entry * @entries.size
+      work.spend(:entry, @entries.size)
       blocker = @blocker(stray, goal)
       obstacles.push(stray)
       goals.push(blocker)
       insertions += Int(@is_wanted(blocker))
-      if insertions > allowance or @is_out_of_work() {
+      if insertions > allowance or work.is_used_up() {
         for other in goals[1..] { @failures[other] += 1 }
         return :too_dear
       }
@@ -188,20 +192,20 @@ fn Draft.is_bottleneck(self, entry: Int) -> Bool {
 // The same as `try_flip`, for an entry that's refused over and over. Following the inputs that
 // strayed before is far quicker than finding one. They take turns, since the last has usually just
 // been dealt with.
-fn Draft.retry_flip(edit self, versions: Versions<Int>, entry: Int) -> List<Int>? {
+fn Draft.retry_flip(edit self, versions: Versions<Int>, entry: Int, edit work: Work) -> List<Int>? {
   step = @flip_step(entry)
   edit known = @strays.get_or_insert(entry, Deque())
   for _ in 0..known.size {
     input = known.pop_front() else panic("no more are taken than there were")
     known.push_back(input)
-    @work += work_per_entry * @table.rows.size
+    work.spend(:entry, @table.rows.size)
     if strays_after(versions, @table, step, input) {
       @tries += 1
       return input
     }
   }
 
-  stray = try @try_flip(versions, entry)
+  stray = try @try_flip(versions, entry, edit work)
   @strays[entry].push_back(stray)
   stray
 }

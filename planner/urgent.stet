@@ -18,12 +18,7 @@ fn work_limit(effort: Int, usual_work: Int) -> Int {
 type Rush { versions: Versions<Int>, site: Site, effort: Int, urgent: Row<Int>, effect: Effect }
 
 // The best plan so far, and the openings that have been tried for a better one.
-type Contest {
-  best: List<Step<Int>>,
-  timing: Timing,
-  work_left: Int,
-  tried: Set<List<Step<Int>>> = Set(),
-}
+type Contest { best: List<Step<Int>>, timing: Timing, tried: Set<List<Step<Int>>> = Set() }
 
 // How many writes it takes for the urgent rule to be in, and to take effect.
 data Timing { slot: Int, effect: Int }
@@ -51,63 +46,57 @@ pub fn hurry(
   if timing.effect == 0 and rush.is_in(versions.current) { return usual.steps }
 
   // Only this last comparison is proved, so the ways of finding a plan can change freely.
-  work_left = work_limit(effort, usual.work)
-  best = rush.best_plan(Contest { best: usual.steps, timing, work_left })
+  var work = Work.limited_to(work_limit(effort, usual.work))
+  best = rush.best_plan(Contest { best: usual.steps, timing }, edit work)
   if rush.timing(best).beats(timing) { best } else { usual.steps }
 }
 
 // Tries the ways to start a plan, best first.
-fn Rush.best_plan(self, take contest: Contest) -> List<Step<Int>> {
+fn Rush.best_plan(self, take contest: Contest, edit work: Work) -> List<Step<Int>> {
   lead = copy contest.best[..min(contest.timing.slot, contest.timing.effect)]
-  if @try_from([], edit contest) { return contest.best }
+  if @try_from([], edit contest, edit work) { return contest.best }
 
   // Going in first can put off the effect, if another row gives the rule's inputs the same outcome.
   // With that row, the effect doesn't even have to wait until there's room for the rule.
-  effective = Remedy.all.filter_map(remedy => @with_effect([], remedy, edit contest.work_left))
+  effective = Remedy.all.filter_map(remedy => @with_effect([], remedy, edit work))
 
   // Once the usual plan has the rule in or in effect, hurrying the other can't put that off.
   for start in Set.of(effective + [lead]) {
-    if not start.is_empty() and @try_from(start, edit contest) { return contest.best }
+    if not start.is_empty() and @try_from(start, edit contest, edit work) { return contest.best }
   }
 
-  for opening in effective { @try_opening(opening, edit contest) }
+  for opening in effective { @try_opening(opening, edit contest, edit work) }
   contest.best
 }
 
 // Goes on from these writes until the rule is in, and then in effect. It says whether the best plan
 // now does both as soon as that.
-fn Rush.try_from(self, start: [Step<Int>], edit contest: Contest) -> Bool {
+fn Rush.try_from(self, start: [Step<Int>], edit contest: Contest, edit work: Work) -> Bool {
   versions = @one_way_from(@table_after(start))
-  inserted =
-    start + (put_in(versions, @site, @urgent.slot, edit contest.work_left) else return false)
+  inserted = start + (put_in(versions, @site, @urgent.slot, edit work) else return false)
   for remedy in Remedy.all {
-    opening = @with_effect(inserted, remedy, edit contest.work_left) else continue
-    @try_opening(opening, edit contest)
+    opening = @with_effect(inserted, remedy, edit work) else continue
+    @try_opening(opening, edit contest, edit work)
     if contest.timing.slot <= inserted.size and contest.timing.effect <= opening.size {
       return true
     }
   }
 
-  @try_opening(inserted, edit contest)
+  @try_opening(inserted, edit contest, edit work)
   false
 }
 
-fn Rush.with_effect(
-  self,
-  start: [Step<Int>],
-  remedy: Remedy,
-  edit work_left: Int,
-) -> List<Step<Int>>? {
+fn Rush.with_effect(self, start: [Step<Int>], remedy: Remedy, edit work: Work) -> List<Step<Int>>? {
   table = @table_after(start)
   site = @site_for(table)
-  start + try put_in_effect(@versions, table, site, @urgent, @effect, remedy, edit work_left)
+  start + try put_in_effect(@versions, table, site, @urgent, @effect, remedy, edit work)
 }
 
-fn Rush.try_opening(self, opening: [Step<Int>], edit contest: Contest) {
+fn Rush.try_opening(self, opening: [Step<Int>], edit contest: Contest, edit work: Work) {
   if contest.tried.has(opening) or not @earliest_after(opening).beats(contest.timing) { return }
   contest.tried.add(opening)
-  reordered = if contest.work_left <= 0 { @brought_forward(opening, contest.best) } else { none }
-  steps = (reordered else @plan_after(opening, edit contest.work_left)) else return
+  reordered = if work.is_used_up() { @brought_forward(opening, contest.best) } else { none }
+  steps = (reordered else @plan_after(opening, edit work)) else return
   timing = @timing(steps)
   if timing.beats(contest.timing) { (contest.best, contest.timing) = (steps, timing) }
 }
@@ -127,14 +116,12 @@ fn Rush.earliest_after(self, opening: [Step<Int>]) -> Timing {
 }
 
 // Adds the rest of the change to an opening, if there's room.
-fn Rush.plan_after(self, opening: [Step<Int>], edit work_left: Int) -> List<Step<Int>>? {
+fn Rush.plan_after(self, opening: [Step<Int>], edit work: Work) -> List<Step<Int>>? {
   table = @table_after(opening)
-  steps = opening + try @rest_from(@versions, table, edit work_left)
-  var work = 0
+  steps = opening + try @rest_from(@versions, table, edit work)
   is_lifted = @effect.laggard(table, edit work) is none and @timing(steps).effect > opening.size
-  work_left -= work
   if not is_lifted { return steps }
-  rest = @rest_from(@one_way_from(table), table, edit work_left) else return steps
+  rest = @rest_from(@one_way_from(table), table, edit work) else return steps
   opening + rest
 }
 
@@ -150,7 +137,7 @@ fn Rush.brought_forward(self, opening: [Step<Int>], steps: [Step<Int>]) -> List<
 
   var table = @table_after(opening)
   for step in rest[..passed] {
-    if @versions.stray_after(table, step) is not none { return none }
+    if @versions.find_stray_uncounted(table, step) is not none { return none }
     table.apply(step)
     if table.rows.size > @site.capacity { return none }
   }
@@ -168,7 +155,7 @@ fn Rush.rest_from(
   self,
   versions: Versions<Int>,
   table: Table<Int>,
-  edit work_left: Int,
+  edit work: Work,
 ) -> List<Step<Int>>? {
   // The lock can leave a stretch short on a roomy device. Trying every trade there could take
   // longer than making all of the usual plan's writes.
@@ -176,10 +163,8 @@ fn Rush.rest_from(
   tries = spare_tries(@versions, @effort)
 
   // Direct writes get the first call on the work, since they're the likelier to find room.
-  (direct, work) = direct_plan(versions, table, site, tries, work_left)
-  work_left -= work
-  draft = order(versions, table, Limits.of(site, table), tries, work_left)
-  work_left -= draft.work
+  direct = direct_plan(versions, table, site, edit work, tries)
+  draft = order(versions, table, Limits.of(site, table), edit work, tries)
   plan_from(versions, table, site, draft, direct, @effort) catch _ { return none }
 }
 

@@ -1,5 +1,5 @@
 // Proposes a plan. Nothing here is trusted, since every plan is replayed before it's returned.
-part offers, urgent
+part offers, remainder, urgent
 
 import ../model/device { largest_slot }
 import ../model/effect { Effect, takes_effect_as_soon }

@@ -1,4 +1,7 @@
 // Gets one rule into its slot, and into effect, ahead of the rest of the change.
+//
+// An opening is the first writes of a plan. `best_plan` says which ones are tried, opening.stet
+// works out their writes, and remainder.stet adds the rest of the change to each.
 part of planner
 
 // No write can be made until there's a plan, so the work of hurrying a rule is limited. This is
@@ -23,9 +26,11 @@ type Contest { best: List<Step<Int>>, timing: Timing, tried: Set<List<Step<Int>>
 // How many writes it takes for the urgent rule to be in, and to take effect.
 data Timing { slot: Int, effect: Int }
 
-fn Timing.beats(self, other: Timing) -> Bool {
-  @slot <= other.slot and @effect <= other.effect and self != other
+fn Timing.is_as_soon_as(self, other: Timing) -> Bool {
+  @slot <= other.slot and @effect <= other.effect
 }
+
+fn Timing.beats(self, other: Timing) -> Bool { @is_as_soon_as(other) and self != other }
 
 // Returns a plan in which the rule at this position is in sooner or takes effect sooner than in the
 // usual one, and does neither later. If it finds none, it returns the usual one.
@@ -51,52 +56,73 @@ pub fn hurry(
   if rush.timing(best).beats(timing) { best } else { usual.steps }
 }
 
-// Tries the ways to start a plan, best first.
-fn Rush.best_plan(self, take contest: Contest, edit work: Work) -> List<Step<Int>> {
-  lead = copy contest.best[..min(contest.timing.slot, contest.timing.effect)]
-  if @try_from([], edit contest, edit work) { return contest.best }
-
+// What an opening does before it puts the rule in, in the order that they're tried.
+type Lead =
+  // The rule goes in as soon as it can.
+  | nothing
   // Going in first can put off the effect, if another row gives the rule's inputs the same outcome.
-  // With that row, the effect doesn't even have to wait until there's room for the rule.
-  effective = Remedy.all.filter_map(remedy => @with_effect([], remedy, edit work))
+  // So this gets the effect first, by each remedy.
+  | effect
+  // The usual plan's writes until the rule is in or in effect. Hurrying the other can't put that
+  // off.
+  | usual_writes
 
-  // Once the usual plan has the rule in or in effect, hurrying the other can't put that off.
-  for start in Set.of(effective + [lead]) {
-    if not start.is_empty() and @try_from(start, edit contest, edit work) { return contest.best }
+// After each lead, it puts the rule in, and then into effect by each remedy. Failing that, it tries
+// to hurry just the slot, and last of all just the effect.
+//
+// It stops once the best plan has the rule in and in effect as soon as such a full opening does.
+// It doesn't stop when the work is used up, since the openings then fail quickly, and those that
+// it already has can still be completed.
+fn Rush.best_plan(self, take contest: Contest, edit work: Work) -> List<Step<Int>> {
+  usual_writes = copy contest.best[..min(contest.timing.slot, contest.timing.effect)]
+  var started = Set<List<Step<Int>>>(), just_the_effect = List<List<Step<Int>>>()
+  for lead in Lead.all {
+    starts: List<List<Step<Int>>> = match lead {
+      :nothing => [[]]
+      :effect => Remedy.all.filter_map(remedy => @with_effect([], remedy, edit work))
+      :usual_writes => [usual_writes]
+    }
+
+    for start in starts {
+      if started.has(start) { continue }
+      started.add(start)
+      just_the_slot = @with_rule_in(start, edit work) else continue
+      for remedy in Remedy.all {
+        full = @with_effect(just_the_slot, remedy, edit work) else continue
+        @try_opening(full, edit contest, edit work)
+        if contest.timing.is_as_soon_as(Timing { slot: just_the_slot.size, effect: full.size }) {
+          return contest.best
+        }
+      }
+
+      @try_opening(just_the_slot, edit contest, edit work)
+    }
+
+    if lead is :effect { just_the_effect = starts }
   }
 
-  for opening in effective { @try_opening(opening, edit contest, edit work) }
+  // If another row can give the effect, that needn't wait until there's room for the rule.
+  for opening in just_the_effect { @try_opening(opening, edit contest, edit work) }
   contest.best
 }
 
-// Goes on from these writes until the rule is in, and then in effect. It says whether the best plan
-// now does both as soon as that.
-fn Rush.try_from(self, start: [Step<Int>], edit contest: Contest, edit work: Work) -> Bool {
-  versions = @one_way_from(@table_after(start))
-  inserted = start + (put_in(versions, @site, @urgent.slot, edit work) else return false)
-  for remedy in Remedy.all {
-    opening = @with_effect(inserted, remedy, edit work) else continue
-    @try_opening(opening, edit contest, edit work)
-    if contest.timing.slot <= inserted.size and contest.timing.effect <= opening.size {
-      return true
-    }
-  }
-
-  @try_opening(inserted, edit contest, edit work)
-  false
+// Adds the writes that put the rule in its slot. No input goes back from its new outcome in them.
+fn Rush.with_rule_in(self, start: [Step<Int>], edit work: Work) -> List<Step<Int>>? {
+  start + try put_in(@one_way_from(@table_after(start)), @site, @urgent.slot, edit work)
 }
 
+// Adds the writes that put the rule into effect.
 fn Rush.with_effect(self, start: [Step<Int>], remedy: Remedy, edit work: Work) -> List<Step<Int>>? {
   table = @table_after(start)
   site = @site_for(table)
   start + try put_in_effect(@versions, table, site, @urgent, @effect, remedy, edit work)
 }
 
+// Completes an opening that may beat the best plan, and keeps the result if it does.
 fn Rush.try_opening(self, opening: [Step<Int>], edit contest: Contest, edit work: Work) {
   if contest.tried.has(opening) or not @earliest_after(opening).beats(contest.timing) { return }
   contest.tried.add(opening)
-  reordered = if work.is_used_up() { @brought_forward(opening, contest.best) } else { none }
-  steps = (reordered else @plan_after(opening, edit work)) else return
+  steps = @completed(opening, contest.best, edit work) else return
   timing = @timing(steps)
   if timing.beats(contest.timing) { (contest.best, contest.timing) = (steps, timing) }
 }
@@ -115,57 +141,9 @@ fn Rush.earliest_after(self, opening: [Step<Int>]) -> Timing {
   timing
 }
 
-// Adds the rest of the change to an opening, if there's room.
-fn Rush.plan_after(self, opening: [Step<Int>], edit work: Work) -> List<Step<Int>>? {
-  table = @table_after(opening)
-  steps = opening + try @rest_from(@versions, table, edit work)
-  is_lifted = @effect.laggard(table, edit work) is none and @timing(steps).effect > opening.size
-  if not is_lifted { return steps }
-  rest = @rest_from(@one_way_from(table), table, edit work) else return steps
-  opening + rest
-}
-
-// Moves an opening's writes to the front of a plan that has them, if that's safe and there's room.
-// It takes no planning, and from the last of those writes on, the two plans have the same tables.
-fn Rush.brought_forward(self, opening: [Step<Int>], steps: [Step<Int>]) -> List<Step<Int>>? {
-  var rest = copy steps, passed = 0
-  for step in opening {
-    at = try rest.find_where(other => other.slot == step.slot)
-    if rest.remove(at) != step { return none }
-    passed = max(passed - 1, at)
-  }
-
-  var table = @table_after(opening)
-  for step in rest[..passed] {
-    if @versions.find_stray_uncounted(table, step) is not none { return none }
-    table.apply(step)
-    if table.rows.size > @site.capacity { return none }
-  }
-
-  opening + rest
-}
-
 // With a safe table as the old version, no input that has its new outcome there can go back.
 fn Rush.one_way_from(self, table: Table<Int>) -> Versions<Int> {
   Versions { ..@versions, current: table }
-}
-
-// Where there's room for both versions, this finds a plan even if no work is left.
-fn Rush.rest_from(
-  self,
-  versions: Versions<Int>,
-  table: Table<Int>,
-  edit work: Work,
-) -> List<Step<Int>>? {
-  // The lock can leave a stretch short on a roomy device. Trying every trade there could take
-  // longer than making all of the usual plan's writes.
-  site = @site_for(table)
-  tries = spare_tries(@versions, @effort)
-
-  // Direct writes get the first call on the work, since they're the likelier to find room.
-  direct = direct_plan(versions, table, site, edit work, tries)
-  draft = order(versions, table, Limits.of(site, table), edit work, tries)
-  plan_from(versions, table, site, draft, direct, @effort) catch _ { return none }
 }
 
 // Once the rule is in, its slot is locked, so that later writes leave it there.

@@ -1,11 +1,24 @@
 // The writes that open a plan with an urgent rule. They leave the rest of the change for later.
-part of direct
+import ../model/effect { Effect }
+import ../model/rules { Row, Step, Table }
+import ../model/versions { Versions }
+import ../model/work { Work }
+import ./site { Site }
+import ./writer { Writer, compete }
+
+// Takes a writer through just the slots that an urgent rule has to wait for.
+type Opener {
+  writer: Writer,
+
+  // Slots that it has set out to fill. Their rules are needed, so they don't make room for others.
+  hurried: Set<Int> = Set(),
+}
 
 // Gives one slot its rule, and only makes the other writes that this has to wait for. It returns
 // none if there's no room for them, or the work runs out.
 pub fn put_in(versions: Versions<Int>, site: Site, slot: Int, edit work: Work) -> List<Step<Int>>? {
-  var writer = Writer(versions, versions.current, site)
-  if writer.fill(slot, edit work) { writer.journal.steps } else { none }
+  var opener = Opener { writer: Writer(versions, versions.current, site) }
+  if opener.fill(slot, edit work) { opener.writer.journal.steps } else { none }
 }
 
 // What to do about a row that takes the urgent rule's inputs, and that other inputs still need. A
@@ -23,34 +36,24 @@ pub fn put_in_effect(
   remedy: Remedy,
   edit work: Work,
 ) -> List<Step<Int>>? {
-  var writer = Writer(versions, start, site)
-  if writer.catch_up(urgent, effect, remedy, edit work) { writer.journal.steps } else { none }
-}
-
-// Says whether the rule's inputs all got their new outcome.
-fn Writer.catch_up(
-  edit self,
-  urgent: Row<Int>,
-  effect: Effect,
-  remedy: Remedy,
-  edit work: Work,
-) -> Bool {
-  while effect.laggard(@journal.table, edit work) is some(input) {
-    if @is_worn_out(work) { return false }
+  var opener = Opener { writer: Writer(versions, start, site) }
+  while effect.laggard(opener.writer.journal.table, edit work) is some(input) {
+    if opener.writer.is_worn_out(work) { return none }
     var missing: Int? = urgent.slot
-    if @journal.table.winner(input)?.slot is some(slot) and not @is_right(slot) {
-      missing = @get_past(slot, urgent, remedy, edit work)
+    if opener.writer.journal.table.winner(input)?.slot is some(slot)
+        and not opener.writer.is_right(slot) {
+      missing = opener.get_past(slot, urgent, remedy, edit work)
     }
 
-    if missing is some(slot) and not @fill(slot, edit work) { return false }
+    if missing is some(slot) and not opener.fill(slot, edit work) { return none }
   }
 
-  true
+  opener.writer.journal.steps
 }
 
 // Bypasses or deletes the row in this slot, or deletes one below it that has to go first. Failing
 // that, it returns the slot of a rule that they're waiting for.
-fn Writer.get_past(
+fn Opener.get_past(
   edit self,
   start: Int,
   urgent: Row<Int>,
@@ -60,21 +63,29 @@ fn Writer.get_past(
   var slot = start
   loop {
     @advance(slot, edit work)
-    stray = copy try (try @held_up.get(slot)).last()
+    stray = copy try (try @writer.held_up.get(slot)).last()
     if slot == start and remedy is :bypass and @bypass(slot, urgent, edit work) { return none }
-    if @goal.winner(stray) is some(row) and not @is_right(row.slot) { return row.slot }
-    slot = @journal.table.rows.first_where(
+    if @writer.goal.winner(stray) is some(row) and not @writer.is_right(row.slot) {
+      return row.slot
+    }
+
+    slot = @writer.journal.table.rows.first_where(
       row => row.slot > slot and row.rule.pattern.matches(stray)
     )?.slot else panic("an input whose rule is in only strays to a row that has to go")
   }
 }
 
+fn Opener.advance(edit self, slot: Int, edit work: Work) {
+  _ = @writer.advance(slot, @writer.goal.get(slot), edit work)
+}
+
 // Puts a copy of the urgent rule above the row in this slot, or else moves that row below the
 // rule's own slot. In a full table it only makes room for that. It says whether it wrote anything.
-fn Writer.bypass(edit self, slot: Int, urgent: Row<Int>, edit work: Work) -> Bool {
+fn Opener.bypass(edit self, slot: Int, urgent: Row<Int>, edit work: Work) -> Bool {
   if slot >= urgent.slot { return false }
-  if @is_full() { return @drop_a_row(urgent.slot, edit work) }
-  if @next_empty(slot, -1) is some(above) and @try_write(above, urgent.rule, edit work) is none {
+  if @writer.is_full() { return @drop_a_row(urgent.slot, edit work) }
+  if @next_empty(slot, -1) is some(above)
+      and @writer.try_writes([@writer.step_to(above, urgent.rule)], edit work) is none {
     return true
   }
 
@@ -82,49 +93,34 @@ fn Writer.bypass(edit self, slot: Int, urgent: Row<Int>, edit work: Work) -> Boo
 }
 
 // Moves a row to an empty slot, if the table has room and both writes are safe.
-fn Writer.try_move(edit self, from: Int, to: Int, edit work: Work) -> Bool {
-  if @is_full() { return false }
-  rule = copy @rule_in(from)
-  move = [
-    Step { slot: to, before: none, after: rule },
-    Step { slot: from, before: rule, after: none },
-  ]
-  var table = copy @journal.table
-  for step in move {
-    if @versions.find_stray(table, step, edit work) is not none { return false }
-    table.apply(step)
-  }
-
-  for step in move { @write(step, edit work) }
-  true
+fn Opener.try_move(edit self, from: Int, to: Int, edit work: Work) -> Bool {
+  not @writer.is_full() and @writer.try_writes(@writer.moves_along([from, to]), edit work) is none
 }
 
-fn Writer.next_empty(self, start: Int, direction: Int) -> Int? {
-  var slot = @neighbor(start, direction)
-  while @journal.table.get(slot) is not none { slot = @neighbor(slot, direction) }
-  if @site.first <= slot < @site.end { slot } else { none }
+fn Opener.next_empty(self, start: Int, direction: Int) -> Int? {
+  var slot = @writer.neighbor(start, direction)
+  while @writer.held_in(slot) is not none { slot = @writer.neighbor(slot, direction) }
+  if @writer.site.first <= slot < @writer.site.end { slot } else { none }
 }
 
 // Says whether the slot got its rule.
-fn Writer.fill(edit self, target: Int, edit work: Work) -> Bool {
-  @pending = [target]
-  while @pending.last() is some(slot) {
-    if @is_worn_out(work) { return false }
+fn Opener.fill(edit self, target: Int, edit work: Work) -> Bool {
+  // Each of these slots waits for the one after it.
+  var pending: List<Int> = [target]
+  while pending.last() is some(slot) {
+    if @writer.is_worn_out(work) { return false }
     @hurried.add(slot)
     @advance(slot, edit work)
-    if @is_right(slot) {
-      _ = @pending.pop()
-    } else if not @held_up.has(slot) {
+    if @writer.is_right(slot) {
+      _ = pending.pop()
+    } else if not @writer.held_up.has(slot) {
       continue
     } else if @missing_exception(slot) is some(above) {
-      @pending.push(above)
+      pending.push(above)
     } else if @empty_home_of(slot) is some(home) and @try_move(slot, home, edit work) {
       continue
-    } else if @is_full() or @shortest_chain(slot) is none {
-      if not @drop_a_row(target, edit work) { return false }
-    } else {
-      @clear(slot, edit work)
-      @lent = Set()  // A pending slot that stayed lent would never get its rule.
+    } else if not @park(slot, pending, edit work) and not @drop_a_row(target, edit work) {
+      return false
     }
   }
 
@@ -132,49 +128,49 @@ fn Writer.fill(edit self, target: Int, edit work: Work) -> Bool {
 }
 
 // An empty slot in which this slot's row is wanted. Moving it there saves parking it.
-fn Writer.empty_home_of(self, slot: Int) -> Size? {
-  rule = try @journal.table.get(slot)
-  @goal.rows.first_where(row => row.rule == rule and @journal.table.get(row.slot) is none)?.slot
+fn Opener.empty_home_of(self, slot: Int) -> Size? {
+  rule = try @writer.held_in(slot)
+  @writer.goal.rows.first_where(row => row.rule == rule and @writer.held_in(row.slot) is none)?.slot
+}
+
+// Moves a row out of the way, and says whether there was room. A row that's parked in a pending
+// slot may have to move again, so those are a last resort.
+fn Opener.park(edit self, slot: Int, pending: [Int], edit work: Work) -> Bool {
+  if @writer.is_full() { return false }
+  chain = (@writer.shortest_chain(slot, kept_empty: pending) else @writer.shortest_chain(slot))
+    else return false
+  for step in @writer.moves_along(chain) { @writer.write(step, edit work) }
+  true
 }
 
 // Deletes a row that the table can do without, to make room for the target's rule, and says whether
 // there was one. The best is one that has to go anyway, and would take that rule's inputs.
-fn Writer.drop_a_row(edit self, target: Int, edit work: Work) -> Bool {
-  rule = @goal.get(target) else panic("only a slot that's to hold a rule is filled")
-  slots = @journal.table.rows
+fn Opener.drop_a_row(edit self, target: Int, edit work: Work) -> Bool {
+  rule = @writer.goal.get(target) else panic("only a slot that's to hold a rule is filled")
+  slots = @writer.journal.table.rows
     .map(row => Int(row.slot))
-    .filter(slot => not @held_up.has(slot) and not @site.locked.has(slot))
-    .filter(slot => not (@is_right(slot) and @hurried.has(slot)))
+    .filter(slot => not @writer.held_up.has(slot) and not @writer.site.locked.has(slot))
+    .filter(slot => not (@writer.is_right(slot) and @hurried.has(slot)))
     .sorted_by(
       slot => (
-        @is_right(slot),
-        not (slot < target and compete(@rule_in(slot), rule)),
-        @goal.get(slot) is not none,
+        @writer.is_right(slot),
+        not (slot < target and compete(@writer.rule_in(slot), rule)),
+        @writer.goal.get(slot) is not none,
       )
     )
   for slot in slots {
-    stray = @try_write(slot, none, edit work) else return true
-    @refusals += 1
-    @held_up[slot] = [stray]
+    if @writer.advance(slot, none, edit work) { return true }
   }
 
   false
 }
 
-// Makes a write if that's safe, and otherwise returns an input that would stray.
-fn Writer.try_write(edit self, slot: Int, rule: Rule<Int>?, edit work: Work) -> List<Int>? {
-  step = Step { slot, before: @journal.table.get(slot), after: rule }
-  stray = @versions.find_stray(@journal.table, step, edit work)
-  if stray is none { @write(step, edit work) }
-  stray
-}
-
 // The slot of a rule that has to go in above this held-up one, to take some of its inputs first.
-fn Writer.missing_exception(self, slot: Int) -> Int? {
-  rule = try @goal.get(slot)
-  for input in @held_up[slot] {
+fn Opener.missing_exception(self, slot: Int) -> Int? {
+  rule = try @writer.goal.get(slot)
+  for input in @writer.held_up[slot] {
     if rule.pattern.matches(input)
-        and @goal.winner(input) is some(row)
+        and @writer.goal.winner(input) is some(row)
         and row.rule.outcome != rule.outcome {
       return row.slot
     }

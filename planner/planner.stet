@@ -8,9 +8,10 @@ import ../model/values { Span, Values }
 import ../model/versions { Versions }
 import ../model/work { Work }
 import ./blocked { Blocked, MisplacedRow, Reason, StuckRow, WaitingRule }
-import ./direct { Remedy, put_in, put_in_effect, write_directly }
+import ./direct { write_directly }
 import ./layout { Journal }
 import ./limits { Limits, Stretch }
+import ./opening { Remedy, put_in, put_in_effect }
 import ./ordering { Draft, order, order_uncounted }
 import ./search { search }
 import ./site { Site, unlocked_between }

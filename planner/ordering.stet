@@ -3,7 +3,7 @@
 // With enough room there's always one. Insert the wanted rules from the top down: when a new rule
 // wins an input, the wanted rules above it are all there, so that's the input's new outcome. Then
 // delete the others from the bottom up: an input that's let go falls only to wanted rules.
-part room, stretches, trades
+part bottlenecks, room, stretches, trades
 
 import ../model/rules { Row, Rule, Step, Table, rules_in, splits_at, written }
 import ../model/versions { Versions, outcome_of }
@@ -33,15 +33,6 @@ pub type Draft {
 
   // Wanted rules that have been taken out for a while, to use their room.
   borrowed: Set<Int> = Set(),
-
-  // For each entry, how many other rows' trades have run out of room while they waited for it.
-  failures: List<Int>,
-
-  // The bottleneck that each row's trade last came to. It can take many insertions to get there.
-  last_behind: Map<Int, Int> = Map(),
-
-  // For each bottleneck, the inputs that have kept it from being flipped.
-  strays: Map<Int, Deque<List<Int>>> = Map(),
 
   // How many edits have been checked for strays, which is nearly all of the work.
   pub readonly tries: Int = 0,
@@ -98,14 +89,15 @@ pub fn order(
     _ = draft.try_flip(versions, entry, edit work)
   }
 
+  var trader = Trader { versions, most_tries, bottlenecks: Bottlenecks(draft.entries.size) }
   untraded = draft.history.size
-  draft.trade_for_room(versions, :hasty, most_tries, edit work)
+  trader.trade_for_room(edit draft, :hasty, edit work)
   if not draft.has_room_for_the_rest() { draft.take_back_to(untraded) }
 
   loop {
     invariant if is_easy { draft.is_sound(versions) }
 
-    draft.trade_for_room(versions, :careful, most_tries, edit work)
+    trader.trade_for_room(edit draft, :careful, edit work)
     if draft.has_room_for_the_rest() and not draft.is_frozen() { break }
     if work.is_used_up() or not draft.borrow_room(versions, edit work) { return draft }
   }
@@ -137,8 +129,7 @@ fn Draft.new(take entries: List<Entry>, capacity: Int) -> Draft {
     }
   }
 
-  failures = List.filled(entries.size, 0)
-  Draft { capacity, entries, table, edits: [], history: [], failures }
+  Draft { capacity, entries, table, edits: [], history: [] }
 }
 
 pub fn Draft.is_finished(self) -> Bool {
@@ -180,6 +171,9 @@ fn Draft.is_present(self, entry: Int) -> Bool {
 }
 
 fn Draft.is_wanted(self, entry: Int) -> Bool { @entries[entry].position is not none }
+
+// It's a wanted rule that's still to come, or an old row that's still to go.
+fn Draft.is_unfinished(self, entry: Int) -> Bool { @is_present(entry) != @is_wanted(entry) }
 
 fn Draft.leaving(self) -> List<Int> {
   claim is_rising(result)

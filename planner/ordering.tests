@@ -150,13 +150,14 @@ test "a remembered input only refuses a flip if it still strays" {
     versions = versions_of(world.table(), world.wanted_rules(), world.device())
     limits = Limits.of(Site.of(world.device(), world.wanted.size, []), versions.current)
     var draft = Draft(align(versions.current, versions.wanted, limits.stretches), 99)
+    var bottlenecks = Bottlenecks(draft.entries.size)
     var rng = random.new(seed), work = Work.unlimited()
     for _ in 0..100 {
       entry = rng.below(draft.entries.size)
       var flipped = copy draft.table
       flipped.apply(draft.flip_step(entry))
       strays = small.strays(flipped.rules().map(small.sketch_of), world.current(), world.wanted)
-      if draft.retry_flip(versions, entry, edit work) is some(input) {
+      if bottlenecks.retry_flip(edit draft, versions, entry, edit work) is some(input) {
         expect strays.has(input)
       } else {
         expect strays.is_empty()

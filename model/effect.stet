@@ -2,7 +2,7 @@
 // wins in the wanted table has its new outcome until the plan ends.
 import ./region { Region }
 import ./rules { Row, Rule, Step, Table, written }
-import ./versions { Versions, example_without, is_idle_step, near_region, outcome_of }
+import ./versions { Versions, input_without_outcome, is_idle_step, near_region, outcome_of }
 import ./work { Work }
 import ../replay { rows_after }
 
@@ -49,7 +49,7 @@ fn Effect.laggard_in(self, region: Region, table: Table<Int>, edit work: Work) -
   }
 
   near = near_region(table, region, edit work)
-  example_without(region, [near.rows[..]], @unmatched, @outcome, edit work)
+  input_without_outcome(region, [near.rows[..]], @unmatched, @outcome, edit work)
 }
 
 // How many of the steps it takes. That's one more than there are, if they don't get there.
@@ -88,7 +88,7 @@ fn Effect.laggard_after(
   claim if result is some(input) { @lags(table.rows, input) } else { @holds_in(table.rows) }
 
   before: Rule<Int>? = table.get(step.slot)
-  is_idle = is_idle_step(table, step, @unmatched)
+  is_idle = is_idle_step(table, step)
   table.apply(step)
   if is_idle { return last }
   input = last else {

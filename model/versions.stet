@@ -32,35 +32,17 @@ pub fn Versions.find_stray<Outcome: Equal + Copy + Owned>(
     }
   }
 
+  split = split_for(table, step)
+
   // Most steps of a long plan only shift a row, so those get a short cut.
-  if is_idle_step(table, step, @unmatched) { return none }
+  if split.is_idle(step) { return none }
 
   work.spend(:row, table.rows.size)
-  start = table.count_above(step.slot)
-  end = table.count_above(step.slot + 1)
-  above = table.rows[..start]
-  below = table.rows[end..]
-  removed = if start < end { some(table.rows[start].rule) } else { none }
-  proof splits_at(table.rows, step.slot, start, end)
-  prove every input: List<Int> {
-    outcome_of(after, @unmatched, input)
-      == outcome_around(above, step.after, below, @unmatched, input)
-  } by {
-    reads_in_parts(above, step.slot, step.after, below, @unmatched, input)
-  }
-
-  prove every input: List<Int> {
-    outcome_of(table.rows, @unmatched, input)
-      == outcome_around(above, removed, below, @unmatched, input)
-  } by {
-    reads_in_parts(above, step.slot, removed, below, @unmatched, input)
-  }
-
-  if step.after is some(rule) and @stray_among_gained(rule, above, edit work) is some(input) {
+  if step.after is some(rule) and @stray_among_gained(rule, split.above, edit work) is some(input) {
     return input
   }
 
-  @stray_among_lost(try removed, step.after, above, below, edit work)
+  @stray_among_lost(try split.held, step.after, split.above, split.below, edit work)
 }
 
 // The same, for a caller whose work doesn't count toward any limit.
@@ -77,39 +59,70 @@ pub fn Versions.find_stray_uncounted<Outcome: Equal + Copy + Owned>(
 internal fn is_idle_step<Outcome: Equal + Copy + Owned>(
   table: Table<Outcome>,
   step: Step<Outcome>,
-  unmatched: Outcome,
 ) -> Bool {
   claim if result {
+    every unmatched: Outcome {
+      every input: List<Int> {
+        outcome_of(written(table.rows, step), unmatched, input)
+          == outcome_of(table.rows, unmatched, input)
+      }
+    }
+  }
+
+  split_for(table, step).is_idle(step)
+}
+
+// A table's rows above a slot, the rule that the slot holds, and the rows below it.
+type Split<Outcome: Owned> {
+  above: [Row<Outcome>],
+  held: read Rule<Outcome>?,
+  below: [Row<Outcome>],
+}
+
+// Splits a table at a step's slot. The outcomes before and after the step can be read from that.
+fn split_for<Outcome: Equal + Copy + Owned>(
+  table: Table<Outcome>,
+  step: Step<Outcome>,
+) -> Split<Outcome> {
+  claim every unmatched: Outcome {
     every input: List<Int> {
-      outcome_of(written(table.rows, step), unmatched, input)
-        == outcome_of(table.rows, unmatched, input)
+      outcome_of(table.rows, unmatched, input)
+          == outcome_around(result.above, result.held, result.below, unmatched, input)
+        and outcome_of(written(table.rows, step), unmatched, input)
+          == outcome_around(result.above, step.after, result.below, unmatched, input)
     }
   }
 
   start = table.count_above(step.slot)
   end = table.count_above(step.slot + 1)
   (above, below) = (table.rows[..start], table.rows[end..])
-  removed = if start < end { some(table.rows[start].rule) } else { none }
+  held: read Rule<Outcome>? = if start < end { table.rows[start].rule } else { none }
   proof splits_at(table.rows, step.slot, start, end)
-  prove every input: List<Int> {
-    outcome_of(written(table.rows, step), unmatched, input)
-        == outcome_around(above, step.after, below, unmatched, input)
-      and outcome_of(table.rows, unmatched, input)
-        == outcome_around(above, removed, below, unmatched, input)
+  prove every unmatched: Outcome {
+    every input: List<Int> {
+      outcome_of(table.rows, unmatched, input)
+          == outcome_around(above, held, below, unmatched, input)
+        and outcome_of(written(table.rows, step), unmatched, input)
+          == outcome_around(above, step.after, below, unmatched, input)
+    }
+  } by {
+    reads_in_parts(above, step.slot, held, below, unmatched, input)
+    reads_in_parts(above, step.slot, step.after, below, unmatched, input)
   }
 
-  is_idle(removed, above, below) and is_idle(step.after, above, below)
+  Split { above, held, below }
 }
 
-// Whether a slot does nothing, because it's empty or its rule is the same as its neighbor's.
-fn is_idle<Outcome: Equal + Owned>(
-  rule: Rule<Outcome>?,
-  above: [Row<Outcome>],
-  below: [Row<Outcome>],
-) -> Bool {
+// Whether the slot does nothing before the step, and nothing after it.
+fn Split.is_idle<Outcome: Equal + Copy + Owned>(self, step: Step<Outcome>) -> Bool {
+  @is_idle_with(@held) and @is_idle_with(step.after)
+}
+
+// A slot does nothing if it's empty, or its rule is the same as its neighbor's.
+fn Split.is_idle_with<Outcome: Equal + Owned>(self, rule: read Rule<Outcome>?) -> Bool {
   some(own) = rule else return true
-  (above.last() is some(row) and row.rule == own)
-    or (below.first() is some(row) and row.rule == own)
+  (@above.last() is some(row) and row.rule == own)
+    or (@below.first() is some(row) and row.rule == own)
 }
 
 // Looks among the inputs that a new rule takes.
@@ -280,12 +293,18 @@ fn Versions.stray_in<Outcome: Equal + Copy + Owned>(
     }
   }
 
-  example_without(region, [@current.rows[..], @wanted.rows[..]], @unmatched, outcome, edit work)
+  input_without_outcome(
+    region,
+    [@current.rows[..], @wanted.rows[..]],
+    @unmatched,
+    outcome,
+    edit work,
+  )
 }
 
 // Returns an input in the region to which none of the tables gives this outcome.
 // allow(deep-input): it goes one level deeper for each table, and there are at most two.
-internal fn example_without<Outcome: Equal + Copy + Owned>(
+internal fn input_without_outcome<Outcome: Equal + Copy + Owned>(
   region: Region,
   tables: [[Row<Outcome>]],
   unmatched: Outcome,
@@ -321,7 +340,7 @@ internal fn example_without<Outcome: Equal + Copy + Owned>(
     if not rule.pattern.overlaps(rest.bounds) { continue }
     if rule.outcome != outcome
         and part_within(rest, rule, edit work) is some(won)
-        and example_without(won, tables[1..], unmatched, outcome, edit work) is some(input) {
+        and input_without_outcome(won, tables[1..], unmatched, outcome, edit work) is some(input) {
       return input
     }
 
@@ -332,7 +351,7 @@ internal fn example_without<Outcome: Equal + Copy + Owned>(
   if unmatched == outcome {
     none
   } else {
-    example_without(rest, tables[1..], unmatched, outcome, edit work)
+    input_without_outcome(rest, tables[1..], unmatched, outcome, edit work)
   }
 }
 

@@ -62,12 +62,14 @@ pub fn plan<Outcome: Key + Copy + Owned>(
       and devices.is_valid_mark(urgent, wanted.size, given_slots))
 
   spec site = Site.of(device, wanted.size, given_slots)
-  spec is_plain = site.given.all(slot => slot is none)
+  spec has_no_given_or_locked_slots = site.given.all(slot => slot is none)
     and every slot: Int { not (device.has_slot(slot) and device.locked.holds(slot)) }
 
   // With room for both versions, it never refuses. That it doesn't panic is only tested.
   claim if site.holds_both(rules.slots_of(current.rows)) { never fails Blocked }
-  claim if is_plain and device.has_room_for(current.rows.size + wanted.size) { never fails Blocked }
+  claim if has_no_given_or_locked_slots and device.has_room_for(current.rows.size + wanted.size) {
+    never fails Blocked
+  }
 
   // A refusal names some row or rule, and only says that the rules don't fit if they don't.
   claim if fails Blocked(why) {
@@ -78,8 +80,8 @@ pub fn plan<Outcome: Key + Copy + Owned>(
     (why.reason is :too_many_rules) == not site.holds_the_wanted()
   }
 
-  claim if is_plain and fails Blocked(why) { why.misplaced.is_empty() }
-  claim if is_plain and fails Blocked(why) {
+  claim if has_no_given_or_locked_slots and fails Blocked(why) { why.misplaced.is_empty() }
+  claim if has_no_given_or_locked_slots and fails Blocked(why) {
     (why.reason is :too_many_rules) == not device.has_room_for(wanted.size)
   }
 

@@ -1,9 +1,9 @@
 // What follows for locked and given slots from the promises that a plan makes. None of this runs.
 import ./model/device { Device }
-import ./model/rules { Row, Rule, Step }
+import ./model/rules { Row, Rule, Step, rows_after }
 import ./model/values { Values }
 import ./planner/site { Site, is_run, unlocked_between }
-import ./replay { is_safe_plan, rows_after }
+import ./replay { is_safe_plan }
 
 // However far a safe plan has got, no locked row is lost or changed, and no locked slot is filled.
 pub proof fn locked_slots_keep_what_they_hold<Outcome: Equal + Copy + Owned>(

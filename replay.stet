@@ -1,7 +1,7 @@
 // Replays a list of steps, and accepts it only if it keeps every promise that a plan makes.
 import ./model/device { Device, Invalid }
 import ./model/pattern { Pattern }
-import ./model/rules { Row, Rule, Step, Table, written }
+import ./model/rules { Row, Rule, Step, Table, rows_after, written }
 import ./model/versions { Versions, outcome_of }
 
 // What's wrong with a list of steps. `step` is a position in that list.
@@ -187,14 +187,6 @@ pub spec fn can_take<Outcome: Equal + Owned>(
     } else {
       every row in rows { row.slot != step.slot }
     }
-}
-
-pub spec fn rows_after<Outcome: Owned>(
-  rows: [Row<Outcome>],
-  steps: [Step<Outcome>],
-) -> [Row<Outcome>] {
-  last = steps.last() else return rows
-  written(rows_after(rows, steps[..steps.size - 1]), last)
 }
 
 pub spec fn can_arrive<Outcome: Owned>(device: Device<Outcome>, input: [Int]) -> Bool {

@@ -1,7 +1,7 @@
 // Takes a table back through the states that it came through.
 import ./model/device { Device }
-import ./model/rules { Row, Rule, Step, splits_at, written }
-import ./replay { can_take, is_safe_plan, is_safe_table, rows_after }
+import ./model/rules { Row, Rule, Step, rows_after, splits_at, written }
+import ./replay { can_take, is_safe_plan, is_safe_table }
 
 pub fn undo<Outcome: Copy + Owned>(done: [Step<Outcome>]) -> List<Step<Outcome>> {
   claim undoes(result, done)

@@ -1,10 +1,9 @@
 // Works out when a wanted rule takes effect. That's from the write after which every input that it
 // wins in the wanted table has its new outcome until the plan ends.
 import ./region { Region }
-import ./rules { Row, Rule, Step, Table, written }
+import ./rules { Row, Rule, Step, Table, rows_after, written }
 import ./versions { Versions, input_without_outcome, is_idle_step, near_region, outcome_of }
 import ./work { Work }
-import ../replay { rows_after }
 
 // What a wanted rule is there to do. `won` is none if it plainly wins no input.
 pub type Effect { won: Region?, outcome: Int, unmatched: Int }

@@ -168,6 +168,14 @@ pub spec fn written<Outcome: Owned>(rows: [Row<Outcome>], step: Step<Outcome>) -
   }
 }
 
+pub spec fn rows_after<Outcome: Owned>(
+  rows: [Row<Outcome>],
+  steps: [Step<Outcome>],
+) -> [Row<Outcome>] {
+  last = steps.last() else return rows
+  written(rows_after(rows, steps[..steps.size - 1]), last)
+}
+
 // Where sorted rows divide into those above a slot and those below it.
 pub proof fn splits_at<Outcome: Owned>(rows: [Row<Outcome>], slot: Int, start: Int, end: Int) {
   require 0 <= start <= end <= rows.size

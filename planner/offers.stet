@@ -25,7 +25,7 @@ fn with_advice(versions: Versions<Int>, site: Site, effort: Int, take refusal: B
     and identical(result.misplaced, (old refusal).misplaced)
 
   (current, wanted) = (versions.current.rows.size, versions.wanted.rows.size)
-  if is_plain(site, current + wanted) {
+  if can_grow_as_one(site, current + wanted) {
     rows = enough_rows(versions, site, :as_one, max(site.max_rows(), wanted - 1), effort)
     return Blocked { ..refusal, enough_capacity: rows, enough_slots: rows, short_run: none }
   }
@@ -54,7 +54,7 @@ fn with_advice(versions: Versions<Int>, site: Site, effort: Int, take refusal: B
 }
 
 // No slots are given, and none are locked, even if the device grows to hold so many rows.
-fn is_plain(site: Site, rows: Int) -> Bool {
+fn can_grow_as_one(site: Site, rows: Int) -> Bool {
   end = max(site.end, site.first + rows)
   not site.has_given_slots() and site.unlocked_count(site.first, end) == end - site.first
 }

@@ -98,7 +98,7 @@ pub fn order(
     invariant if is_easy { draft.is_sound(versions) }
 
     trader.trade_for_room(edit draft, :careful, edit work)
-    if draft.has_room_for_the_rest() and not draft.is_frozen() { break }
+    if draft.has_room_for_the_rest() and not draft.has_unmoved_rows() { break }
     if work.is_used_up() or not draft.borrow_room(versions, edit work) { return draft }
   }
 
@@ -133,12 +133,12 @@ fn Draft.new(take entries: List<Entry>, capacity: Int) -> Draft {
 }
 
 pub fn Draft.is_finished(self) -> Bool {
-  @leaving().is_empty() and @arriving().is_empty() and not @is_frozen()
+  @leaving().is_empty() and @arriving().is_empty() and not @has_unmoved_rows()
 }
 
 // Rows have to change slots, and the table has been full all along. Any edit would end that, since
 // rows can be shifted while there's a row of the capacity to spare.
-pub fn Draft.is_frozen(self) -> Bool { not @unmoved.is_empty() and @history.is_empty() }
+pub fn Draft.has_unmoved_rows(self) -> Bool { not @unmoved.is_empty() and @history.is_empty() }
 
 // The rows that couldn't be deleted, each with an input that would have strayed.
 pub fn Draft.stuck(self, versions: Versions<Int>) -> List<(Entry, List<Int>)> {
@@ -219,7 +219,10 @@ fn Draft.has_capacity_for(self, leaving: [Int]) -> Bool {
 fn Draft.borrow_room(edit self, versions: Versions<Int>, edit work: Work) -> Bool {
   before = @borrowed.size
   var lenders = List.filled_by(@entries.size, entry => entry)
-  if @has_capacity_for(@leaving()) and not @is_frozen() { lenders = @in_crowded_stretches(lenders) }
+  if @has_capacity_for(@leaving()) and not @has_unmoved_rows() {
+    lenders = @in_crowded_stretches(lenders)
+  }
+
   for entry in lenders {
     if @borrowed.size > 2 * before { break }
     if @entries[entry].is_locked { continue }
@@ -231,7 +234,7 @@ fn Draft.borrow_room(edit self, versions: Versions<Int>, edit work: Work) -> Boo
 }
 
 fn Draft.finish(edit self) {
-  claim if not (old self).is_frozen() { @is_finished() }
+  claim if not (old self).has_unmoved_rows() { @is_finished() }
   claim every entry in 0..@entries.size { has_row(@table.rows, entry) == @is_wanted(entry) }
   claim every versions: Versions<Int> {
     if (old self).is_sound(versions) { @is_sound(versions) }

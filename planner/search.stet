@@ -24,7 +24,7 @@ type Search {
   wanted: List<Int>,
 
   // Whether the rows have to change slots, and so far the table has always been too full for that.
-  is_frozen: Bool,
+  needs_spare_row: Bool,
   nodes: List<Node> = [],
   seen: Set<List<Int>> = Set(),
 
@@ -47,14 +47,15 @@ pub fn search(
 
 fn Search.after(versions: Versions<Int>, start: Table<Int>, site: Site, draft: Draft) -> Search {
   limits = Limits.of(site, start).holding(draft.rows_by_stretch())
-  Search(versions, draft.table, limits, draft.edits.is_empty() and site.is_frozen(start))
+  needs_spare_row = draft.edits.is_empty() and site.is_too_full_to_renumber(start)
+  Search(versions, draft.table, limits, needs_spare_row)
 }
 
 fn Search.new(
   versions: Versions<Int>,
   start: Table<Int>,
   limits: Limits,
-  is_frozen: Bool,
+  needs_spare_row: Bool,
 ) -> Search {
   var rules = Set.of(versions.wanted.rules() + versions.current.rules()).keys()
   first_locked = rules.size
@@ -68,7 +69,7 @@ fn Search.new(
     rules.push(start.rows[at].rule)
   }
 
-  var state = Search { limits, rules, first_locked, wanted, is_frozen }
+  var state = Search { limits, rules, first_locked, wanted, needs_spare_row }
   state.reach(Node { list, from: none })
   state
 }
@@ -85,13 +86,13 @@ fn Search.run(edit self, versions: Versions<Int>, can_replace: Bool, effort: Int
   var tries_left = @nodes[0].list.size + effort / (@rules.size + span_count)
   while @frontier.pop((a, b) => a < b) is some((to_delete, _, node)) {
     table = @table_of(node)
-    if @is_frozen and table.rows.size < capacity { @thaw(node) }
+    if @needs_spare_row and table.rows.size < capacity { @restart_from(node) }
 
     lists = @by_stretch(@nodes[node].list)
     counts = lists.map(own => own.size)
     if @wanted.size + to_delete <= capacity and @has_slots_for_the_rest(lists) {
       rest = order_uncounted(versions, table, @limits.holding(counts))
-      if rest.is_finished() and not (@is_frozen and rest.edits.is_empty()) {
+      if rest.is_finished() and not (@needs_spare_row and rest.edits.is_empty()) {
         return :found(@path_to(node) + rest.edits)
       }
     }
@@ -143,8 +144,8 @@ fn Search.has_slots_for_the_rest(self, lists: [List<Int>]) -> Bool {
 }
 
 // Starts again from a node that has a row to spare, so that every later path passes through it.
-fn Search.thaw(edit self, node: Int) {
-  @is_frozen = false
+fn Search.restart_from(edit self, node: Int) {
+  @needs_spare_row = false
   @frontier = Heap()
   @seen = Set.of([@nodes[node].list])
 }

@@ -131,7 +131,7 @@ pub fn Site.fits(self) -> Bool {
 
 // Whether a table is too full to shift its rows, and overwriting them where they are wouldn't leave
 // the wanted rules in their given slots.
-pub fn Site.is_frozen(self, table: Table<Int>) -> Bool {
+pub fn Site.is_too_full_to_renumber(self, table: Table<Int>) -> Bool {
   if table.rows.size < @capacity { return false }
   for at, choice in @given {
     if choice is not none and table.rows.get(at)?.slot != choice { return true }

@@ -71,9 +71,9 @@ pub fn Draft.crowded_stretch(self) -> Int? {
 // The rows that can't be shifted to their given slots, because the table has never had a row to
 // spare, or because the rows on one side of them would have too few slots.
 pub fn Draft.misplaced(self, site: Site) -> List<Entry> {
-  claim if @is_frozen() { not result.is_empty() }
+  claim if @has_unmoved_rows() { not result.is_empty() }
 
-  if @is_frozen() { return @unmoved }
+  if @has_unmoved_rows() { return @unmoved }
   runs = site.stretches()
   var misplaced = List<Entry>()
   for n, rows in @table.rows.split_where(row => @entries[row.slot].is_locked) {

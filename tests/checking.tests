@@ -2,7 +2,9 @@
 import liverules { Device, Invalid, Rule, Step, Table, Unsafe, Values, check, plan }
 import random
 import ./small
-import ./worlds { World, first_slot, random_pinned_world, random_sketch, random_world }
+import ./worlds {
+  World, first_slot, random_pinned_world, random_sketch, random_world, taken_slots, write,
+}
 
 // Drops, repeats, swaps or alters one step, or leaves them all alone.
 fn spoil(edit rng: random.Rng, edit steps: List<Step<Int>>, world: World) {
@@ -29,14 +31,14 @@ fn World.first_fault(self, steps: [Step<Int>]) -> Unsafe? {
       return :cannot_replace(at)
     }
 
-    slots[step.slot - first_slot] = step.after.map(small.sketch_of)
+    write(edit slots, step)
     now = slots.filter_map(sketch => sketch)
     if not small.strays(now, @current(), @wanted).is_empty() { return :third_outcome(at, []) }
     if now.size > @capacity { return :over_capacity(at) }
   }
 
   if slots.filter_map(sketch => sketch) != @wanted { return :unfinished }
-  taken = List.filled_by(slots.size, at => at).filter(at => slots[at] is not none)
+  taken = taken_slots(slots)
   for position, given in @given {
     if given is some(slot) and slot != first_slot + taken[position] { return :missed_slot(slot) }
   }
@@ -48,9 +50,7 @@ fn World.refusal(self, steps: [Step<Int>]) -> Unsafe? {
   check(@table(), @wanted_rules(), @device(), steps, @given) catch Unsafe(fault) {
     :third_outcome(at, input) = fault else return fault
     var slots = copy @slots
-    for step in steps[..=at] {
-      slots[step.slot - first_slot] = step.after.map(small.sketch_of)
-    }
+    for step in steps[..=at] { write(edit slots, step) }
 
     expect small.strays(slots.filter_map(sketch => sketch), @current(), @wanted).has(input)
     return :third_outcome(at, [])

@@ -2,7 +2,7 @@
 import liverules { Blocked, Step }
 import random
 import ./small { Sketch }
-import ./worlds { World, first_slot, random_pinned_world, random_sketch }
+import ./worlds { World, first_slot, random_pinned_world, random_sketch, write }
 
 // A rule's position among the wanted ones, and that of its given slot in a world's `slots`.
 data Mark { position: Int, at: Int }
@@ -18,7 +18,7 @@ fn World.in_after(self, steps: [Step<Int>], mark: Mark) -> Int {
   var slots = copy @slots, writes = 0
   for done, step in steps {
     if slots[mark.at] != @wanted[mark.position] { writes = done + 1 }
-    slots[step.slot - first_slot] = step.after.map(small.sketch_of)
+    write(edit slots, step)
   }
 
   writes
@@ -35,7 +35,7 @@ fn World.in_effect_after(self, steps: [Step<Int>], mark: Mark) -> Int {
   var slots = copy @slots, writes = 0
   for done, step in steps {
     if not @is_in_effect(slots, mark) { writes = done + 1 }
-    slots[step.slot - first_slot] = step.after.map(small.sketch_of)
+    write(edit slots, step)
   }
 
   writes

@@ -149,25 +149,30 @@ test "separate rules take a few writes each to reorder, whatever wide rules are 
   }
 }
 
+// Returns the current and the wanted rules. The narrow ones are reordered and a few are added,
+// above wide ones of which the first may change.
+fn reordering_with_additions(edit rng: random.Rng) -> (List<Rule<Int>>, List<Rule<Int>>) {
+  wide = wide_rules([1, 2, 8, 30][rng.below(4)], 900)
+  narrow = List.filled_by(60, port => port_rule(port, rng.between(1, 2)))
+
+  var wanted = copy narrow
+  reorder(edit rng, edit wanted)
+  for n in 0..rng.between(1, 3) {
+    wanted.insert(rng.below(wanted.size + 1), port_rule(500 + n))
+  }
+
+  wanted += if rng.chance(0.5) { with_change(wide, 0) } else { wide }
+  (narrow + wide, wanted)
+}
+
 // The table is packed and needs every row, so the wide rules have to move and the room is scarce.
 test "a rule can be added during a reordering in a few writes for each row" {
   set_time_limit(120s)
   for seed in 0..300 {
     var rng = random.new(seed)
-    wide = wide_rules([1, 2, 8, 30][rng.below(4)], 900)
-    narrow = List.filled_by(60, port => port_rule(port, rng.between(1, 2)))
-
-    var wanted = copy narrow
-    reorder(edit rng, edit wanted)
-    added = rng.between(1, 3)
-    for n in 0..added {
-      wanted.insert(rng.below(wanted.size + 1), port_rule(500 + n))
-    }
-
-    wanted += if rng.chance(0.5) { with_change(wide, 0) } else { wide }
-
-    spare = added + rng.between(1, 2)
-    expect writes(narrow + wide, wanted, spare, can_replace: rng.chance(0.5)) <= 6 * wanted.size
+    (current, wanted) = reordering_with_additions(edit rng)
+    spare = wanted.size - current.size + rng.between(1, 2)
+    expect writes(current, wanted, spare, can_replace: rng.chance(0.5)) <= 6 * wanted.size
   }
 }
 
@@ -176,19 +181,9 @@ test "a reordering that adds rules stays short in a tight stretch, with or witho
   set_time_limit(120s)
   for seed in 0..300 {
     var rng = random.new(seed)
-    wide = wide_rules([1, 2, 8, 30][rng.below(4)], 900)
-    narrow = List.filled_by(60, port => port_rule(port, rng.between(1, 2)))
-
-    var wanted = copy narrow
-    reorder(edit rng, edit wanted)
-    for n in 0..rng.between(1, 3) {
-      wanted.insert(rng.below(wanted.size + 1), port_rule(500 + n))
-    }
-
-    wanted += if rng.chance(0.5) { with_change(wide, 0) } else { wide }
-
+    (current, wanted) = reordering_with_additions(edit rng)
     lock = wanted.size + rng.between(1, 2)
-    current = Table.of(Table.packed(narrow + wide).rows + [Row { slot: lock, rule: catch_all() }])
+    table = Table.of(Table.packed(current).rows + [Row { slot: lock, rule: catch_all() }])
     is_numbered = rng.chance(0.5)
     given = List<Size?>.filled_by(wanted.size, slot => if is_numbered { slot } else { none })
     device = Device {
@@ -199,7 +194,7 @@ test "a reordering that adds rules stays short in a tight stretch, with or witho
       locked: Values.exactly(lock),
     }
 
-    steps = plan(current, wanted + [catch_all()], device, given_slots: given + [some(lock)])
+    steps = plan(table, wanted + [catch_all()], device, given_slots: given + [some(lock)])
     expect steps.size <= 6 * wanted.size
   }
 }

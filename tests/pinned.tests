@@ -2,7 +2,7 @@
 import liverules { Blocked }
 import random
 import ./small { Sketch }
-import ./worlds { World, first_slot, random_pinned_world }
+import ./worlds { World, first_slot, random_pinned_world, taken_slots, write }
 
 fn World.unlocked_in(self, low: Int, high: Int) -> Int {
   List
@@ -212,10 +212,6 @@ fn World.renumber(edit self, edit rng: random.Rng) {
   }
 }
 
-fn taken_slots(slots: [Sketch?]) -> List<Int> {
-  List.filled_by(slots.size, at => at).filter(at => slots[at] is not none)
-}
-
 test "if only the numbers change, one spare row is enough, and a row that moves takes two writes" {
   for seed in 0..2000 {
     var world = random_pinned_world(seed, 10), rng = random.new(seed)
@@ -226,9 +222,7 @@ test "if only the numbers change, one spare row is enough, and a row that moves 
     world.expect_safe(steps)
 
     var slots = copy world.slots
-    for step in steps {
-      slots[step.slot - first_slot] = step.after.map(small.sketch_of)
-    }
+    for step in steps { write(edit slots, step) }
 
     (before, after) = (taken_slots(world.slots), taken_slots(slots))
     expect steps.size

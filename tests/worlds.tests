@@ -19,6 +19,16 @@ pub data World {
 
 pub const first_slot = 3
 
+// Makes a step's write in a world's slots, whatever they held.
+pub fn write(edit slots: List<Sketch?>, step: Step<Int>) {
+  slots[step.slot - first_slot] = step.after.map(small.sketch_of)
+}
+
+// The positions of the slots that hold a rule.
+pub fn taken_slots(slots: [Sketch?]) -> List<Int> {
+  List.filled_by(slots.size, at => at).filter(at => slots[at] is not none)
+}
+
 pub fn World.current(self) -> List<Sketch> { @slots.filter_map(sketch => sketch) }
 
 pub fn World.room(self) -> Int { min(@capacity, @slots.size) }
@@ -59,7 +69,7 @@ pub fn World.is_locked(self, at: Int) -> Bool { @locked.has(first_slot + at) }
 
 // Whether these slots have the wanted rules, each in any slot that it's given.
 pub fn World.is_done(self, slots: [Sketch?]) -> Bool {
-  taken = List.filled_by(slots.size, at => at).filter(at => slots[at] is not none)
+  taken = taken_slots(slots)
   if slots.filter_map(sketch => sketch) != @wanted { return false }
   for position, given in @given {
     if given is not none and given != first_slot + taken[position] { return false }
@@ -119,9 +129,11 @@ fn World.play(self, edit slots: List<Sketch?>, steps: [Step<Int>]) {
     expect slots[step.slot - first_slot] == step.before.map(small.sketch_of)
     expect not @locked.has(step.slot)
     expect step.before != step.after and (@can_replace or step.before is none or step.after is none)
-    after = step.after.map(small.sketch_of)
-    if after is some(sketch) { expect @current().has(sketch) or @wanted.has(sketch) }
-    slots[step.slot - first_slot] = after
+    write(edit slots, step)
+    if slots[step.slot - first_slot] is some(sketch) {
+      expect @current().has(sketch) or @wanted.has(sketch)
+    }
+
     now = slots.filter_map(sketch => sketch)
     expect now.size <= @capacity
     expect small.strays(now, @current(), @wanted).is_empty()

@@ -1,8 +1,8 @@
 // Rewrites the firewall of 1,000 rows on a device with room for both versions, and times a mark.
 import liverules { Device, Row, Rule, Step, Table, Unsafe, check, plan, undo }
 import random
-import tasks
 import ../firewalls { Action, Surprise, fields, firewall, follow_packets }
+import ./limit { plan_within_10s }
 
 pub const size = 1000
 
@@ -50,13 +50,7 @@ pub fn Rewrite.unmarked(self) -> List<Step<Action>> {
 // Fails unless there's a plan within 10 s, at the default effort.
 pub fn Rewrite.marked(self, title: Str, mark: Size) -> Timing {
   start = Clock.monotonic()
-  steps = tasks.isolated(
-    limits: tasks.Limits { cpu: :total(10s) },
-    () => plan(@current, @wanted, @device, given_slots: @given_slots(), urgent: mark),
-  ) catch e {
-    fail Surprise { what: "{title}, rule {mark}: {e}" }
-  }
-
+  steps = plan_within_10s("{title}, rule {mark}", @current, @wanted, @device, @given_slots(), mark)
   took = Clock.monotonic() - start
   follow_packets(@current, @wanted, steps)
   timing = @timing(steps, mark)

@@ -1,8 +1,8 @@
 // Times changes that alter or move the catch-all of a large firewall with few spare rows.
-import liverules { Blocked, Device, Rule, Table, plan }
+import liverules { Blocked, Device, Rule, Table }
 import random
-import tasks
 import ../firewalls { Action, Surprise, edited, fields, firewall, follow_packets, random_rule }
+import ./limit { plan_within_10s }
 
 // The current rules are packed from slot 0. With a `shift`, wanted rule n is given slot n + shift.
 data Request {
@@ -40,21 +40,15 @@ fn Request.answer(self, title: Str) -> Blocked? {
   }
 
   given = List<Size?>.filled_by(@wanted.size, n => @shift.map(shift => Size(n + shift)))
+  table = Table.packed(@current)
   start = Clock.monotonic()
-  steps = tasks.isolated(
-    limits: tasks.Limits { cpu: :total(10s) },
-    () => plan(Table.packed(@current), @wanted, device, given_slots: given),
-  ) catch e {
-    if e is Blocked(blocked) {
-      Console.print("{title}: {blocked.reason} in {Clock.monotonic() - start}")
-      return blocked
-    }
-
-    fail Surprise { what: "{title}: {e}" }
+  steps = plan_within_10s(title, table, @wanted, device, given) catch Blocked(blocked) {
+    Console.print("{title}: {blocked.reason} in {Clock.monotonic() - start}")
+    return blocked
   }
 
   Console.print("{title}: {steps.size} writes in {Clock.monotonic() - start}")
-  follow_packets(Table.packed(@current), @wanted, steps)
+  follow_packets(table, @wanted, steps)
   none
 }
 

@@ -189,7 +189,7 @@ fn Request.denies_from(self, steps: [Step<Action>], write: Int) -> Bool {
   @outcomes(steps, 23)[write..].all(outcome => outcome is :deny)
 }
 
-// test/large.stet times this one.
+// test/timed/urgent_blocks.stet times this change, and those of the next four tests.
 test "an urgent rule goes in ahead of changes to a thousand rows" {
   steps = long_change(1010, [], [(block(), 20_000)]).plan(urgent: 1000)
   expect_block_first(steps, 20_000)

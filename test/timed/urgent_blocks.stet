@@ -3,7 +3,7 @@ import liverules { Device, Row, Rule, Table, plan }
 import ../firewalls { Action, Surprise, fields, numbered_device, port_rule }
 
 // A thousand rules change in their slots, and so do a few rows below them. The one that denies is
-// urgent, and has to be in within `writes`. tests/urgent.tests says more about these plans.
+// urgent, and has to be in within `writes`. tests/worked_urgent.tests says more about the plans.
 fn run_urgent(
   title: Str,
   capacity: Size,

@@ -1,5 +1,6 @@
 // Decides whether a write gives any input an outcome that's neither its old one nor its new one.
 // Such an input is called a stray.
+import hint
 import ./pattern { Pattern }
 import ./region { Region }
 import ./rules { Row, Rule, Step, Table, splits_at, written }
@@ -356,6 +357,7 @@ internal fn input_without_outcome<Outcome: Equal + Copy + Owned>(
 }
 
 fn part_within<Outcome: Owned>(region: Region, rule: Rule<Outcome>, edit work: Work) -> Region? {
+  hint.no_inline()  // Or the loops that call this would load and store `work` for every row.
   work.spend(:cut)
   work.spend(:hole, region.holes.size)
   region.within(rule.pattern)

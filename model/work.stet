@@ -14,13 +14,13 @@ pub table Chore | cost: Int {
   cut           | 200  // Cutting a part out of a region.
 }
 
-pub type Work { pub readonly spent: Int = 0, limit: Int? }
-
-pub fn Work.unlimited() -> Work { Work { limit: none } }
+pub type Work { pub readonly spent: Int = 0, limit: Int }
 
 pub fn Work.limited_to(limit: Int) -> Work { Work { limit } }
+
+pub fn Work.unlimited() -> Work { Work.limited_to(Int.max_value()) }
 
 // It can go past the limit, since a check that has begun always finishes.
 pub fn Work.spend(edit self, chore: Chore, count: Int = 1) { @spent += chore.cost * count }
 
-pub fn Work.is_used_up(self) -> Bool { @limit is some(most) and @spent >= most }
+pub fn Work.is_used_up(self) -> Bool { @spent >= @limit }

@@ -1,12 +1,12 @@
 // Writes each rule straight to the slot that it will end up in, and parks a row that's in the way
 // in a spare slot. That takes a few writes where shifting could take two for each row of the table.
 // It may get stuck, but it only makes safe writes, so an ordering can go on from where it stops.
-import ../model/rules { Rule, Table }
+import ../model/rules { Table }
 import ../model/versions { Versions }
 import ../model/work { Work }
 import ./layout { Journal }
 import ./site { Site }
-import ./writer { Writer }
+import ./writer { Aim, Writer }
 
 // Takes a writer through every slot of a change.
 type Sweep {
@@ -52,7 +52,8 @@ pub fn write_directly(
 }
 
 fn Sweep.advance(edit self, slot: Int, edit work: Work) {
-  if @writer.advance(slot, @goal_for(slot), edit work) { @follow_up(slot) }
+  aim: Aim = if @lent.has(slot) { :empty } else { :goal }
+  if @writer.advance(slot, aim, edit work) { @follow_up(slot) }
 }
 
 // Has to follow each write. It makes due whatever that may have freed, starting with its own slot.
@@ -67,18 +68,14 @@ fn Sweep.follow_up(edit self, written: Int) {
   }
 }
 
-// What a slot is to hold for now.
-fn Sweep.goal_for(self, slot: Int) -> read Rule<Int>? {
-  if @lent.has(slot) { none } else { @writer.goal.get(slot) }
-}
-
 // The topmost slot whose row is in the way of a wanted rule, since rules go in best from the top.
 fn Sweep.next_to_clear(self) -> Int? {
   @writer.held_up.keys()
     .filter(
       slot => not @cleared.has(slot)
         and @writer.held_in(slot) is not none
-        and @goal_for(slot) is not none
+        and not @lent.has(slot)
+        and @writer.goal.get(slot) is not none
     )
     .min()
 }

@@ -62,7 +62,7 @@ fn Opener.get_past(
 ) -> Int? {
   var slot = start
   loop {
-    @advance(slot, edit work)
+    _ = @writer.advance(slot, :goal, edit work)
     stray = copy try (try @writer.held_up.get(slot)).last()
     if slot == start and remedy is :bypass and @bypass(slot, urgent, edit work) { return none }
     if @writer.goal.winner(stray) is some(row) and not @writer.is_right(row.slot) {
@@ -73,10 +73,6 @@ fn Opener.get_past(
       row => row.slot > slot and row.rule.pattern.matches(stray)
     )?.slot else panic("an input whose rule is in only strays to a row that has to go")
   }
-}
-
-fn Opener.advance(edit self, slot: Int, edit work: Work) {
-  _ = @writer.advance(slot, @writer.goal.get(slot), edit work)
 }
 
 // Puts a copy of the urgent rule above the row in this slot, or else moves that row below the
@@ -110,7 +106,7 @@ fn Opener.fill(edit self, target: Int, edit work: Work) -> Bool {
   while pending.last() is some(slot) {
     if @writer.is_worn_out(work) { return false }
     @hurried.add(slot)
-    @advance(slot, edit work)
+    _ = @writer.advance(slot, :goal, edit work)
     if @writer.is_right(slot) {
       _ = pending.pop()
     } else if not @writer.held_up.has(slot) {
@@ -159,7 +155,7 @@ fn Opener.drop_a_row(edit self, target: Int, edit work: Work) -> Bool {
       )
     )
   for slot in slots {
-    if @writer.advance(slot, none, edit work) { return true }
+    if @writer.advance(slot, :empty, edit work) { return true }
   }
 
   false

@@ -59,7 +59,7 @@ pub fn propose(versions: Versions<Int>, site: Site, effort: Int) -> Proposal fai
 
   if not site.fits() { fail overflow(versions, site, effort) }
 
-  // Each starts a new count, so that it's the very call that an offer was tried with.
+  // Each has a count of its own, so that the prover sees the same calls as `is_enough` makes.
   var ordering_work = Work.unlimited(), direct_work = Work.unlimited()
   draft = order(versions, versions.current, Limits.of(site, versions.current), edit ordering_work)
   direct = direct_plan(versions, versions.current, site, edit direct_work)

@@ -60,12 +60,17 @@ fn goal_of(versions: Versions<Int>, start: Table<Int>, site: Site) -> Table<Int>
   Table.of(rows) catch _ { panic("a placement's slots rise") }
 }
 
-// Makes the slot hold the target, or failing that empties it, and says whether it wrote anything.
-// If neither write can be made, the slot is held up.
-pub fn Writer.advance(edit self, slot: Int, target: Rule<Int>?, edit work: Work) -> Bool {
-  if @held_in(slot) == target { return false }
+// Whether a slot is to get what the goal has there, or is to be empty for now.
+pub type Aim = goal | empty
 
-  is_taken = @held_in(slot) is not none
+// Makes the slot's next write toward the aim, which may be to empty it first, and says whether it
+// wrote anything. If a write is needed and none can be made, the slot is held up.
+pub fn Writer.advance(edit self, slot: Int, aim: Aim, edit work: Work) -> Bool {
+  target = if aim is :goal { @goal.get(slot) } else { none }
+  held = @held_in(slot)
+  if held == target { return false }
+
+  is_taken = held is not none
   can_fill = if is_taken { @site.can_replace } else { not @is_full() }
   var obstacles = List<List<Int>>()
   if target is not none and can_fill {

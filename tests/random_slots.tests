@@ -1,7 +1,6 @@
 // Plans random requests with given and locked slots, and judges the answers on a plain array.
 import liverules { Blocked }
 import random
-import ./small { Sketch }
 import ./worlds { World, first_slot, random_pinned_world, taken_slots, write }
 
 fn World.unlocked_in(self, low: Int, high: Int) -> Int {

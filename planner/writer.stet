@@ -94,18 +94,22 @@ pub fn Writer.try_writes(edit self, steps: [Step<Int>], edit work: Work) -> List
   none
 }
 
-// A single step needs no copy of the table.
 fn first_stray(
   versions: Versions<Int>,
   table: Table<Int>,
   steps: [Step<Int>],
   edit work: Work,
 ) -> List<Int>? {
-  stray = versions.find_stray(table, steps[0], edit work)
-  if stray is not none or steps.size == 1 { return stray }
+  // Nearly every try is a single write, and that needs no copy of the table.
+  if steps is [only] { return versions.find_stray(table, only, edit work) }
+
   var next = copy table
-  next.apply(steps[0])
-  first_stray(versions, next, steps[1..], edit work)
+  for step in steps {
+    if versions.find_stray(next, step, edit work) is some(stray) { return stray }
+    next.apply(step)
+  }
+
+  none
 }
 
 // Makes a write that's known to be safe, and wakes the slots that it may have freed.

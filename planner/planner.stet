@@ -63,6 +63,10 @@ pub fn propose(versions: Versions<Int>, site: Site, effort: Int) -> Proposal fai
   var ordering_work = Work.unlimited(), direct_work = Work.unlimited()
   draft = order(versions, versions.current, Limits.of(site, versions.current), edit ordering_work)
   direct = direct_plan(versions, versions.current, site, edit direct_work)
+  prove draft.is_finished()
+    == order_uncounted(versions, versions.current, Limits.of(site, versions.current)).is_finished()
+  prove (direct is not none) == has_direct_plan(versions, site)
+  prove if is_enough(versions, site) { draft.is_finished() or direct is not none }
   steps = plan_from(versions, versions.current, site, draft, direct, effort) catch reason {
     fail blockage(versions, site, draft, effort, reason)
   }
@@ -150,6 +154,7 @@ fn blockage(
   reason: Reason,
 ) -> Blocked {
   claim result.reason == reason and has_true_advice(versions, site, result)
+  claim if not site.has_given_slots() and site.locked.spans.is_empty() { offers_as_one(result) }
   claim draft.is_finished()
     or not result.stuck.is_empty()
     or not result.waiting.is_empty()

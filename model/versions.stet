@@ -107,6 +107,7 @@ fn split_for<Outcome: Equal + Copy + Owned>(
           == outcome_around(above, step.after, below, unmatched, input)
     }
   } by {
+    // The two tables only differ in what lies between `above` and `below`.
     reads_in_parts(above, step.slot, held, below, unmatched, input)
     reads_in_parts(above, step.slot, step.after, below, unmatched, input)
   }

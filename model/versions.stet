@@ -1,6 +1,5 @@
 // Decides whether a write gives any input an outcome that's neither its old one nor its new one.
 // Such an input is called a stray.
-import hint
 import ./pattern { Pattern }
 import ./region { Region }
 import ./rules { Row, Rule, Step, Table, splits_at, written }
@@ -192,8 +191,9 @@ fn Versions.stray_below<Outcome: Equal + Copy + Owned>(
     }
   }
 
-  var rest = copy region
-  for at, row in rows {
+  // Most rows are far from the region, and passing over those is quicker in a loop of its own.
+  var rest = copy region, at = 0
+  while rows[at..].find_where(row => row.rule.pattern.overlaps(rest.bounds)) is some(skipped) {
     invariant every input: List<Int> {
       rest.holds(input) == (region.holds(input) and misses(rows[..at], input))
     }
@@ -205,8 +205,8 @@ fn Versions.stray_below<Outcome: Equal + Copy + Owned>(
       }
     }
 
-    rule = row.rule
-    if not rule.pattern.overlaps(rest.bounds) { continue }
+    rule = rows[at + skipped].rule
+    at += skipped + 1
     if rule.outcome != before
         and part_within(rest, rule, edit work) is some(won)
         and @stray_in(won, rule.outcome, edit work) is some(input) {
@@ -358,7 +358,6 @@ internal fn input_without_outcome<Outcome: Equal + Copy + Owned>(
 }
 
 fn part_within<Outcome: Owned>(region: Region, rule: Rule<Outcome>, edit work: Work) -> Region? {
-  hint.no_inline()  // Or the loops that call this would load and store `work` for every row.
   work.spend(:cut)
   work.spend(:hole, region.holes.size)
   region.within(rule.pattern)

@@ -53,8 +53,7 @@ fn Rush.brought_forward(self, opening: [Step<Int>], steps: [Step<Int>]) -> List<
     at = try rest.find_where(other => other.slot == step.slot)
     if rest.remove(at) != step { return none }
 
-    // Either this write was among those overtaken, leaving one fewer, or it overtakes all before
-    // it.
+    // If this write was itself overtaken, that leaves one fewer. If not, it overtakes `at` others.
     overtaken = max(overtaken - 1, at)
   }
 
